@@ -1,0 +1,38 @@
+// Signs a connection in, and hands it to the code for robots or for technicians.
+import net
+import tasks
+import server/auth_throttle
+import server/config
+import server/listener
+import ./roster
+
+const max_hello_size = 512
+
+pub const options: listener.Options = listener.Options {
+  idle_timeout: 30s,
+  request_read_timeout: 60s,
+  shutdown_timeout: 4s,
+  limits: tasks.Limits { cpu: :per_slice(10s), memory: 8 << 20 },
+}
+
+pub fn handle_connection(edit connection: listener.Connection, tokens: config.Tokens) {
+  connection.mark_idle()
+  line = connection.read_line(max_hello_size).utf8_lossy()
+  token = line.strip_prefix("HELLO ") else return connection.send("ERR bad\n")
+  match auth_throttle.verify_token_text(connection.socket, token, tokens) {
+    :valid(name) => match roster.caller_named(name) {
+      :robot(_) => connection.send("WELCOME\n")
+      :technician(_) => connection.send("OK\n")
+    }
+    :invalid => connection.send("ERR denied\n")
+    :try_later => connection.send("ERR later\n")
+  }
+}
+
+// In a session the connection carries the robot's own bytes, so most endings have no message.
+pub fn send_goodbye(socket: net.Conn, reason: listener.EndReason) {
+  match reason {
+    :full => if Net.bytes_written(socket) == 0 { _ = Net.write(socket, "ERR later\n") }
+    :draining | :idle | :too_long | :stopped(_) | :closed | :aborted => {}
+  }
+}
