@@ -31,7 +31,7 @@ fn sign_in(caller: Str) -> Text { send(caller, "HELLO token-of-{caller}-01234567
 
 test "a token says whether the caller is a robot or a technician" {
   with_relay(() => {
-    expect sign_in("hill-a") == "WELCOME\n"
+    expect sign_in("hill-a").starts_with("WELCOME 120000 ")
     expect sign_in("tess") == "OK\n"
   })
 }

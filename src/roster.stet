@@ -43,3 +43,5 @@ pub fn robots_in(tokens: config.Tokens) -> List<RobotName> {
 pub fn caller_named(name: Str) -> Caller {
   if RobotName.of(name) is some(robot) { :robot(robot) } else { :technician(name) }
 }
+
+pub fn region_of(robot: RobotName) -> Text { robot.cut('/').0 }

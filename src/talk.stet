@@ -5,6 +5,7 @@ import server/auth_throttle
 import server/config
 import server/listener
 import ./roster
+import ./turns
 
 const max_hello_size = 512
 
@@ -15,13 +16,20 @@ pub const options: listener.Options = listener.Options {
   limits: tasks.Limits { cpu: :per_slice(10s), memory: 8 << 20 },
 }
 
-pub fn handle_connection(edit connection: listener.Connection, tokens: config.Tokens) {
+pub fn handle_connection(
+  edit connection: listener.Connection,
+  tokens: config.Tokens,
+  schedule: Map<roster.RobotName, turns.Turn>,
+) {
   connection.mark_idle()
   line = connection.read_line(max_hello_size).utf8_lossy()
   token = line.strip_prefix("HELLO ") else return connection.send("ERR bad\n")
   match auth_throttle.verify_token_text(connection.socket, token, tokens) {
     :valid(name) => match roster.caller_named(name) {
-      :robot(_) => connection.send("WELCOME\n")
+      :robot(robot) => {
+        (turn, now) = (schedule[robot], Clock.now())
+        connection.send("WELCOME {turn.cycle.ms()} {(turn.next_after(now) - now).ms()}\n")
+      }
       :technician(_) => connection.send("OK\n")
     }
     :invalid => connection.send("ERR denied\n")

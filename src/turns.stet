@@ -1,0 +1,53 @@
+// Staggered times for dialing back. A robot that has lost the relay can't be told when to return,
+// so each is given a turn in advance, which comes around once in every cycle.
+import ./roster { RobotName }
+
+pub type Cycle = Duration where 1s <= it <= 1h
+
+// Cycles are counted from 1970, so a turn means the same after the relay restarts.
+pub data Turn { offset: Duration, cycle: Cycle } where 0s <= offset < cycle
+
+// Returns the first time after `now` that this turn comes.
+pub fn Turn.next_after(self, now: Moment) -> Moment {
+  spec is_ordinary_date = 0 <= now.micros() <= 1 << 58
+
+  claim if is_ordinary_date { now < result <= now + @cycle }
+  claim if is_ordinary_date { result.micros() % @cycle.micros() == @offset.micros() }
+
+  in_this_cycle = now.round_down(@cycle) + @offset
+  if in_this_cycle > now { in_this_cycle } else { in_this_cycle + @cycle }
+}
+
+// Returns the turn of the robot at this place in a line of `count`.
+fn turn_at(place: Size, count: Size, cycle: Cycle) -> Turn {
+  require place < count
+
+  Turn { offset: place * cycle.micros() / count * 1us, cycle }
+}
+
+// Two places in the line are at least an even share of the cycle apart, whichever way around.
+pub proof fn turns_are_spread(first: Size, second: Size, count: Size, cycle: Cycle) {
+  require first < second < count
+
+  spec gap =
+    turn_at(second, count, cycle).offset.micros() - turn_at(first, count, cycle).offset.micros()
+  spec share = cycle.micros() / count
+
+  claim share <= gap <= cycle.micros() - share
+}
+
+// Gives every robot a turn. The regions are interleaved, so that a region that comes back by itself
+// is spread over the whole cycle too.
+pub fn assign(robots: [RobotName], cycle: Cycle) -> Map<RobotName, Turn> {
+  var line = List<(F64, RobotName)>()
+  for _, members in robots.group_by(robot => roster.region_of(robot)) {
+    for index, robot in members.sorted() {
+      line.push(((F64(index) + 0.5) / F64(members.size), robot))
+    }
+  }
+
+  line.sort_by(((fraction, robot)) => (fraction, robot[..]))
+  var turns = Map<RobotName, Turn>()
+  for place, (_, robot) in line { turns[robot] = turn_at(place, line.size, cycle) }
+  turns
+}

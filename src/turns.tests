@@ -1,0 +1,24 @@
+fn region(name: Str, size: Size) -> List<RobotName> {
+  List.filled_by(size, farm => RobotName.of("{name}/{farm}/a") else panic("that's a name"))
+}
+
+test "a turn comes around once in every cycle" {
+  turn = Turn { offset: 20s, cycle: 1m }
+  for (now, next) in [(0, 20), (19, 20), (20, 80), (79, 80), (600, 620)] {
+    expect turn.next_after(Moment.from_seconds(now)) == Moment.from_seconds(next)
+  }
+}
+
+test "the fleet's turns are evenly spaced, whatever order it's listed in" {
+  robots = region("north", 4) + region("south", 2)
+  turns = assign(robots, 1m)
+  expect turns.values().map(turn => turn.offset).sorted() == [0s, 10s, 20s, 30s, 40s, 50s]
+  expect assign(robots.reversed(), 1m) == turns
+  expect assign([], 1m).is_empty()
+}
+
+test "a small region beside a large one is spread over the cycle" {
+  turns = assign(region("large", each(0, 50, 500)) + region("small", 10), 100s)
+  offsets = region("small", 10).map(robot => turns[robot].offset).sorted()
+  for index in 1..offsets.size { expect offsets[index] - offsets[index - 1] >= 9s }
+}
