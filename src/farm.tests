@@ -1,0 +1,34 @@
+const a: RobotName = "north/hill/a"
+const b: RobotName = "north/hill/b"
+
+fn at(seconds: Int) -> Moment { Moment.from_seconds(seconds) }
+
+// Both robots connect at time 0. Their turns come at 10 and 40 seconds past each minute.
+fn hill() -> Farm {
+  turns = [(a, Turn { offset: 10s, cycle: 1m }), (b, Turn { offset: 40s, cycle: 1m })]
+  var farm = Farm(Policy {}, turns)
+  farm.connect(a, LinkId(1), at(0))
+  farm.connect(b, LinkId(2), at(0))
+  farm
+}
+
+test "a robot is pinged after its silence, and then has the grace to answer" {
+  var farm = hill()
+  expect farm.due(a) == at(1)
+  farm.ping(a, at(1))
+  expect farm.due(a) == at(21)
+}
+
+test "a robot is expected at its first turn after it can know that the link is dead" {
+  var farm = hill()
+  (ending, back_by) = each((Ending.openly, 10), (Ending.silently, 70))
+  farm.lose(a, ending, at(1))
+  expect farm.robots[a].presence is :away(absence) and absence.back_by == at(back_by)
+}
+
+test "a robot that dials again replaces its old link" {
+  var farm = hill()
+  farm.connect(a, LinkId(3), at(5))
+  expect farm.link(a)?.id == LinkId(3)
+  expect farm.link(b)?.id == LinkId(2)
+}

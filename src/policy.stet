@@ -1,0 +1,10 @@
+// The operator's settings for time.
+pub const max_silence = 8h  // TCP's own keepalive can't be put off for much longer than this.
+
+pub type Silence = Duration where 100ms <= it <= max_silence
+pub type Grace = Duration where 100ms <= it <= 10m
+
+pub data Policy {
+  shortest: Silence = 1s,  // The silence that a farm starts from.
+  grace: Grace = 20s,      // How late a ping or its answer may be.
+}
