@@ -21,7 +21,7 @@ pub fn Farm.link(self, robot: RobotName) -> Link? {
   if @robots[robot].presence is :linked(link) { link } else { none }
 }
 
-fn Farm.live_link(self, robot: RobotName) -> Link {
+pub fn Farm.live_link(self, robot: RobotName) -> Link {
   @link(robot) else panic("the caller has checked that the robot is connected")
 }
 

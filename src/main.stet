@@ -3,18 +3,24 @@
 // A reverse tunnel server for milking robots. README.md describes its protocol.
 import cli
 import net
+import shared_state
 import system
 import tasks
 import server/config
 import server/listener
+import ./fleet { Fleet, Shared }
+import ./policy { Grace, Policy, Silence }
 import ./roster
+import ./steady { SteadyClock }
 import ./talk
 import ./turns
 
 // Keeps milking robots reachable with as few heartbeats as their farms' routers allow.
 data Options is cli.Cli {
-  listen: net.Address,  // where robots and technicians connect
-  tokens: cli.File,  // lines of NAME ROLE TOKEN, with role 1 for a robot and 2 for a technician
+  listen: net.Address,      // where robots and technicians connect
+  tokens: cli.File,         // lines of NAME ROLE TOKEN, for robots (1) and technicians (2)
+  shortest: Silence = 1s,   // the silence that a farm starts from
+  grace: Grace = 20s,       // how late a ping or its answer may be
   cycle: turns.Cycle = 2m,  // how often each robot's turn to dial back comes
 }
 
@@ -23,14 +29,19 @@ fn main() {
   system.private_file_modes()  // so that this machine's other users can't read what it saves
   options = cli.read<Options>("relay")
   tokens = config.tokens_from_file(options.tokens.path())
-  robots = roster.robots_in(tokens)
-  schedule = turns.assign(robots, options.cycle)
+  policy = Policy { shortest: options.shortest, grace: options.grace }
+  start = Fleet(policy, turns.assign(roster.robots_in(tokens), options.cycle))
+  with Shared = shared_state.new(start, Fleet.visit_tables) { serve(options.listen, tokens) }
+}
+
+fn serve(address: net.Address, tokens: config.Tokens) {
+  clock = SteadyClock()
   has_listened = listener.serve(
-    options.listen.host,
-    options.listen.port,
+    address.host,
+    address.port,
     talk.options,
-    port => Console.line("listening on {options.listen.line_with_port(port)}"),
-    connection => talk.handle_connection(edit connection, tokens, schedule),
+    port => Console.line("listening on {address.line_with_port(port)}"),
+    connection => talk.handle_connection(edit connection, tokens, clock),
     talk.send_goodbye,
   )
   if not has_listened { tasks.quit(1) }

@@ -1,5 +1,5 @@
 // These tests run the real main on a simulated network, disk and clock.
-import server/scenarios { run_command, write_bytes }
+import server/scenarios { checkpoint, run_command, send_sigterm, write_bytes }
 
 with scenarios
 
@@ -31,7 +31,7 @@ fn sign_in(caller: Str) -> Text { send(caller, "HELLO token-of-{caller}-01234567
 
 test "a token says whether the caller is a robot or a technician" {
   with_relay(() => {
-    expect sign_in("hill-a").starts_with("WELCOME 120000 ")
+    expect sign_in("hill-a").starts_with("WELCOME 20000 120000 ")
     expect sign_in("tess") == "OK\n"
   })
 }
@@ -59,4 +59,62 @@ test "the relay doesn't start if a name doesn't suit its role" {
       expect run_command("--listen 127.0.0.1:8090 --tokens tokens").exit_code == 2
     },
   )
+}
+
+// ## Heartbeats
+
+// Waits for the relay to say something, or to hang up.
+fn hear(connection: Str, timeout: Duration) -> Text {
+  reply = write_bytes(connection, "", timeout)
+  reply.bytes().utf8_lossy() + if reply.is_closed() { "(closed)" } else { "" }
+}
+
+test "a robot is pinged when it was told, and dropped if it doesn't answer within the grace" {
+  with_relay(() => {
+    expect sign_in("hill-a").ends_with("\nQUIET 1000\n")
+    expect hear("hill-a", 800ms) == ""
+    expect hear("hill-a", 200ms).starts_with("PING ")
+    expect hear("hill-a", 19s) == ""
+    expect hear("hill-a", 2s) == "(closed)"
+  })
+}
+
+test "each robot is told its own turn" {
+  with_relay(() => {
+    seconds_into_cycle = ["hill-a", "hill-b", "moor-a", "vale-a"].map(robot => {
+      now = checkpoint().at
+      until_turn = sign_in(robot).words().get(3)?.to_int() else panic("there's no turn")
+      (now + until_turn + 500) % 120_000 / 1000
+    })
+
+    expect seconds_into_cycle == [0, 30, 60, 90]
+  })
+}
+
+test "a robot that dials again loses its old connection" {
+  with_relay(() => {
+    _ = sign_in("hill-a")
+    expect send("again", "HELLO token-of-hill-a-0123456789\n").starts_with("WELCOME ")
+    expect hear("hill-a", 100ms) == "(closed)"
+    expect hear("again", 1s).starts_with("PING ")
+  })
+}
+
+test "a robot that breaks the protocol is dropped" {
+  with_relay(() => {
+    _ = sign_in("hill-a")
+    reply = write_bytes("hill-a", each("PONG\n", "STATUS north/hill/b\n", "x".repeat(64)), 200ms)
+    expect reply.bytes() == "ERR bad\n"
+    expect reply.is_closed()
+  })
+}
+
+test "a shutdown doesn't wait for a silent robot" {
+  with_relay(() => {
+    _ = sign_in("hill-a")
+    since = checkpoint()
+    send_sigterm()
+    expect since.exit_codes() == [0]
+    expect checkpoint().at - since.at < 1000
+  })
 }

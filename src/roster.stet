@@ -45,3 +45,6 @@ pub fn caller_named(name: Str) -> Caller {
 }
 
 pub fn region_of(robot: RobotName) -> Text { robot.cut('/').0 }
+
+// A farm's name is REGION/FARM.
+pub fn farm_of(robot: RobotName) -> Text { robot.cut_last('/').0 }

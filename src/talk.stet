@@ -4,8 +4,9 @@ import tasks
 import server/auth_throttle
 import server/config
 import server/listener
+import ./robots
 import ./roster
-import ./turns
+import ./steady { SteadyClock }
 
 const max_hello_size = 512
 
@@ -19,17 +20,14 @@ pub const options: listener.Options = listener.Options {
 pub fn handle_connection(
   edit connection: listener.Connection,
   tokens: config.Tokens,
-  schedule: Map<roster.RobotName, turns.Turn>,
+  clock: SteadyClock,
 ) {
   connection.mark_idle()
   line = connection.read_line(max_hello_size).utf8_lossy()
   token = line.strip_prefix("HELLO ") else return connection.send("ERR bad\n")
   match auth_throttle.verify_token_text(connection.socket, token, tokens) {
     :valid(name) => match roster.caller_named(name) {
-      :robot(robot) => {
-        (turn, now) = (schedule[robot], Clock.now())
-        connection.send("WELCOME {turn.cycle.ms()} {(turn.next_after(now) - now).ms()}\n")
-      }
+      :robot(robot) => robots.serve(edit connection, robot, clock)
       :technician(_) => connection.send("OK\n")
     }
     :invalid => connection.send("ERR denied\n")

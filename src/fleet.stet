@@ -1,0 +1,123 @@
+// The state that all connections share. Nothing here waits, and each method is given the time.
+import shared_state { SharedState, Table, Tx, Visitor }
+import tasks
+import ./farm { Ending, Farm }
+import ./frames { FromRobot, ToRobot, Violation }
+import ./link { LinkId }
+import ./policy { Policy }
+import ./roster { RobotName }
+import ./turns { Turn }
+
+const farm_changed = tasks.Notify.new()
+
+pub shared port Shared = SharedState<Fleet>
+
+pub type Fleet {
+  policy: Policy,
+  farms: Table<Text, Farm> = Table(),
+  outboxes: Table<RobotName, List<ToRobot>> = Table(),  // One for each robot that's connected.
+  last_id: Int = 0,
+}
+
+pub fn Fleet.visit_tables(edit self, edit visitor: Visitor) {
+  @farms.visit(edit visitor)
+  @outboxes.visit(edit visitor)
+}
+
+pub fn Fleet.new(policy: Policy, turns: Map<RobotName, Turn>) -> Fleet {
+  var fleet = Fleet { policy }
+  for name, robots in turns.keys().group_by(robot => roster.farm_of(robot)) {
+    fleet.farms.put(name, Farm(policy, robots.map(robot => (robot, turns[robot]))))
+  }
+
+  fleet
+}
+
+fn Fleet.farm(self, robot: RobotName) -> read Farm { @farms.at(roster.farm_of(robot)) }
+
+// A change to one robot can bring another's ping forward, so this wakes them all.
+fn Fleet.farm_to_edit(edit self, edit tx: Tx, robot: RobotName) -> edit Farm {
+  tx.wake_all(news_for(robot))
+  @farms.at_to_edit(roster.farm_of(robot))
+}
+
+pub fn news_for(robot: RobotName) -> tasks.Notify {
+  farm_changed.derive_from_text(roster.farm_of(robot))
+}
+
+fn Fleet.tell(edit self, edit tx: Tx, robot: RobotName, take frame: ToRobot) {
+  @outboxes.at_to_edit(robot).push(frame)
+  tx.wake_all(news_for(robot))
+}
+
+// ## Robots
+
+// Names one connection of a robot. It has no effect once the robot has made another.
+pub data Seat { robot: RobotName, link: LinkId }
+
+// What to send to a robot now, and when to ask again.
+pub data Orders { frames: List<ToRobot>, due: Moment }
+
+fn Fleet.is_current(self, seat: Seat) -> Bool {
+  @farm(seat.robot).link(seat.robot)?.id == seat.link
+}
+
+pub fn Fleet.connect(edit self, edit tx: Tx, robot: RobotName, now: Moment) -> Seat {
+  @last_id += 1
+  link = LinkId(@last_id)
+  @farm_to_edit(edit tx, robot).connect(robot, link, now)
+
+  turn = @farm(robot).robots[robot].turn
+  @outboxes.put(robot, [
+    :welcome(@policy.grace, turn.cycle, turn.next_after(now) - now),
+    :quiet(@farm(robot).live_link(robot).promised),
+  ])
+  Seat { robot, link }
+}
+
+pub fn Fleet.disconnect(edit self, edit tx: Tx, seat: Seat, ending: Ending, now: Moment) {
+  if not @is_current(seat) { return }
+  @farm_to_edit(edit tx, seat.robot).lose(seat.robot, ending, now)
+  @outboxes.remove(seat.robot)
+}
+
+// Does whatever is due, and returns none if the link is over.
+pub fn Fleet.poll(edit self, edit tx: Tx, seat: Seat, now: Moment) -> Orders? {
+  if not @is_current(seat) { return none }
+  robot = seat.robot
+  if now >= @farm(robot).due(robot) {
+    if @farm(robot).live_link(robot).ping is not none {
+      @disconnect(edit tx, seat, :silently, now)
+      return none
+    }
+
+    @farm_to_edit(edit tx, robot).ping(robot, now)
+    until_turn = @farm(robot).robots[robot].turn.next_after(now) - now
+    @tell(edit tx, robot, :ping(until_turn))
+  }
+
+  Orders { frames: replace(edit @outboxes.at_to_edit(robot), []), due: @farm(robot).due(robot) }
+}
+
+// Returns whether `poll` should be called before the time that it gave.
+pub fn Fleet.has_news(self, seat: Seat, due: Moment) -> Bool {
+  not @is_current(seat)
+    or not @outboxes.at(seat.robot).is_empty()
+    or @farm(seat.robot).due(seat.robot) < due
+}
+
+pub fn Fleet.receive(edit self, edit tx: Tx, seat: Seat, frame: FromRobot, now: Moment) {
+  if not @is_current(seat) { return }
+  match frame {
+    :pong => @receive_pong(edit tx, seat.robot, now)
+  }
+}
+
+fn Fleet.receive_pong(edit self, edit tx: Tx, robot: RobotName, now: Moment) {
+  before = @farm(robot).live_link(robot)
+  if before.ping is none { fail Violation {} }
+  @farm_to_edit(edit tx, robot).answer(robot, now)
+
+  promised = @farm(robot).live_link(robot).promised
+  if promised != before.promised { @tell(edit tx, robot, :quiet(promised)) }
+}

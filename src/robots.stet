@@ -1,0 +1,68 @@
+// Serves a robot's connection, once it has signed in.
+import shared_state
+import sockets
+import server/listener
+import ./farm { Ending }
+import ./fleet { Seat, Shared }
+import ./frames { Violation }
+import ./policy
+import ./roster { RobotName }
+import ./steady { SteadyClock }
+
+// However the connection ends, even in a panic, the fleet hears of it.
+unique type Occupant { seat: Seat, clock: SteadyClock } cleanup disconnect(seat, :silently, clock)
+
+fn disconnect(seat: Seat, ending: Ending, clock: SteadyClock) {
+  shared_state.change(Shared, (state, tx) => state.disconnect(edit tx, seat, ending, clock.now()))
+}
+
+pub fn serve(edit connection: listener.Connection, robot: RobotName, clock: SteadyClock) {
+  postpone_keepalive(connection)
+  seat = shared_state.change(Shared, (state, tx) => state.connect(edit tx, robot, clock.now()))
+  occupant = Occupant { seat, clock }
+  exchange_frames(edit connection, occupant.seat, clock) catch e {
+    match e {
+      Violation(_) => {
+        disconnect(seat, :openly, clock)
+        connection.send("ERR bad\n")
+      }
+      listener.EndReason(reason) => {
+        // A reset may come from a router that has forgotten the link, and then the robot sees none.
+        if reason is :closed { disconnect(seat, :openly, clock) }
+        fail reason
+      }
+    }
+  }
+}
+
+// TCP's own probes would cost the farm data, and would keep the router awake during a test.
+fn postpone_keepalive(connection: listener.Connection) {
+  idle = policy.max_silence + 1h
+  if Sockets.set_option(connection.socket, :keepalive_idle, :time(idle)) is :failed(error) {
+    Log.line("can't turn off a robot's TCP keepalive: {error}")
+    fail listener.EndReason.aborted
+  }
+}
+
+fn exchange_frames(edit connection: listener.Connection, seat: Seat, clock: SteadyClock) {
+  loop {
+    orders =
+      shared_state.change(Shared, (state, tx) => state.poll(edit tx, seat, clock.now())) else return
+    connection.send(orders.frames.flat_map(frame => frames.encode(frame)))
+
+    connection.mark_idle()
+    outcome = connection.wait_for_more_input_or(
+      fleet.news_for(seat.robot),
+      orders.due - clock.now(),
+      () => shared_state.read(Shared, state => state.has_news(seat, orders.due)),
+    )
+    if outcome is :input { receive_frames(edit connection, seat, clock) }
+  }
+}
+
+fn receive_frames(edit connection: listener.Connection, seat: Seat, clock: SteadyClock) {
+  while frames.decode(connection.buffered()) is some((frame, size)) {
+    connection.skip(size)
+    shared_state.change(Shared, (state, tx) => state.receive(edit tx, seat, frame, clock.now()))
+  }
+}
