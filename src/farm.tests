@@ -32,3 +32,29 @@ test "a robot that dials again replaces its old link" {
   expect farm.link(a)?.id == LinkId(3)
   expect farm.link(b)?.id == LinkId(2)
 }
+
+// Pings the robot when that's due, and has it answer at once.
+fn beat(edit farm: Farm, robot: RobotName) {
+  now = farm.due(robot)
+  farm.ping(robot, now)
+  farm.answer(robot, now)
+}
+
+test "one robot is tested while the other keeps to the interval" {
+  var farm = hill()
+  for robot in [a, b] { farm.ping(robot, at(1)) }
+  for robot in [a, b] { farm.answer(robot, at(1)) }
+  expect farm.test == Test { robot: a, silence: 2s }
+  expect (farm.due(a), farm.due(b)) == (at(3), at(1) + 900ms)
+
+  beat(edit farm, a)
+  expect farm.pace.interval() == 1800ms
+  expect farm.due(b) == at(1) + 900ms  // It hasn't been told of the longer interval yet.
+}
+
+test "neither a late ping nor a slow answer adds to what the farm has survived" {
+  var farm = hill()
+  farm.ping(a, at(9))
+  farm.answer(a, at(19))
+  expect farm.pace.survived == 1s
+}

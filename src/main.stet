@@ -20,16 +20,17 @@ data Options is cli.Cli {
   listen: net.Address,      // where robots and technicians connect
   tokens: cli.File,         // lines of NAME ROLE TOKEN, for robots (1) and technicians (2)
   shortest: Silence = 1s,   // the silence that a farm starts from
+  longest: Silence = 1h,    // the longest silence to test
   grace: Grace = 20s,       // how late a ping or its answer may be
   cycle: turns.Cycle = 2m,  // how often each robot's turn to dial back comes
-}
+} where shortest <= longest, "--shortest is above --longest"
 
 // The exit code is 2 for a bad option, and 1 for any other failure.
 fn main() {
   system.private_file_modes()  // so that this machine's other users can't read what it saves
   options = cli.read<Options>("relay")
   tokens = config.tokens_from_file(options.tokens.path())
-  policy = Policy { shortest: options.shortest, grace: options.grace }
+  policy = Policy { shortest: options.shortest, longest: options.longest, grace: options.grace }
   start = Fleet(policy, turns.assign(roster.robots_in(tokens), options.cycle))
   with Shared = shared_state.new(start, Fleet.visit_tables) { serve(options.listen, tokens) }
 }

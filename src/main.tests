@@ -15,7 +15,7 @@ const token_file = """
 fn with_relay(scene: fn()) {
   scenarios.run(
     main,
-    settings: ["--listen", "127.0.0.1:8090", "--tokens", "tokens"],
+    settings: ["--listen", "127.0.0.1:8090", "--tokens", "tokens", "--longest", "20s"],
     files: [("tokens", token_file)],
     scene,
   )
@@ -116,5 +116,22 @@ test "a shutdown doesn't wait for a silent robot" {
     send_sigterm()
     expect since.exit_codes() == [0]
     expect checkpoint().at - since.at < 1000
+  })
+}
+
+// Answers the robot's next ping, and returns what the relay says then.
+fn beat(robot: Str) -> Text {
+  expect hear(robot, 5m).starts_with("PING ")
+  send(robot, "PONG\n")
+}
+
+test "silences lengthen as a robot survives them, and then settle" {
+  with_relay(() => {
+    _ = sign_in("hill-a")
+    for silence in [2000, 4000, 8000, 16000, 20000, 18000] {
+      expect beat("hill-a") == "QUIET {silence}\n"
+    }
+
+    expect beat("hill-a") == ""
   })
 }

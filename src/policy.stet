@@ -6,5 +6,6 @@ pub type Grace = Duration where 100ms <= it <= 10m
 
 pub data Policy {
   shortest: Silence = 1s,  // The silence that a farm starts from.
+  longest: Silence = 1h,   // No silence is longer than this.
   grace: Grace = 20s,      // How late a ping or its answer may be.
 }
