@@ -1,0 +1,61 @@
+// Tells an idle timeout from an outage, by who else vanished.
+
+// A loss is shared if at least one in this many of the region's other farms vanished too.
+const outage_share = 20
+
+const max_losses_kept = 8
+
+// A silent link dies unseen, at some time between when it was last heard and when it was missed.
+pub data Window { from: Moment, until: Moment }
+
+pub fn Window.overlaps(self, other: Window) -> Bool {
+  @from <= other.until and other.from <= @until
+}
+
+// An overreach is a loss in a longer silence than the farm has ever survived, so it's no surprise.
+pub data Loss { window: Window, is_overreach: Bool }
+
+// Returns whether this loss, on another farm, suggests that `ours` was part of an outage. Farms
+// that are learning at the same time often overreach together, so those don't excuse each other.
+pub fn Loss.explains(self, ours: Loss) -> Bool {
+  @window.overlaps(ours.window) and not (@is_overreach and ours.is_overreach)
+}
+
+// A farm's recent losses, oldest first.
+pub type History { losses: List<Loss> = [] }
+
+pub fn History.new() -> History { History {} }
+
+pub fn History.explains(self, ours: Loss) -> Bool { @losses.any(loss => loss.explains(ours)) }
+
+// Old losses are merged rather than dropped, so a farm that keeps vanishing can't push one out.
+pub fn History.add(edit self, loss: Loss) {
+  claim every ours: Loss {
+    if loss.explains(ours) or (old self).explains(ours) { @explains(ours) }
+  }
+
+  if @losses.size >= max_losses_kept {
+    (oldest, next) = (@losses.remove(0).window, @losses[0].window)
+    window = Window { from: min(oldest.from, next.from), until: max(oldest.until, next.until) }
+    @losses[0] = Loss { window, is_overreach: false }
+  }
+
+  @losses.push(loss)
+}
+
+// What became of another farm in the region. One that was already out of reach is `absent`.
+pub type Testimony = vanished | stayed | absent
+
+pub fn is_shared(neighbors: [Testimony]) -> Bool {
+  vanished = neighbors.count(farm => farm is :vanished)
+  stayed = neighbors.count(farm => farm is :stayed)
+  vanished > 0 and vanished * outage_share >= vanished + stayed
+}
+
+pub type Verdict = idle_timeout | regional_outage | local_outage
+
+// A router that has only forgotten a link lets the robot dial straight back.
+pub fn judge(neighbors: [Testimony], came_back_on_time: Bool) -> Verdict {
+  if is_shared(neighbors) { return :regional_outage }
+  if came_back_on_time { :idle_timeout } else { :local_outage }
+}
