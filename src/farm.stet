@@ -95,7 +95,10 @@ fn Farm.begin_silence(edit self, robot: RobotName, id: LinkId, now: Moment) {
   // A test that's running is left to finish.
   claim if old @test is not none { @test == old @test }
 
-  if @test is none and @pace.next_test(@policy) is some(silence) { @test = Test { robot, silence } }
+  if @test is none and @pace.next_test(@policy, now) is some(silence) {
+    @test = Test { robot, silence }
+  }
+
   promised = @allowed_silence(robot)
   @robots[robot].presence = :linked(Link { id, answered: now, heard: now, promised })
 }

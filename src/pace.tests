@@ -1,7 +1,26 @@
+const start = Moment.epoch()
+
+// Runs every test that the pace asks for, behind a router with this timeout.
+fn search(edit pace: Pace, timeout: Duration, now: Moment = start) -> List<Duration> {
+  var tested = List<Duration>()
+  while pace.next_test(Policy {}, now) is some(silence) {
+    tested.push(silence)
+    if silence < timeout { pace.survive(silence) } else { pace.time_out(silence, now) }
+  }
+
+  tested
+}
+
+fn having_survived(silence: Duration) -> Pace {
+  var pace = Pace()
+  pace.survive(silence)
+  pace
+}
+
 test "tests double until they reach the longest silence" {
   var pace = Pace(), tested = List<Duration>()
   pace.survive(1s)
-  while pace.next_test(Policy { longest: 20s }) is some(silence) {
+  while pace.next_test(Policy { longest: 20s }, start) is some(silence) {
     tested.push(silence)
     pace.survive(silence)
   }
@@ -12,5 +31,46 @@ test "tests double until they reach the longest silence" {
 
 test "a new farm has no interval, and nothing to test yet" {
   expect Pace().interval() == 0s
-  expect Pace().next_test(Policy {}) is none
+  expect Pace().next_test(Policy {}, start) is none
+}
+
+test "a silence that times out twice is a ceiling, and shorter ones are tried" {
+  var pace = having_survived(16s)
+  expect search(edit pace, 45s) == [32s, 64s, 64s, 48s, 48s, 40s, 44s]
+  expect pace.interval() == 39.6s
+}
+
+type Timeout = Int where 2 <= it <= 3600
+
+test "the search ends a little short of any router's timeout" (seconds: Timeout) {
+  var pace = having_survived(1s)
+  timeout = seconds * 1s
+  expect search(edit pace, timeout).count(silence => silence >= timeout) <= 8
+  expect timeout * 4 / 5 <= pace.interval() <= timeout * 9 / 10
+}
+
+test "one unlucky timeout is forgotten" {
+  var pace = having_survived(16s)
+  pace.time_out(32s, start)
+  expect search(edit pace, 2h).first() == 32s
+  expect pace.survived == 1h
+}
+
+test "a ceiling is tried once a week, and lifted if the router now allows more" {
+  var pace = having_survived(16s)
+  _ = search(edit pace, 45s)
+  expect search(edit pace, 45s, start + 167h) == []
+  expect search(edit pace, 45s, start + 168h) == [48s]
+  expect search(edit pace, 2h, start + 335h) == []
+  _ = search(edit pace, 2h, start + 336h)
+  expect pace.survived == 1h
+}
+
+test "each setback doubles the rest before the next test" {
+  var pace = having_survived(16s)
+  for rest in [2m, 4m, 8m] {
+    pace.set_back(1m, 500, start)
+    expect pace.next_test(Policy {}, start + rest - 1s) is none
+    expect pace.next_test(Policy {}, start + rest) == 32s
+  }
 }
