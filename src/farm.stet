@@ -1,6 +1,7 @@
 // The robots behind one router. Nothing here waits, and each method is given the time.
 import ./link { Link, LinkId, Ping }
-import ./pace { Pace }
+import ./outage { History, Loss, Testimony, Verdict, Window }
+import ./pace { Jitter, Pace }
 import ./policy { Policy }
 import ./roster { RobotName }
 import ./turns { Turn }
@@ -15,11 +16,16 @@ pub type Ending = openly | silently
 // A robot that's being left in a silence other than the farm's interval.
 pub data Test { robot: RobotName, silence: Duration }
 
+// A lost test that has no verdict yet. The farm tries nothing new until it has one.
+pub data Inquiry { test: Test, loss: Loss, back_by: Moment, came_back_on_time: Bool = false }
+
 pub type Farm {
   policy: Policy,
   pub readonly robots: Map<RobotName, Robot>,
   pub readonly pace: Pace = Pace(),
   pub readonly test: Test? = none,
+  pub readonly inquiry: Inquiry? = none,
+  history: History = History(),
 }
   // Only an answered ping can lengthen the interval.
   claim every method except [answer] { @pace.survived <= old @pace.survived }
@@ -61,6 +67,10 @@ pub fn Farm.due(self, robot: RobotName) -> Moment {
 // Starts a new link, in place of any that the robot still seems to have.
 pub fn Farm.connect(edit self, robot: RobotName, id: LinkId, now: Moment) {
   if @link(robot) is not none { @lose(robot, :openly, now) }
+  if edit @inquiry is some(inquiry) and inquiry.test.robot == robot and now <= inquiry.back_by {
+    inquiry.came_back_on_time = true
+  }
+
   @begin_silence(robot, id, now)
 }
 
@@ -95,7 +105,7 @@ fn Farm.begin_silence(edit self, robot: RobotName, id: LinkId, now: Moment) {
   // A test that's running is left to finish.
   claim if old @test is not none { @test == old @test }
 
-  if @test is none and @pace.next_test(@policy, now) is some(silence) {
+  if @test is none and @inquiry is none and @pace.next_test(@policy, now) is some(silence) {
     @test = Test { robot, silence }
   }
 
@@ -105,8 +115,6 @@ fn Farm.begin_silence(edit self, robot: RobotName, id: LinkId, now: Moment) {
 
 pub fn Farm.lose(edit self, robot: RobotName, ending: Ending, now: Moment) {
   link = @live_link(robot)
-  if @is_testing(robot) { @test = none }
-
   robot_notices = match ending {
     :openly => now
     :silently => max(now, link.abandoned_at(@policy.grace))
@@ -114,4 +122,60 @@ pub fn Farm.lose(edit self, robot: RobotName, ending: Ending, now: Moment) {
 
   back_by = @robots[robot].turn.next_after(robot_notices)
   @robots[robot].presence = :away(Absence { back_by })
+
+  is_overreach = 0s < @pace.survived < link.silence(now)
+  loss = Loss { window: Window { from: link.heard, until: now }, is_overreach }
+  @history.add(loss)
+  if @is_testing(robot) and @test.take() is some(test) and is_overreach {
+    @inquiry = Inquiry { test, loss, back_by: back_by + @policy.grace }
+  }
+}
+
+// ## Verdicts
+
+// Returns the time up to which all of this farm's losses are known.
+pub fn Farm.accounted_until(self, now: Moment) -> Moment {
+  claim every _, robot in @robots {
+    if robot.presence is :linked(link) { result <= link.heard }
+  }
+
+  var earliest = now
+  for _, robot in @robots {
+    if robot.presence is :linked(link) { earliest = min(earliest, link.heard) }
+  }
+
+  earliest
+}
+
+// Says what became of this farm at the time of another's loss.
+pub fn Farm.testify(self, loss: Loss) -> Testimony {
+  if @history.explains(loss) { return :vanished }
+  if @robots.any((_, robot) => robot.presence is :linked(_)) { :stayed } else { :absent }
+}
+
+// A verdict waits for the robot, and for each neighbor's next heartbeat. That costs no data.
+pub fn Inquiry.is_ready(self, region_accounted_until: Moment, now: Moment) -> Bool {
+  region_accounted_until > @loss.window.until and (@came_back_on_time or now > @back_by)
+}
+
+// Ends the inquiry, given the testimony of every other farm in the region.
+pub fn Farm.conclude(edit self, neighbors: [Testimony], jitter: Jitter, now: Moment) -> Verdict {
+  spec vanished = neighbors.count(farm => farm is :vanished)
+  spec stayed = neighbors.count(farm => farm is :stayed)
+
+  // A loss that a twentieth of the neighbors shared teaches nothing about the router.
+  claim if vanished >= 1 and stayed <= 19 * vanished {
+    @pace.interval() == old @pace.interval() and @pace.ceiling == old @pace.ceiling
+  }
+
+  inquiry = @inquiry.take() else panic("the caller has checked that there's an inquiry")
+  verdict = outage.judge(neighbors, inquiry.came_back_on_time)
+  match verdict {
+    :idle_timeout => @pace.time_out(inquiry.test.silence, now)
+    :regional_outage | :local_outage => {
+      @pace.set_back(inquiry.loss.window.until - inquiry.loss.window.from, jitter, now)
+    }
+  }
+
+  verdict
 }

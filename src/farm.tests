@@ -58,3 +58,42 @@ test "neither a late ping nor a slow answer adds to what the farm has survived" 
   farm.answer(a, at(19))
   expect farm.pace.survived == 1s
 }
+
+// Has a's next ping go unanswered, and returns when it's due back.
+fn miss(edit farm: Farm) -> Moment {
+  farm.ping(a, farm.due(a))
+  farm.lose(a, :silently, farm.due(a))
+  :away(absence) = farm.robots[a].presence else panic("it was just lost")
+  absence.back_by
+}
+
+test "a lost test is an idle timeout only if the robot is back on time, and alone in vanishing" {
+  (lateness, neighbor, verdict) = each(
+    (20s, Testimony.stayed, Verdict.idle_timeout),
+    (21s, Testimony.stayed, Verdict.local_outage),
+    (0s, Testimony.vanished, Verdict.regional_outage),
+  )
+  var farm = hill()
+  beat(edit farm, a)
+  back = miss(edit farm) + lateness
+  farm.connect(a, LinkId(3), back)
+  expect farm.test is none
+  expect farm.conclude([neighbor], 0, back) == verdict
+}
+
+test "a verdict waits until the neighbors have been heard from, and the robot is back or late" {
+  var farm = hill()
+  beat(edit farm, a)
+  expect miss(edit farm) == at(70)
+  inquiry = farm.inquiry else panic("the test was lost")
+  expect not inquiry.is_ready(at(23), at(1000))
+  expect not inquiry.is_ready(at(24), at(90))
+  expect inquiry.is_ready(at(24), at(91))
+}
+
+test "a link that ends early in a test says nothing about that test" {
+  var farm = hill()
+  beat(edit farm, a)
+  farm.lose(a, :openly, at(2))
+  expect farm.test is none and farm.inquiry is none
+}

@@ -4,6 +4,8 @@ import tasks
 import ./farm { Ending, Farm }
 import ./frames { FromRobot, ToRobot, Violation }
 import ./link { LinkId }
+import ./outage { Testimony }
+import ./pace { Jitter }
 import ./policy { Policy }
 import ./roster { RobotName }
 import ./turns { Turn }
@@ -15,12 +17,14 @@ pub shared port Shared = SharedState<Fleet>
 pub type Fleet {
   policy: Policy,
   farms: Table<Text, Farm> = Table(),
+  regions: Table<Text, List<Text>> = Table(),           // The names of each region's farms.
   outboxes: Table<RobotName, List<ToRobot>> = Table(),  // One for each robot that's connected.
   last_id: Int = 0,
 }
 
 pub fn Fleet.visit_tables(edit self, edit visitor: Visitor) {
   @farms.visit(edit visitor)
+  @regions.visit(edit visitor)
   @outboxes.visit(edit visitor)
 }
 
@@ -28,6 +32,7 @@ pub fn Fleet.new(policy: Policy, turns: Map<RobotName, Turn>) -> Fleet {
   var fleet = Fleet { policy }
   for name, robots in turns.keys().group_by(robot => roster.farm_of(robot)) {
     fleet.farms.put(name, Farm(policy, robots.map(robot => (robot, turns[robot]))))
+    fleet.regions.get_or_insert(roster.region_of(name), []).push(name)
   }
 
   fleet
@@ -43,6 +48,12 @@ fn Fleet.farm_to_edit(edit self, edit tx: Tx, robot: RobotName) -> edit Farm {
 
 pub fn news_for(robot: RobotName) -> tasks.Notify {
   farm_changed.derive_from_text(roster.farm_of(robot))
+}
+
+// Asks every other farm in this farm's region.
+fn Fleet.ask_neighbors(self, name: Str, ask: fn(Farm) -> Testimony) -> List<Testimony> {
+  @regions.at(roster.region_of(name))
+    .filter_map(other => if other == name { none } else { ask(@farms.at(other)) })
 }
 
 fn Fleet.tell(edit self, edit tx: Tx, robot: RobotName, take frame: ToRobot) {
@@ -120,4 +131,30 @@ fn Fleet.receive_pong(edit self, edit tx: Tx, robot: RobotName, now: Moment) {
 
   promised = @farm(robot).live_link(robot).promised
   if promised != before.promised { @tell(edit tx, robot, :quiet(promised)) }
+}
+
+// ## Verdicts
+
+// Returns the farms whose lost tests can be judged now.
+pub fn Fleet.ready_inquiries(self, now: Moment) -> List<Text> {
+  var ready = List<Text>()
+  @regions.each((_, names) => {
+    accounted_until = names.map(name => @farms.at(name).accounted_until(now)).min()
+      else panic("a region has a farm")
+    ready.append(names.filter(name => {
+      @farms.at(name).inquiry is some(inquiry) and inquiry.is_ready(accounted_until, now)
+    }))
+  })
+
+  ready
+}
+
+// Judges a farm that `ready_inquiries` returned. Nothing else ends an inquiry.
+pub fn Fleet.conclude(edit self, edit tx: Tx, name: Str, jitter: Jitter, now: Moment) {
+  inquiry = @farms.at(name).inquiry else panic("the inquiry has already ended")
+  neighbors = @ask_neighbors(name, neighbor => neighbor.testify(inquiry.loss))
+  verdict = @farm_to_edit(edit tx, inquiry.test.robot).conclude(neighbors, jitter, now)
+  tx.log_after_commit(
+    "lost {inquiry.test.robot} in a test of {inquiry.test.silence}: {verdict.name}"
+  )
 }

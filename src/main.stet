@@ -14,6 +14,7 @@ import ./roster
 import ./steady { SteadyClock }
 import ./talk
 import ./turns
+import ./upkeep
 
 // Keeps milking robots reachable with as few heartbeats as their farms' routers allow.
 data Options is cli.Cli {
@@ -32,10 +33,12 @@ fn main() {
   tokens = config.tokens_from_file(options.tokens.path())
   policy = Policy { shortest: options.shortest, longest: options.longest, grace: options.grace }
   start = Fleet(policy, turns.assign(roster.robots_in(tokens), options.cycle))
-  with Shared = shared_state.new(start, Fleet.visit_tables) { serve(options.listen, tokens) }
+  with Shared = shared_state.new(start, Fleet.visit_tables) {
+    serve(options.listen, tokens, policy)
+  }
 }
 
-fn serve(address: net.Address, tokens: config.Tokens) {
+fn serve(address: net.Address, tokens: config.Tokens, policy: Policy) {
   clock = SteadyClock()
   has_listened = listener.serve(
     address.host,
@@ -44,6 +47,7 @@ fn serve(address: net.Address, tokens: config.Tokens) {
     port => Console.line("listening on {address.line_with_port(port)}"),
     connection => talk.handle_connection(edit connection, tokens, clock),
     talk.send_goodbye,
+    background: () => upkeep.run(policy, clock),
   )
   if not has_listened { tasks.quit(1) }
 }

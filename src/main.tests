@@ -1,5 +1,5 @@
 // These tests run the real main on a simulated network, disk and clock.
-import server/scenarios { checkpoint, run_command, send_sigterm, write_bytes }
+import server/scenarios { checkpoint, close, run_command, send_sigterm, wait, write_bytes }
 
 with scenarios
 
@@ -133,5 +133,23 @@ test "silences lengthen as a robot survives them, and then settle" {
     }
 
     expect beat("hill-a") == ""
+  })
+}
+
+test "a lost test is put down to an outage only if a neighbor vanished too" {
+  with_relay(() => {
+    (neighbor, verdict) = each(("vale-a", "regional_outage"), ("moor-a", "idle_timeout"))
+    since = checkpoint()
+    _ = sign_in("hill-a")
+    expect beat("hill-a") == "QUIET 2000\n"
+    _ = sign_in(neighbor)
+    close(neighbor)
+
+    expect hear("hill-a", 3s).starts_with("PING ")
+    expect hear("hill-a", 21s) == "(closed)"
+    close("hill-a")
+    _ = sign_in("hill-a")
+    wait(1m)
+    expect since.was_logged("lost north/hill/a in a test of 2s: {verdict}")
   })
 }

@@ -44,7 +44,7 @@ pub fn caller_named(name: Str) -> Caller {
   if RobotName.of(name) is some(robot) { :robot(robot) } else { :technician(name) }
 }
 
-pub fn region_of(robot: RobotName) -> Text { robot.cut('/').0 }
+pub fn region_of(robot_or_farm: Str) -> Text { robot_or_farm.cut('/').0 }
 
 // A farm's name is REGION/FARM.
 pub fn farm_of(robot: RobotName) -> Text { robot.cut_last('/').0 }

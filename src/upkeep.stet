@@ -1,0 +1,18 @@
+// The work that no connection does.
+import shared_state
+import tasks
+import ./fleet { Shared }
+import ./policy { Policy }
+import ./steady { SteadyClock }
+
+pub fn run(policy: Policy, clock: SteadyClock) {
+  while tasks.sleep(policy.grace) is :woke {
+    for farm in shared_state.read(Shared, state => state.ready_inquiries(clock.now())) {
+      jitter = Random.below(1000)
+      shared_state.change(Shared, (state, tx) => state.conclude(edit tx, farm, jitter, clock.now()))
+
+      // Each verdict asks a whole region, and an outage brings many at once.
+      if not tasks.yield_now() { return }
+    }
+  }
+}
