@@ -30,6 +30,9 @@ pub type Farm {
   // Only an answered ping can lengthen the interval.
   claim every method except [answer] { @pace.survived <= old @pace.survived }
 
+  // No loss shortens it by itself. That takes a verdict.
+  claim every method except [conclude] { @pace.interval() >= old @pace.interval() }
+
 pub fn Farm.new(policy: Policy, turns: [(RobotName, Turn)]) -> Farm {
   Farm { policy, robots: Map.of(turns, ((name, turn)) => (name, Robot { turn })) }
 }
@@ -105,7 +108,7 @@ fn Farm.begin_silence(edit self, robot: RobotName, id: LinkId, now: Moment) {
   // A test that's running is left to finish.
   claim if old @test is not none { @test == old @test }
 
-  if @test is none and @inquiry is none and @pace.next_test(@policy, now) is some(silence) {
+  if @test is none and @pace.next_test(@policy, @inquiry is not none, now) is some(silence) {
     @test = Test { robot, silence }
   }
 
@@ -122,13 +125,29 @@ pub fn Farm.lose(edit self, robot: RobotName, ending: Ending, now: Moment) {
 
   back_by = @robots[robot].turn.next_after(robot_notices)
   @robots[robot].presence = :away(Absence { back_by })
+  @record_loss(robot, link, back_by, now)
+}
 
-  is_overreach = 0s < @pace.survived < link.silence(now)
-  loss = Loss { window: Window { from: link.heard, until: now }, is_overreach }
-  @history.add(loss)
-  if @is_testing(robot) and @test.take() is some(test) and is_overreach {
-    @inquiry = Inquiry { test, loss, back_by: back_by + @policy.grace }
+fn Farm.record_loss(edit self, robot: RobotName, link: Link, back_by: Moment, now: Moment) {
+  test = if @is_testing(robot) { @test.take() } else { none }
+  silence = link.silence(now)
+  loss = Loss {
+    window: Window { from: link.heard, until: now },
+    is_overreach: 0s < @pace.survived < silence,
   }
+
+  if silence <= @pace.trusted() {
+    // A new recheck starts from nothing, so no earlier test has a say in it.
+    if @pace.miss(loss.window, @policy) { (@test, @inquiry) = (none, none) }
+  } else if test is some(lost) {
+    @inquiry = Inquiry { test: lost, loss, back_by: back_by + @policy.grace }
+  } else if @pace.recheck is not none {
+    // While the interval is in doubt, so are the losses of the robots that keep to it. If those
+    // were taken for an outage, a region whose routers all changed could never adapt.
+    return
+  }
+
+  @history.add(loss)
 }
 
 // ## Verdicts
@@ -167,6 +186,9 @@ pub fn Farm.conclude(edit self, neighbors: [Testimony], jitter: Jitter, now: Mom
   claim if vanished >= 1 and stayed <= 19 * vanished {
     @pace.interval() == old @pace.interval() and @pace.ceiling == old @pace.ceiling
   }
+
+  // A shorter interval is one that a recheck has just survived.
+  claim @pace.survived == old @pace.survived or @pace.survived == old @pace.recheck
 
   inquiry = @inquiry.take() else panic("the caller has checked that there's an inquiry")
   verdict = outage.judge(neighbors, inquiry.came_back_on_time)

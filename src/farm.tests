@@ -97,3 +97,29 @@ test "a link that ends early in a test says nothing about that test" {
   farm.lose(a, :openly, at(2))
   expect farm.test is none and farm.inquiry is none
 }
+
+// Loses a, and has it dial back on time.
+fn miss_and_return(edit farm: Farm) -> Moment {
+  back = miss(edit farm)
+  farm.connect(a, LinkId(3), back)
+  back
+}
+
+test "the same losses shorten the interval if they're the farm's alone, and not if they're shared" {
+  (neighbor, interval) = each((Testimony.stayed, 3.6s), (Testimony.vanished, 54m))
+  var farm = hill()
+  while farm.pace.survived < 1h { beat(edit farm, a) }
+
+  for _ in 0..2 { _ = miss_and_return(edit farm) }
+  for _ in 0..2 { beat(edit farm, a) }
+  expect farm.test == Test { robot: a, silence: 8s }
+
+  for _ in 0..2 {
+    expect farm.pace.interval() == 54m
+    back = miss_and_return(edit farm)
+    _ = farm.conclude([neighbor], 0, back)
+    beat(edit farm, a)
+  }
+
+  expect farm.pace.interval() == interval
+}

@@ -1,7 +1,7 @@
 // The state that all connections share. Nothing here waits, and each method is given the time.
 import shared_state { SharedState, Table, Tx, Visitor }
 import tasks
-import ./farm { Ending, Farm }
+import ./farm { Ending, Farm, Inquiry }
 import ./frames { FromRobot, ToRobot, Violation }
 import ./link { LinkId }
 import ./outage { Testimony }
@@ -135,24 +135,31 @@ fn Fleet.receive_pong(edit self, edit tx: Tx, robot: RobotName, now: Moment) {
 
 // ## Verdicts
 
-// Returns the farms whose lost tests can be judged now.
-pub fn Fleet.ready_inquiries(self, now: Moment) -> List<Text> {
-  var ready = List<Text>()
+// A farm whose lost test can be judged, and the time up to which its region's losses are known.
+pub data Hearing { farm: Text, accounted_until: Moment }
+
+pub fn Fleet.due_hearings(self, now: Moment) -> List<Hearing> {
+  var hearings = List<Hearing>()
   @regions.each((_, names) => {
     accounted_until = names.map(name => @farms.at(name).accounted_until(now)).min()
       else panic("a region has a farm")
-    ready.append(names.filter(name => {
-      @farms.at(name).inquiry is some(inquiry) and inquiry.is_ready(accounted_until, now)
-    }))
+    for name in names {
+      hearing = Hearing { farm: name, accounted_until }
+      if @ready_inquiry(hearing, now) is not none { hearings.push(hearing) }
+    }
   })
 
-  ready
+  hearings
 }
 
-// Judges a farm that `ready_inquiries` returned. Nothing else ends an inquiry.
-pub fn Fleet.conclude(edit self, edit tx: Tx, name: Str, jitter: Jitter, now: Moment) {
-  inquiry = @farms.at(name).inquiry else panic("the inquiry has already ended")
-  neighbors = @ask_neighbors(name, neighbor => neighbor.testify(inquiry.loss))
+fn Fleet.ready_inquiry(self, hearing: Hearing, now: Moment) -> Inquiry? {
+  inquiry = try @farms.at(hearing.farm).inquiry
+  if inquiry.is_ready(hearing.accounted_until, now) { inquiry } else { none }
+}
+
+pub fn Fleet.conclude(edit self, edit tx: Tx, hearing: Hearing, jitter: Jitter, now: Moment) {
+  inquiry = @ready_inquiry(hearing, now) else return  // A recheck has begun since.
+  neighbors = @ask_neighbors(hearing.farm, neighbor => neighbor.testify(inquiry.loss))
   verdict = @farm_to_edit(edit tx, inquiry.test.robot).conclude(neighbors, jitter, now)
   tx.log_after_commit(
     "lost {inquiry.test.robot} in a test of {inquiry.test.silence}: {verdict.name}"

@@ -1,4 +1,9 @@
 // What a farm has learned about its router, and which silence it should test next.
+//
+// An ordinary loss never shortens the interval. Two in a row start a recheck, in which one robot
+// climbs back up from the shortest silence. Only a timeout in that climb shortens the interval, and
+// then to a silence that the climb has just survived.
+import ./outage { Window }
 import ./policy { Policy }
 
 // A ceiling is tried again after this long, in case the router has been replaced.
@@ -18,13 +23,18 @@ type Setbacks = Int where 0 <= it <= max_setbacks
 pub fn with_margin(silence: Duration) -> Duration { silence - silence / 10 }
 
 pub type Pace {
-  pub readonly survived: Duration = 0s,  // The longest silence that the farm has survived.
+  // The longest silence that the farm has survived, and hasn't timed out in since.
+  pub readonly survived: Duration = 0s,
   pub readonly ceiling: Ceiling? = none,
+  pub readonly recheck: Duration? = none,  // How far a recheck has climbed.
+  missed_at: Moment? = none,  // When a trusted silence was lost, if none has been survived since.
   suspect: Duration? = none,  // A test that has timed out just once.
-  setbacks: Setbacks = 0,     // How many outages have spoiled the search's current step.
+  setbacks: Setbacks = 0,  // How many outages have spoiled the search's current step.
   rests_until: Moment = Moment.epoch(),
 }
   claim @survived >= 0s
+  claim if @ceiling is some(ceiling) { ceiling.silence > @survived }
+  claim if @recheck is some(climbed) { 0s < climbed <= @survived }
 
 pub fn Pace.new() -> Pace { Pace {} }
 
@@ -35,27 +45,60 @@ pub fn Pace.interval(self) -> Duration {
   with_margin(@survived)
 }
 
+// Returns the longest silence that there's no reason to doubt.
+pub fn Pace.trusted(self) -> Duration { @recheck else @survived }
+
 pub fn Pace.survive(edit self, silence: Duration) {
   claim @survived == max(old @survived, silence)
 
-  if silence <= @survived { return }
-  @survived = silence
-  @setbacks = 0
-  @suspect = none
+  if silence >= with_margin(@trusted()) { @missed_at = none }
+  if silence <= @trusted() { return }
+
   if @ceiling is some(ceiling) and ceiling.silence <= silence { @ceiling = none }
+  @survived = max(@survived, silence)
+  if @recheck is not none {
+    @recheck = if silence < @interval() { silence } else { none }
+  }
+
+  @begin_step()
+}
+
+fn Pace.begin_step(edit self) {
+  @suspect = none
+  @setbacks = 0
+}
+
+// Records a loss in a trusted silence, and returns whether that starts a recheck. Robots that were
+// lost together count as one loss.
+pub fn Pace.miss(edit self, window: Window, policy: Policy) -> Bool {
+  // A farm whose interval is the shortest silence has nothing shorter to try.
+  if @interval() <= policy.shortest { return false }
+  earlier = @missed_at else {
+    @missed_at = window.until
+    return false
+  }
+
+  if window.from < earlier { return false }
+  @recheck = policy.shortest
+  @missed_at = none
+  @rests_until = window.until
+  @begin_step()
+  true
 }
 
 // Records a test that ended in an idle timeout. One could be bad luck, so it takes two.
 pub fn Pace.time_out(edit self, silence: Duration, now: Moment) {
-  if silence <= @survived { return }  // The farm has survived that much since.
+  claim @survived == old @survived or @survived == old @recheck
+
+  if silence <= @trusted() { return }  // The farm has survived that much since.
   if @suspect != silence and @ceiling?.silence != silence {
     @suspect = silence
     return
   }
 
   @ceiling = Ceiling { silence, found: now }
-  @suspect = none
-  @setbacks = 0
+  if @recheck.take() is some(climbed) { @survived = climbed }
+  @begin_step()
 }
 
 // Records a test that showed nothing, after `wasted` time. Each setback doubles the rest that
@@ -65,12 +108,24 @@ pub fn Pace.set_back(edit self, wasted: Duration, jitter: Jitter, now: Moment) {
   @rests_until = now + wasted * (2 << @setbacks) * jitter / 1000
 }
 
-// Doubles the silence until one is too long, and then halves the gap until it's small.
-pub fn Pace.next_test(self, policy: Policy, now: Moment) -> Duration? {
+// Returns the silence to test now, if any. `awaits_verdict` says that the last test was lost.
+pub fn Pace.next_test(self, policy: Policy, awaits_verdict: Bool, now: Moment) -> Duration? {
   // A test is never a leap, so a robot that fails one isn't out of reach for long.
-  claim if result is some(silence) { silence <= @survived * 2 and silence <= policy.longest }
+  claim if result is some(silence) { 0s < silence <= @trusted() * 2 }
 
-  if @survived == 0s or @survived >= policy.longest or now < @rests_until { return none }
+  is_resting = awaits_verdict or now < @rests_until
+  if @recheck is some(climbed) {
+    // Even at rest, one robot keeps to a silence that still works. So the farm stays within reach,
+    // and is a sound witness for its neighbors.
+    return if is_resting { with_margin(climbed) } else { min(climbed * 2, @interval()) }
+  }
+
+  if is_resting { none } else { @longer_test(policy, now) }
+}
+
+// Doubles the silence until one is too long, and then halves the gap until it's small.
+fn Pace.longer_test(self, policy: Policy, now: Moment) -> Duration? {
+  if @survived == 0s or @survived >= policy.longest { return none }
   doubled = min(@survived * 2, policy.longest)
   ceiling = @ceiling else return doubled
   gap = ceiling.silence - @survived

@@ -3,7 +3,7 @@ const start = Moment.epoch()
 // Runs every test that the pace asks for, behind a router with this timeout.
 fn search(edit pace: Pace, timeout: Duration, now: Moment = start) -> List<Duration> {
   var tested = List<Duration>()
-  while pace.next_test(Policy {}, now) is some(silence) {
+  while pace.next_test(Policy {}, false, now) is some(silence) {
     tested.push(silence)
     if silence < timeout { pace.survive(silence) } else { pace.time_out(silence, now) }
   }
@@ -20,7 +20,7 @@ fn having_survived(silence: Duration) -> Pace {
 test "tests double until they reach the longest silence" {
   var pace = Pace(), tested = List<Duration>()
   pace.survive(1s)
-  while pace.next_test(Policy { longest: 20s }, start) is some(silence) {
+  while pace.next_test(Policy { longest: 20s }, false, start) is some(silence) {
     tested.push(silence)
     pace.survive(silence)
   }
@@ -31,7 +31,7 @@ test "tests double until they reach the longest silence" {
 
 test "a new farm has no interval, and nothing to test yet" {
   expect Pace().interval() == 0s
-  expect Pace().next_test(Policy {}, start) is none
+  expect Pace().next_test(Policy {}, false, start) is none
 }
 
 test "a silence that times out twice is a ceiling, and shorter ones are tried" {
@@ -70,7 +70,46 @@ test "each setback doubles the rest before the next test" {
   var pace = having_survived(16s)
   for rest in [2m, 4m, 8m] {
     pace.set_back(1m, 500, start)
-    expect pace.next_test(Policy {}, start + rest - 1s) is none
-    expect pace.next_test(Policy {}, start + rest) == 32s
+    expect pace.next_test(Policy {}, false, start + rest - 1s) is none
+    expect pace.next_test(Policy {}, false, start + rest) == 32s
   }
+}
+
+// ## Rechecks
+
+fn Pace.miss_between(edit self, from: Duration, until: Duration) -> Bool {
+  @miss(Window { from: start + from, until: start + until }, Policy {})
+}
+
+fn in_doubt() -> Pace {
+  var pace = having_survived(1h)
+  expect not pace.miss_between(0h, 1h)
+  expect pace.miss_between(1h, 2h)
+  pace
+}
+
+test "losses at the same time, or with a heartbeat between them, start no recheck" {
+  var pace = having_survived(1h)
+  expect not pace.miss_between(0m, 54m)
+  expect not pace.miss_between(10m, 64m)
+  pace.survive(54m)
+  expect not pace.miss_between(2h, 3h)
+}
+
+test "a recheck that finds nothing wrong leaves the interval alone" {
+  var pace = in_doubt()
+  expect search(edit pace, 2h, start + 2h).last() == 54m
+  expect pace.recheck is none and pace.interval() == 54m
+}
+
+test "a recheck that times out twice shortens the interval, and the search goes on from there" {
+  var pace = in_doubt()
+  expect search(edit pace, 45s, start + 2h) == [2s, 4s, 8s, 16s, 32s, 64s, 64s, 48s, 48s, 40s, 44s]
+  expect pace.interval() == 39.6s
+}
+
+test "a recheck waits for its verdict at a silence that it has survived" {
+  var pace = in_doubt()
+  pace.survive(10s)
+  expect pace.next_test(Policy {}, true, start + 2h) == 9s
 }
