@@ -5,7 +5,7 @@ import ./farm { Ending, Farm, Inquiry }
 import ./frames { FromRobot, ToRobot, Violation }
 import ./link { LinkId }
 import ./outage { Testimony }
-import ./pace { Jitter }
+import ./pace { Jitter, Pace }
 import ./policy { Policy }
 import ./roster { RobotName }
 import ./turns { Turn }
@@ -37,6 +37,8 @@ pub fn Fleet.new(policy: Policy, turns: Map<RobotName, Turn>) -> Fleet {
 
   fleet
 }
+
+pub fn Fleet.pace(self, farm: Str) -> Pace { @farms.at(farm).pace }
 
 fn Fleet.farm(self, robot: RobotName) -> read Farm { @farms.at(roster.farm_of(robot)) }
 

@@ -9,7 +9,9 @@ import ./policy { Policy }
 // A ceiling is tried again after this long, in case the router has been replaced.
 const ceiling_lifetime = 24h * 7
 
-const max_setbacks = 7
+// The longest rest is then 128 times the lost test. That's rare enough for a whole region to take
+// turns at failing without its looking like an outage.
+const max_setbacks = 6
 
 // A silence that the router is known not to tolerate.
 pub data Ceiling { silence: Duration, found: Moment }

@@ -1,0 +1,212 @@
+// Runs a fleet for days against a model of the countryside. The model knows each router's true
+// timeout and every outage, and its robots go only by the frames that reach them.
+import random
+import shared_state { Tx }
+import ./fleet { Fleet, Seat }
+import ./policy { Policy }
+import ./roster { RobotName }
+import ./turns
+
+const cycle = 2m
+const start = Moment.epoch()
+
+// While an outage lasts nothing gets through, and afterward the routers have forgotten every link.
+data Outage { farms: List<Text>, from: Moment, until: Moment }
+
+data Router { timeout: Duration, longest_survived: Duration = 0s, pings: Int = 0, dials: Int = 0 }
+
+data Robot {
+  name: RobotName,
+  seat: Seat? = none,     // The relay's end of the link, which may be dead without its knowing.
+  due: Moment = start,    // When the relay asked to be polled.
+  heard: Moment = start,  // When a frame last got through.
+  quiet: Duration = 0s,
+  grace: Duration = 0s,
+  dials_at: Moment = start,  // When the robot will dial, unless it hears more.
+}
+
+type World {
+  fleet: Fleet,
+  routers: Map<Text, Router>,
+  robots: List<Robot>,
+  outages: List<Outage> = [],
+  now: Moment = start,
+  rng: random.Rng = random.new(1),
+}
+
+fn farm_name(number: Int) -> Text { "north/{number}" }
+
+// Makes one region, with a farm for each timeout.
+fn World.new(timeouts: [Duration], robots_per_farm: Int) -> World {
+  var names = List<RobotName>(), routers = Map<Text, Router>()
+  for number, timeout in timeouts {
+    routers[farm_name(number)] = Router { timeout }
+    for robot in 0..robots_per_farm {
+      names.push(RobotName.of("{farm_name(number)}/{robot}") else panic("that's a name"))
+    }
+  }
+
+  fleet = Fleet(Policy {}, turns.assign(names, cycle))
+  World { fleet, routers, robots: names.map(name => Robot { name }) }
+}
+
+fn World.is_cut(self, farm: Str, since: Moment) -> Bool {
+  @outages.any(outage => outage.from <= @now and since < outage.until and outage.farms.has(farm))
+}
+
+fn World.run_for(edit self, time: Duration) {
+  end = @now + time
+  while @now < end {
+    for index in 0..@robots.size { @step(index) }
+    for hearing in @fleet.due_hearings(@now) {
+      var tx = Tx.for_test()
+      @fleet.conclude(edit tx, hearing, @rng.below(1000), @now)
+    }
+
+    for index in 0..@robots.size { @step(index) }
+    for farm, router in @routers {
+      expect @fleet.pace(farm).interval() <= router.longest_survived
+    }
+
+    var next = end
+    for robot in @robots {
+      next = min(next, robot.dials_at)
+      if robot.seat is not none { next = min(next, robot.due) }
+    }
+
+    @now = next
+  }
+}
+
+fn World.step(edit self, index: Size) {
+  var robot = @robots[index], tx = Tx.for_test()
+  farm = roster.farm_of(robot.name)
+  if @now >= robot.dials_at {
+    robot.dials_at += cycle
+    if not @is_cut(farm, @now) {
+      robot.seat = @fleet.connect(edit tx, robot.name, @now)
+      robot.heard = @now
+      @routers[farm].dials += 1
+    }
+  }
+
+  while robot.seat is some(seat) and (@now >= robot.due or @fleet.has_news(seat, robot.due)) {
+    orders = @fleet.poll(edit tx, seat, @now) else {
+      robot.seat = none
+      break
+    }
+
+    robot.due = orders.due
+    silence = @now - robot.heard
+    if silence >= @routers[farm].timeout or @is_cut(farm, robot.heard) { continue }
+    for frame in orders.frames {
+      robot.heard = @now
+      match frame {
+        :welcome(grace, _, until_turn) => (robot.grace, robot.dials_at) = (grace, @now + until_turn)
+        :quiet(quiet) => robot.quiet = quiet
+        :ping(until_turn) => {
+          expect silence <= robot.quiet
+          robot.dials_at = @now + until_turn
+          edit router = @routers[farm]
+          router.pings += 1
+          router.longest_survived = max(router.longest_survived, silence)
+          @fleet.receive(edit tx, seat, :pong, @now)
+          robot.due = @now
+        }
+      }
+    }
+
+    while robot.dials_at <= robot.heard + robot.quiet + robot.grace { robot.dials_at += cycle }
+  }
+
+  @robots[index] = robot
+}
+
+fn World.intervals(self) -> List<Duration> {
+  @routers.keys().map(farm => @fleet.pace(farm).interval())
+}
+
+// Expects each farm to work a little short of its router's timeout, or of the longest silence.
+fn World.expect_settled(self) {
+  for farm, router in @routers {
+    limit = min(router.timeout, 1h)
+    expect limit * 4 / 5 <= @fleet.pace(farm).interval() <= limit * 9 / 10
+  }
+}
+
+fn settled(timeouts: [Duration], robots_per_farm: Int) -> World {
+  var world = World(timeouts, robots_per_farm)
+  world.run_for(24h)
+  world.expect_settled()
+  world
+}
+
+test "each farm finds its own interval, and then stays connected on few heartbeats" {
+  var world = settled([90s, 5m, 30m, 24h], each(1, 3))
+  before = copy world.routers
+  world.run_for(24h)
+  for farm, router in world.routers {
+    expect router.dials == before[farm].dials
+    beats = 24h / (min(router.timeout, 1h) * 4 / 5) + 1
+    expect router.pings - before[farm].pings <= beats * world.robots.size / 4
+  }
+}
+
+test "farms with the same router, which all fail the same tests together, still settle" {
+  _ = settled(List.filled(12, 10m), 1)
+}
+
+test "a farm whose router is replaced adapts, whether it allows less or more" {
+  var world = settled([20m, 20m, 40m], each(1, 2))
+  world.routers["north/0"].timeout = 3m
+  world.run_for(12h)
+  world.expect_settled()
+
+  world.routers["north/0"].timeout = 45m
+  world.run_for(24h * 8)
+  world.expect_settled()
+}
+
+// Farms that time out together look like an outage, so each has to wait until it fails alone.
+test "a region adapts within days when its carrier cuts every farm's timeout at once" {
+  var world = settled(List.filled(6, 30m), each(1, 2))
+  for _, edit router in world.routers { router.timeout = 5m }
+  world.run_for(24h * 4)
+  world.expect_settled()
+}
+
+type Minutes = Int where 1 <= it <= 90
+data Gust { calm: Minutes, length_seconds: u8, spares_half: Bool }
+
+test "a storm of shared outages never shortens an interval" (gusts: List<Gust>, has_two: Bool) {
+  var world = World([10m, 20m, 40m, 2h], if has_two { 2 } else { 1 })
+  for gust in gusts.first_items(12) {
+    from = world.now + gust.calm * 1m
+    farms = world.routers.keys().first_items(if gust.spares_half { 2 } else { 4 })
+    world.outages.push(Outage { farms, from, until: from + (1 + Int(gust.length_seconds)) * 1s })
+    world.run_without_shortening(gust.calm)
+  }
+
+  world.run_without_shortening(180)
+}
+
+fn World.run_without_shortening(edit self, minutes: Int) {
+  for _ in 0..minutes {
+    before = @intervals()
+    @run_for(1m)
+    for number, interval in @intervals() { expect interval >= before[number] }
+  }
+}
+
+test "settled farms come through a day of repeated outages with the same intervals" {
+  var world = settled([10m, 20m, 40m, 2h], each(1, 2))
+  before = world.intervals()
+  (period, hit) = (each(3m, 7m, 31m), each(2, 4))
+  for _ in 0..24h / period {
+    farms = world.routers.keys().last_items(hit)
+    world.outages = world.outages.last_items(30)
+      + [Outage { farms, from: world.now + 1s, until: world.now + 10s }]
+    world.run_for(period)
+    expect world.intervals() == before
+  }
+}
