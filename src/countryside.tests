@@ -84,6 +84,11 @@ fn World.step(edit self, index: Size) {
   if @now >= robot.dials_at {
     robot.dials_at += cycle
     if not @is_cut(farm, @now) {
+      // A robot that can get through does so just when a technician would have been told.
+      if @fleet.locate(robot.name, @now - 1ms) is :away(reason, back_in) and reason is not :unseen {
+        expect back_in == 1ms
+      }
+
       robot.seat = @fleet.connect(edit tx, robot.name, @now)
       robot.heard = @now
       @routers[farm].dials += 1

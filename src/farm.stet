@@ -6,7 +6,7 @@ import ./policy { Policy }
 import ./roster { RobotName }
 import ./turns { Turn }
 
-pub data Absence { back_by: Moment }
+pub data Absence { loss: Loss, back_by: Moment }
 pub type Presence = unseen | linked(Link) | away(Absence)
 pub data Robot { turn: Turn, presence: Presence = :unseen }
 
@@ -45,6 +45,8 @@ pub fn Farm.live_link(self, robot: RobotName) -> Link {
   @link(robot) else panic("the caller has checked that the robot is connected")
 }
 
+pub fn Farm.has_interval(self) -> Bool { @pace.survived > 0s }
+
 pub fn Farm.is_testing(self, robot: RobotName) -> Bool {
   @test is some(test) and test.robot == robot
 }
@@ -52,7 +54,7 @@ pub fn Farm.is_testing(self, robot: RobotName) -> Bool {
 // Returns the longest that this robot may be left in silence now.
 pub fn Farm.allowed_silence(self, robot: RobotName) -> Duration {
   if @test is some(test) and test.robot == robot { return test.silence }
-  if @pace.survived == 0s { @policy.shortest } else { @pace.interval() }
+  if @has_interval() { @pace.interval() } else { @policy.shortest }
 }
 
 // Returns when the robot should be pinged, or given up on if a ping is out.
@@ -124,18 +126,16 @@ pub fn Farm.lose(edit self, robot: RobotName, ending: Ending, now: Moment) {
   }
 
   back_by = @robots[robot].turn.next_after(robot_notices)
-  @robots[robot].presence = :away(Absence { back_by })
-  @record_loss(robot, link, back_by, now)
+  silence = link.silence(now)
+  window = Window { from: link.heard, until: now }
+  absence = Absence { loss: Loss { window, is_overreach: 0s < @pace.survived < silence }, back_by }
+  @robots[robot].presence = :away(absence)
+  @learn_from(robot, absence, silence)
 }
 
-fn Farm.record_loss(edit self, robot: RobotName, link: Link, back_by: Moment, now: Moment) {
+fn Farm.learn_from(edit self, robot: RobotName, absence: Absence, silence: Duration) {
+  Absence { loss, back_by } = absence
   test = if @is_testing(robot) { @test.take() } else { none }
-  silence = link.silence(now)
-  loss = Loss {
-    window: Window { from: link.heard, until: now },
-    is_overreach: 0s < @pace.survived < silence,
-  }
-
   if silence <= @pace.trusted() {
     // A new recheck starts from nothing, so no earlier test has a say in it.
     if @pace.miss(loss.window, @policy) { (@test, @inquiry) = (none, none) }
@@ -167,8 +167,17 @@ pub fn Farm.accounted_until(self, now: Moment) -> Moment {
 }
 
 // Says what became of this farm at the time of another's loss.
-pub fn Farm.testify(self, loss: Loss) -> Testimony {
-  if @history.explains(loss) { return :vanished }
+pub fn Farm.testify(self, loss: Loss) -> Testimony { @testimony(@history.explains(loss)) }
+
+// The same, but a farm whose robots have come back no longer counts as vanished.
+pub fn Farm.testify_now(self, loss: Loss) -> Testimony {
+  @testimony(@robots.any((_, robot) => {
+    robot.presence is :away(absence) and absence.loss.explains(loss)
+  }))
+}
+
+fn Farm.testimony(self, has_vanished: Bool) -> Testimony {
+  if has_vanished { return :vanished }
   if @robots.any((_, robot) => robot.presence is :linked(_)) { :stayed } else { :absent }
 }
 

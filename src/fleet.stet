@@ -135,6 +135,38 @@ fn Fleet.receive_pong(edit self, edit tx: Tx, robot: RobotName, now: Moment) {
   if promised != before.promised { @tell(edit tx, robot, :quiet(promised)) }
 }
 
+// ## Technicians
+
+pub type AwayReason =
+  | unseen     // It hasn't connected since the relay started.
+  | arriving   // It's connected, but its farm has yet to survive a first silence.
+  | redialing  // It was lost, and its turn hasn't come yet.
+  | overdue    // It has missed its turn.
+  | outage     // Other farms that vanished with it are still away too.
+
+pub type Whereabouts = online(interval: Duration) | away(AwayReason, back_in: Duration)
+
+pub fn Fleet.has(self, robot: RobotName) -> Bool {
+  @farms.get(roster.farm_of(robot)) is some(farm) and farm.robots.has(robot)
+}
+
+pub fn Fleet.locate(self, robot: RobotName, now: Moment) -> Whereabouts {
+  farm = @farm(robot)
+  until_turn = farm.robots[robot].turn.next_after(now) - now
+  match farm.robots[robot].presence {
+    :unseen => :away(:unseen, until_turn)
+    :linked(_) if farm.has_interval() => :online(farm.pace.interval())
+    :linked(_) => :away(:arriving, max(farm.due(robot) - now, 0s))
+    :away(absence) => {
+      is_overdue = now >= absence.back_by
+      back_in = if is_overdue { until_turn } else { absence.back_by - now }
+      neighbors = @ask_neighbors(roster.farm_of(robot), other => other.testify_now(absence.loss))
+      if outage.is_shared(neighbors) { return :away(:outage, back_in) }
+      :away(if is_overdue { :overdue } else { :redialing }, back_in)
+    }
+  }
+}
+
 // ## Verdicts
 
 // A farm whose lost test can be judged, and the time up to which its region's losses are known.

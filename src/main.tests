@@ -153,3 +153,52 @@ test "a lost test is put down to an outage only if a neighbor vanished too" {
     expect since.was_logged("lost north/hill/a in a test of 2s: {verdict}")
   })
 }
+
+// ## Technicians
+
+fn status(robot: Str) -> Text { send("tess", "STATUS {robot}\n") }
+
+// Returns why the robot is away, and how far into a cycle it should be back, to the nearest second.
+fn expected_return(command: Str) -> (Text, Int) {
+  reply = write_bytes("tess", "{command}\n", 30s).bytes().utf8_lossy()
+  ["AWAY", reason, back_in] = reply.words().list() else panic("it isn't away")
+  (reason, (checkpoint().at + (back_in.to_int() else panic("no time")) + 500) % 120_000 / 1000)
+}
+
+test "a technician is told where a robot is, and when it should be back" {
+  with_relay(() => {
+    _ = sign_in("tess")
+    expect expected_return("STATUS north/vale/a") == ("unseen", 90)
+    _ = sign_in("vale-a")
+    expect status("north/vale/a").starts_with("AWAY arriving ")
+    _ = beat("vale-a")
+    expect status("north/vale/a") == "ONLINE 900\n"
+
+    close("vale-a")
+    wait(1s)
+    expect expected_return("STATUS north/vale/a") == ("redialing", 90)
+    wait(2m)
+    expect expected_return("STATUS north/vale/a") == ("overdue", 90)
+  })
+}
+
+test "a technician is told of an outage until the neighbors are back" {
+  with_relay(() => {
+    for robot in ["hill-a", "vale-a", "moor-a"] { _ = sign_in(robot) }
+    wait(30s)
+    _ = sign_in("tess")
+    expect expected_return("STATUS north/vale/a") == ("outage", 90)
+    expect expected_return("STATUS south/moor/a") == ("redialing", 60)
+
+    _ = send("again", "HELLO token-of-hill-a-0123456789\n")
+    expect expected_return("STATUS north/vale/a") == ("redialing", 90)
+  })
+}
+
+test "a technician can ask again after an unknown robot, but not after a bad command" {
+  with_relay(() => {
+    _ = sign_in("tess")
+    for name in ["north/hill/c", "west/hill/a", "theo"] { expect status(name) == "ERR unknown\n" }
+    expect write_bytes("tess", "PONG\n", 1s).is_closed()
+  })
+}

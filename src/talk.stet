@@ -7,6 +7,7 @@ import server/listener
 import ./robots
 import ./roster
 import ./steady { SteadyClock }
+import ./technicians
 
 const max_hello_size = 512
 
@@ -28,7 +29,7 @@ pub fn handle_connection(
   match auth_throttle.verify_token_text(connection.socket, token, tokens) {
     :valid(name) => match roster.caller_named(name) {
       :robot(robot) => robots.serve(edit connection, robot, clock)
-      :technician(_) => connection.send("OK\n")
+      :technician(_) => technicians.serve(edit connection, clock)
     }
     :invalid => connection.send("ERR denied\n")
     :try_later => connection.send("ERR later\n")
