@@ -4,6 +4,7 @@ import ./outage { History, Loss, Testimony, Verdict, Window }
 import ./pace { Jitter, Pace }
 import ./policy { Policy }
 import ./roster { RobotName }
+import ./session { SessionId }
 import ./turns { Turn }
 
 pub data Absence { loss: Loss, back_by: Moment }
@@ -25,8 +26,12 @@ pub type Farm {
   pub readonly pace: Pace = Pace(),
   pub readonly test: Test? = none,
   pub readonly inquiry: Inquiry? = none,
+  pub readonly sessions: Map<RobotName, SessionId> = Map(),
   history: History = History(),
 }
+  // No robot is tested while a technician is at work anywhere on the farm.
+  claim @test is none or @sessions.is_empty()
+
   // Only an answered ping can lengthen the interval.
   claim every method except [answer] { @pace.survived <= old @pace.survived }
 
@@ -85,7 +90,7 @@ pub fn Farm.ping(edit self, robot: RobotName, now: Moment) {
   // A silence is never taken to be longer than it was.
   claim @link(robot) is some(after)
     and after.ping is some(ping)
-    and ping.silence <= now - after.heard
+    and ping.silence <= if after.is_silent { now - after.heard } else { 0s }
 
   link = @live_link(robot)
   @robots[robot].presence =
@@ -110,16 +115,29 @@ fn Farm.begin_silence(edit self, robot: RobotName, id: LinkId, now: Moment) {
   // A test that's running is left to finish.
   claim if old @test is not none { @test == old @test }
 
-  if @test is none and @pace.next_test(@policy, @inquiry is not none, now) is some(silence) {
+  if @test is none
+      and @sessions.is_empty()
+      and @pace.next_test(@policy, @inquiry is not none, now) is some(silence) {
     @test = Test { robot, silence }
   }
 
-  promised = @allowed_silence(robot)
-  @robots[robot].presence = :linked(Link { id, answered: now, heard: now, promised })
+  @robots[robot].presence = :linked(Link {
+    id,
+    answered: now,
+    heard: now,
+    promised: @allowed_silence(robot),
+    is_silent: not @sessions.has(robot),
+  })
+}
+
+// Records input other than the answer to a ping.
+pub fn Farm.hear(edit self, robot: RobotName, now: Moment) {
+  @robots[robot].presence = :linked(Link { ..@live_link(robot), heard: now, is_silent: false })
 }
 
 pub fn Farm.lose(edit self, robot: RobotName, ending: Ending, now: Moment) {
   link = @live_link(robot)
+  @end_session(robot)
   robot_notices = match ending {
     :openly => now
     :silently => max(now, link.abandoned_at(@policy.grace))
@@ -149,6 +167,23 @@ fn Farm.learn_from(edit self, robot: RobotName, absence: Absence, silence: Durat
 
   @history.add(loss)
 }
+
+// ## Sessions
+
+// Calls off the farm's test, and makes this robot's ping due at once. So is the ping of a robot
+// that the test has kept silent for longer than the interval.
+pub fn Farm.begin_session(edit self, robot: RobotName, id: SessionId) {
+  require @has_interval(), not @sessions.has(robot)
+
+  claim @sessions.get(robot) == id
+
+  link = @live_link(robot)
+  @test = none
+  @sessions[robot] = id
+  @robots[robot].presence = :linked(Link { ..link, is_wanted: true })
+}
+
+pub fn Farm.end_session(edit self, robot: RobotName) { @sessions.swap_remove(robot) }
 
 // ## Verdicts
 

@@ -123,3 +123,27 @@ test "the same losses shorten the interval if they're the farm's alone, and not 
 
   expect farm.pace.interval() == interval
 }
+
+test "a session calls off the farm's test, and none starts until it's over" {
+  var farm = hill()
+  for _ in 0..4 { beat(edit farm, a) }
+  expect farm.due(a) == at(15) + 16s
+
+  farm.begin_session(each(a, b), SessionId(3))
+  expect farm.test is none and farm.due(a) <= at(15) + 7.2s
+  farm.ping(a, at(20))
+  farm.answer(a, at(20))
+  expect farm.test is none
+
+  for robot in [a, b] { farm.end_session(robot) }
+  beat(edit farm, a)
+  expect farm.test == Test { robot: a, silence: 16s }
+}
+
+test "a test that the robot talks through shows nothing" {
+  var farm = hill()
+  beat(edit farm, a)
+  farm.hear(a, at(2))
+  beat(edit farm, a)
+  expect farm.pace.survived == 1s
+}

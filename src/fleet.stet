@@ -8,9 +8,11 @@ import ./outage { Testimony }
 import ./pace { Jitter, Pace }
 import ./policy { Policy }
 import ./roster { RobotName }
+import ./session { Session, SessionId, Stage }
 import ./turns { Turn }
 
 const farm_changed = tasks.Notify.new()
+const session_changed = tasks.Notify.new()
 
 pub shared port Shared = SharedState<Fleet>
 
@@ -19,6 +21,7 @@ pub type Fleet {
   farms: Table<Text, Farm> = Table(),
   regions: Table<Text, List<Text>> = Table(),           // The names of each region's farms.
   outboxes: Table<RobotName, List<ToRobot>> = Table(),  // One for each robot that's connected.
+  sessions: Table<SessionId, Session> = Table(),        // Each is kept until its technician leaves.
   last_id: Int = 0,
 }
 
@@ -26,6 +29,7 @@ pub fn Fleet.visit_tables(edit self, edit visitor: Visitor) {
   @farms.visit(edit visitor)
   @regions.visit(edit visitor)
   @outboxes.visit(edit visitor)
+  @sessions.visit(edit visitor)
 }
 
 pub fn Fleet.new(policy: Policy, turns: Map<RobotName, Turn>) -> Fleet {
@@ -58,6 +62,11 @@ fn Fleet.ask_neighbors(self, name: Str, ask: fn(Farm) -> Testimony) -> List<Test
     .filter_map(other => if other == name { none } else { ask(@farms.at(other)) })
 }
 
+fn Fleet.new_id(edit self) -> Int {
+  @last_id += 1
+  @last_id
+}
+
 fn Fleet.tell(edit self, edit tx: Tx, robot: RobotName, take frame: ToRobot) {
   @outboxes.at_to_edit(robot).push(frame)
   tx.wake_all(news_for(robot))
@@ -76,8 +85,8 @@ fn Fleet.is_current(self, seat: Seat) -> Bool {
 }
 
 pub fn Fleet.connect(edit self, edit tx: Tx, robot: RobotName, now: Moment) -> Seat {
-  @last_id += 1
-  link = LinkId(@last_id)
+  @cut_session(edit tx, robot)
+  link = LinkId(@new_id())
   @farm_to_edit(edit tx, robot).connect(robot, link, now)
 
   turn = @farm(robot).robots[robot].turn
@@ -90,6 +99,7 @@ pub fn Fleet.connect(edit self, edit tx: Tx, robot: RobotName, now: Moment) -> S
 
 pub fn Fleet.disconnect(edit self, edit tx: Tx, seat: Seat, ending: Ending, now: Moment) {
   if not @is_current(seat) { return }
+  @cut_session(edit tx, seat.robot)
   @farm_to_edit(edit tx, seat.robot).lose(seat.robot, ending, now)
   @outboxes.remove(seat.robot)
 }
@@ -119,10 +129,23 @@ pub fn Fleet.has_news(self, seat: Seat, due: Moment) -> Bool {
     or @farm(seat.robot).due(seat.robot) < due
 }
 
+// Records that something has arrived, which may be only part of a frame.
+pub fn Fleet.hear(edit self, edit tx: Tx, seat: Seat, now: Moment) {
+  if @is_current(seat) { @farm_to_edit(edit tx, seat.robot).hear(seat.robot, now) }
+}
+
 pub fn Fleet.receive(edit self, edit tx: Tx, seat: Seat, frame: FromRobot, now: Moment) {
   if not @is_current(seat) { return }
+  @hear(edit tx, seat, now)
+
+  // A frame for any other session is dropped, since it may have crossed with that session's CLOSE.
+  robot = seat.robot
   match frame {
-    :pong => @receive_pong(edit tx, seat.robot, now)
+    :pong => @receive_pong(edit tx, robot, now)
+    :close(id) => if @is_open(robot, id) {
+      @session_to_edit(edit tx, id).stage = :closed
+      @farm_to_edit(edit tx, robot).end_session(robot)
+    }
   }
 }
 
@@ -133,6 +156,11 @@ fn Fleet.receive_pong(edit self, edit tx: Tx, robot: RobotName, now: Moment) {
 
   promised = @farm(robot).live_link(robot).promised
   if promised != before.promised { @tell(edit tx, robot, :quiet(promised)) }
+
+  if @farm(robot).sessions.get(robot) is some(id) and @stage(id) is :knocking {
+    @session_to_edit(edit tx, id).stage = :open
+    @tell(edit tx, robot, :open(id))
+  }
 }
 
 // ## Technicians
@@ -165,6 +193,50 @@ pub fn Fleet.locate(self, robot: RobotName, now: Moment) -> Whereabouts {
       :away(if is_overdue { :overdue } else { :redialing }, back_in)
     }
   }
+}
+
+// ## Sessions
+
+pub type Knock = knocking(SessionId) | busy | away(Whereabouts)
+
+pub fn session_news(id: SessionId) -> tasks.Notify { session_changed.derive(Int(id)) }
+
+pub fn Fleet.stage(self, id: SessionId) -> Stage { @sessions.at(id).stage }
+
+fn Fleet.session_to_edit(edit self, edit tx: Tx, id: SessionId) -> edit Session {
+  tx.wake_all(session_news(id))
+  @sessions.at_to_edit(id)
+}
+
+fn Fleet.is_open(self, robot: RobotName, id: SessionId) -> Bool {
+  @farm(robot).sessions.get(robot) == id and @stage(id) is :open
+}
+
+// A silent link may be dead, so a session begins with a ping.
+pub fn Fleet.knock(edit self, edit tx: Tx, robot: RobotName, now: Moment) -> Knock {
+  whereabouts = @locate(robot, now)
+  if whereabouts is not :online(_) { return :away(whereabouts) }
+  if @farm(robot).sessions.has(robot) { return :busy }
+
+  id = SessionId(@new_id())
+  @sessions.put(id, Session(robot))
+  @farm_to_edit(edit tx, robot).begin_session(robot, id)
+  :knocking(id)
+}
+
+// Tells the robot's technician, if it has one, that its link is ending.
+fn Fleet.cut_session(edit self, edit tx: Tx, robot: RobotName) {
+  id = @farm(robot).sessions.get(robot) else return
+  edit session = @session_to_edit(edit tx, id)
+  session.stage = if session.stage is :knocking { :unanswered } else { :cut_off }
+}
+
+// Forgets a session whose technician is done. It's safe to repeat.
+pub fn Fleet.leave(edit self, edit tx: Tx, id: SessionId) {
+  robot = @sessions.get(id)?.robot else return
+  if @stage(id) is :open { @tell(edit tx, robot, :close(id)) }
+  if @stage(id) is :open | :knocking { @farm_to_edit(edit tx, robot).end_session(robot) }
+  @sessions.remove(id)
 }
 
 // ## Verdicts

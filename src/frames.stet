@@ -1,12 +1,16 @@
 // What the relay and a robot say to each other. README.md describes each frame.
+import ./session { SessionId }
+
 const max_header_size = 64
 
 pub type ToRobot =
   | welcome(grace: Duration, cycle: Duration, until_turn: Duration)
   | quiet(Duration)
   | ping(until_turn: Duration)
+  | open(SessionId)
+  | close(SessionId)
 
-pub type FromRobot = pong
+pub type FromRobot = pong | close(SessionId)
 
 // The robot sent something that the protocol doesn't allow.
 pub data Violation {}
@@ -20,6 +24,8 @@ pub fn encode(frame: ToRobot) -> List<u8> {
       concat(["WELCOME {milliseconds(grace)} {milliseconds(cycle)} {milliseconds(until_turn)}\n"])
     :quiet(silence) => concat(["QUIET {milliseconds(silence)}\n"])
     :ping(until_turn) => concat(["PING {milliseconds(until_turn)}\n"])
+    :open(id) => concat(["OPEN {id}\n"])
+    :close(id) => concat(["CLOSE {id}\n"])
   }
 }
 
@@ -35,6 +41,9 @@ pub fn decode(input: [u8]) -> (FromRobot, Size)? {
   header = input[..end].utf8() else fail Violation {}
   match header.words().list() {
     ["PONG"] => (:pong, end + 1)
+    ["CLOSE", id] => (:close(parse_id(id)), end + 1)
     else => fail Violation {}
   }
 }
+
+fn parse_id(word: Str) -> SessionId { SessionId(word.parse_digits(10) else fail Violation {}) }

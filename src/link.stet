@@ -6,9 +6,11 @@ pub data Ping { sent: Moment, silence: Duration }
 
 pub data Link {
   id: LinkId,
-  answered: Moment,    // When the robot signed in, or last answered a ping.
-  heard: Moment,       // When anything last arrived.
-  promised: Duration,  // The robot has been told to expect a ping this long after `answered`.
+  answered: Moment,         // When the robot signed in, or last answered a ping.
+  heard: Moment,            // When anything last arrived.
+  promised: Duration,       // The robot has been told to expect a ping this long after `answered`.
+  is_silent: Bool,          // Nothing has crossed the link since `answered`, or is about to.
+  is_wanted: Bool = false,  // A technician is waiting to see whether it's alive.
   ping: Ping? = none,
 }
 
@@ -16,6 +18,7 @@ pub data Link {
 pub fn Link.due(self, allowed: Duration, grace: Duration) -> Moment {
   match @ping {
     some(ping) => max(ping.sent, @heard) + grace
+    none if @is_wanted => @answered
     none => @answered + min(@promised, allowed)
   }
 }
@@ -25,7 +28,7 @@ pub fn Link.due(self, allowed: Duration, grace: Duration) -> Moment {
 pub fn Link.silence(self, now: Moment) -> Duration {
   match @ping {
     some(ping) => ping.silence
-    none => min(now - @heard, @promised)
+    none => if @is_silent { min(now - @heard, @promised) } else { 0s }
   }
 }
 

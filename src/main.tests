@@ -1,4 +1,5 @@
 // These tests run the real main on a simulated network, disk and clock.
+import tasks
 import server/scenarios { checkpoint, close, run_command, send_sigterm, wait, write_bytes }
 
 with scenarios
@@ -200,5 +201,97 @@ test "a technician can ask again after an unknown robot, but not after a bad com
     _ = sign_in("tess")
     for name in ["north/hill/c", "west/hill/a", "theo"] { expect status(name) == "ERR unknown\n" }
     expect write_bytes("tess", "PONG\n", 1s).is_closed()
+  })
+}
+
+// ## Sessions
+
+// Signs the robot in, and lets it survive silences of up to 8 seconds.
+fn bring_online(robot: Str) {
+  _ = sign_in(robot)
+  for _ in 0..4 { _ = beat(robot) }
+}
+
+// Connects a technician who has signed in, and returns the session's number.
+fn open_session(technician: Str, robot: Str) -> Text {
+  expect send(technician, "CONNECT north/{robot.replace("-", "/")}\n") == ""
+  expect hear(robot, 100ms).starts_with("PING ")
+  id = send(robot, "PONG\n").cut_text("OPEN ").1 else panic("no session was opened")
+  expect hear(technician, 100ms) == "CONNECTED\n"
+  id.trim()
+}
+
+test "a session opens once the robot answers, and either end can close it" {
+  with_relay(() => {
+    bring_online("hill-a")
+    _ = tasks.map(["tess", "theo"], sign_in)
+    first = open_session("tess", "hill-a")
+    expect send("theo", "CONNECT north/hill/a\n") == "BUSY\n"
+    close("tess")
+    expect hear("hill-a", 1s) == "CLOSE {first}\n"
+
+    second = open_session("theo", "hill-a")
+    _ = send("hill-a", "CLOSE {second}\n")
+    expect hear("theo", 1s) == "(closed)"
+  })
+}
+
+test "a technician who finds the tunnel dead is told when the robot should be back" {
+  with_relay(() => {
+    bring_online("vale-a")
+    _ = sign_in("tess")
+    expect expected_return("CONNECT north/vale/a") == ("redialing", 90)
+    expect expected_return("CONNECT north/hill/b") == ("unseen", 30)
+  })
+}
+
+test "a robot that's lost in a session ends it, and is free for the next" {
+  with_relay(() => {
+    bring_online("hill-a")
+    _ = tasks.map(["tess", "theo"], sign_in)
+    _ = open_session("tess", "hill-a")
+    expect hear("tess", 1m) == "(closed)"
+
+    close("hill-a")
+    _ = sign_in("hill-a")
+    _ = open_session("theo", "hill-a")
+  })
+}
+
+test "no robot on the farm is tested during a session" {
+  with_relay(() => {
+    _ = sign_in("tess")
+    bring_online("hill-a")
+    expect sign_in("hill-b").ends_with("QUIET 7200\n")
+    _ = open_session("tess", "hill-b")
+
+    // The test of 16 seconds that hill-a had begun is cut short.
+    expect hear("hill-a", 7s).starts_with("PING ")
+    expect send("hill-a", "PONG\n") == "QUIET 7200\n"
+    expect beat("hill-b") == ""
+
+    close("tess")
+    expect beat("hill-a") == "QUIET 16000\n"
+  })
+}
+
+test "of two technicians who want a robot at once, one gets it" {
+  with_relay(() => {
+    bring_online("hill-a")
+    _ = tasks.map(["tess", "theo"], sign_in)
+    (replies, _) = simulate(
+      only: [],
+      () => tasks.all(
+        () => tasks.map(
+          ["tess", "theo"],
+          who => write_bytes(who, "CONNECT north/hill/a\n", 5s).bytes().utf8_lossy(),
+        ),
+        () => {
+          wait(1s)
+          beat("hill-a")
+        },
+      ),
+    )
+    expect replies.sorted() == ["BUSY\n", "CONNECTED\n"]
   })
 }

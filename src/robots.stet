@@ -65,4 +65,8 @@ fn receive_frames(edit connection: listener.Connection, seat: Seat, clock: Stead
     connection.skip(size)
     shared_state.change(Shared, (state, tx) => state.receive(edit tx, seat, frame, clock.now()))
   }
+
+  if connection.buffered_size() > 0 {
+    shared_state.change(Shared, (state, tx) => state.hear(edit tx, seat, clock.now()))
+  }
 }

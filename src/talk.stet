@@ -29,7 +29,7 @@ pub fn handle_connection(
   match auth_throttle.verify_token_text(connection.socket, token, tokens) {
     :valid(name) => match roster.caller_named(name) {
       :robot(robot) => robots.serve(edit connection, robot, clock)
-      :technician(_) => technicians.serve(edit connection, clock)
+      :technician(who) => technicians.serve(edit connection, who, clock)
     }
     :invalid => connection.send("ERR denied\n")
     :try_later => connection.send("ERR later\n")

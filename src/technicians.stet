@@ -4,24 +4,52 @@ import server/listener
 import ./fleet { Shared, Whereabouts }
 import ./frames { milliseconds }
 import ./roster { RobotName }
+import ./session { SessionId }
 import ./steady { SteadyClock }
 
 const max_line_size = 256
 
-pub fn serve(edit connection: listener.Connection, clock: SteadyClock) {
+type Verb = status | connect
+
+// However the connection ends, even in a panic, the robot is free again.
+unique type Visit { id: SessionId } cleanup leave(id)
+
+fn leave(id: SessionId) {
+  shared_state.change(Shared, (state, tx) => state.leave(edit tx, id))
+}
+
+pub fn serve(edit connection: listener.Connection, technician: Str, clock: SteadyClock) {
   connection.idle_timeout = 10m
   connection.send("OK\n")
   loop {
     connection.mark_idle()
     line = connection.read_line(max_line_size).utf8_lossy()
-    ["STATUS", name] = line.words().list() else return connection.send("ERR bad\n")
+    (verb, name) = parse(line) else return connection.send("ERR bad\n")
     robot = known_robot(name) else {
       connection.send("ERR unknown\n")
       continue
     }
 
-    connection.send(describe(shared_state.read(Shared, state => state.locate(robot, clock.now()))))
+    match verb {
+      :status => connection.send(describe(locate(robot, clock)))
+      :connect => if knock(edit connection, robot, clock) is some(visit) {
+        Log.line("connected {technician} to {robot}")
+        return relay(edit connection, visit.id)
+      }
+    }
   }
+}
+
+fn parse(line: Str) -> (Verb, Str)? {
+  match line.words().list() {
+    ["STATUS", name] => (:status, name)
+    ["CONNECT", name] => (:connect, name)
+    else => none
+  }
+}
+
+fn locate(robot: RobotName, clock: SteadyClock) -> Whereabouts {
+  shared_state.read(Shared, state => state.locate(robot, clock.now()))
 }
 
 fn known_robot(name: Str) -> RobotName? {
@@ -34,4 +62,42 @@ fn describe(whereabouts: Whereabouts) -> Text {
     :online(interval) => "ONLINE {milliseconds(interval)}\n"
     :away(reason, back_in) => "AWAY {reason.name} {milliseconds(back_in)}\n"
   }
+}
+
+// Answers a CONNECT, and returns the session if it has opened.
+fn knock(edit connection: listener.Connection, robot: RobotName, clock: SteadyClock) -> Visit? {
+  match shared_state.change(Shared, (state, tx) => state.knock(edit tx, robot, clock.now())) {
+    :busy => connection.send("BUSY\n")
+    :away(whereabouts) => connection.send(describe(whereabouts))
+    :knocking(id) => {
+      visit = Visit { id }
+      connection.flush()
+      if not fleet.session_news(id).wait_until(forever, () => stage(id) is not :knocking) {
+        fail listener.EndReason.draining
+      }
+
+      if stage(id) is not :unanswered {
+        connection.send("CONNECTED\n")
+        return visit
+      }
+
+      // If the robot is online, it has just dialed again, and the technician can ask at once.
+      whereabouts = locate(robot, clock)
+      connection.send(
+        describe(if whereabouts is :online(_) { :away(:arriving, 0s) } else { whereabouts })
+      )
+    }
+  }
+
+  none
+}
+
+fn stage(id: SessionId) -> session.Stage { shared_state.read(Shared, state => state.stage(id)) }
+
+fn relay(edit connection: listener.Connection, id: SessionId) {
+  connection.mark_idle()
+  _ = connection.wait_for_input_or(fleet.session_news(id), forever, () => stage(id) is not :open)
+
+  // A reset tells the technician that the robot hadn't finished.
+  if stage(id) is :cut_off { fail listener.EndReason.aborted }
 }
