@@ -108,7 +108,7 @@ fn World.step(edit self, index: Size) {
       robot.heard = @now
       match frame {
         :welcome(grace, _, until_turn) => (robot.grace, robot.dials_at) = (grace, @now + until_turn)
-        :open(_) | :close(_) => panic("there are no technicians here")
+        :open(_) | :data(_, _) | :ack(_, _) | :close(_) => panic("there are no technicians here")
         :quiet(quiet) => robot.quiet = quiet
         :ping(until_turn) => {
           expect silence <= robot.quiet

@@ -142,6 +142,12 @@ pub fn Fleet.receive(edit self, edit tx: Tx, seat: Seat, frame: FromRobot, now: 
   robot = seat.robot
   match frame {
     :pong => @receive_pong(edit tx, robot, now)
+    :data(id, bytes) => if @is_open(robot, id) {
+      if not @session_to_edit(edit tx, id).add_from_robot(bytes) { fail Violation {} }
+    }
+    :ack(id, size) => if @is_open(robot, id) {
+      if not @session_to_edit(edit tx, id).acknowledge(size) { fail Violation {} }
+    }
     :close(id) => if @is_open(robot, id) {
       @session_to_edit(edit tx, id).stage = :closed
       @farm_to_edit(edit tx, robot).end_session(robot)
@@ -222,6 +228,29 @@ pub fn Fleet.knock(edit self, edit tx: Tx, robot: RobotName, now: Moment) -> Kno
   @sessions.put(id, Session(robot))
   @farm_to_edit(edit tx, robot).begin_session(robot, id)
   :knocking(id)
+}
+
+// What to send to a technician now, and how much may be read from them.
+pub data Delivery { bytes: List<u8>, stage: Stage, room: Int }
+
+pub fn Fleet.collect(edit self, edit tx: Tx, id: SessionId) -> Delivery {
+  bytes = @sessions.at_to_edit(id).take_from_robot()
+  Session { robot, stage, room, .. } = @sessions.at(id)
+  if stage is :open and not bytes.is_empty() { @tell(edit tx, robot, :ack(id, bytes.size)) }
+  Delivery { bytes, stage, room }
+}
+
+// Returns whether there's more to collect than the last time, when there was this much room.
+pub fn Fleet.has_delivery(self, id: SessionId, room: Int) -> Bool {
+  session = @sessions.at(id)
+  session.stage is not :open or not session.from_robot.is_empty() or session.room != room
+}
+
+// Passes on a technician's bytes, unless the session has just ended.
+pub fn Fleet.forward(edit self, edit tx: Tx, id: SessionId, bytes: [u8]) {
+  if @stage(id) is not :open { return }
+  @sessions.at_to_edit(id).use_room(bytes.size)
+  @tell(edit tx, @sessions.at(id).robot, :data(id, bytes))
 }
 
 // Tells the robot's technician, if it has one, that its link is ending.

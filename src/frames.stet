@@ -2,15 +2,20 @@
 import ./session { SessionId }
 
 const max_header_size = 64
+pub const max_data_size = 16 << 10
+
+type DataSize = Int where 1 <= it <= max_data_size
 
 pub type ToRobot =
   | welcome(grace: Duration, cycle: Duration, until_turn: Duration)
   | quiet(Duration)
   | ping(until_turn: Duration)
   | open(SessionId)
+  | data(SessionId, List<u8>)
+  | ack(SessionId, Size)
   | close(SessionId)
 
-pub type FromRobot = pong | close(SessionId)
+pub type FromRobot = pong | data(SessionId, List<u8>) | ack(SessionId, Size) | close(SessionId)
 
 // The robot sent something that the protocol doesn't allow.
 pub data Violation {}
@@ -25,6 +30,8 @@ pub fn encode(frame: ToRobot) -> List<u8> {
     :quiet(silence) => concat(["QUIET {milliseconds(silence)}\n"])
     :ping(until_turn) => concat(["PING {milliseconds(until_turn)}\n"])
     :open(id) => concat(["OPEN {id}\n"])
+    :data(id, bytes) => concat(["DATA {id} {bytes.size}\n", bytes])
+    :ack(id, size) => concat(["ACK {id} {size}\n"])
     :close(id) => concat(["CLOSE {id}\n"])
   }
 }
@@ -41,9 +48,20 @@ pub fn decode(input: [u8]) -> (FromRobot, Size)? {
   header = input[..end].utf8() else fail Violation {}
   match header.words().list() {
     ["PONG"] => (:pong, end + 1)
+    ["DATA", number, size] => {
+      id = parse_id(number)
+      frame_size = end + 1 + (DataSize.of(parse_size(size)) else fail Violation {})
+      bytes = try input.slice(end + 1, frame_size)
+      (:data(id, bytes), frame_size)
+    }
+    ["ACK", id, size] => (:ack(parse_id(id), parse_size(size)), end + 1)
     ["CLOSE", id] => (:close(parse_id(id)), end + 1)
     else => fail Violation {}
   }
 }
 
 fn parse_id(word: Str) -> SessionId { SessionId(word.parse_digits(10) else fail Violation {}) }
+
+fn parse_size(word: Str) -> Size {
+  Size.of(word.parse_digits(10) else fail Violation {}) else fail Violation {}
+}

@@ -1,6 +1,8 @@
 // These tests run the real main on a simulated network, disk and clock.
 import tasks
-import server/scenarios { checkpoint, close, run_command, send_sigterm, wait, write_bytes }
+import server/scenarios {
+  becomes_true, checkpoint, close, run_command, send_sigterm, wait, write_bytes,
+}
 
 with scenarios
 
@@ -293,5 +295,88 @@ test "of two technicians who want a robot at once, one gets it" {
       ),
     )
     expect replies.sorted() == ["BUSY\n", "CONNECTED\n"]
+  })
+}
+
+// ## Data
+
+fn with_session(scene: fn(Text)) {
+  with_relay(() => {
+    bring_online("hill-a")
+    _ = tasks.map(["tess", "theo"], sign_in)
+    scene(open_session("tess", "hill-a"))
+  })
+}
+
+fn full_frame(id: Str) -> Text { "DATA {id} 16384\n" + "x".repeat(16384) }
+
+test "bytes pass both ways, however they're split and whatever they look like" {
+  with_session(id => {
+    _ = send("tess", "PING 1\n")
+    expect hear("hill-a", 1s) == "DATA {id} 7\nPING 1\n"
+
+    expect send("hill-a", "DATA {id} 5\nPO") == ""
+    expect send("hill-a", "NG\n") == "ACK {id} 5\n"
+    _ = send("hill-a", "DATA {id} 3\nbyeCLOSE {id}\n")
+    expect hear("tess", 1s) == "PONG\nbye(closed)"
+  })
+}
+
+test "nothing reaches a technician from another robot, or from an earlier session" {
+  with_session(first => {
+    _ = sign_in("vale-a")
+    _ = send("vale-a", "DATA {first} 4\nevilCLOSE {first}\n")
+    expect hear("tess", 100ms) == ""
+
+    close("tess")
+    expect hear("hill-a", 1s) == "CLOSE {first}\n"
+    second = open_session("theo", "hill-a")
+    _ = send("hill-a", "DATA {first} 3\noldCLOSE {first}\nDATA {second} 3\nnew")
+    expect hear("theo", 1s) == "new"
+  })
+}
+
+test "a robot is sent one window at a time, and all that a technician sent before leaving" {
+  with_session(id => {
+    _ = send("tess", "x".repeat(70_000))
+    close("tess")
+    expect hear("hill-a", 1s).count("x") == 65_536
+    rest = send("hill-a", "ACK {id} 65536\n")
+    expect rest.count("x") == 70_000 - 65_536
+    expect rest.ends_with("CLOSE {id}\n")
+  })
+}
+
+test "a robot that never makes room is freed soon after its technician leaves" {
+  with_session(id => {
+    _ = send("tess", "x".repeat(70_000))
+    close("tess")
+    expect becomes_true(90s, () => {
+      heard = hear("hill-a", 1s)
+      if heard.contains("PING") { _ = send("hill-a", "PONG\n") }
+      heard.contains("CLOSE {id}")
+    })
+  })
+}
+
+test "a technician who stops reading doesn't hold up the robot's heartbeats" {
+  with_session(id => {
+    var room = 65_536
+    while room > 0 {
+      room -= 16_384
+      room += 16_384 * send("hill-a", full_frame(id)).count("ACK")
+    }
+
+    expect beat("hill-a") == ""
+    expect send("theo", "STATUS north/hill/a\n") == "ONLINE 7200\n"
+    expect send("hill-a", "DATA {id} 1\nx") == "ERR bad\n"
+  })
+}
+
+test "a robot can't acknowledge more than it was sent" {
+  with_session(id => {
+    _ = send("tess", "abc")
+    expect send("hill-a", "ACK {id} 4\n").ends_with("ERR bad\n")
+    expect hear("tess", 1s) == "(closed)"
   })
 }

@@ -1,13 +1,16 @@
 // Serves a technician's connection, once they have signed in.
 import shared_state
 import server/listener
-import ./fleet { Shared, Whereabouts }
+import ./fleet { Delivery, Shared, Whereabouts }
 import ./frames { milliseconds }
 import ./roster { RobotName }
 import ./session { SessionId }
 import ./steady { SteadyClock }
 
 const max_line_size = 256
+
+// How long a robot has to make room for the last bytes of a technician who has hung up.
+const linger = 1m
 
 type Verb = status | connect
 
@@ -34,7 +37,8 @@ pub fn serve(edit connection: listener.Connection, technician: Str, clock: Stead
       :status => connection.send(describe(locate(robot, clock)))
       :connect => if knock(edit connection, robot, clock) is some(visit) {
         Log.line("connected {technician} to {robot}")
-        return relay(edit connection, visit.id)
+        relay(edit connection, visit.id) catch :draining { fail listener.EndReason.aborted }
+        return
       }
     }
   }
@@ -94,10 +98,34 @@ fn knock(edit connection: listener.Connection, robot: RobotName, clock: SteadyCl
 
 fn stage(id: SessionId) -> session.Stage { shared_state.read(Shared, state => state.stage(id)) }
 
+// Carries bytes both ways until either end is done.
 fn relay(edit connection: listener.Connection, id: SessionId) {
-  connection.mark_idle()
-  _ = connection.wait_for_input_or(fleet.session_news(id), forever, () => stage(id) is not :open)
+  var patience = forever
+  loop {
+    Delivery { bytes, stage, room } =
+      shared_state.change(Shared, (state, tx) => state.collect(edit tx, id))
+    connection.send(bytes)
+    connection.flush()
+    if stage is :closed { return }
 
-  // A reset tells the technician that the robot hadn't finished.
-  if stage(id) is :cut_off { fail listener.EndReason.aborted }
+    // The reset shows that it's unfinished.
+    if stage is :cut_off { fail listener.EndReason.aborted }
+
+    connection.mark_idle()
+    news = fleet.session_news(id)
+    if room == 0 {
+      match connection.wait_for(news, patience, () => has_delivery(id, room)) {
+        :condition_met => {}
+        :peer_closed => patience = linger
+        :timed_out => fail listener.EndReason.closed
+      }
+    } else if connection.wait_for_input_or(news, forever, () => has_delivery(id, room)) is :input {
+      input = connection.read_some(min(room, frames.max_data_size))
+      shared_state.change(Shared, (state, tx) => state.forward(edit tx, id, input))
+    }
+  }
+}
+
+fn has_delivery(id: SessionId, room: Int) -> Bool {
+  shared_state.read(Shared, state => state.has_delivery(id, room))
 }
