@@ -1,7 +1,7 @@
 // The robots behind one router. Nothing here waits, and each method is given the time.
 import ./link { Link, LinkId, Ping }
 import ./outage { History, Loss, Testimony, Verdict, Window }
-import ./pace { Jitter, Pace }
+import ./pace { Jitter, Lesson, Pace }
 import ./policy { Policy }
 import ./roster { RobotName }
 import ./session { SessionId }
@@ -23,7 +23,7 @@ pub data Inquiry { test: Test, loss: Loss, back_by: Moment, came_back_on_time: B
 pub type Farm {
   policy: Policy,
   pub readonly robots: Map<RobotName, Robot>,
-  pub readonly pace: Pace = Pace(),
+  pub readonly pace: Pace,
   pub readonly test: Test? = none,
   pub readonly inquiry: Inquiry? = none,
   pub readonly sessions: Map<RobotName, SessionId> = Map(),
@@ -38,8 +38,12 @@ pub type Farm {
   // No loss shortens it by itself. That takes a verdict.
   claim every method except [conclude] { @pace.interval() >= old @pace.interval() }
 
-pub fn Farm.new(policy: Policy, turns: [(RobotName, Turn)]) -> Farm {
-  Farm { policy, robots: Map.of(turns, ((name, turn)) => (name, Robot { turn })) }
+pub fn Farm.new(policy: Policy, turns: [(RobotName, Turn)], lesson: Lesson) -> Farm {
+  Farm {
+    policy,
+    pace: Pace(lesson, policy),
+    robots: Map.of(turns, ((name, turn)) => (name, Robot { turn })),
+  }
 }
 
 pub fn Farm.link(self, robot: RobotName) -> Link? {

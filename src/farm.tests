@@ -6,7 +6,7 @@ fn at(seconds: Int) -> Moment { Moment.from_seconds(seconds) }
 // Both robots connect at time 0. Their turns come at 10 and 40 seconds past each minute.
 fn hill() -> Farm {
   turns = [(a, Turn { offset: 10s, cycle: 1m }), (b, Turn { offset: 40s, cycle: 1m })]
-  var farm = Farm(Policy {}, turns)
+  var farm = Farm(Policy {}, turns, Lesson {})
   farm.connect(a, LinkId(1), at(0))
   farm.connect(b, LinkId(2), at(0))
   farm

@@ -5,7 +5,7 @@ import ./farm { Ending, Farm, Inquiry }
 import ./frames { FromRobot, ToRobot, Violation }
 import ./link { LinkId }
 import ./outage { Testimony }
-import ./pace { Jitter, Pace }
+import ./pace { Jitter, Lesson, Pace }
 import ./policy { Policy }
 import ./roster { RobotName }
 import ./session { Session, SessionId, Stage }
@@ -32,10 +32,11 @@ pub fn Fleet.visit_tables(edit self, edit visitor: Visitor) {
   @sessions.visit(edit visitor)
 }
 
-pub fn Fleet.new(policy: Policy, turns: Map<RobotName, Turn>) -> Fleet {
+pub fn Fleet.new(policy: Policy, turns: Map<RobotName, Turn>, lessons: Map<Text, Lesson>) -> Fleet {
   var fleet = Fleet { policy }
   for name, robots in turns.keys().group_by(robot => roster.farm_of(robot)) {
-    fleet.farms.put(name, Farm(policy, robots.map(robot => (robot, turns[robot]))))
+    lesson = lessons.get(name) else Lesson {}
+    fleet.farms.put(name, Farm(policy, robots.map(robot => (robot, turns[robot])), lesson))
     fleet.regions.get_or_insert(roster.region_of(name), []).push(name)
   }
 
@@ -43,6 +44,13 @@ pub fn Fleet.new(policy: Policy, turns: Map<RobotName, Turn>) -> Fleet {
 }
 
 pub fn Fleet.pace(self, farm: Str) -> Pace { @farms.at(farm).pace }
+
+// Returns each farm's lesson, if it isn't the one in `saved`.
+pub fn Fleet.new_lessons(self, saved: Map<Text, Lesson>) -> List<(Text, Lesson)> {
+  @farms
+    .keys_where((name, farm) => farm.pace.lesson() != (saved.get(name) else Lesson {}))
+    .map(name => (name, @pace(name).lesson()))
+}
 
 fn Fleet.farm(self, robot: RobotName) -> read Farm { @farms.at(roster.farm_of(robot)) }
 

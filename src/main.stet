@@ -1,4 +1,4 @@
-// relay --listen HOST:PORT --tokens FILE
+// relay --listen HOST:PORT --tokens FILE [--data DIR]
 //
 // A reverse tunnel server for milking robots. README.md describes its protocol.
 import cli
@@ -8,9 +8,11 @@ import system
 import tasks
 import server/config
 import server/listener
+import server/saved_state
 import ./fleet { Fleet, Shared }
 import ./policy { Grace, Policy, Silence }
 import ./roster
+import ./saved { database }
 import ./steady { SteadyClock }
 import ./talk
 import ./turns
@@ -20,21 +22,29 @@ import ./upkeep
 data Options is cli.Cli {
   listen: net.Address,      // where robots and technicians connect
   tokens: cli.File,         // lines of NAME ROLE TOKEN, for robots (1) and technicians (2)
+  data: cli.File?,          // the folder for what the farms have learned (data by default)
   shortest: Silence = 1s,   // the silence that a farm starts from
   longest: Silence = 1h,    // the longest silence to test
   grace: Grace = 20s,       // how late a ping or its answer may be
   cycle: turns.Cycle = 2m,  // how often each robot's turn to dial back comes
 } where shortest <= longest, "--shortest is above --longest"
 
-// The exit code is 2 for a bad option, and 1 for any other failure.
+// The exit code is 2 for a bad option, 3 if the data is in use, 4 if it's damaged, and 1 for any
+// other failure.
 fn main() {
   system.private_file_modes()  // so that this machine's other users can't read what it saves
   options = cli.read<Options>("relay")
   tokens = config.tokens_from_file(options.tokens.path())
   policy = Policy { shortest: options.shortest, longest: options.longest, grace: options.grace }
-  start = Fleet(policy, turns.assign(roster.robots_in(tokens), options.cycle))
-  with Shared = shared_state.new(start, Fleet.visit_tables) {
-    serve(options.listen, tokens, policy)
+  schedule = turns.assign(roster.robots_in(tokens), options.cycle)
+  data: Path = options.data?.path() else "data"
+  with saved_state.Store = database.open_in(data, saved_state.Options {}) {
+    with Shared = shared_state.new(Fleet(policy, schedule, saved.load()), Fleet.visit_tables) {
+      database.upkeep().run(() => {
+        serve(options.listen, tokens, policy)
+        upkeep.save_lessons()
+      })
+    }
   }
 }
 

@@ -1,7 +1,8 @@
 // These tests run the real main on a simulated network, disk and clock.
 import tasks
 import server/scenarios {
-  becomes_true, checkpoint, close, run_command, send_sigterm, wait, write_bytes,
+  becomes_true, checkpoint, close, power_loss, run_command, send_sigterm, set_disk_fault, start,
+  wait, write_bytes,
 }
 
 with scenarios
@@ -378,5 +379,52 @@ test "a robot can't acknowledge more than it was sent" {
     _ = send("tess", "abc")
     expect send("hill-a", "ACK {id} 4\n").ends_with("ERR bad\n")
     expect hear("tess", 1s) == "(closed)"
+  })
+}
+
+// ## Restarts
+
+// Restarts the relay, and returns the interval that hill-b is told while hill-a is under test.
+fn interval_after_restart() -> Text {
+  start([])
+  _ = send("a", "HELLO token-of-hill-a-0123456789\n")
+  send("b", "HELLO token-of-hill-b-0123456789\n").cut_text("QUIET ").1 else panic("no interval")
+}
+
+test "what a farm has learned outlasts a shutdown, or a power cut a little later" {
+  with_relay(() => {
+    bring_online("hill-a")
+    if each(true, false) {
+      send_sigterm()
+    } else {
+      wait(20s)
+      power_loss()
+    }
+
+    expect interval_after_restart() == "7200\n"
+  })
+}
+
+test "heartbeats go on while the disk is full, and the lesson is saved later" {
+  with_relay(() => {
+    set_disk_fault(:full)
+    bring_online("hill-a")
+    expect beat("hill-a") == "QUIET 20000\n"
+    expect beat("hill-a") == "QUIET 18000\n"
+    wait(10s)
+    set_disk_fault(:ok)
+    wait(20s)
+    power_loss()
+    expect interval_after_restart() == "18000\n"
+  })
+}
+
+test "whatever fails during a save, a farm restarts with an interval that it had" {
+  with_relay(() => {
+    bring_online("hill-a")
+    expect beat("hill-a") == "QUIET 20000\n"  // The save at 20 seconds had a silence of 8.
+    simulate(() => wait(15s))
+    power_loss()
+    expect interval_after_restart() is "7200\n" | "14400\n"
   })
 }

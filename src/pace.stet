@@ -16,6 +16,10 @@ const max_setbacks = 6
 // A silence that the router is known not to tolerate.
 pub data Ceiling { silence: Duration, found: Moment }
 
+// The part of a pace that's saved.
+pub data Lesson { survived: Duration = 0s, ceiling: Ceiling? = none }
+  where survived >= 0s, if ceiling is some(known) { known.silence > survived }
+
 // A random share of a wait, in thousandths.
 pub type Jitter = Int where 0 <= it < 1000
 
@@ -38,7 +42,14 @@ pub type Pace {
   claim if @ceiling is some(ceiling) { ceiling.silence > @survived }
   claim if @recheck is some(climbed) { 0s < climbed <= @survived }
 
-pub fn Pace.new() -> Pace { Pace {} }
+// The operator may have lowered the longest silence since the lesson was learned.
+pub fn Pace.new(lesson: Lesson, policy: Policy) -> Pace {
+  claim result.survived == min(lesson.survived, policy.longest)
+
+  Pace { survived: min(lesson.survived, policy.longest), ceiling: lesson.ceiling }
+}
+
+pub fn Pace.lesson(self) -> Lesson { Lesson { survived: @survived, ceiling: @ceiling } }
 
 // Returns the working interval, which is zero until the farm has survived a silence.
 pub fn Pace.interval(self) -> Duration {

@@ -12,13 +12,13 @@ fn search(edit pace: Pace, timeout: Duration, now: Moment = start) -> List<Durat
 }
 
 fn having_survived(silence: Duration) -> Pace {
-  var pace = Pace()
+  var pace = Pace {}
   pace.survive(silence)
   pace
 }
 
 test "tests double until they reach the longest silence" {
-  var pace = Pace(), tested = List<Duration>()
+  var pace = Pace {}, tested = List<Duration>()
   pace.survive(1s)
   while pace.next_test(Policy { longest: 20s }, false, start) is some(silence) {
     tested.push(silence)
@@ -30,8 +30,8 @@ test "tests double until they reach the longest silence" {
 }
 
 test "a new farm has no interval, and nothing to test yet" {
-  expect Pace().interval() == 0s
-  expect Pace().next_test(Policy {}, false, start) is none
+  expect Pace {}.interval() == 0s
+  expect Pace {}.next_test(Policy {}, false, start) is none
 }
 
 test "a silence that times out twice is a ceiling, and shorter ones are tried" {
@@ -112,4 +112,10 @@ test "a recheck waits for its verdict at a silence that it has survived" {
   var pace = in_doubt()
   pace.survive(10s)
   expect pace.next_test(Policy {}, true, start + 2h) == 9s
+}
+
+test "a saved lesson is kept within the longest silence" {
+  lesson = having_survived(1h).lesson()
+  expect Pace(lesson, Policy {}).interval() == 54m
+  expect Pace(lesson, Policy { longest: 10m }).interval() == 9m
 }
