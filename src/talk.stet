@@ -15,6 +15,7 @@ pub const options: listener.Options = listener.Options {
   idle_timeout: 30s,
   request_read_timeout: 60s,
   shutdown_timeout: 4s,
+  files_per_connection: 0,
   limits: tasks.Limits { cpu: :per_slice(10s), memory: 8 << 20 },
 }
 
