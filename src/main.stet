@@ -1,4 +1,4 @@
-// relay --listen HOST:PORT --tokens FILE [--data DIR]
+// relay --listen HOST:PORT --tokens FILE [--data DIR] [--certificate FILE --key FILE]
 //
 // A reverse tunnel server for milking robots. README.md describes its protocol.
 import cli
@@ -6,6 +6,7 @@ import net
 import shared_state
 import system
 import tasks
+import tls
 import server/config
 import server/listener
 import server/saved_state
@@ -23,11 +24,15 @@ data Options is cli.Cli {
   listen: net.Address,      // where robots and technicians connect
   tokens: cli.File,         // lines of NAME ROLE TOKEN, for robots (1) and technicians (2)
   data: cli.File?,          // the folder for what the farms have learned (data by default)
+  certificate: cli.File?,   // a PEM certificate chain, which turns TLS on
+  key: cli.File?,           // the certificate's private key
   shortest: Silence = 1s,   // the silence that a farm starts from
   longest: Silence = 1h,    // the longest silence to test
   grace: Grace = 20s,       // how late a ping or its answer may be
   cycle: turns.Cycle = 2m,  // how often each robot's turn to dial back comes
-} where shortest <= longest, "--shortest is above --longest"
+}
+  where shortest <= longest, "--shortest is above --longest",
+    (certificate is none) == (key is none), "--certificate and --key go together"
 
 // The exit code is 2 for a bad option, 3 if the data is in use, 4 if it's damaged, and 1 for any
 // other failure.
@@ -35,27 +40,38 @@ fn main() {
   system.private_file_modes()  // so that this machine's other users can't read what it saves
   options = cli.read<Options>("relay")
   tokens = config.tokens_from_file(options.tokens.path())
+  identity = load_identity(options)
   policy = Policy { shortest: options.shortest, longest: options.longest, grace: options.grace }
   schedule = turns.assign(roster.robots_in(tokens), options.cycle)
   data: Path = options.data?.path() else "data"
   with saved_state.Store = database.open_in(data, saved_state.Options {}) {
     with Shared = shared_state.new(Fleet(policy, schedule, saved.load()), Fleet.visit_tables) {
       database.upkeep().run(() => {
-        serve(options.listen, tokens, policy)
+        serve(options.listen, tokens, identity, policy)
         upkeep.save_lessons()
       })
     }
   }
 }
 
-fn serve(address: net.Address, tokens: config.Tokens, policy: Policy) {
+fn load_identity(options: Options) -> tls.Identity? {
+  chain = try options.certificate?.path()
+  key = try options.key?.path()
+  match Tls.load_identity(chain, key) {
+    :ok(identity) => identity
+    :refused(reason) => fail config.exit_error(2, "can't use the certificate: {reason.name}")
+    :timed_out | :canceled | :malformed => fail NoAnswer {}
+  }
+}
+
+fn serve(address: net.Address, tokens: config.Tokens, identity: tls.Identity?, policy: Policy) {
   clock = SteadyClock()
   has_listened = listener.serve(
     address.host,
     address.port,
     talk.options,
     port => Console.line("listening on {address.line_with_port(port)}"),
-    connection => talk.handle_connection(edit connection, tokens, clock),
+    connection => talk.handle_connection(edit connection, tokens, identity, clock),
     talk.send_goodbye,
     background: () => upkeep.run(policy, clock),
   )

@@ -1,6 +1,7 @@
 // Signs a connection in, and hands it to the code for robots or for technicians.
 import net
 import tasks
+import tls
 import server/auth_throttle
 import server/config
 import server/listener
@@ -22,8 +23,13 @@ pub const options: listener.Options = listener.Options {
 pub fn handle_connection(
   edit connection: listener.Connection,
   tokens: config.Tokens,
+  identity: tls.Identity?,
   clock: SteadyClock,
 ) {
+  if identity is some(own) {
+    connection.start_tls(socket => Tls.accept(socket, own, [], none) is :secured)
+  }
+
   connection.mark_idle()
   line = connection.read_line(max_hello_size).utf8_lossy()
   token = line.strip_prefix("HELLO ") else return connection.send("ERR bad\n")
