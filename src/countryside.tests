@@ -216,3 +216,28 @@ test "settled farms come through a day of repeated outages with the same interva
     expect world.intervals() == before
   }
 }
+
+// Cuts off every farm for `length` once in each period, and expects no interval to change.
+fn World.flap(edit self, period: Duration, length: Duration) {
+  before = @intervals()
+  for _ in 0..2h / period {
+    outage = Outage { farms: @routers.keys(), from: @now + 1s, until: @now + 1s + length }
+    @outages = @outages.last_items(30) + [outage]
+    @run_for(period)
+    expect @intervals() == before
+  }
+}
+
+// Here the neighbors are often still waiting for their turns when a farm is lost again.
+test "a line that flaps faster than robots can dial back shortens nothing" {
+  var world = settled(List.filled(each(2, 4), 10m), each(1, 2))
+  (period, length) = each((23s, 5s), (47s, 1s), (50s, 25s), (97s, 60s))
+  world.flap(period, length)
+}
+
+type Seconds = Int where 10 <= it <= 900
+
+test "nor does one that flaps at any other rate" (up: Seconds, down: Seconds, has_two: Bool) {
+  var world = settled([30m, 2h], if has_two { 2 } else { 1 })
+  world.flap((up + down) * 1s, down * 1s)
+}

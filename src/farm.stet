@@ -28,6 +28,7 @@ pub type Farm {
   pub readonly inquiry: Inquiry? = none,
   pub readonly sessions: Map<RobotName, SessionId> = Map(),
   history: History = History(),
+  last_link_lost: Loss? = none,  // While no robot is connected, the loss that made it so.
 }
   // No robot is tested while a technician is at work anywhere on the farm.
   claim @test is none or @sessions.is_empty()
@@ -53,6 +54,8 @@ pub fn Farm.link(self, robot: RobotName) -> Link? {
 pub fn Farm.live_link(self, robot: RobotName) -> Link {
   @link(robot) else panic("the caller has checked that the robot is connected")
 }
+
+fn Farm.is_connected(self) -> Bool { @robots.any((_, robot) => robot.presence is :linked(_)) }
 
 pub fn Farm.has_interval(self) -> Bool { @pace.survived > 0s }
 
@@ -85,6 +88,7 @@ pub fn Farm.connect(edit self, robot: RobotName, id: LinkId, now: Moment) {
     inquiry.came_back_on_time = true
   }
 
+  if @last_link_lost.take() is some(loss) { @history.add(loss.blackout(now)) }
   @begin_silence(robot, id, now)
 }
 
@@ -152,6 +156,7 @@ pub fn Farm.lose(edit self, robot: RobotName, ending: Ending, now: Moment) {
   window = Window { from: link.heard, until: now }
   absence = Absence { loss: Loss { window, is_overreach: 0s < @pace.survived < silence }, back_by }
   @robots[robot].presence = :away(absence)
+  if not @is_connected() { @last_link_lost = absence.loss }
   @learn_from(robot, absence, silence)
 }
 
@@ -206,7 +211,10 @@ pub fn Farm.accounted_until(self, now: Moment) -> Moment {
 }
 
 // Says what became of this farm at the time of another's loss.
-pub fn Farm.testify(self, loss: Loss) -> Testimony { @testimony(@history.explains(loss)) }
+pub fn Farm.testify(self, loss: Loss, now: Moment) -> Testimony {
+  is_blacked_out = @last_link_lost is some(last) and last.blackout(now).explains(loss)
+  @testimony(is_blacked_out or @history.explains(loss))
+}
 
 // The same, but a farm whose robots have come back no longer counts as vanished.
 pub fn Farm.testify_now(self, loss: Loss) -> Testimony {
@@ -217,7 +225,7 @@ pub fn Farm.testify_now(self, loss: Loss) -> Testimony {
 
 fn Farm.testimony(self, has_vanished: Bool) -> Testimony {
   if has_vanished { return :vanished }
-  if @robots.any((_, robot) => robot.presence is :linked(_)) { :stayed } else { :absent }
+  if @is_connected() { :stayed } else { :absent }
 }
 
 // A verdict waits for the robot, and for each neighbor's next heartbeat. That costs no data.

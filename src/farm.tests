@@ -147,3 +147,19 @@ test "a test that the robot talks through shows nothing" {
   beat(edit farm, a)
   expect farm.pace.survived == 1s
 }
+
+test "a farm counts as vanished for as long as it's out of reach, up to a day" {
+  var farm = hill()
+  loss_at = [100, 86_000, 87_000].map(time => Loss {
+    window: Window { from: at(time), until: at(time) },
+    is_overreach: false,
+  })
+
+  farm.lose(a, :openly, at(1))
+  expect farm.testify(loss_at[0], at(90_000)) == :stayed
+
+  farm.lose(b, :openly, at(1))
+  expect loss_at.map(loss => farm.testify(loss, at(90_000))) == [:vanished, :vanished, :absent]
+  farm.connect(a, LinkId(3), at(200))
+  expect loss_at.map(loss => farm.testify(loss, at(90_000))) == [:vanished, :stayed, :stayed]
+}

@@ -302,7 +302,7 @@ fn Fleet.ready_inquiry(self, hearing: Hearing, now: Moment) -> Inquiry? {
 
 pub fn Fleet.conclude(edit self, edit tx: Tx, hearing: Hearing, jitter: Jitter, now: Moment) {
   inquiry = @ready_inquiry(hearing, now) else return  // A recheck has begun since.
-  neighbors = @ask_neighbors(hearing.farm, neighbor => neighbor.testify(inquiry.loss))
+  neighbors = @ask_neighbors(hearing.farm, neighbor => neighbor.testify(inquiry.loss, now))
   verdict = @farm_to_edit(edit tx, inquiry.test.robot).conclude(neighbors, jitter, now)
   tx.log_after_commit(
     "lost {inquiry.test.robot} in a test of {inquiry.test.silence}: {verdict.name}"

@@ -3,7 +3,10 @@
 // A loss is shared if at least one in this many of the region's other farms vanished too.
 const outage_share = 20
 
-const max_losses_kept = 8
+// A farm that stays out of reach counts as vanished for this long. It may then have closed down.
+const max_blackout = 24h
+
+const max_losses_kept = 16
 
 // A silent link dies unseen, at some time between when it was last heard and when it was missed.
 pub data Window { from: Moment, until: Moment }
@@ -19,6 +22,12 @@ pub data Loss { window: Window, is_overreach: Bool }
 // that are learning at the same time often overreach together, so those don't excuse each other.
 pub fn Loss.explains(self, ours: Loss) -> Bool {
   @window.overlaps(ours.window) and not (@is_overreach and ours.is_overreach)
+}
+
+// Returns the time for which a farm has been out of reach, if this loss took its last link.
+pub fn Loss.blackout(self, now: Moment) -> Loss {
+  from = @window.until
+  Loss { ..self, window: Window { from, until: min(now, from + max_blackout) } }
 }
 
 // A farm's recent losses, oldest first.
@@ -43,7 +52,7 @@ pub fn History.add(edit self, loss: Loss) {
   @losses.push(loss)
 }
 
-// What became of another farm in the region. One that was already out of reach is `absent`.
+// What became of another farm in the region. One that has long been out of reach is `absent`.
 pub type Testimony = vanished | stayed | absent
 
 pub fn is_shared(neighbors: [Testimony]) -> Bool {
