@@ -1,0 +1,228 @@
+// Runs a fleet against a model of one region's line. Unlike in countryside.tests, frames take time,
+// and what's sent in a drop waits for its end. So a link can outlast a drop that ends another.
+import random
+import shared_state { Tx }
+import ./fleet { Fleet, Seat }
+import ./frames { ToRobot }
+import ./pace { Lesson }
+import ./policy { Policy }
+import ./roster { RobotName }
+import ./turns { Cycle }
+
+const start = Moment.epoch()
+
+data Drop { from: Moment, until: Moment }
+
+// A farm's router, and the robots behind it.
+data Site {
+  robots: Int = 1,
+  first_dial: Duration = 0s,
+  timeout: Duration = 24h,
+  latency: Duration = 0s,  // One way.
+}
+
+// A frame on its way to a robot, or with none, the end of its connection.
+data Packet { arrives: Moment, frame: ToRobot? }
+
+data Robot {
+  name: RobotName,
+  site: Size,
+  turn: Moment,         // When its turn to dial next comes.
+  seat: Seat? = none,   // The relay's end of the link.
+  due: Moment = start,  // When the relay asked to be polled.
+  inbound: Deque<Packet> = Deque(),
+  pongs: Deque<Moment> = Deque(),  // When each will reach the relay.
+  crossed: Moment = start,         // When the router last passed anything on.
+  gives_up: Moment = start,        // When the robot will take its link for dead.
+  quiet: Duration = 0s,
+  pings: List<Moment> = [],
+  dials: Int = 0,
+}
+
+type Region {
+  policy: Policy,
+  cycle: Cycle,
+  fleet: Fleet,
+  sites: List<Site>,
+  robots: List<Robot>,
+  drops: List<Drop> = [],
+  now: Moment = start,
+  rng: random.Rng = random.new(1),
+}
+
+// The first farm is hill, and the others are its neighbors.
+fn farm_name(site: Int) -> Text { "north/{site}" }
+
+fn Region.new(policy: Policy, cycle: Cycle, lesson: Lesson, sites: [Site]) -> Region {
+  var robots = List<Robot>(), lessons = Map<Text, Lesson>()
+  for index, site in sites {
+    lessons[farm_name(index)] = lesson
+    for number in 0..site.robots {
+      name = RobotName.of("{farm_name(index)}/{number}") else panic("that's a name")
+      robots.push(Robot { name, site: index, turn: start + site.first_dial + number * 700ms })
+    }
+  }
+
+  fleet = Fleet(policy, turns.assign(robots.map(robot => robot.name), cycle), lessons)
+  Region { policy, cycle, fleet, sites, robots }
+}
+
+fn Region.current_drop(self) -> Drop? { @drops.first_where(drop => drop.from <= @now < drop.until) }
+
+fn Region.is_forgotten(self, robot: Robot) -> Bool {
+  @now - robot.crossed >= @sites[robot.site].timeout
+}
+
+fn Region.dial(edit self, index: Size) {
+  var tx = Tx.for_test()
+  is_cut = @current_drop() is not none
+  edit robot = @robots[index]
+  robot.turn += @cycle
+  if is_cut or @now < robot.gives_up { return }
+
+  robot.seat = @fleet.connect(edit tx, robot.name, @now)
+  robot.inbound.clear()
+  robot.pongs.clear()
+  (robot.due, robot.crossed, robot.gives_up) = (@now, @now, @now + @policy.grace)
+  robot.dials += 1
+}
+
+fn Region.poll(edit self, index: Size, seat: Seat) {
+  var tx = Tx.for_test()
+  edit robot = @robots[index]
+  arrives = @now + @sites[robot.site].latency
+  orders = @fleet.poll(edit tx, seat, @now) else {
+    robot.seat = none
+    robot.inbound.push_back(Packet { arrives, frame: none })
+    return
+  }
+
+  robot.due = orders.due
+  for frame in orders.frames {
+    if frame is :ping(_) { robot.pings.push(@now) }
+    robot.inbound.push_back(Packet { arrives, frame })
+  }
+}
+
+fn Region.deliver_frame(edit self, index: Size) {
+  (drop, is_forgotten) = (@current_drop(), @is_forgotten(@robots[index]))
+  edit robot = @robots[index]
+  latency = @sites[robot.site].latency
+  if drop is some(current) {
+    robot.inbound[0].arrives = current.until + latency
+    return
+  }
+
+  packet = robot.inbound.pop_front() else panic("a packet has arrived")
+  if is_forgotten or @now > robot.gives_up { return }
+  frame = packet.frame else {
+    robot.gives_up = @now
+    return
+  }
+
+  match frame {
+    :welcome(_, _, until_turn) => robot.turn = @now + until_turn
+    :quiet(quiet) => robot.quiet = quiet
+    :ping(until_turn) => {
+      robot.turn = @now + until_turn
+      robot.pongs.push_back(@now + latency)
+    }
+    :open(_) | :data(_, _) | :ack(_, _) | :close(_) => panic("there are no technicians here")
+  }
+
+  (robot.crossed, robot.gives_up) = (@now, @now + robot.quiet + @policy.grace)
+}
+
+fn Region.deliver_pong(edit self, index: Size) {
+  var tx = Tx.for_test()
+  (drop, is_forgotten) = (@current_drop(), @is_forgotten(@robots[index]))
+  edit robot = @robots[index]
+  if drop is some(current) {
+    robot.pongs[0] = current.until + @sites[robot.site].latency
+    return
+  }
+
+  robot.pongs.pop_front()
+  if is_forgotten { return }
+  @fleet.receive(edit tx, robot.seat else return, :pong, @now)
+  (robot.due, robot.crossed) = (@now, @now)
+}
+
+// Does one thing that's due for this robot, or returns false if there's none.
+fn Region.step(edit self, index: Size) -> Bool {
+  robot = @robots[index]
+  if robot.inbound.first() is some(packet) and packet.arrives <= @now {
+    @deliver_frame(index)
+  } else if robot.pongs.first() is some(arrives) and arrives <= @now {
+    @deliver_pong(index)
+  } else if robot.seat is some(seat) and (robot.due <= @now or @fleet.has_news(seat, robot.due)) {
+    @poll(index, seat)
+  } else if robot.turn <= @now {
+    @dial(index)
+  } else {
+    return false
+  }
+
+  true
+}
+
+// Moves on to the next thing that happens, or to `end`, and does all that's due then.
+fn Region.advance(edit self, end: Moment) {
+  var next = end, is_busy = true, tx = Tx.for_test()
+  for robot in @robots {
+    next = min(next, robot.turn)
+    if robot.seat is not none { next = min(next, robot.due) }
+    if robot.inbound.first() is some(packet) { next = min(next, packet.arrives) }
+    if robot.pongs.first() is some(arrives) { next = min(next, arrives) }
+  }
+
+  @now = next
+  for hearing in @fleet.due_hearings(@now) {
+    @fleet.conclude(edit tx, hearing, @rng.below(1000), @now)
+  }
+
+  while is_busy {
+    is_busy = false
+    for index in 0..@robots.size {
+      while @step(index) { is_busy = true }
+    }
+  }
+}
+
+fn Region.run_for(edit self, time: Duration) {
+  end = @now + time
+  while @now < end { @advance(end) }
+}
+
+fn Region.interval(self, site: Int) -> Duration { @fleet.pace(farm_name(site)).interval() }
+
+// Returns a region of farms that have settled at 14.4 seconds, with a grace of one second.
+fn brisk(sites: [Site]) -> Region {
+  policy = Policy { shortest: 1s, longest: 16s, grace: 1s }
+  var region = Region(policy, 2s, Lesson { survived: 16s }, sites)
+  region.run_for(20s)
+  region
+}
+
+fn hill_and_dales(count: Size) -> Region {
+  brisk([Site {}] + List.filled(count, Site { first_dial: 4s }))
+}
+
+test "with no drops and no changes, a robot gets its heartbeats and no other pings" {
+  var region = hill_and_dales(1)
+  region.run_for(10m)
+  for robot in region.robots {
+    first_dial = start + region.sites[robot.site].first_dial
+    expect robot.pings == List.filled_by((region.now - first_dial) / 14.4s, beat => {
+      first_dial + (beat + 1) * 14.4s
+    })
+  }
+}
+
+test "a farm whose router begins to allow less adapts, and its neighbor stays connected" {
+  var region = hill_and_dales(1)
+  region.sites[0].timeout = 5s
+  region.run_for(10m)
+  expect 4s <= region.interval(0) <= 4.5s
+  expect region.interval(1) == 14.4s and region.robots[1].dials == 1
+}
