@@ -35,6 +35,8 @@ data Robot {
   crossed: Moment = start,         // When the router last passed anything on.
   gives_up: Moment = start,        // When the robot will take its link for dead.
   quiet: Duration = 0s,
+  answered: Moment = start,  // When the relay began the current silence.
+  promised: Duration = 0s,   // How long it said that would be.
   pings: List<Moment> = [],
   dials: Int = 0,
 }
@@ -42,6 +44,7 @@ data Robot {
 type Region {
   policy: Policy,
   cycle: Cycle,
+  lesson: Lesson,  // What each farm had learned at the start.
   fleet: Fleet,
   sites: List<Site>,
   robots: List<Robot>,
@@ -64,7 +67,7 @@ fn Region.new(policy: Policy, cycle: Cycle, lesson: Lesson, sites: [Site]) -> Re
   }
 
   fleet = Fleet(policy, turns.assign(robots.map(robot => robot.name), cycle), lessons)
-  Region { policy, cycle, fleet, sites, robots }
+  Region { policy, cycle, lesson, fleet, sites, robots }
 }
 
 fn Region.current_drop(self) -> Drop? { @drops.first_where(drop => drop.from <= @now < drop.until) }
@@ -84,6 +87,7 @@ fn Region.dial(edit self, index: Size) {
   robot.inbound.clear()
   robot.pongs.clear()
   (robot.due, robot.crossed, robot.gives_up) = (@now, @now, @now + @policy.grace)
+  robot.answered = @now
   robot.dials += 1
 }
 
@@ -100,6 +104,7 @@ fn Region.poll(edit self, index: Size, seat: Seat) {
   robot.due = orders.due
   for frame in orders.frames {
     if frame is :ping(_) { robot.pings.push(@now) }
+    if frame is :quiet(silence) { robot.promised = silence }
     robot.inbound.push_back(Packet { arrives, frame })
   }
 }
@@ -145,7 +150,7 @@ fn Region.deliver_pong(edit self, index: Size) {
   robot.pongs.pop_front()
   if is_forgotten { return }
   @fleet.receive(edit tx, robot.seat else return, :pong, @now)
-  (robot.due, robot.crossed) = (@now, @now)
+  (robot.due, robot.crossed, robot.answered) = (@now, @now, @now)
 }
 
 // Does one thing that's due for this robot, or returns false if there's none.
@@ -225,4 +230,52 @@ test "a farm whose router begins to allow less adapts, and its neighbor stays co
   region.run_for(10m)
   expect 4s <= region.interval(0) <= 4.5s
   expect region.interval(1) == 14.4s and region.robots[1].dials == 1
+}
+
+// Advances, and expects that no farm's interval or ceiling has changed.
+fn Region.advance_unshaken(edit self, end: Moment) {
+  @advance(end)
+  for site in 0..@sites.size { expect @fleet.pace(farm_name(site)).lesson() == @lesson }
+}
+
+fn Region.run_unshaken(edit self, time: Duration) {
+  end = @now + time
+  while @now < end { @advance_unshaken(end) }
+}
+
+// A drop that begins `lead` before a ping.
+data Strike { lead: Duration, length: Duration }
+
+// Waits until hill begins a silence that `is_target` picks, and has a drop fall on the ping that
+// will end it. It gives up at `end`.
+fn Region.strike(edit self, strike: Strike, end: Moment, is_target: fn(Duration) -> Bool) {
+  while @now < end {
+    before = @robots[0].answered
+    @advance_unshaken(end)
+    Robot { answered, promised, .. } = @robots[0]
+    if answered != before and is_target(promised) {
+      from = max(answered + promised - strike.lead, @now)
+      @drops.retain(drop => drop.until > @now)
+      @drops.push(Drop { from, until: from + strike.length })
+      return
+    }
+  }
+}
+
+const brief_strike = Strike { lead: 50ms, length: 1.1s }
+
+test "drops that take two heartbeats and two tests of one farm shorten nothing" {
+  var region = hill_and_dales(each(1, 29))
+  for silence in [14.4s, 14.4s, 2s, 2s] {
+    region.strike(brief_strike, region.now + 1m, promised => promised == silence)
+  }
+
+  region.run_unshaken(1m)
+}
+
+test "nor do ten minutes of drops on each of its pings that ends a silence of two seconds or more" {
+  var region = hill_and_dales(1)
+  end = region.now + 10m
+  while region.now < end { region.strike(brief_strike, end, promised => promised >= 2s) }
+  region.run_unshaken(1m)
 }
