@@ -4,7 +4,7 @@ import random
 import shared_state { Tx }
 import ./fleet { Fleet, Seat }
 import ./frames { ToRobot }
-import ./pace { Lesson }
+import ./pace { Ceiling, Lesson }
 import ./policy { Policy }
 import ./roster { RobotName }
 import ./turns { Cycle }
@@ -19,6 +19,7 @@ data Site {
   first_dial: Duration = 0s,
   timeout: Duration = 24h,
   latency: Duration = 0s,  // One way.
+  forgets: Bool = false,   // Whether a drop makes the router forget its links.
 }
 
 // A frame on its way to a robot, or with none, the end of its connection.
@@ -72,8 +73,14 @@ fn Region.new(policy: Policy, cycle: Cycle, lesson: Lesson, sites: [Site]) -> Re
 
 fn Region.current_drop(self) -> Drop? { @drops.first_where(drop => drop.from <= @now < drop.until) }
 
+fn Region.add_drop(edit self, from: Moment, length: Duration) {
+  @drops = @drops.last_items(30) + [Drop { from, until: from + length }]
+}
+
 fn Region.is_forgotten(self, robot: Robot) -> Bool {
-  @now - robot.crossed >= @sites[robot.site].timeout
+  site = @sites[robot.site]
+  @now - robot.crossed >= site.timeout
+    or (site.forgets and @drops.any(drop => robot.crossed < drop.from <= @now))
 }
 
 fn Region.dial(edit self, index: Size) {
@@ -255,8 +262,7 @@ fn Region.strike(edit self, strike: Strike, end: Moment, is_target: fn(Duration)
     Robot { answered, promised, .. } = @robots[0]
     if answered != before and is_target(promised) {
       from = max(answered + promised - strike.lead, @now)
-      @drops.retain(drop => drop.until > @now)
-      @drops.push(Drop { from, until: from + strike.length })
+      @add_drop(from, strike.length)
       return
     }
   }
@@ -278,4 +284,70 @@ test "nor do ten minutes of drops on each of its pings that ends a silence of tw
   end = region.now + 10m
   while region.now < end { region.strike(brief_strike, end, promised => promised >= 2s) }
   region.run_unshaken(1m)
+}
+
+// ## Any drops
+
+fn Region.between(edit self, least: Duration, most: Duration) -> Duration {
+  least + @rng.below((most - least).ms() + 1) * 1ms
+}
+
+type Latency = Int where 0 <= it <= 100
+data Draw { has_two: Bool, latency_ms: Latency, phase: u8 }
+type Neighbors = List<Draw> where 1 <= it.size <= 3
+
+fn Draw.site(self, forgets: Bool) -> Site {
+  Site {
+    robots: if @has_two { 2 } else { 1 },
+    first_dial: Int(@phase) * 50ms,
+    latency: @latency_ms * 1ms,
+    forgets,
+  }
+}
+
+// Here the drops begin and end close to a ping and its deadline, on either side of each.
+test "however drops fall among a farm's pings, they shorten nothing" (
+  hill: Draw,
+  dales: Neighbors,
+  seed: u32,
+) {
+  (forget, least) = (each(false, true), each(2s, 8s))
+  var region = brisk(([hill] + dales).map(farm => farm.site(forget)))
+  region.rng = random.new(seed)
+  end = region.now + 10m
+  while region.now < end {
+    lead = region.between(-200ms, 300ms)
+    strike = Strike { lead, length: lead + region.between(700ms, 1.6s) }
+    region.strike(strike, end, promised => promised >= least)
+  }
+
+  region.run_unshaken(1m)
+}
+
+// Which routers forget their links in a drop.
+type Forgetful = nobody | everybody | only_hill
+
+// This is the ticket's simulation, at the default settings.
+test "twelve hours of a line that keeps dropping shorten nothing" (seed: u32, has_two: Bool) {
+  (count, forgetful) = (each(2, 4, 8), each(Forgetful.all))
+  var rng = random.new(seed)
+  sites = List.filled_by(count, site => Site {
+    robots: if has_two { 2 } else { 1 },
+    first_dial: rng.below(259) * 1s,
+    timeout: 5m,
+    latency: rng.below(500) * 1ms,
+    forgets: forgetful is :everybody or (forgetful is :only_hill and site == 0),
+  })
+
+  lesson = Lesson { survived: 288s, ceiling: Ceiling { silence: 320s, found: start } }
+  var region = Region(Policy {}, 2m, lesson, sites)
+  region.rng = rng
+  region.run_unshaken(10m)
+  while region.now < start + 12h {
+    (up, down) = (region.between(60s, 180s), region.between(40s, 120s))
+    region.add_drop(region.now + up, down)
+    region.run_unshaken(up + down)
+  }
+
+  region.run_unshaken(1h)
 }
