@@ -5,6 +5,7 @@ import ./pace { Jitter, Lesson, Pace }
 import ./policy { Policy }
 import ./roster { RobotName }
 import ./session { SessionId }
+import ./summons { Summons }
 import ./turns { Turn }
 
 pub data Absence { loss: Loss, back_by: Moment }
@@ -29,6 +30,7 @@ pub type Farm {
   pub readonly sessions: Map<RobotName, SessionId> = Map(),
   history: History = History(),
   last_link_lost: Loss? = none,  // While no robot is connected, the loss that made it so.
+  summons: Summons? = none,
 }
   // No robot is tested while a technician is at work anywhere on the farm.
   claim @test is none or @sessions.is_empty()
@@ -76,7 +78,13 @@ pub fn Farm.due(self, robot: RobotName) -> Moment {
     if @link(robot) is some(link) and link.ping is none { result <= link.answered + @pace.survived }
   }
 
-  @live_link(robot).due(@allowed_silence(robot), @policy.grace)
+  link = @live_link(robot)
+  due = link.due(@allowed_silence(robot), @policy.grace)
+  if @summons is some(current) and link.ping is none and @is_witness(link) {
+    return min(due, current.since + summons.pause(@policy.grace))
+  }
+
+  due
 }
 
 // ## A link's life
@@ -101,8 +109,9 @@ pub fn Farm.ping(edit self, robot: RobotName, now: Moment) {
     and ping.silence <= if after.is_silent { now - after.heard } else { 0s }
 
   link = @live_link(robot)
+  is_early = now < link.next_ping(@allowed_silence(robot))
   @robots[robot].presence =
-    :linked(Link { ..link, ping: Ping { sent: now, silence: link.silence(now) } })
+    :linked(Link { ..link, ping: Ping { sent: now, silence: link.silence(now), is_early } })
 }
 
 // Records the answer to the ping that's out.
@@ -117,15 +126,20 @@ pub fn Farm.answer(edit self, robot: RobotName, now: Moment) {
   @pace.survive(ping.silence)
   if @is_testing(robot) { @test = none }
   @begin_silence(robot, link.id, now)
+
+  // A ping that was held up for so long has told the robot the wrong time for its turn.
+  if ping.is_early and now > ping.sent + @policy.grace { @want(robot) }
 }
 
 fn Farm.begin_silence(edit self, robot: RobotName, id: LinkId, now: Moment) {
   // A test that's running is left to finish.
   claim if old @test is not none { @test == old @test }
 
+  @show_reach(now)
+  must_rest = @inquiry is not none or @summons is not none
   if @test is none
       and @sessions.is_empty()
-      and @pace.next_test(@policy, @inquiry is not none, now) is some(silence) {
+      and @pace.next_test(@policy, must_rest, now) is some(silence) {
     @test = Test { robot, silence }
   }
 
@@ -141,6 +155,11 @@ fn Farm.begin_silence(edit self, robot: RobotName, id: LinkId, now: Moment) {
 // Records input other than the answer to a ping.
 pub fn Farm.hear(edit self, robot: RobotName, now: Moment) {
   @robots[robot].presence = :linked(Link { ..@live_link(robot), heard: now, is_silent: false })
+  @show_reach(now)
+}
+
+fn Farm.want(edit self, robot: RobotName) {
+  @robots[robot].presence = :linked(Link { ..@live_link(robot), is_wanted: true })
 }
 
 pub fn Farm.lose(edit self, robot: RobotName, ending: Ending, now: Moment) {
@@ -186,13 +205,36 @@ pub fn Farm.begin_session(edit self, robot: RobotName, id: SessionId) {
 
   claim @sessions.get(robot) == id
 
-  link = @live_link(robot)
   @test = none
   @sessions[robot] = id
-  @robots[robot].presence = :linked(Link { ..link, is_wanted: true })
+  @want(robot)
 }
 
 pub fn Farm.end_session(edit self, robot: RobotName) { @sessions.swap_remove(robot) }
+
+// ## Bearing witness
+
+// Has the farm show that it's within reach for all of this window, and once after it, so that no
+// verdict waits for a heartbeat that those pings have put off. A farm with no link can't.
+pub fn Farm.summon(edit self, window: Window) {
+  if not @is_connected() { return }
+  current = @summons else Summons { since: window.from, until: window.until }
+  @summons = Summons { ..current, until: max(current.until, window.until) }
+}
+
+// One link answers for the farm. The one that was heard last is the likeliest to be alive.
+fn Farm.is_witness(self, link: Link) -> Bool {
+  not @robots.any((_, robot) => {
+    robot.presence is :linked(other) and (other.heard, Int(other.id)) > (link.heard, Int(link.id))
+  })
+}
+
+// Records that something has arrived from the farm.
+fn Farm.show_reach(edit self, now: Moment) {
+  current = @summons else return
+  if current.gap(@policy.grace, now) is some(gap) { @history.add(gap) }
+  @summons = if now > current.until { none } else { Summons { ..current, since: now } }
+}
 
 // ## Verdicts
 
@@ -213,7 +255,8 @@ pub fn Farm.accounted_until(self, now: Moment) -> Moment {
 // Says what became of this farm at the time of another's loss.
 pub fn Farm.testify(self, loss: Loss, now: Moment) -> Testimony {
   is_blacked_out = @last_link_lost is some(last) and last.blackout(now).explains(loss)
-  @testimony(is_blacked_out or @history.explains(loss))
+  is_silent = @summons?.gap(@policy.grace, now) is some(gap) and gap.explains(loss)
+  @testimony(is_blacked_out or is_silent or @history.explains(loss))
 }
 
 // The same, but a farm whose robots have come back no longer counts as vanished.

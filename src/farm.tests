@@ -163,3 +163,74 @@ test "a farm counts as vanished for as long as it's out of reach, up to a day" {
   farm.connect(a, LinkId(3), at(200))
   expect loss_at.map(loss => farm.testify(loss, at(90_000))) == [:vanished, :stayed, :stayed]
 }
+
+// ## Bearing witness
+
+// A farm that has settled at 54 minutes, and is summoned from 100 to 120 seconds.
+fn summoned() -> Farm {
+  turns = [(a, Turn { offset: 10s, cycle: 1m }), (b, Turn { offset: 40s, cycle: 1m })]
+  var farm = Farm(Policy {}, turns, Lesson { survived: 1h })
+  farm.connect(b, LinkId(1), at(0))
+  farm.connect(a, LinkId(2), at(1))
+  farm.summon(Window { from: at(100), until: at(120) })
+  farm
+}
+
+const lost_test = Loss { window: Window { from: at(90), until: at(120) }, is_overreach: false }
+
+test "one robot answers a summons, every five seconds until it's over" {
+  var farm = summoned()
+  for time in [105, 110, 115, 120, 125] {
+    expect (farm.due(a), farm.due(b)) == (at(time), at(0) + 54m)
+    beat(edit farm, a)
+  }
+
+  expect farm.due(a) == at(125) + 54m
+  expect farm.testify(lost_test, at(200)) == :stayed
+}
+
+test "a witness that takes over half the grace to answer was out of reach" {
+  (answered, testimony) = each((at(115), Testimony.stayed), (at(115) + 1ms, Testimony.vanished))
+  var farm = summoned()
+  farm.ping(a, at(105))
+  expect farm.testify(lost_test, answered) == testimony
+  farm.answer(a, answered)
+  expect farm.testify(lost_test, answered) == testimony
+}
+
+test "a witness keeps its link through a long drop, and is then told its turn again" {
+  var farm = summoned()
+  farm.ping(a, at(105))
+  expect farm.due(a) == at(1) + 54m + 20s
+  farm.answer(a, at(220))
+  expect farm.due(a) == at(220)
+  beat(edit farm, a)
+  expect farm.due(a) == at(220) + 54m
+}
+
+test "a technician isn't kept waiting by a witness that doesn't answer" {
+  var farm = summoned()
+  farm.ping(a, at(105))
+  farm.begin_session(a, SessionId(3))
+  expect farm.due(a) == at(125)
+}
+
+test "a summons cuts a test short, which shows only the silence that it had" {
+  var farm = hill()
+  for _ in 0..5 { beat(edit farm, a) }
+  expect farm.due(a) == at(31) + 32s
+
+  farm.summon(Window { from: at(45), until: at(52) })
+  beat(edit farm, a)
+  expect farm.pace.survived == 19s and farm.test is none
+  beat(edit farm, a)
+  expect farm.test == Test { robot: a, silence: 38s }
+}
+
+test "a summons doesn't make a witness of a farm that's long gone" {
+  var farm = hill()
+  for robot in [a, b] { farm.lose(robot, :openly, at(1)) }
+  window = Window { from: at(90_000), until: at(90_020) }
+  farm.summon(window)
+  expect farm.testify(Loss { window, is_overreach: false }, at(90_100)) == :absent
+}

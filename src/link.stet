@@ -2,7 +2,11 @@
 pub type LinkId = distinct Int
 
 // A ping that hasn't been answered yet, and how long the link had been silent before it.
-pub data Ping { sent: Moment, silence: Duration }
+pub data Ping {
+  sent: Moment,
+  silence: Duration,
+  is_early: Bool,  // It was sent for a summons, before the link's own ping was due.
+}
 
 pub data Link {
   id: LinkId,
@@ -10,16 +14,22 @@ pub data Link {
   heard: Moment,            // When anything last arrived.
   promised: Duration,       // The robot has been told to expect a ping this long after `answered`.
   is_silent: Bool,          // Nothing has crossed the link since `answered`, or is about to.
-  is_wanted: Bool = false,  // A technician is waiting to see whether it's alive.
+  is_wanted: Bool = false,  // It needs a ping at once, as when a technician is waiting.
   ping: Ping? = none,
+}
+
+// Returns when the link needs a ping for its own sake.
+pub fn Link.next_ping(self, allowed: Duration) -> Moment {
+  if @is_wanted { @answered } else { @answered + min(@promised, allowed) }
 }
 
 // Returns when the next ping should be sent, or when to give up on the one that's out.
 pub fn Link.due(self, allowed: Duration, grace: Duration) -> Moment {
   match @ping {
+    // Being a witness mustn't cost a link that would otherwise have outlasted the drop.
+    some(ping) if ping.is_early => max(@next_ping(allowed), max(ping.sent, @heard)) + grace
     some(ping) => max(ping.sent, @heard) + grace
-    none if @is_wanted => @answered
-    none => @answered + min(@promised, allowed)
+    none => @next_ping(allowed)
   }
 }
 

@@ -121,12 +121,12 @@ pub fn Pace.set_back(edit self, wasted: Duration, jitter: Jitter, now: Moment) {
   @rests_until = now + wasted * (2 << @setbacks) * jitter / 1000
 }
 
-// Returns the silence to test now, if any. `awaits_verdict` says that the last test was lost.
-pub fn Pace.next_test(self, policy: Policy, awaits_verdict: Bool, now: Moment) -> Duration? {
+// Returns the silence to test now, if any. A farm must rest while it awaits a verdict, or is a witness.
+pub fn Pace.next_test(self, policy: Policy, must_rest: Bool, now: Moment) -> Duration? {
   // A test is never a leap, so a robot that fails one isn't out of reach for long.
   claim if result is some(silence) { 0s < silence <= @trusted() * 2 }
 
-  is_resting = awaits_verdict or now < @rests_until
+  is_resting = must_rest or now < @rests_until
   if @recheck is some(climbed) {
     // Even at rest, one robot keeps to a silence that still works. So the farm stays within reach,
     // and is a sound witness for its neighbors.
