@@ -214,6 +214,16 @@ pub fn Farm.end_session(edit self, robot: RobotName) { @sessions.swap_remove(rob
 
 // ## Bearing witness
 
+// If losing this robot's ping would count against the farm's interval, returns the time that it has
+// left to be answered in. The neighbors have to show that the line was up then.
+pub fn Farm.ping_at_stake(self, robot: RobotName) -> Window? {
+  if @pace.recheck is none or not @is_testing(robot) { return none }
+  ping = try @live_link(robot).ping
+  if ping.silence <= @pace.trusted() { return none }
+  deadline = @due(robot)
+  Window { from: deadline - @policy.grace, until: deadline }
+}
+
 // Has the farm show that it's within reach for all of this window, and once after it, so that no
 // verdict waits for a heartbeat that those pings have put off. A farm with no link can't.
 pub fn Farm.summon(edit self, window: Window) {

@@ -4,11 +4,12 @@ import tasks
 import ./farm { Ending, Farm, Inquiry }
 import ./frames { FromRobot, ToRobot, Violation }
 import ./link { LinkId }
-import ./outage { Testimony }
+import ./outage { Testimony, Window }
 import ./pace { Jitter, Lesson, Pace }
 import ./policy { Policy }
 import ./roster { RobotName }
 import ./session { Session, SessionId, Stage }
+import ./summons
 import ./turns { Turn }
 
 const farm_changed = tasks.Notify.new()
@@ -22,6 +23,7 @@ pub type Fleet {
   regions: Table<Text, List<Text>> = Table(),           // The names of each region's farms.
   outboxes: Table<RobotName, List<ToRobot>> = Table(),  // One for each robot that's connected.
   sessions: Table<SessionId, Session> = Table(),        // Each is kept until its technician leaves.
+  roll_calls: Table<Text, Moment> = Table(),  // When each region's latest one ends.
   last_id: Int = 0,
 }
 
@@ -30,6 +32,7 @@ pub fn Fleet.visit_tables(edit self, edit visitor: Visitor) {
   @regions.visit(edit visitor)
   @outboxes.visit(edit visitor)
   @sessions.visit(edit visitor)
+  @roll_calls.visit(edit visitor)
 }
 
 pub fn Fleet.new(policy: Policy, turns: Map<RobotName, Turn>, lessons: Map<Text, Lesson>) -> Fleet {
@@ -60,9 +63,9 @@ fn Fleet.farm_to_edit(edit self, edit tx: Tx, robot: RobotName) -> edit Farm {
   @farms.at_to_edit(roster.farm_of(robot))
 }
 
-pub fn news_for(robot: RobotName) -> tasks.Notify {
-  farm_changed.derive_from_text(roster.farm_of(robot))
-}
+fn farm_news(farm: Str) -> tasks.Notify { farm_changed.derive_from_text(farm) }
+
+pub fn news_for(robot: RobotName) -> tasks.Notify { farm_news(roster.farm_of(robot)) }
 
 // Asks every other farm in this farm's region.
 fn Fleet.ask_neighbors(self, name: Str, ask: fn(Farm) -> Testimony) -> List<Testimony> {
@@ -127,14 +130,20 @@ pub fn Fleet.poll(edit self, edit tx: Tx, seat: Seat, now: Moment) -> Orders? {
     @tell(edit tx, robot, :ping(until_turn))
   }
 
-  Orders { frames: replace(edit @outboxes.at_to_edit(robot), []), due: @farm(robot).due(robot) }
+  if @roll_call_for(robot) is some(call) and now >= call.due { @call_roll(edit tx, call) }
+  Orders { frames: replace(edit @outboxes.at_to_edit(robot), []), due: @due(robot) }
+}
+
+fn Fleet.due(self, robot: RobotName) -> Moment {
+  due = @farm(robot).due(robot)
+  if @roll_call_for(robot) is some(call) { min(due, call.due) } else { due }
 }
 
 // Returns whether `poll` should be called before the time that it gave.
 pub fn Fleet.has_news(self, seat: Seat, due: Moment) -> Bool {
   not @is_current(seat)
     or not @outboxes.at(seat.robot).is_empty()
-    or @farm(seat.robot).due(seat.robot) < due
+    or @due(seat.robot) < due
 }
 
 // Records that something has arrived, which may be only part of a frame.
@@ -274,6 +283,33 @@ pub fn Fleet.leave(edit self, edit tx: Tx, id: SessionId) {
   if @stage(id) is :open { @tell(edit tx, robot, :close(id)) }
   if @stage(id) is :open | :knocking { @farm_to_edit(edit tx, robot).end_session(robot) }
   @sessions.remove(id)
+}
+
+// ## Witnesses
+
+// A summons for a whole region, which goes out if a ping is still unanswered at `due`.
+data RollCall { region: Text, window: Window, due: Moment }
+
+// Returns the roll call that this robot's ping needs, unless one that has gone out covers it.
+fn Fleet.roll_call_for(self, robot: RobotName) -> RollCall? {
+  Window { from, until } = try @farm(robot).ping_at_stake(robot)
+  region = roster.region_of(robot)
+  if @roll_calls.get(region) is some(covered) and until < covered { return none }
+
+  // One drop can hold up a ping on every farm. The rounding lets those share a few roll calls.
+  pause = summons.pause(@policy.grace)
+  RollCall { region, window: Window { from, until: until.round_down(pause) + pause }, due: from + pause }
+}
+
+// The farm whose ping it is gets a summons too, since it's a witness for any that share the call.
+fn Fleet.call_roll(edit self, edit tx: Tx, call: RollCall) {
+  @roll_calls.put(call.region, call.window.until)
+  for name in copy @regions.at(call.region) { @summon(edit tx, name, call.window) }
+}
+
+fn Fleet.summon(edit self, edit tx: Tx, farm: Str, window: Window) {
+  tx.wake_all(farm_news(farm))
+  @farms.at_to_edit(farm).summon(window)
 }
 
 // ## Verdicts
