@@ -286,6 +286,35 @@ test "nor do ten minutes of drops on each of its pings that ends a silence of tw
   region.run_unshaken(1m)
 }
 
+// ## Witnesses
+
+fn Region.is_in_doubt(self, site: Int) -> Bool { @fleet.pace(farm_name(site)).recheck is not none }
+
+// Has hill's router allow 5 seconds, and returns once that has cost it one test of 8.
+fn Region.time_out_once(edit self) {
+  @sites[0].timeout = 5s
+  while not @fleet.pace(farm_name(0)).hangs_on(8s) { @run_for(100ms) }
+}
+
+test "one neighbor in twenty watches the line through the test that decides a recheck" {
+  (count, witnesses) = each((1, 1), (20, 1), (21, 2), (45, 3))
+  var region = hill_and_dales(count)
+  region.time_out_once()
+  while region.robots[0].promised != 8s { region.run_for(100ms) }
+  region.run_for(7s)
+  expect region.robots.count(robot => robot.pings.count(at => at > region.now - 5s) > 1)
+    == witnesses
+}
+
+test "a drop in the middle of that test spoils it, though only the farm's own router forgets" {
+  var region = hill_and_dales(each(1, 21, 45))
+  region.time_out_once()
+  (region.sites[0].timeout, region.sites[0].forgets) = (24h, true)
+  region.strike(Strike { lead: 4s, length: 760ms }, region.now + 1m, promised => promised == 8s)
+  region.run_unshaken(5m)
+  expect region.robots[0].dials == 5 and not region.is_in_doubt(0)
+}
+
 // ## Any drops
 
 fn Region.between(edit self, least: Duration, most: Duration) -> Duration {
@@ -327,11 +356,21 @@ test "however drops fall among a farm's pings, they shorten nothing" (
 // Which routers forget their links in a drop.
 type Forgetful = nobody | everybody | only_hill
 
+table Headcount | farms: Int {
+  two           | 2
+  four          | 4
+  eight         | 8
+}
+
 // This is the ticket's simulation, at the default settings.
-test "twelve hours of a line that keeps dropping shorten nothing" (seed: u32, has_two: Bool) {
-  (count, forgetful) = (each(2, 4, 8), each(Forgetful.all))
+test "twelve hours of a line that keeps dropping shorten nothing" (
+  seed: u32,
+  headcount: Headcount,
+  has_two: Bool,
+) {
+  forgetful = each(Forgetful.all)
   var rng = random.new(seed)
-  sites = List.filled_by(count, site => Site {
+  sites = List.filled_by(headcount.farms, site => Site {
     robots: if has_two { 2 } else { 1 },
     first_dial: rng.below(259) * 1s,
     timeout: 5m,

@@ -57,7 +57,7 @@ pub fn Farm.live_link(self, robot: RobotName) -> Link {
   @link(robot) else panic("the caller has checked that the robot is connected")
 }
 
-fn Farm.is_connected(self) -> Bool { @robots.any((_, robot) => robot.presence is :linked(_)) }
+pub fn Farm.is_connected(self) -> Bool { @robots.any((_, robot) => robot.presence is :linked(_)) }
 
 pub fn Farm.has_interval(self) -> Bool { @pace.survived > 0s }
 
@@ -222,6 +222,15 @@ pub fn Farm.ping_at_stake(self, robot: RobotName) -> Window? {
   if ping.silence <= @pace.trusted() { return none }
   deadline = @due(robot)
   Window { from: deadline - @policy.grace, until: deadline }
+}
+
+// If this robot is in the test that decides a recheck, returns how long that may last. A router
+// can forget a link in a drop at any time in the silence, so the line is watched for all of it.
+pub fn Farm.deciding_test(self, robot: RobotName) -> Window? {
+  test = try @test
+  if test.robot != robot or not @pace.hangs_on(test.silence) { return none }
+  link = @live_link(robot)
+  Window { from: link.answered, until: link.abandoned_at(@policy.grace) }
 }
 
 // Has the farm show that it's within reach for all of this window, and once after it, so that no

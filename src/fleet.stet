@@ -99,6 +99,7 @@ pub fn Fleet.connect(edit self, edit tx: Tx, robot: RobotName, now: Moment) -> S
   @cut_session(edit tx, robot)
   link = LinkId(@new_id())
   @farm_to_edit(edit tx, robot).connect(robot, link, now)
+  @watch_deciding_test(edit tx, robot)
 
   turn = @farm(robot).robots[robot].turn
   @outboxes.put(robot, [
@@ -176,6 +177,7 @@ fn Fleet.receive_pong(edit self, edit tx: Tx, robot: RobotName, now: Moment) {
   before = @farm(robot).live_link(robot)
   if before.ping is none { fail Violation {} }
   @farm_to_edit(edit tx, robot).answer(robot, now)
+  @watch_deciding_test(edit tx, robot)
 
   promised = @farm(robot).live_link(robot).promised
   if promised != before.promised { @tell(edit tx, robot, :quiet(promised)) }
@@ -305,6 +307,17 @@ fn Fleet.roll_call_for(self, robot: RobotName) -> RollCall? {
 fn Fleet.call_roll(edit self, edit tx: Tx, call: RollCall) {
   @roll_calls.put(call.region, call.window.until)
   for name in copy @regions.at(call.region) { @summon(edit tx, name, call.window) }
+}
+
+// If this robot has just begun the test that decides a recheck, summons the fewest neighbors that
+// could show an outage. A witness can't test, so farms that have rechecks of their own come last.
+fn Fleet.watch_deciding_test(edit self, edit tx: Tx, robot: RobotName) {
+  window = @farm(robot).deciding_test(robot) else return
+  neighbors = @regions.at(roster.region_of(robot)).filter(name => name != roster.farm_of(robot))
+  witnesses = neighbors
+    .filter(name => @farms.at(name).is_connected())
+    .sorted_by(name => @farms.at(name).pace.recheck is not none)
+  for name in witnesses.first_items(outage.quorum(neighbors.size)) { @summon(edit tx, name, window) }
 }
 
 fn Fleet.summon(edit self, edit tx: Tx, farm: Str, window: Window) {

@@ -61,6 +61,9 @@ pub fn is_shared(neighbors: [Testimony]) -> Bool {
   vanished > 0 and vanished * outage_share >= vanished + stayed
 }
 
+// Returns how many of these neighbors it takes to show that a loss was shared.
+pub fn quorum(neighbors: Size) -> Size { neighbors.ceil_div(outage_share) }
+
 pub type Verdict = idle_timeout | regional_outage | local_outage
 
 // A router that has only forgotten a link lets the robot dial straight back.

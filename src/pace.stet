@@ -61,6 +61,11 @@ pub fn Pace.interval(self) -> Duration {
 // Returns the longest silence that there's no reason to doubt.
 pub fn Pace.trusted(self) -> Duration { @recheck else @survived }
 
+// Returns whether one timeout in a test of this silence would shorten the interval.
+pub fn Pace.hangs_on(self, silence: Duration) -> Bool {
+  @recheck is not none and @suspect == silence
+}
+
 pub fn Pace.survive(edit self, silence: Duration) {
   claim @survived == max(old @survived, silence)
 
