@@ -50,6 +50,7 @@ type Region {
   sites: List<Site>,
   robots: List<Robot>,
   drops: List<Drop> = [],
+  needless_pings: Int = 0,  // Those that cut a silence short while no farm was in doubt.
   now: Moment = start,
   rng: random.Rng = random.new(1),
 }
@@ -83,6 +84,10 @@ fn Region.is_forgotten(self, robot: Robot) -> Bool {
     or (site.forgets and @drops.any(drop => robot.crossed < drop.from <= @now))
 }
 
+fn Region.has_doubt(self) -> Bool {
+  @robots.any(robot => @fleet.pace(farm_name(robot.site)).is_in_doubt())
+}
+
 fn Region.dial(edit self, index: Size) {
   var tx = Tx.for_test()
   is_cut = @current_drop() is not none
@@ -100,6 +105,7 @@ fn Region.dial(edit self, index: Size) {
 
 fn Region.poll(edit self, index: Size, seat: Seat) {
   var tx = Tx.for_test()
+  has_doubt = @has_doubt()
   edit robot = @robots[index]
   arrives = @now + @sites[robot.site].latency
   orders = @fleet.poll(edit tx, seat, @now) else {
@@ -110,7 +116,14 @@ fn Region.poll(edit self, index: Size, seat: Seat) {
 
   robot.due = orders.due
   for frame in orders.frames {
-    if frame is :ping(_) { robot.pings.push(@now) }
+    if frame is :ping(_) {
+      robot.pings.push(@now)
+
+      // One that follows an answer at once is there to correct the robot's turn.
+      is_extra = robot.answered < @now < robot.answered + robot.promised
+      if is_extra and not has_doubt { @needless_pings += 1 }
+    }
+
     if frame is :quiet(silence) { robot.promised = silence }
     robot.inbound.push_back(Packet { arrives, frame })
   }
@@ -239,10 +252,11 @@ test "a farm whose router begins to allow less adapts, and its neighbor stays co
   expect region.interval(1) == 14.4s and region.robots[1].dials == 1
 }
 
-// Advances, and expects that no farm's interval or ceiling has changed.
+// Advances, and expects that no farm's interval or ceiling has changed, and no ping was needless.
 fn Region.advance_unshaken(edit self, end: Moment) {
   @advance(end)
   for site in 0..@sites.size { expect @fleet.pace(farm_name(site)).lesson() == @lesson }
+  expect @needless_pings == 0
 }
 
 fn Region.run_unshaken(edit self, time: Duration) {
@@ -288,18 +302,16 @@ test "nor do ten minutes of drops on each of its pings that ends a silence of tw
 
 // ## Witnesses
 
-fn Region.is_in_doubt(self, site: Int) -> Bool { @fleet.pace(farm_name(site)).recheck is not none }
-
-// Has hill's router allow 5 seconds, and returns once that has cost it one test of 8.
-fn Region.time_out_once(edit self) {
-  @sites[0].timeout = 5s
-  while not @fleet.pace(farm_name(0)).hangs_on(8s) { @run_for(100ms) }
+// Has hill's router allow a little less than this, until that has cost it one test of this silence.
+fn Region.time_out_once(edit self, silence: Duration) {
+  @sites[0].timeout = silence - 1s
+  while not @fleet.pace(farm_name(0)).hangs_on(silence) { @run_for(100ms) }
 }
 
 test "one neighbor in twenty watches the line through the test that decides a recheck" {
   (count, witnesses) = each((1, 1), (20, 1), (21, 2), (45, 3))
   var region = hill_and_dales(count)
-  region.time_out_once()
+  region.time_out_once(8s)
   while region.robots[0].promised != 8s { region.run_for(100ms) }
   region.run_for(7s)
   expect region.robots.count(robot => robot.pings.count(at => at > region.now - 5s) > 1)
@@ -308,11 +320,19 @@ test "one neighbor in twenty watches the line through the test that decides a re
 
 test "a drop in the middle of that test spoils it, though only the farm's own router forgets" {
   var region = hill_and_dales(each(1, 21, 45))
-  region.time_out_once()
+  region.time_out_once(8s)
   (region.sites[0].timeout, region.sites[0].forgets) = (24h, true)
   region.strike(Strike { lead: 4s, length: 760ms }, region.now + 1m, promised => promised == 8s)
   region.run_unshaken(5m)
-  expect region.robots[0].dials == 5 and not region.is_in_doubt(0)
+  expect region.robots[0].dials == 5 and not region.has_doubt()
+}
+
+test "witnesses are let go as soon as no interval is in doubt" {
+  var region = brisk([Site { robots: each(1, 2) }, Site { first_dial: 4s }])
+  region.time_out_once(14.4s)
+  region.sites[0].timeout = 24h
+  region.run_unshaken(5m)
+  expect not region.has_doubt()
 }
 
 // ## Any drops

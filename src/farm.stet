@@ -136,7 +136,7 @@ fn Farm.begin_silence(edit self, robot: RobotName, id: LinkId, now: Moment) {
   claim if old @test is not none { @test == old @test }
 
   @show_reach(now)
-  must_rest = @inquiry is not none or @summons is not none
+  must_rest = @inquiry is not none or @is_summoned()
   if @test is none
       and @sessions.is_empty()
       and @pace.next_test(@policy, must_rest, now) is some(silence) {
@@ -217,7 +217,7 @@ pub fn Farm.end_session(edit self, robot: RobotName) { @sessions.swap_remove(rob
 // If losing this robot's ping would count against the farm's interval, returns the time that it has
 // left to be answered in. The neighbors have to show that the line was up then.
 pub fn Farm.ping_at_stake(self, robot: RobotName) -> Window? {
-  if @pace.recheck is none or not @is_testing(robot) { return none }
+  if not @pace.is_in_doubt() or not @is_testing(robot) { return none }
   ping = try @live_link(robot).ping
   if ping.silence <= @pace.trusted() { return none }
   deadline = @due(robot)
@@ -240,6 +240,10 @@ pub fn Farm.summon(edit self, window: Window) {
   current = @summons else Summons { since: window.from, until: window.until }
   @summons = Summons { ..current, until: max(current.until, window.until) }
 }
+
+pub fn Farm.is_summoned(self) -> Bool { @summons is not none }
+
+pub fn Farm.dismiss(edit self) { @summons = none }
 
 // One link answers for the farm. The one that was heard last is the likeliest to be alive.
 fn Farm.is_witness(self, link: Link) -> Bool {

@@ -176,7 +176,9 @@ pub fn Fleet.receive(edit self, edit tx: Tx, seat: Seat, frame: FromRobot, now: 
 fn Fleet.receive_pong(edit self, edit tx: Tx, robot: RobotName, now: Moment) {
   before = @farm(robot).live_link(robot)
   if before.ping is none { fail Violation {} }
+  was_in_doubt = @farm(robot).pace.is_in_doubt()
   @farm_to_edit(edit tx, robot).answer(robot, now)
+  if was_in_doubt { @dismiss_witnesses(robot) }
   @watch_deciding_test(edit tx, robot)
 
   promised = @farm(robot).live_link(robot).promised
@@ -316,13 +318,24 @@ fn Fleet.watch_deciding_test(edit self, edit tx: Tx, robot: RobotName) {
   neighbors = @regions.at(roster.region_of(robot)).filter(name => name != roster.farm_of(robot))
   witnesses = neighbors
     .filter(name => @farms.at(name).is_connected())
-    .sorted_by(name => @farms.at(name).pace.recheck is not none)
+    .sorted_by(name => @farms.at(name).pace.is_in_doubt())
   for name in witnesses.first_items(outage.quorum(neighbors.size)) { @summon(edit tx, name, window) }
 }
 
 fn Fleet.summon(edit self, edit tx: Tx, farm: Str, window: Window) {
   tx.wake_all(farm_news(farm))
   @farms.at_to_edit(farm).summon(window)
+}
+
+// Ends every summons in this robot's region, unless some farm's interval is still in doubt.
+fn Fleet.dismiss_witnesses(edit self, robot: RobotName) {
+  region = roster.region_of(robot)
+  if @farm(robot).pace.is_in_doubt() { return }  // That's the usual case, and is quick to see.
+  if @regions.at(region).any(name => @farms.at(name).pace.is_in_doubt()) { return }
+  @roll_calls.remove(region)
+  for name in @regions.at(region).filter(name => @farms.at(name).is_summoned()) {
+    @farms.at_to_edit(name).dismiss()
+  }
 }
 
 // ## Verdicts
@@ -352,7 +365,9 @@ fn Fleet.ready_inquiry(self, hearing: Hearing, now: Moment) -> Inquiry? {
 pub fn Fleet.conclude(edit self, edit tx: Tx, hearing: Hearing, jitter: Jitter, now: Moment) {
   inquiry = @ready_inquiry(hearing, now) else return  // A recheck has begun since.
   neighbors = @ask_neighbors(hearing.farm, neighbor => neighbor.testify(inquiry.loss, now))
+  was_in_doubt = @pace(hearing.farm).is_in_doubt()
   verdict = @farm_to_edit(edit tx, inquiry.test.robot).conclude(neighbors, jitter, now)
+  if was_in_doubt { @dismiss_witnesses(inquiry.test.robot) }
   tx.log_after_commit(
     "lost {inquiry.test.robot} in a test of {inquiry.test.silence}: {verdict.name}"
   )

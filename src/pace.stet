@@ -61,10 +61,10 @@ pub fn Pace.interval(self) -> Duration {
 // Returns the longest silence that there's no reason to doubt.
 pub fn Pace.trusted(self) -> Duration { @recheck else @survived }
 
+pub fn Pace.is_in_doubt(self) -> Bool { @recheck is not none }
+
 // Returns whether one timeout in a test of this silence would shorten the interval.
-pub fn Pace.hangs_on(self, silence: Duration) -> Bool {
-  @recheck is not none and @suspect == silence
-}
+pub fn Pace.hangs_on(self, silence: Duration) -> Bool { @is_in_doubt() and @suspect == silence }
 
 pub fn Pace.survive(edit self, silence: Duration) {
   claim @survived == max(old @survived, silence)
