@@ -252,8 +252,23 @@ fn Farm.is_witness(self, link: Link) -> Bool {
   })
 }
 
+// The farm is summoned, and hasn't been heard from since before this drop, which is a long one.
+spec fn Farm.is_unheard_through(self, drop: Window, now: Moment) -> Bool {
+  @summons is some(current)
+    and current.since <= drop.from
+    and drop.until <= min(now, current.until)
+    and 4 * (drop.until - drop.from).micros() > 3 * @policy.grace.micros() + 3
+}
+
 // Records that something has arrived from the farm.
 fn Farm.show_reach(edit self, now: Moment) {
+  // The answer that ends a drop leaves the drop on record.
+  claim every drop: Window, loss: Loss {
+    if (old self).is_unheard_through(drop, now) and drop.overlaps(loss.window) {
+      @history.explains(loss)
+    }
+  }
+
   current = @summons else return
   if current.gap(@policy.grace, now) is some(gap) { @history.add(gap) }
   @summons = if now > current.until { none } else { Summons { ..current, since: now } }
@@ -277,6 +292,11 @@ pub fn Farm.accounted_until(self, now: Moment) -> Moment {
 
 // Says what became of this farm at the time of another's loss.
 pub fn Farm.testify(self, loss: Loss, now: Moment) -> Testimony {
+  // A witness that was cut off for most of the grace has vanished, even if it kept its links.
+  claim every drop: Window {
+    if @is_unheard_through(drop, now) and drop.overlaps(loss.window) { result is :vanished }
+  }
+
   is_blacked_out = @last_link_lost is some(last) and last.blackout(now).explains(loss)
   is_silent = @summons?.gap(@policy.grace, now) is some(gap) and gap.explains(loss)
   @testimony(is_blacked_out or is_silent or @history.explains(loss))

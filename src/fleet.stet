@@ -23,7 +23,7 @@ pub type Fleet {
   regions: Table<Text, List<Text>> = Table(),           // The names of each region's farms.
   outboxes: Table<RobotName, List<ToRobot>> = Table(),  // One for each robot that's connected.
   sessions: Table<SessionId, Session> = Table(),        // Each is kept until its technician leaves.
-  roll_calls: Table<Text, Moment> = Table(),  // When each region's latest one ends.
+  roll_calls: Table<Text, Moment> = Table(),            // When each region's latest one ends.
   last_id: Int = 0,
 }
 
@@ -142,9 +142,7 @@ fn Fleet.due(self, robot: RobotName) -> Moment {
 
 // Returns whether `poll` should be called before the time that it gave.
 pub fn Fleet.has_news(self, seat: Seat, due: Moment) -> Bool {
-  not @is_current(seat)
-    or not @outboxes.at(seat.robot).is_empty()
-    or @due(seat.robot) < due
+  not @is_current(seat) or not @outboxes.at(seat.robot).is_empty() or @due(seat.robot) < due
 }
 
 // Records that something has arrived, which may be only part of a frame.
@@ -302,7 +300,11 @@ fn Fleet.roll_call_for(self, robot: RobotName) -> RollCall? {
 
   // One drop can hold up a ping on every farm. The rounding lets those share a few roll calls.
   pause = summons.pause(@policy.grace)
-  RollCall { region, window: Window { from, until: until.round_down(pause) + pause }, due: from + pause }
+  RollCall {
+    region,
+    window: Window { from, until: until.round_down(pause) + pause },
+    due: from + pause,
+  }
 }
 
 // The farm whose ping it is gets a summons too, since it's a witness for any that share the call.
@@ -319,7 +321,9 @@ fn Fleet.watch_deciding_test(edit self, edit tx: Tx, robot: RobotName) {
   witnesses = neighbors
     .filter(name => @farms.at(name).is_connected())
     .sorted_by(name => @farms.at(name).pace.is_in_doubt())
-  for name in witnesses.first_items(outage.quorum(neighbors.size)) { @summon(edit tx, name, window) }
+  for name in witnesses.first_items(outage.quorum(neighbors.size)) {
+    @summon(edit tx, name, window)
+  }
 }
 
 fn Fleet.summon(edit self, edit tx: Tx, farm: Str, window: Window) {

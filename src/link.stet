@@ -25,8 +25,10 @@ pub fn Link.next_ping(self, allowed: Duration) -> Moment {
 
 // Returns when the next ping should be sent, or when to give up on the one that's out.
 pub fn Link.due(self, allowed: Duration, grace: Duration) -> Moment {
+  // Being a witness never costs a link that would otherwise have outlasted a drop.
+  claim if @ping is some(ping) and ping.is_early { result >= @next_ping(allowed) + grace }
+
   match @ping {
-    // Being a witness mustn't cost a link that would otherwise have outlasted the drop.
     some(ping) if ping.is_early => max(@next_ping(allowed), max(ping.sent, @heard)) + grace
     some(ping) => max(ping.sent, @heard) + grace
     none => @next_ping(allowed)

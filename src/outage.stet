@@ -62,7 +62,11 @@ pub fn is_shared(neighbors: [Testimony]) -> Bool {
 }
 
 // Returns how many of these neighbors it takes to show that a loss was shared.
-pub fn quorum(neighbors: Size) -> Size { neighbors.ceil_div(outage_share) }
+pub fn quorum(neighbors: Size) -> Size {
+  claim result <= neighbors <= 20 * result
+
+  neighbors.ceil_div(outage_share)
+}
 
 pub type Verdict = idle_timeout | regional_outage | local_outage
 

@@ -126,7 +126,8 @@ pub fn Pace.set_back(edit self, wasted: Duration, jitter: Jitter, now: Moment) {
   @rests_until = now + wasted * (2 << @setbacks) * jitter / 1000
 }
 
-// Returns the silence to test now, if any. A farm must rest while it awaits a verdict, or is a witness.
+// Returns the silence to test now, if any. A farm must rest while it awaits a verdict, or is a
+// witness.
 pub fn Pace.next_test(self, policy: Policy, must_rest: Bool, now: Moment) -> Duration? {
   // A test is never a leap, so a robot that fails one isn't out of reach for long.
   claim if result is some(silence) { 0s < silence <= @trusted() * 2 }

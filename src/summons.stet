@@ -1,5 +1,6 @@
-// A link can outlast a drop without anyone's noticing, so a farm that wasn't lost may still have been
-// cut off. A farm that's summoned as a witness has to show that it's within reach, by being heard from.
+// A link can outlast a drop without anyone's noticing, so a farm that wasn't lost may still have
+// been cut off. A farm that's summoned as a witness has to show that it's within reach, by being
+// heard from.
 import ./outage { Loss, Window }
 
 // How long a summoned farm is left in silence before it's pinged.
