@@ -327,6 +327,15 @@ test "a drop in the middle of that test spoils it, though only the farm's own ro
   expect region.robots[0].dials == 5 and not region.has_doubt()
 }
 
+test "a drop that catches just the start or the end of a slow answer shortens nothing" {
+  var region = brisk([Site { latency: 300ms }, Site { first_dial: 4s }])
+  strike = Strike { lead: each(-550ms, 550ms), length: 1.1s }
+  end = region.now + 10m
+  while region.now < end { region.strike(strike, end, promised => promised >= 2s) }
+  region.run_unshaken(1h)
+  expect not region.has_doubt()
+}
+
 test "witnesses are let go as soon as no interval is in doubt" {
   var region = brisk([Site { robots: each(1, 2) }, Site { first_dial: 4s }])
   region.time_out_once(14.4s)

@@ -252,11 +252,14 @@ fn Farm.is_witness(self, link: Link) -> Bool {
   })
 }
 
-// The farm is summoned, and hasn't been heard from since before this drop, which is a long one.
-spec fn Farm.is_unheard_through(self, drop: Window, now: Moment) -> Bool {
+// The farm hasn't been heard from since before this drop, which is a long one, and it was summoned
+// for some of the time that the drop and the loss have in common.
+spec fn Farm.is_unheard_through(self, drop: Window, loss: Loss, now: Moment) -> Bool {
   @summons is some(current)
     and current.since <= drop.from
-    and drop.until <= min(now, current.until)
+    and drop.until <= now
+    and drop.overlaps(loss.window)
+    and loss.window.from <= current.until
     and 4 * (drop.until - drop.from).micros() > 3 * @policy.grace.micros() + 3
 }
 
@@ -264,9 +267,7 @@ spec fn Farm.is_unheard_through(self, drop: Window, now: Moment) -> Bool {
 fn Farm.show_reach(edit self, now: Moment) {
   // The answer that ends a drop leaves the drop on record.
   claim every drop: Window, loss: Loss {
-    if (old self).is_unheard_through(drop, now) and drop.overlaps(loss.window) {
-      @history.explains(loss)
-    }
+    if (old self).is_unheard_through(drop, loss, now) { @history.explains(loss) }
   }
 
   current = @summons else return
@@ -294,7 +295,7 @@ pub fn Farm.accounted_until(self, now: Moment) -> Moment {
 pub fn Farm.testify(self, loss: Loss, now: Moment) -> Testimony {
   // A witness that was cut off for most of the grace has vanished, even if it kept its links.
   claim every drop: Window {
-    if @is_unheard_through(drop, now) and drop.overlaps(loss.window) { result is :vanished }
+    if @is_unheard_through(drop, loss, now) { result is :vanished }
   }
 
   is_blacked_out = @last_link_lost is some(last) and last.blackout(now).explains(loss)

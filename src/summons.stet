@@ -6,8 +6,8 @@ import ./outage { Loss, Window }
 // How long a summoned farm is left in silence before it's pinged.
 pub fn pause(grace: Duration) -> Duration { grace / 4 }
 
-// A drop has to last for most of the grace to cost a ping, and this is shorter than any such drop.
-// It leaves a witness half of the grace to answer in.
+// A drop has to last for nearly the whole grace to cost a ping, so this is a little shorter. It
+// leaves a witness half of the grace to answer in.
 fn longest_gap(grace: Duration) -> Duration { grace - pause(grace) }
 
 pub data Summons {
@@ -17,7 +17,6 @@ pub data Summons {
 
 // Returns the time for which the farm has been out of reach, if it has been silent for too long.
 pub fn Summons.gap(self, grace: Duration, now: Moment) -> Loss? {
-  window = Window { from: @since, until: min(now, @until) }
-  if window.until - window.from <= longest_gap(grace) { return none }
-  Loss { window, is_overreach: false }
+  if now - @since <= longest_gap(grace) { return none }
+  Loss { window: Window { from: @since, until: min(now, @until) }, is_overreach: false }
 }
