@@ -336,6 +336,16 @@ test "a drop that catches just the start or the end of a slow answer shortens no
   expect not region.has_doubt()
 }
 
+// Most of this time goes on the two lost heartbeats that start the recheck.
+test "asking witnesses doesn't slow a farm down, whether it has none or their heartbeats are rare" {
+  sites = List.filled_by(each(1, 2, 30), site => Site { first_dial: site * 100s, latency: 50ms })
+  var region = Region(Policy {}, 2m, Lesson { survived: 1h }, sites)
+  region.run_for(1h)
+  region.sites[0].timeout = 5m
+  region.run_for(150m)
+  expect region.interval(0) < 5m
+}
+
 test "witnesses are let go as soon as no interval is in doubt" {
   var region = brisk([Site { robots: each(1, 2) }, Site { first_dial: 4s }])
   region.time_out_once(14.4s)
