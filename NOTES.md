@@ -1,21 +1,15 @@
 # Notes
 
 ## Open questions
-- **What counts as a shared outage?** The spec gives no number. Here a loss is shared if one in
-  twenty of the region's other farms vanished or was out of reach at the same time, so in a small
-  region one other farm is enough. That favors "never shorten it", and has a price. One very
-  unreliable farm can hold up its neighbors' learning. And if a carrier cuts a whole region's timeout,
-  its farms take up to a few days to adapt, in which only one robot on each is dependably reachable.
-  A farm that's alone in its region has no witnesses, so a flapping line can shorten its interval.
-- **What is a new farm's interval, before it has survived anything?** Here it has none. Its robots
-  are pinged after the shortest silence that the relay keeps, and it takes no technicians until one
-  has answered.
-- **Does a session stop tests of the whole farm, or just of its robot?** Here, of the whole farm.
-- **May every technician reach every robot?** Here, yes.
+- **Is it right that a very slow neighbor counts as cut off?** The relay can't tell a slow answer from
+  one that a drop held up. Here a witness gets half of `--grace` to answer. That favors rule 2, and the
+  price is that in a small region, a farm that's always slower keeps its neighbors from shortening
+  their intervals.
 
 ## Rules that must always hold
 1. My farm's working interval never exceeds a silence that it has been seen to survive.
-2. Losses during a shared outage never shorten my farm's interval.
+2. Losses during a shared outage never shorten my farm's interval, even if my neighbors' connections
+   outlast it. README.md says where the relay can't tell.
 3. Only one of my robots is tested at a time, and none while a technician is at work on my farm.
 4. Robots that lose the relay together don't all dial back at once.
 5. As a technician, I'm either connected to a robot that has just answered, or told when it should
@@ -24,6 +18,19 @@
    nobody but its other end.
 
 ## Other rules
+- A loss is shared if one in twenty of the region's other farms vanished or was out of reach at the
+  same time, so in a small region one is enough. One very unreliable farm can hold up its neighbors'
+  learning. If a carrier cuts a whole region's timeout, its farms take up to a few days to adapt, in
+  which only one robot on each is dependably reachable.
+- A new farm has no interval. Its robots are pinged after the shortest silence, and it takes no
+  technicians until one has answered.
+- A session stops tests on its whole farm, which can still be a witness. Every technician may reach
+  every robot.
+- A witness's own test is cut short, and starts again afterward.
+- An extra ping that goes unanswered ends a link no sooner than its next heartbeat would have, unless
+  a technician asks for the robot. If it's answered after the grace, one more corrects the robot's turn.
+- The witnesses of a deciding test are the first connected farms in the region's line of turns, except
+  that farms with rechecks of their own come last. So the same farms tend to pay for it.
 - Farms that are all lost in tests of longer silences don't count as an outage for each other. At
   worst that sets a ceiling too low, and it never shortens an interval.
 - A farm that has been out of reach for over a day no longer counts as a witness.
