@@ -25,7 +25,7 @@ pub fn Link.next_ping(self, allowed: Duration) -> Moment {
 
 // Returns when the next ping should be sent, or when to give up on the one that's out.
 pub fn Link.due(self, allowed: Duration, grace: Duration) -> Moment {
-  // Being a witness never costs a link that would otherwise have outlasted a drop.
+  // A witness's ping that's held up in a drop doesn't end the link before its own ping would have.
   claim if @ping is some(ping) and ping.is_early { result >= @next_ping(allowed) + grace }
 
   match @ping {
