@@ -26,6 +26,11 @@ pub type Fleet {
   roll_calls: Table<Text, Moment> = Table(),            // When each region's latest one ends.
   last_id: Int = 0,
 }
+  // A region lists all of its farms, and no others.
+  claim every region: Text, farm: Text {
+    (@regions.get(region) is some(names) and names.has(farm))
+      == (@farms.has(farm) and roster.region_of(farm) == region)
+  }
 
 pub fn Fleet.visit_tables(edit self, edit visitor: Visitor) {
   @farms.visit(edit visitor)
@@ -347,16 +352,45 @@ fn Fleet.dismiss_witnesses(edit self, robot: RobotName) {
 // A farm whose lost test can be judged, and the time up to which its region's losses are known.
 pub data Hearing { farm: Text, accounted_until: Moment }
 
+// Every link in the region has been heard from at this time or later.
+spec fn Fleet.is_heard_until(self, region: Text, time: Moment) -> Bool {
+  every name: Text {
+    if @farms.get(name) is some(farm) and roster.region_of(name) == region {
+      every _, robot in farm.robots {
+        if robot.presence is :linked(link) { time <= link.heard }
+      }
+    }
+  }
+}
+
+// The whole region has been heard from since the farm's test was lost.
+spec fn Fleet.may_judge(self, hearing: Hearing) -> Bool {
+  @farms.get(hearing.farm)?.inquiry is some(inquiry)
+    and inquiry.loss.window.until < hearing.accounted_until
+    and @is_heard_until(roster.region_of(hearing.farm), hearing.accounted_until)
+}
+
 pub fn Fleet.due_hearings(self, now: Moment) -> List<Hearing> {
+  // A link that died with the farm's has been missed by the time of the verdict.
+  claim every hearing in result { @may_judge(hearing) }
+
   var hearings = List<Hearing>()
-  @regions.each((_, names) => {
+  for region in @regions.keys() {
+    invariant every hearing in hearings { @may_judge(hearing) }
+
+    names = @regions.at(region)
     accounted_until = names.map(name => @farms.at(name).accounted_until(now)).min()
       else panic("a region has a farm")
+    prove every other in names { accounted_until <= @farms.at(other).accounted_until(now) }
+    prove @is_heard_until(region, accounted_until)
     for name in names {
+      invariant every hearing in hearings { @may_judge(hearing) }
+
       hearing = Hearing { farm: name, accounted_until }
+      prove roster.region_of(name) == region
       if @ready_inquiry(hearing, now) is not none { hearings.push(hearing) }
     }
-  })
+  }
 
   hearings
 }

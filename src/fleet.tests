@@ -1,0 +1,59 @@
+// These call the fleet directly. Each farm has one robot, and has settled at 7.2 seconds.
+fn at(seconds: Int) -> Moment { Moment.from_seconds(seconds) }
+
+fn robot_on(farm: Str) -> RobotName { RobotName.of("{farm}/a") else panic("that's a name") }
+
+fn settled(farms: [Str]) -> Fleet {
+  lessons = Map.of(farms, farm => ("{farm}", Lesson { survived: 8s }))
+  Fleet(Policy { longest: 8s }, turns.assign(farms.map(robot_on), 2m), lessons)
+}
+
+fn Fleet.seat(self, farm: Str) -> Seat {
+  Seat { robot: robot_on(farm), link: @farms.at(farm).live_link(robot_on(farm)).id }
+}
+
+fn Fleet.dial(edit self, farm: Str, now: Moment) {
+  var tx = Tx.for_test()
+  _ = @connect(edit tx, robot_on(farm), now)
+}
+
+// Sends the farm a ping, which has to be due.
+fn Fleet.ping(edit self, farm: Str, now: Moment) {
+  var tx = Tx.for_test()
+  expect @poll(edit tx, @seat(farm), now)?.frames.last() is some(:ping(_))
+}
+
+fn Fleet.beat(edit self, farm: Str, now: Moment) {
+  var tx = Tx.for_test()
+  @ping(farm, now)
+  @receive(edit tx, @seat(farm), :pong, now)
+}
+
+// A robot that dials again has lost its link, and two losses start a recheck.
+fn Fleet.start_recheck(edit self, farm: Str, now: Moment) {
+  for _ in 0..3 { @dial(farm, now) }
+  expect @pace(farm).is_in_doubt()
+}
+
+// Has the farm start a recheck at time 0, lose its first test at 2 seconds and dial straight back.
+fn Fleet.lose_test(edit self, farm: Str) {
+  @start_recheck(farm, at(0))
+  @ping(farm, at(2))
+  @dial(farm, at(2))
+}
+
+// ## Verdicts
+
+test "a verdict waits for the last neighbor to be heard from, and for nobody in another region" {
+  var fleet = settled(["north/hill", "north/dale", "north/vale", "south/moor"])
+  for farm in ["north/dale", "north/vale", "south/moor"] { fleet.dial(farm, at(0)) }
+  fleet.lose_test("north/hill")
+  fleet.beat("north/hill", at(3))
+
+  for farm in each(["north/dale", "north/vale"], ["north/vale", "north/dale"]) {
+    expect fleet.due_hearings(at(8)).is_empty()
+    fleet.beat(farm, at(8))
+  }
+
+  expect fleet.due_hearings(at(8)).map(hearing => hearing.farm) == ["north/hill"]
+}
