@@ -33,6 +33,8 @@
   that farms with rechecks of their own come last. So the same farms tend to pay for it.
 - Farms that are all lost in tests of longer silences don't count as an outage for each other. At
   worst that sets a ceiling too low, and it never shortens an interval.
+- While a farm is in a recheck, a lost link that isn't under test counts as an outage for its neighbors
+  only if it was the farm's last, or had been silent for no longer than the recheck has climbed.
 - A farm that has been out of reach for over a day no longer counts as a witness.
 - After an outage spoils a test, the farm rests for a random time, which doubles each time up to 128
   times the length of the test.

@@ -41,6 +41,13 @@ pub type Farm {
   // No loss shortens it by itself. That takes a verdict.
   claim every method except [conclude] { @pace.interval() >= old @pace.interval() }
 
+  // A loss that's on record stays there, however long a neighbor's verdict takes.
+  claim every method {
+    every loss: Loss {
+      if (old self).history.explains(loss) { @history.explains(loss) }
+    }
+  }
+
 pub fn Farm.new(policy: Policy, turns: [(RobotName, Turn)], lesson: Lesson) -> Farm {
   Farm {
     policy,
@@ -91,6 +98,17 @@ pub fn Farm.due(self, robot: RobotName) -> Moment {
 
 // Starts a new link, in place of any that the robot still seems to have.
 pub fn Farm.connect(edit self, robot: RobotName, id: LinkId, now: Moment) {
+  // Dialing again doesn't hide that the old link was lost, or that the farm was out of reach.
+  claim every loss: Loss {
+    if (old self).is_lost_with(robot, loss, now) { @history.explains(loss) }
+  }
+
+  claim every loss: Loss {
+    if (old self).link(robot) is none and (old self).is_blacked_out(loss, now) {
+      @history.explains(loss)
+    }
+  }
+
   if @link(robot) is not none { @lose(robot, :openly, now) }
   if edit @inquiry is some(inquiry) and inquiry.test.robot == robot and now <= inquiry.back_by {
     inquiry.came_back_on_time = true
@@ -162,7 +180,22 @@ fn Farm.want(edit self, robot: RobotName) {
   @robots[robot].presence = :linked(Link { ..@live_link(robot), is_wanted: true })
 }
 
+// If the robot's link is lost now, it may have died at the same moment as another farm's did. That
+// leaves out the losses that say nothing of an outage, which NOTES.md gives.
+spec fn Farm.is_lost_with(self, robot: RobotName, loss: Loss, now: Moment) -> Bool {
+  @robots.get(robot)?.presence is some(:linked(link))
+    and link.heard <= loss.window.until
+    and loss.window.from <= now
+    and not loss.is_overreach
+    and (@pace.recheck is none or @is_testing(robot))
+}
+
 pub fn Farm.lose(edit self, robot: RobotName, ending: Ending, now: Moment) {
+  claim @is_connected() or @last_link_lost?.window.until == now
+  claim every loss: Loss {
+    if (old self).is_lost_with(robot, loss, now) { @history.explains(loss) }
+  }
+
   link = @live_link(robot)
   @end_session(robot)
   robot_notices = match ending {
@@ -291,12 +324,25 @@ pub fn Farm.accounted_until(self, now: Moment) -> Moment {
   earliest
 }
 
+// The farm had no link at some time in this loss, and had lost its last one within a day.
+spec fn Farm.is_blacked_out(self, loss: Loss, now: Moment) -> Bool {
+  @last_link_lost is some(last)
+    and not loss.is_overreach
+    and last.window.until <= loss.window.until
+    and loss.window.from <= min(now, last.window.until + 24h)
+}
+
+// The farm lost a link at the time, or had none, or was a witness and was cut off for most of the
+// grace, even if it kept its links.
+pub spec fn Farm.has_vanished(self, loss: Loss, now: Moment) -> Bool {
+  @history.explains(loss)
+    or @is_blacked_out(loss, now)
+    or any drop: Window { @is_unheard_through(drop, loss, now) }
+}
+
 // Says what became of this farm at the time of another's loss.
 pub fn Farm.testify(self, loss: Loss, now: Moment) -> Testimony {
-  // A witness that was cut off for most of the grace has vanished, even if it kept its links.
-  claim every drop: Window {
-    if @is_unheard_through(drop, loss, now) { result is :vanished }
-  }
+  claim if @has_vanished(loss, now) { result is :vanished }
 
   is_blacked_out = @last_link_lost is some(last) and last.blackout(now).explains(loss)
   is_silent = @summons?.gap(@policy.grace, now) is some(gap) and gap.explains(loss)
@@ -327,7 +373,7 @@ pub fn Farm.conclude(edit self, neighbors: [Testimony], jitter: Jitter, now: Mom
 
   // A loss that a twentieth of the neighbors shared teaches nothing about the router.
   claim if vanished >= 1 and stayed <= 19 * vanished {
-    @pace.interval() == old @pace.interval() and @pace.ceiling == old @pace.ceiling
+    @pace.survived == old @pace.survived and @pace.ceiling == old @pace.ceiling
   }
 
   // A shorter interval is one that a recheck has just survived.

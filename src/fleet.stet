@@ -4,7 +4,7 @@ import tasks
 import ./farm { Ending, Farm, Inquiry }
 import ./frames { FromRobot, ToRobot, Violation }
 import ./link { LinkId }
-import ./outage { Testimony, Window }
+import ./outage { Loss, Testimony, Window }
 import ./pace { Jitter, Lesson, Pace }
 import ./policy { Policy }
 import ./roster { RobotName }
@@ -30,6 +30,15 @@ pub type Fleet {
   claim every region: Text, farm: Text {
     (@regions.get(region) is some(names) and names.has(farm))
       == (@farms.has(farm) and roster.region_of(farm) == region)
+  }
+
+  // Only a verdict shortens a farm's interval.
+  claim every pub method except [conclude] {
+    every name: Text {
+      if (old self).farms.get(name) is some(before) {
+        @farms.get(name) is some(after) and after.pace.interval() >= before.pace.interval()
+      }
+    }
   }
 
 pub fn Fleet.visit_tables(edit self, edit visitor: Visitor) {
@@ -71,12 +80,6 @@ fn Fleet.farm_to_edit(edit self, edit tx: Tx, robot: RobotName) -> edit Farm {
 fn farm_news(farm: Str) -> tasks.Notify { farm_changed.derive_from_text(farm) }
 
 pub fn news_for(robot: RobotName) -> tasks.Notify { farm_news(roster.farm_of(robot)) }
-
-// Asks every other farm in this farm's region.
-fn Fleet.ask_neighbors(self, name: Str, ask: fn(Farm) -> Testimony) -> List<Testimony> {
-  @regions.at(roster.region_of(name))
-    .filter_map(other => if other == name { none } else { ask(@farms.at(other)) })
-}
 
 fn Fleet.new_id(edit self) -> Int {
   @last_id += 1
@@ -218,7 +221,13 @@ pub fn Fleet.locate(self, robot: RobotName, now: Moment) -> Whereabouts {
     :away(absence) => {
       is_overdue = now >= absence.back_by
       back_in = if is_overdue { until_turn } else { absence.back_by - now }
-      neighbors = @ask_neighbors(roster.farm_of(robot), other => other.testify_now(absence.loss))
+      own = roster.farm_of(robot)
+      neighbors = @regions.at(roster.region_of(robot)).filter_map(name => if name == own {
+        none
+      } else {
+        @farms.at(name).testify_now(absence.loss)
+      })
+
       if outage.is_shared(neighbors) { return :away(:outage, back_in) }
       :away(if is_overdue { :overdue } else { :redialing }, back_in)
     }
@@ -294,6 +303,20 @@ pub fn Fleet.leave(edit self, edit tx: Tx, id: SessionId) {
 
 // ## Witnesses
 
+// Calling and dismissing witnesses leaves their links, tests, sessions and paces alone.
+spec fn Fleet.differs_only_in_witnesses(self, other: Fleet) -> Bool {
+  every name: Text {
+    match (@farms.get(name), other.farms.get(name)) {
+      (some(ours), some(theirs)) => identical(
+        (ours.robots, ours.test, ours.sessions, ours.pace),
+        (theirs.robots, theirs.test, theirs.sessions, theirs.pace),
+      )
+      (none, none) => true
+      else => false
+    }
+  }
+}
+
 // A summons for a whole region, which goes out if a ping is still unanswered at `due`.
 data RollCall { region: Text, window: Window, due: Moment }
 
@@ -314,35 +337,51 @@ fn Fleet.roll_call_for(self, robot: RobotName) -> RollCall? {
 
 // The farm whose ping it is gets a summons too, since it's a witness for any that share the call.
 fn Fleet.call_roll(edit self, edit tx: Tx, call: RollCall) {
+  claim @differs_only_in_witnesses(old self)
+
   @roll_calls.put(call.region, call.window.until)
-  for name in copy @regions.at(call.region) { @summon(edit tx, name, call.window) }
+  for name in copy @regions.at(call.region) {
+    invariant @differs_only_in_witnesses(old self)
+
+    @summon(edit tx, name, call.window)
+  }
 }
 
 // If this robot has just begun the test that decides a recheck, summons the fewest neighbors that
 // could show an outage. A witness can't test, so farms that have rechecks of their own come last.
 fn Fleet.watch_deciding_test(edit self, edit tx: Tx, robot: RobotName) {
+  claim @differs_only_in_witnesses(old self)
+
   window = @farm(robot).deciding_test(robot) else return
   neighbors = @regions.at(roster.region_of(robot)).filter(name => name != roster.farm_of(robot))
   witnesses = neighbors
     .filter(name => @farms.at(name).is_connected())
     .sorted_by(name => @farms.at(name).pace.is_in_doubt())
   for name in witnesses.first_items(outage.quorum(neighbors.size)) {
+    invariant @differs_only_in_witnesses(old self)
+
     @summon(edit tx, name, window)
   }
 }
 
 fn Fleet.summon(edit self, edit tx: Tx, farm: Str, window: Window) {
+  claim @differs_only_in_witnesses(old self)
+
   tx.wake_all(farm_news(farm))
   @farms.at_to_edit(farm).summon(window)
 }
 
 // Ends every summons in this robot's region, unless some farm's interval is still in doubt.
 fn Fleet.dismiss_witnesses(edit self, robot: RobotName) {
+  claim @differs_only_in_witnesses(old self)
+
   region = roster.region_of(robot)
   if @farm(robot).pace.is_in_doubt() { return }  // That's the usual case, and is quick to see.
   if @regions.at(region).any(name => @farms.at(name).pace.is_in_doubt()) { return }
   @roll_calls.remove(region)
   for name in @regions.at(region).filter(name => @farms.at(name).is_summoned()) {
+    invariant @differs_only_in_witnesses(old self)
+
     @farms.at_to_edit(name).dismiss()
   }
 }
@@ -400,11 +439,56 @@ fn Fleet.ready_inquiry(self, hearing: Hearing, now: Moment) -> Inquiry? {
   if inquiry.is_ready(hearing.accounted_until, now) { inquiry } else { none }
 }
 
+spec fn Fleet.count_vanished(self, names: [Text], own: Text, loss: Loss, now: Moment) -> Int {
+  names.count(
+    name => name != own and @farms.get(name) is some(farm) and farm.has_vanished(loss, now)
+  )
+}
+
+// Asks every other farm in the region what became of it at the time of this one's loss.
+fn Fleet.gather_testimony(self, own: Text, loss: Loss, now: Moment) -> List<Testimony> {
+  spec region = @regions.at(roster.region_of(own))
+
+  claim result.size == region.count(name => name != own)
+  claim result.count(farm => farm is :vanished) >= @count_vanished(region, own, loss, now)
+
+  names = @regions.at(roster.region_of(own))
+  var neighbors = List<Testimony>()
+  for index, name in names {
+    invariant neighbors.size == names[..index].count(other => other != own)
+    invariant neighbors.count(farm => farm is :vanished)
+      >= @count_vanished(names[..index], own, loss, now)
+
+    if name != own { neighbors.push(@farms.at(name).testify(loss, now)) }
+  }
+
+  neighbors
+}
+
+// At least a twentieth of the region's other farms vanished when this one lost its test.
+spec fn Fleet.is_loss_shared(self, own: Text, now: Moment) -> Bool {
+  inquiry = @farms.get(own)?.inquiry else return false
+  names = @regions.get(roster.region_of(own)) else return false
+  vanished = @count_vanished(names, own, inquiry.loss, now)
+  vanished >= 1 and 20 * vanished >= names.count(name => name != own)
+}
+
 pub fn Fleet.conclude(edit self, edit tx: Tx, hearing: Hearing, jitter: Jitter, now: Moment) {
+  // A verdict teaches nothing to any other farm, nor to this one if its loss was shared.
+  claim every name: Text {
+    if name != hearing.farm or (old self).is_loss_shared(name, now) {
+      @farms.get(name)?.pace.survived == (old self).farms.get(name)?.pace.survived
+        and @farms.get(name)?.pace.ceiling == (old self).farms.get(name)?.pace.ceiling
+    }
+  }
+
   inquiry = @ready_inquiry(hearing, now) else return  // A recheck has begun since.
-  neighbors = @ask_neighbors(hearing.farm, neighbor => neighbor.testify(inquiry.loss, now))
+  neighbors = @gather_testimony(hearing.farm, inquiry.loss, now)
+  prove neighbors.count(farm => farm is :vanished) + neighbors.count(farm => farm is :stayed)
+    <= neighbors.size
   was_in_doubt = @pace(hearing.farm).is_in_doubt()
-  verdict = @farm_to_edit(edit tx, inquiry.test.robot).conclude(neighbors, jitter, now)
+  tx.wake_all(farm_news(hearing.farm))
+  verdict = @farms.at_to_edit(hearing.farm).conclude(neighbors, jitter, now)
   if was_in_doubt { @dismiss_witnesses(inquiry.test.robot) }
   tx.log_after_commit(
     "lost {inquiry.test.robot} in a test of {inquiry.test.silence}: {verdict.name}"

@@ -57,3 +57,24 @@ test "a verdict waits for the last neighbor to be heard from, and for nobody in 
 
   expect fleet.due_hearings(at(8)).map(hearing => hearing.farm) == ["north/hill"]
 }
+
+// Gives the verdicts that are due, and returns whether the farm's lost test counted as a timeout.
+fn Fleet.times_out(edit self, farm: Str, now: Moment) -> Bool {
+  var tx = Tx.for_test()
+  for hearing in @due_hearings(now) { @conclude(edit tx, hearing, 0, now) }
+  expect @farms.at(farm).inquiry is none
+  @pace(farm).hangs_on(2s)
+}
+
+test "a neighbor whose dead link is found only after the robot is back still spoils its test" {
+  (lost, is_timeout) = each(("north/vale", false), ("south/moor", true))
+  farms = ["north/hill", "north/dale", "north/vale", "south/moor"]
+  var fleet = settled(farms)
+  for farm in farms[1..] { fleet.dial(farm, at(0)) }
+  fleet.lose_test("north/hill")
+  for farm in farms {
+    if farm == lost { fleet.dial(farm, at(8)) } else { fleet.beat(farm, at(8)) }
+  }
+
+  expect fleet.times_out("north/hill", at(8)) == is_timeout
+}
