@@ -41,6 +41,13 @@ pub type Farm {
   // No loss shortens it by itself. That takes a verdict.
   claim every method except [conclude] { @pace.interval() >= old @pace.interval() }
 
+  // A summons is only ever extended, until it's dismissed or the farm is heard from after its end.
+  claim every pub method except [connect, answer, hear, dismiss] {
+    every time: Moment {
+      if (old self).is_summoned_until(time) { @is_summoned_until(time) }
+    }
+  }
+
   // A loss that's on record stays there, however long a neighbor's verdict takes.
   claim every method {
     every loss: Loss {
@@ -266,9 +273,16 @@ pub fn Farm.deciding_test(self, robot: RobotName) -> Window? {
   Window { from: link.answered, until: link.abandoned_at(@policy.grace) }
 }
 
+pub spec fn Farm.is_summoned_until(self, time: Moment) -> Bool {
+  @summons is some(current) and current.until >= time
+}
+
 // Has the farm show that it's within reach for all of this window, and once after it, so that no
 // verdict waits for a heartbeat that those pings have put off. A farm with no link can't.
 pub fn Farm.summon(edit self, window: Window) {
+  claim if @is_connected() { @is_summoned_until(window.until) }
+  claim if @is_connected() { @summons?.since == (old @summons?.since else window.from) }
+
   if not @is_connected() { return }
   current = @summons else Summons { since: window.from, until: window.until }
   @summons = Summons { ..current, until: max(current.until, window.until) }
@@ -302,6 +316,8 @@ fn Farm.show_reach(edit self, now: Moment) {
   claim every drop: Window, loss: Loss {
     if (old self).is_unheard_through(drop, loss, now) { @history.explains(loss) }
   }
+
+  claim if now <= (old @summons?.until else now) { @summons?.until == old @summons?.until }
 
   current = @summons else return
   if current.gap(@policy.grace, now) is some(gap) { @history.add(gap) }

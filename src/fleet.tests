@@ -78,3 +78,43 @@ test "a neighbor whose dead link is found only after the robot is back still spo
 
   expect fleet.times_out("north/hill", at(8)) == is_timeout
 }
+
+// ## Witnesses
+
+fn Fleet.witnesses(self) -> List<Text> {
+  @farms.keys_where((_, farm) => farm.is_summoned()).sorted()
+}
+
+// Hill's test has timed out once, and its second try begins when it's next heard from.
+fn before_deciding_test() -> Fleet {
+  farms = ["north/hill", "north/dale", "north/vale", "south/moor"]
+  var fleet = settled(farms)
+  for farm in farms[1..] { fleet.dial(farm, at(0)) }
+  fleet.lose_test("north/hill")
+  for farm in farms { fleet.beat(farm, at(8)) }
+  expect fleet.times_out("north/hill", at(8))
+  fleet
+}
+
+test "a farm that's gone is passed over as a witness" {
+  (gone, present) = each(("north/dale", "north/vale"), ("north/vale", "north/dale"))
+  var fleet = before_deciding_test(), tx = Tx.for_test()
+  fleet.disconnect(edit tx, fleet.seat(gone), :openly, at(8))
+  if each(true, false) { fleet.beat("north/hill", at(9)) } else { fleet.dial("north/hill", at(9)) }
+  expect fleet.witnesses() == [present]
+}
+
+test "the end of one farm's recheck doesn't dismiss the witnesses of another's" {
+  var fleet = before_deciding_test()
+
+  // Vale's recheck ends while hill's deciding test is running.
+  fleet.start_recheck("north/vale", at(8))
+  for time in [10, 14] { fleet.beat("north/vale", at(time)) }
+  fleet.beat("north/hill", at(21))
+  fleet.beat("north/vale", at(22))
+  expect not fleet.pace("north/vale").is_in_doubt()
+  expect fleet.witnesses() == ["north/dale"]
+
+  for time in [23, 27, 35] { fleet.beat("north/hill", at(time)) }
+  expect fleet.witnesses().is_empty()
+}
