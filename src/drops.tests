@@ -18,8 +18,10 @@ data Site {
   robots: Int = 1,
   first_dial: Duration = 0s,
   timeout: Duration = 24h,
-  latency: Duration = 0s,  // One way.
-  forgets: Bool = false,   // Whether a drop makes the router forget its links.
+  latency: Duration = 0s,   // One way.
+  forgets: Bool = false,    // Whether a drop makes the router forget its links.
+  resets: Bool = false,     // Whether it resets a link that it has forgotten, or just ignores it.
+  is_spared: Bool = false,  // Whether it's on a part of the line that never drops.
 }
 
 // A frame on its way to a robot, or with none, the end of its connection.
@@ -72,7 +74,10 @@ fn Region.new(policy: Policy, cycle: Cycle, lesson: Lesson, sites: [Site]) -> Re
   Region { policy, cycle, lesson, fleet, sites, robots }
 }
 
-fn Region.current_drop(self) -> Drop? { @drops.first_where(drop => drop.from <= @now < drop.until) }
+fn Region.current_drop(self, robot: Robot) -> Drop? {
+  if @sites[robot.site].is_spared { return none }
+  @drops.first_where(drop => drop.from <= @now < drop.until)
+}
 
 fn Region.add_drop(edit self, from: Moment, length: Duration) {
   @drops = @drops.last_items(30) + [Drop { from, until: from + length }]
@@ -81,7 +86,9 @@ fn Region.add_drop(edit self, from: Moment, length: Duration) {
 fn Region.is_forgotten(self, robot: Robot) -> Bool {
   site = @sites[robot.site]
   @now - robot.crossed >= site.timeout
-    or (site.forgets and @drops.any(drop => robot.crossed < drop.from <= @now))
+    or (site.forgets
+      and not site.is_spared
+      and @drops.any(drop => robot.crossed < drop.from <= @now))
 }
 
 fn Region.has_doubt(self) -> Bool {
@@ -90,7 +97,7 @@ fn Region.has_doubt(self) -> Bool {
 
 fn Region.dial(edit self, index: Size) {
   var tx = Tx.for_test()
-  is_cut = @current_drop() is not none
+  is_cut = @current_drop(@robots[index]) is not none
   edit robot = @robots[index]
   robot.turn += @cycle
   if is_cut or @now < robot.gives_up { return }
@@ -130,7 +137,7 @@ fn Region.poll(edit self, index: Size, seat: Seat) {
 }
 
 fn Region.deliver_frame(edit self, index: Size) {
-  (drop, is_forgotten) = (@current_drop(), @is_forgotten(@robots[index]))
+  (drop, is_forgotten) = (@current_drop(@robots[index]), @is_forgotten(@robots[index]))
   edit robot = @robots[index]
   latency = @sites[robot.site].latency
   if drop is some(current) {
@@ -139,6 +146,11 @@ fn Region.deliver_frame(edit self, index: Size) {
   }
 
   packet = robot.inbound.pop_front() else panic("a packet has arrived")
+  if is_forgotten and @sites[robot.site].resets and robot.seat.take() is some(seat) {
+    var tx = Tx.for_test()
+    @fleet.disconnect(edit tx, seat, :silently, @now)
+  }
+
   if is_forgotten or @now > robot.gives_up { return }
   frame = packet.frame else {
     robot.gives_up = @now
@@ -160,7 +172,7 @@ fn Region.deliver_frame(edit self, index: Size) {
 
 fn Region.deliver_pong(edit self, index: Size) {
   var tx = Tx.for_test()
-  (drop, is_forgotten) = (@current_drop(), @is_forgotten(@robots[index]))
+  (drop, is_forgotten) = (@current_drop(@robots[index]), @is_forgotten(@robots[index]))
   edit robot = @robots[index]
   if drop is some(current) {
     robot.pongs[0] = current.until + @sites[robot.site].latency
@@ -428,4 +440,69 @@ test "twelve hours of a line that keeps dropping shorten nothing" (
   }
 
   region.run_unshaken(1h)
+}
+
+// ## Part of a large region
+
+type Crowd = Int where 21 <= it <= 61
+
+// Hill has this many neighbors, and shares its part of the line with `cut_off` of them.
+fn crowded(neighbors: Crowd, cut_off: Size, site: Site, seed: u32) -> Region {
+  var rng = random.new(seed)
+  var dales = List.filled_by(neighbors, number => Site {
+    ..site,
+    robots: if number < cut_off { 1 + rng.below(2) } else { 1 },
+    first_dial: rng.below(14_000) * 1ms,
+    latency: rng.below(100) * 1ms,
+    is_spared: number >= cut_off,
+  })
+
+  rng.shuffle(edit dales)
+  var region = brisk([site] + dales)
+  region.rng = rng
+  region
+}
+
+// Has a drop fall in each of hill's silences of two seconds or more, for three minutes.
+fn Region.strike_often(edit self, least_lead: Duration, most_lead: Duration) {
+  end = @now + 3m
+  while @now < end {
+    strike = Strike { lead: @between(least_lead, most_lead), length: 1.1s }
+    @strike(strike, end, promised => promised >= 2s)
+  }
+}
+
+// Only the roll call can show these drops, since the neighbors' links outlast them.
+test "drops on a farm's pings shorten nothing if they cut off a twentieth of its neighbors" (
+  neighbors: Crowd,
+  seed: u32,
+) {
+  var region = crowded(neighbors, neighbors.ceil_div(20), Site {}, seed)
+  region.strike_often(10ms, 90ms)
+  region.run_unshaken(30s)
+  expect region.robots[0].dials >= 5
+}
+
+// A ping that's reset is never late, so there's no roll call. The verdict has to wait until the
+// neighbors' own links are found dead.
+test "nor do drops between its pings, if that twentieth forgets its links too" (
+  neighbors: Crowd,
+  resets: Bool,
+  seed: u32,
+) {
+  var region = crowded(neighbors, neighbors.ceil_div(20), Site { forgets: true, resets }, seed)
+  region.strike_often(1.2s, 1.9s)
+  region.run_unshaken(30s)
+  expect region.robots[0].dials >= 5
+}
+
+test "a neighbor that keeps vanishing doesn't stop a farm from adapting, if twenty others stay" {
+  var region = crowded(each(21, 41), 1, Site { forgets: true }, 1)
+  (region.sites[0].is_spared, region.sites[0].timeout) = (true, 5s)
+  for _ in 0..60 {
+    region.add_drop(region.now, 1s)
+    region.run_for(5s)
+  }
+
+  expect 4s <= region.interval(0) <= 4.5s
 }
