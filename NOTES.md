@@ -5,6 +5,10 @@
   one that a drop held up. Here a witness gets half of `--grace` to answer. That favors rule 2, and the
   price is that in a small region, a farm that's always slower keeps its neighbors from shortening
   their intervals.
+- **Should the relay save when it last heard each farm?** It doesn't, so after a restart it can't tell
+  a farm that's in an outage from one that has closed down. Here both count as out of reach for a day.
+  That favors rule 2, and the price is that in a small region, a closed farm that's still in the token
+  file keeps its neighbors from shortening their intervals for a day after each restart.
 
 ## Rules that must always hold
 1. My farm's working interval never exceeds a silence that it has been seen to survive.
@@ -35,7 +39,8 @@
   worst that sets a ceiling too low, and it never shortens an interval.
 - While a farm is in a recheck, a lost link that isn't under test counts as an outage for its neighbors
   only if it was the farm's last, or had been silent for no longer than the recheck has climbed.
-- A farm that has been out of reach for over a day no longer counts as a witness.
+- A farm that has been out of reach for over a day no longer counts as a witness. A restart starts that
+  day again for each farm that has learned an interval, but only for its neighbors' rechecks.
 - After an outage spoils a test, the farm rests for a random time, which doubles each time up to 128
   times the length of the test.
 - A farm stops testing once it's within an eighth of its ceiling. It tries the ceiling again each week.

@@ -46,7 +46,7 @@ fn World.new(timeouts: [Duration], robots_per_farm: Int) -> World {
     }
   }
 
-  fleet = Fleet(Policy {}, turns.assign(names, cycle), Map())
+  fleet = Fleet(Policy {}, turns.assign(names, cycle), Map(), start)
   World { fleet, routers, robots: names.map(name => Robot { name }) }
 }
 

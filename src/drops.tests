@@ -70,7 +70,7 @@ fn Region.new(policy: Policy, cycle: Cycle, lesson: Lesson, sites: [Site]) -> Re
     }
   }
 
-  fleet = Fleet(policy, turns.assign(robots.map(robot => robot.name), cycle), lessons)
+  fleet = Fleet(policy, turns.assign(robots.map(robot => robot.name), cycle), lessons, start)
   Region { policy, cycle, lesson, fleet, sites, robots }
 }
 
@@ -505,4 +505,41 @@ test "a neighbor that keeps vanishing doesn't stop a farm from adapting, if twen
   }
 
   expect 4s <= region.interval(0) <= 4.5s
+}
+
+// ## Restarts
+
+// Starts a new relay from what the farms have learned. The robots find out at their next pings.
+fn Region.restart(edit self) {
+  lessons = Map.of_pairs(@fleet.new_lessons(Map()))
+  @fleet = Fleet(@policy, turns.assign(@robots.map(robot => robot.name), @cycle), lessons, @now)
+  for edit robot in @robots {
+    robot.seat = none
+    robot.inbound.clear()
+    robot.pongs.clear()
+  }
+}
+
+test "a restart doesn't hide an outage that the neighbors have yet to come back from" {
+  var region = hill_and_dales(each(1, 3))
+  region.restart()
+  for edit robot in region.robots[1..] { robot.turn += 1h }
+
+  end = region.now + 10m
+  while region.now < end { region.strike(brief_strike, end, promised => promised >= 2s) }
+  expect region.robots[0].dials >= 5
+}
+
+test "restarts among the drops shorten nothing" (hill: Draw, dales: Neighbors, seed: u32) {
+  forget = each(false, true)
+  var region = brisk(([hill] + dales).map(farm => farm.site(forget)))
+  region.rng = random.new(seed)
+  for _ in 0..3 {
+    region.restart()
+    for edit robot in region.robots[1..] { robot.turn += region.rng.below(120) * region.cycle }
+    end = region.now + region.between(1s, 3m)
+    while region.now < end { region.strike(brief_strike, end, promised => promised >= 2s) }
+  }
+
+  region.run_unshaken(1m)
 }

@@ -55,9 +55,20 @@ pub type Farm {
     }
   }
 
-pub fn Farm.new(policy: Policy, turns: [(RobotName, Turn)], lesson: Lesson) -> Farm {
+pub fn Farm.new(policy: Policy, turns: [(RobotName, Turn)], lesson: Lesson, now: Moment) -> Farm {
+  // A restart doesn't hide an outage. A farm that the relay knew is out of reach until it dials.
+  claim every loss: Loss, later: Moment {
+    if lesson.survived > 0s and not loss.is_overreach and now <= loss.window.until {
+      if loss.window.from <= min(later, now + 24h) { result.has_vanished(loss, later) }
+    }
+  }
+
+  // Like an overreach, this loss is no surprise. So a farm that has closed down doesn't keep its
+  // neighbors from finding their ceilings after each restart.
+  restart = Loss { window: Window { from: now, until: now }, is_overreach: true }
   Farm {
     policy,
+    last_link_lost: if lesson.survived > 0s { restart } else { none },
     pace: Pace(lesson, policy),
     robots: Map.of(turns, ((name, turn)) => (name, Robot { turn })),
   }

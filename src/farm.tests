@@ -6,7 +6,7 @@ fn at(seconds: Int) -> Moment { Moment.from_seconds(seconds) }
 // Both robots connect at time 0. Their turns come at 10 and 40 seconds past each minute.
 fn hill() -> Farm {
   turns = [(a, Turn { offset: 10s, cycle: 1m }), (b, Turn { offset: 40s, cycle: 1m })]
-  var farm = Farm(Policy {}, turns, Lesson {})
+  var farm = Farm(Policy {}, turns, Lesson {}, at(0))
   farm.connect(a, LinkId(1), at(0))
   farm.connect(b, LinkId(2), at(0))
   farm
@@ -164,12 +164,24 @@ test "a farm counts as vanished for as long as it's out of reach, up to a day" {
   expect loss_at.map(loss => farm.testify(loss, at(90_000))) == [:vanished, :stayed, :stayed]
 }
 
+test "after a restart, a farm that hasn't dialed excuses all but an overreach, for up to a day" {
+  (survived, time, is_overreach, testimony) = each(
+    (1m, 86_000, false, Testimony.vanished),
+    (1m, 87_000, false, Testimony.absent),
+    (1m, 100, true, Testimony.absent),
+    (0s, 100, false, Testimony.absent),  // It has never been connected.
+  )
+  farm = Farm(Policy {}, [(a, Turn { offset: 10s, cycle: 1m })], Lesson { survived }, at(0))
+  loss = Loss { window: Window { from: at(time), until: at(time) }, is_overreach }
+  expect farm.testify(loss, at(90_000)) == testimony
+}
+
 // ## Bearing witness
 
 // A farm that has settled at 54 minutes, and is summoned from 100 to 120 seconds.
 fn summoned() -> Farm {
   turns = [(a, Turn { offset: 10s, cycle: 1m }), (b, Turn { offset: 40s, cycle: 1m })]
-  var farm = Farm(Policy {}, turns, Lesson { survived: 1h })
+  var farm = Farm(Policy {}, turns, Lesson { survived: 1h }, at(0))
   farm.connect(b, LinkId(1), at(0))
   farm.connect(a, LinkId(2), at(1))
   farm.summon(Window { from: at(100), until: at(120) })

@@ -49,7 +49,12 @@ pub fn Fleet.visit_tables(edit self, edit visitor: Visitor) {
   @roll_calls.visit(edit visitor)
 }
 
-pub fn Fleet.new(policy: Policy, turns: Map<RobotName, Turn>, lessons: Map<Text, Lesson>) -> Fleet {
+pub fn Fleet.new(
+  policy: Policy,
+  turns: Map<RobotName, Turn>,
+  lessons: Map<Text, Lesson>,
+  now: Moment,
+) -> Fleet {
   var fleet = Fleet { policy }
   members = turns.keys().group_by(robot => roster.farm_of(robot))
   for name, robots in members {
@@ -63,7 +68,7 @@ pub fn Fleet.new(policy: Policy, turns: Map<RobotName, Turn>, lessons: Map<Text,
     }
 
     lesson = lessons.get(name) else Lesson {}
-    fleet.farms.put(name, Farm(policy, robots.map(robot => (robot, turns[robot])), lesson))
+    fleet.farms.put(name, Farm(policy, robots.map(robot => (robot, turns[robot])), lesson, now))
     fleet.regions.get_or_insert(roster.region_of(name), []).push(name)
   }
 

@@ -5,7 +5,7 @@ fn robot_on(farm: Str) -> RobotName { RobotName.of("{farm}/a") else panic("that'
 
 fn settled(farms: [Str]) -> Fleet {
   lessons = Map.of(farms, farm => ("{farm}", Lesson { survived: 8s }))
-  Fleet(Policy { longest: 8s }, turns.assign(farms.map(robot_on), 2m), lessons)
+  Fleet(Policy { longest: 8s }, turns.assign(farms.map(robot_on), 2m), lessons, at(0))
 }
 
 fn Fleet.seat(self, farm: Str) -> Seat {
@@ -35,11 +35,11 @@ fn Fleet.start_recheck(edit self, farm: Str, now: Moment) {
   expect @pace(farm).is_in_doubt()
 }
 
-// Has the farm start a recheck at time 0, lose its first test at 2 seconds and dial straight back.
+// Has the farm start a recheck at 1 second, lose its first test at 3 and dial straight back.
 fn Fleet.lose_test(edit self, farm: Str) {
-  @start_recheck(farm, at(0))
-  @ping(farm, at(2))
-  @dial(farm, at(2))
+  @start_recheck(farm, at(1))
+  @ping(farm, at(3))
+  @dial(farm, at(3))
 }
 
 // ## Verdicts
@@ -48,7 +48,7 @@ test "a verdict waits for the last neighbor to be heard from, and for nobody in 
   var fleet = settled(["north/hill", "north/dale", "north/vale", "south/moor"])
   for farm in ["north/dale", "north/vale", "south/moor"] { fleet.dial(farm, at(0)) }
   fleet.lose_test("north/hill")
-  fleet.beat("north/hill", at(3))
+  fleet.beat("north/hill", at(4))
 
   for farm in each(["north/dale", "north/vale"], ["north/vale", "north/dale"]) {
     expect fleet.due_hearings(at(8)).is_empty()

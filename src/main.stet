@@ -45,9 +45,11 @@ fn main() {
   schedule = turns.assign(roster.robots_in(tokens), options.cycle)
   data: Path = options.data?.path() else "data"
   with saved_state.Store = database.open_in(data, saved_state.Options {}) {
-    with Shared = shared_state.new(Fleet(policy, schedule, saved.load()), Fleet.visit_tables) {
+    clock = SteadyClock()
+    fleet = Fleet(policy, schedule, saved.load(), clock.now())
+    with Shared = shared_state.new(fleet, Fleet.visit_tables) {
       database.upkeep().run(() => {
-        serve(options.listen, tokens, identity, policy)
+        serve(options.listen, tokens, identity, policy, clock)
         upkeep.save_lessons()
       })
     }
@@ -64,8 +66,13 @@ fn load_identity(options: Options) -> tls.Identity? {
   }
 }
 
-fn serve(address: net.Address, tokens: config.Tokens, identity: tls.Identity?, policy: Policy) {
-  clock = SteadyClock()
+fn serve(
+  address: net.Address,
+  tokens: config.Tokens,
+  identity: tls.Identity?,
+  policy: Policy,
+  clock: SteadyClock,
+) {
   has_listened = listener.serve(
     address.host,
     address.port,

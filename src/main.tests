@@ -537,6 +537,21 @@ test "what a farm has learned outlasts a shutdown, or a power cut a little later
   })
 }
 
+test "a neighbor that's still out of reach after a restart counts as vanished"
+    with North = Line {} {
+  with_brisk_relay(() => {
+    _ = sign_in("vale-a")
+    _ = beat("vale-a")
+    send_sigterm()
+    start([])
+
+    since = checkpoint()
+    _ = play("hill-a", :drops_on_each_ping, since.at)
+    expect since.was_logged("lost north/hill/a in a test of 2s: regional_outage")
+    expect not since.was_logged("idle_timeout")
+  })
+}
+
 test "heartbeats go on while the disk is full, and the lesson is saved later" {
   with_relay(() => {
     set_disk_fault(:full)
