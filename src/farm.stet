@@ -133,7 +133,7 @@ pub fn Farm.connect(edit self, robot: RobotName, id: LinkId, now: Moment) {
   }
 
   if @last_link_lost.take() is some(loss) { @history.add(loss.blackout(now)) }
-  @begin_silence(robot, id, now)
+  @begin_silence(robot, id, true, now)
 }
 
 pub fn Farm.ping(edit self, robot: RobotName, now: Moment) {
@@ -146,8 +146,9 @@ pub fn Farm.ping(edit self, robot: RobotName, now: Moment) {
 
   link = @live_link(robot)
   is_early = now < link.next_ping(@allowed_silence(robot))
-  @robots[robot].presence =
-    :linked(Link { ..link, ping: Ping { sent: now, silence: link.silence(now), is_early } })
+  is_in_session = @sessions.has(robot)
+  ping = Ping { sent: now, silence: link.silence(now), is_early, is_in_session }
+  @robots[robot].presence = :linked(Link { ..link, ping })
 }
 
 // Records the answer to the ping that's out.
@@ -161,19 +162,21 @@ pub fn Farm.answer(edit self, robot: RobotName, now: Moment) {
   ping = link.ping else panic("the caller has checked that a ping is out")
   @pace.survive(ping.silence)
   if @is_testing(robot) { @test = none }
-  @begin_silence(robot, link.id, now)
+  @begin_silence(robot, link.id, not ping.is_in_session, now)
 
   // A ping that was held up for so long has told the robot the wrong time for its turn.
   if ping.is_early and now > ping.sent + @policy.grace { @want(robot) }
 }
 
-fn Farm.begin_silence(edit self, robot: RobotName, id: LinkId, now: Moment) {
+// A link is drained if no frame of an earlier session can still be on it.
+fn Farm.begin_silence(edit self, robot: RobotName, id: LinkId, is_drained: Bool, now: Moment) {
   // A test that's running is left to finish.
   claim if old @test is not none { @test == old @test }
 
   @show_reach(now)
   must_rest = @inquiry is not none or @is_summoned()
-  if @test is none
+  if is_drained
+      and @test is none
       and @sessions.is_empty()
       and @pace.next_test(@policy, must_rest, now) is some(silence) {
     @test = Test { robot, silence }
@@ -184,7 +187,7 @@ fn Farm.begin_silence(edit self, robot: RobotName, id: LinkId, now: Moment) {
     answered: now,
     heard: now,
     promised: @allowed_silence(robot),
-    is_silent: not @sessions.has(robot),
+    is_silent: is_drained and not @sessions.has(robot),
   })
 }
 

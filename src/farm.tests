@@ -140,6 +140,22 @@ test "a session calls off the farm's test, and none starts until it's over" {
   expect farm.test == Test { robot: a, silence: 16s }
 }
 
+// What was sent behind the ping may still be crossing a slow link long after the answer has come.
+test "a silence that begins just as a session ends shows nothing, and isn't a test" {
+  var farm = hill()
+  for _ in 0..4 { beat(edit farm, a) }
+  farm.begin_session(a, SessionId(3))
+  farm.ping(a, at(15))
+  farm.end_session(a)
+  farm.answer(a, at(15))
+  expect farm.test is none
+
+  farm.ping(a, farm.due(a))
+  expect farm.live_link(a).ping?.silence == 0s
+  farm.answer(a, at(23))
+  expect farm.test == Test { robot: a, silence: 16s }
+}
+
 test "a test that the robot talks through shows nothing" {
   var farm = hill()
   beat(edit farm, a)

@@ -6,6 +6,8 @@ pub data Ping {
   sent: Moment,
   silence: Duration,
   is_early: Bool,  // It was sent for a summons, before the link's own ping was due.
+  // A session's frames may follow it, and still be on their way when it's answered.
+  is_in_session: Bool,
 }
 
 pub data Link {
