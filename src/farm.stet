@@ -41,6 +41,23 @@ pub type Farm {
   // No loss shortens it by itself. That takes a verdict.
   claim every method except [conclude] { @pace.interval() >= old @pace.interval() }
 
+  // A link is silent only if nothing has arrived on it since the silence began.
+  claim every _, robot in @robots {
+    if robot.presence is :linked(link) and link.is_silent { link.heard == link.answered }
+  }
+
+  // A silence begins only at a sign-in or an answer, and is measured only when its ping is sent.
+  claim every method except [connect, answer, begin_silence, ping] {
+    every name, robot in @robots {
+      if robot.presence is :linked(link) {
+        (old self).robots.get(name)?.presence is some(:linked(before))
+          and link.answered == before.answered
+          and link.ping == before.ping
+          and (before.is_silent or not link.is_silent)
+      }
+    }
+  }
+
   // A summons is only ever extended, until it's dismissed or the farm is heard from after its end.
   claim every pub method except [connect, answer, hear, dismiss] {
     every time: Moment {
@@ -114,6 +131,14 @@ pub fn Farm.due(self, robot: RobotName) -> Moment {
 
 // ## A link's life
 
+spec fn Farm.leaves_others_alone(self, before: Farm, robot: RobotName) -> Bool {
+  every other: RobotName {
+    other == robot
+      or (@robots.get(other) == before.robots.get(other)
+        and @sessions.get(other) == before.sessions.get(other))
+  }
+}
+
 // Starts a new link, in place of any that the robot still seems to have.
 pub fn Farm.connect(edit self, robot: RobotName, id: LinkId, now: Moment) {
   // Dialing again doesn't hide that the old link was lost, or that the farm was out of reach.
@@ -126,6 +151,12 @@ pub fn Farm.connect(edit self, robot: RobotName, id: LinkId, now: Moment) {
       @history.explains(loss)
     }
   }
+
+  claim @link(robot) is some(after)
+    and after.id == id
+    and after.answered == now
+    and after.ping is none
+  claim @leaves_others_alone(old self, robot)
 
   if @link(robot) is not none { @lose(robot, :openly, now) }
   if edit @inquiry is some(inquiry) and inquiry.test.robot == robot and now <= inquiry.back_by {
@@ -143,6 +174,10 @@ pub fn Farm.ping(edit self, robot: RobotName, now: Moment) {
   claim @link(robot) is some(after)
     and after.ping is some(ping)
     and ping.silence <= if after.is_silent { now - after.heard } else { 0s }
+  claim @link(robot) is some(after)
+    and after.ping?.is_in_session == @sessions.has(robot)
+    and old @link(robot) == Link { ..after, ping: none }
+  claim @leaves_others_alone(old self, robot)
 
   link = @live_link(robot)
   is_early = now < link.next_ping(@allowed_silence(robot))
@@ -157,6 +192,14 @@ pub fn Farm.answer(edit self, robot: RobotName, now: Moment) {
   claim old @link(robot) is some(before)
     and before.ping is some(sent)
     and @pace.survived == max(old @pace.survived, sent.silence)
+
+  // The next silence starts now, and counts only if no session's frames can cross in it.
+  claim @link(robot) is some(after)
+    and after.answered == now
+    and after.ping is none
+    and after.is_silent
+      == not (@sessions.has(robot) or (old self).link(robot)?.ping?.is_in_session == true)
+  claim @leaves_others_alone(old self, robot)
 
   link = @live_link(robot)
   ping = link.ping else panic("the caller has checked that a ping is out")
@@ -193,6 +236,8 @@ fn Farm.begin_silence(edit self, robot: RobotName, id: LinkId, is_drained: Bool,
 
 // Records input other than the answer to a ping.
 pub fn Farm.hear(edit self, robot: RobotName, now: Moment) {
+  claim @link(robot) is some(after) and not after.is_silent and after.heard == now
+
   @robots[robot].presence = :linked(Link { ..@live_link(robot), heard: now, is_silent: false })
   @show_reach(now)
 }
