@@ -3,7 +3,7 @@ import shared_state { SharedState, Table, Tx, Visitor }
 import tasks
 import ./farm { Ending, Farm, Inquiry }
 import ./frames { FromRobot, ToRobot, Violation }
-import ./link { LinkId }
+import ./link { Link, LinkId }
 import ./outage { Loss, Testimony, Window }
 import ./pace { Jitter, Lesson, Pace }
 import ./policy { Policy }
@@ -32,6 +32,33 @@ pub type Fleet {
       == Int(@farms.has(farm) and roster.region_of(farm) == region)
   }
 
+  // A session has its robot to itself, and while it lasts no robot on that farm is tested.
+  claim every id: SessionId {
+    if @sessions.get(id) is some(session) {
+      Int(id) <= @last_id
+        and if session.stage is :knocking | :open {
+          @session_of(session.robot) == id
+            and @link_of(session.robot) is not none
+            and @farms.get(roster.farm_of(session.robot))?.test is none
+        }
+    }
+  }
+  claim every robot: RobotName {
+    if @session_of(robot) is some(id) {
+      @sessions.get(id) is some(session)
+        and session.robot == robot
+        and session.stage is :knocking | :open
+    }
+  }
+
+  // A link that a session's frames may cross is credited with no silence.
+  claim every id: SessionId {
+    if @sessions.get(id) is some(session) and session.stage is :open { @is_carrying(session.robot) }
+  }
+  claim every robot: RobotName {
+    if @outbox(robot).any(frame => frame.is_for_session()) { @is_carrying(robot) }
+  }
+
   // Only a verdict shortens a farm's interval.
   claim every method except [conclude, farm_to_edit, session_to_edit] {
     every name: Text {
@@ -40,6 +67,26 @@ pub type Fleet {
       }
     }
   }
+
+spec fn Fleet.link_of(self, robot: RobotName) -> Link? {
+  :linked(link) =
+    try @farms.get(roster.farm_of(robot))?.robots.get(robot)?.presence else return none
+  link
+}
+
+spec fn Fleet.session_of(self, robot: RobotName) -> SessionId? {
+  @farms.get(roster.farm_of(robot))?.sessions.get(robot)
+}
+
+spec fn Fleet.outbox(self, robot: RobotName) -> [ToRobot] { @outboxes.get(robot) else [] }
+
+// The link isn't silent now. If a ping is out, neither the silence before it nor the one after
+// its answer will count.
+spec fn Fleet.is_carrying(self, robot: RobotName) -> Bool {
+  @link_of(robot) is some(link)
+    and not link.is_silent
+    and if link.ping is some(ping) { ping.silence == 0s and ping.is_in_session }
+}
 
 pub fn Fleet.visit_tables(edit self, edit visitor: Visitor) {
   @farms.visit(edit visitor)
@@ -102,6 +149,8 @@ fn Fleet.new_id(edit self) -> Int {
 }
 
 fn Fleet.tell(edit self, edit tx: Tx, robot: RobotName, take frame: ToRobot) {
+  proved require if frame.is_for_session() { @is_carrying(robot) }
+
   @outboxes.at_to_edit(robot).push(frame)
   tx.wake_all(news_for(robot))
 }
@@ -119,7 +168,7 @@ fn Fleet.is_current(self, seat: Seat) -> Bool {
 }
 
 pub fn Fleet.connect(edit self, edit tx: Tx, robot: RobotName, now: Moment) -> Seat {
-  @cut_session(edit tx, robot)
+  @cut_off(edit tx, robot)
   link = LinkId(@new_id())
   @farm_to_edit(edit tx, robot).connect(robot, link, now)
   @watch_deciding_test(edit tx, robot)
@@ -134,28 +183,48 @@ pub fn Fleet.connect(edit self, edit tx: Tx, robot: RobotName, now: Moment) -> S
 
 pub fn Fleet.disconnect(edit self, edit tx: Tx, seat: Seat, ending: Ending, now: Moment) {
   if not @is_current(seat) { return }
-  @cut_session(edit tx, seat.robot)
+  @cut_off(edit tx, seat.robot)
   @farm_to_edit(edit tx, seat.robot).lose(seat.robot, ending, now)
-  @outboxes.remove(seat.robot)
+}
+
+// Drops what was waiting for a link that's ending, and tells the robot's technician, if it has one.
+fn Fleet.cut_off(edit self, edit tx: Tx, robot: RobotName) {
+  claim @session_of(robot) is none and @outbox(robot).is_empty()
+
+  @outboxes.remove(robot)
+  id = @farm(robot).sessions.get(robot) else return
+  prove @session_of(robot) == id
+  @end_session(edit tx, id, if @stage(id) is :knocking { :unanswered } else { :cut_off })
 }
 
 // Does whatever is due, and returns none if the link is over.
 pub fn Fleet.poll(edit self, edit tx: Tx, seat: Seat, now: Moment) -> Orders? {
   if not @is_current(seat) { return none }
   robot = seat.robot
+  var frames = replace(edit @outboxes.at_to_edit(robot), [])
   if now >= @farm(robot).due(robot) {
     if @farm(robot).live_link(robot).ping is not none {
       @disconnect(edit tx, seat, :silently, now)
       return none
     }
 
-    @farm_to_edit(edit tx, robot).ping(robot, now)
-    until_turn = @farm(robot).robots[robot].turn.next_after(now) - now
-    @tell(edit tx, robot, :ping(until_turn))
+    frames.push(@make_ping(edit tx, robot, now))
   }
 
   if @roll_call_for(robot) is some(call) and now >= call.due { @call_roll(edit tx, call) }
-  Orders { frames: replace(edit @outboxes.at_to_edit(robot), []), due: @due(robot) }
+  Orders { frames, due: @due(robot) }
+}
+
+// Records a ping, and returns its frame. It has to go out behind all that was waiting.
+fn Fleet.make_ping(edit self, edit tx: Tx, robot: RobotName, now: Moment) -> ToRobot {
+  proved require @outbox(robot).is_empty()
+
+  spec before = self
+  @farm_to_edit(edit tx, robot).ping(robot, now)
+  prove every other: RobotName { @session_of(other) == before.session_of(other) }
+  prove every other: RobotName { other == robot or @link_of(other) == before.link_of(other) }
+  prove if before.is_carrying(robot) and @session_of(robot) is not none { @is_carrying(robot) }
+  :ping(@farm(robot).robots[robot].turn.next_after(now) - now)
 }
 
 fn Fleet.due(self, robot: RobotName) -> Moment {
@@ -187,10 +256,7 @@ pub fn Fleet.receive(edit self, edit tx: Tx, seat: Seat, frame: FromRobot, now: 
     :ack(id, size) => if @is_open(robot, id) {
       if not @session_to_edit(edit tx, id).acknowledge(size) { fail Violation {} }
     }
-    :close(id) => if @is_open(robot, id) {
-      @session_to_edit(edit tx, id).stage = :closed
-      @farm_to_edit(edit tx, robot).end_session(robot)
-    }
+    :close(id) => if @is_open(robot, id) { @end_session(edit tx, id, :closed) }
   }
 }
 
@@ -206,8 +272,7 @@ fn Fleet.receive_pong(edit self, edit tx: Tx, robot: RobotName, now: Moment) {
   if promised != before.promised { @tell(edit tx, robot, :quiet(promised)) }
 
   if @farm(robot).sessions.get(robot) is some(id) and @stage(id) is :knocking {
-    @session_to_edit(edit tx, id).stage = :open
-    @tell(edit tx, robot, :open(id))
+    @open_session(edit tx, robot, id)
   }
 }
 
@@ -273,8 +338,9 @@ pub fn Fleet.knock(edit self, edit tx: Tx, robot: RobotName, now: Moment) -> Kno
   if @farm(robot).sessions.has(robot) { return :busy }
 
   id = SessionId(@new_id())
+  tx.wake_all(news_for(robot))
   @sessions.put(id, Session(robot))
-  @farm_to_edit(edit tx, robot).begin_session(robot, id)
+  @farms.at_to_edit(roster.farm_of(robot)).begin_session(robot, id)
   :knocking(id)
 }
 
@@ -301,18 +367,31 @@ pub fn Fleet.forward(edit self, edit tx: Tx, id: SessionId, bytes: [u8]) {
   @tell(edit tx, @sessions.at(id).robot, :data(id, bytes))
 }
 
-// Tells the robot's technician, if it has one, that its link is ending.
-fn Fleet.cut_session(edit self, edit tx: Tx, robot: RobotName) {
-  id = @farm(robot).sessions.get(robot) else return
-  edit session = @session_to_edit(edit tx, id)
-  session.stage = if session.stage is :knocking { :unanswered } else { :cut_off }
+fn Fleet.open_session(edit self, edit tx: Tx, robot: RobotName, id: SessionId) {
+  proved require @session_of(robot) == id and @is_carrying(robot)
+
+  @session_to_edit(edit tx, id).stage = :open
+  @tell(edit tx, robot, :open(id))
+}
+
+// Frees the session's robot, and leaves the session at this stage for its technician to find.
+fn Fleet.end_session(edit self, edit tx: Tx, id: SessionId, stage: Stage) {
+  require @stage(id) is :knocking | :open, stage is not :knocking | :open
+
+  claim @session_of((old self).sessions.at(id).robot) is none
+
+  robot = @sessions.at(id).robot
+  tx.wake_all(session_news(id))
+  tx.wake_all(news_for(robot))
+  @sessions.at_to_edit(id).stage = stage
+  @farms.at_to_edit(roster.farm_of(robot)).end_session(robot)
 }
 
 // Forgets a session whose technician is done. It's safe to repeat.
 pub fn Fleet.leave(edit self, edit tx: Tx, id: SessionId) {
   robot = @sessions.get(id)?.robot else return
   if @stage(id) is :open { @tell(edit tx, robot, :close(id)) }
-  if @stage(id) is :open | :knocking { @farm_to_edit(edit tx, robot).end_session(robot) }
+  if @stage(id) is :open | :knocking { @end_session(edit tx, id, :closed) }
   @sessions.remove(id)
 }
 

@@ -15,6 +15,10 @@ pub type ToRobot =
   | ack(SessionId, Size)
   | close(SessionId)
 
+pub spec fn ToRobot.is_for_session(self) -> Bool {
+  self is not :welcome(_, _, _) | :quiet(_) | :ping(_)
+}
+
 pub type FromRobot = pong | data(SessionId, List<u8>) | ack(SessionId, Size) | close(SessionId)
 
 // The robot sent something that the protocol doesn't allow.
