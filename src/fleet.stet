@@ -68,6 +68,20 @@ pub type Fleet {
     }
   }
 
+  // Only a robot's answer adds to what a farm has survived, or opens a session.
+  claim every method except [receive, receive_pong, farm_to_edit, session_to_edit] {
+    every name: Text { @survived(name) <= (old self).survived(name) }
+  }
+  claim every method except [receive, receive_pong, open_session, farm_to_edit, session_to_edit] {
+    every id: SessionId {
+      if @stage_of(id) == :open { (old self).stage_of(id) == :open }
+    }
+  }
+
+spec fn Fleet.survived(self, farm: Text) -> Duration { @farms.get(farm)?.pace.survived else 0s }
+
+spec fn Fleet.stage_of(self, id: SessionId) -> Stage? { @sessions.get(id)?.stage }
+
 spec fn Fleet.link_of(self, robot: RobotName) -> Link? {
   :linked(link) =
     try @farms.get(roster.farm_of(robot))?.robots.get(robot)?.presence else return none
@@ -163,6 +177,8 @@ pub data Seat { robot: RobotName, link: LinkId }
 // What to send to a robot now, and when to ask again.
 pub data Orders { frames: List<ToRobot>, due: Moment }
 
+spec fn Fleet.is_seated(self, seat: Seat) -> Bool { @link_of(seat.robot)?.id == seat.link }
+
 fn Fleet.is_current(self, seat: Seat) -> Bool {
   @farm(seat.robot).link(seat.robot)?.id == seat.link
 }
@@ -239,10 +255,41 @@ pub fn Fleet.has_news(self, seat: Seat, due: Moment) -> Bool {
 
 // Records that something has arrived, which may be only part of a frame.
 pub fn Fleet.hear(edit self, edit tx: Tx, seat: Seat, now: Moment) {
+  claim if (old self).is_seated(seat) { @link_of(seat.robot)?.is_silent == false }
+  claim @link_of(seat.robot)?.ping == (old self).link_of(seat.robot)?.ping
+
   if @is_current(seat) { @farm_to_edit(edit tx, seat.robot).hear(seat.robot, now) }
 }
 
+// The robot is on this farm, and has a ping out that ended a silence of this length.
+spec fn Fleet.has_pinged(self, robot: RobotName, farm: Text, silence: Duration) -> Bool {
+  roster.farm_of(robot) == farm and @link_of(robot)?.ping?.silence == silence
+}
+
 pub fn Fleet.receive(edit self, edit tx: Tx, seat: Seat, frame: FromRobot, now: Moment) {
+  spec is_answer = frame is :pong and (old self).is_seated(seat)
+
+  // Any frame but an answer spoils the silence that it arrives in.
+  claim if frame is not :pong and (old self).is_seated(seat) {
+    @link_of(seat.robot)?.is_silent == false
+  }
+
+  claim every name: Text {
+    if @survived(name) > (old self).survived(name) {
+      is_answer and (old self).has_pinged(seat.robot, name, @survived(name))
+    }
+  }
+
+  // A session opens when its own robot answers on its current link, and at no other time.
+  claim if succeeds {
+    every id: SessionId {
+      (@stage_of(id) == :open and (old self).stage_of(id) != :open)
+        == (is_answer
+          and (old self).stage_of(id) == :knocking
+          and (old self).session_of(seat.robot) == id)
+    }
+  }
+
   if not @is_current(seat) { return }
   @hear(edit tx, seat, now)
 
@@ -261,6 +308,23 @@ pub fn Fleet.receive(edit self, edit tx: Tx, seat: Seat, frame: FromRobot, now: 
 }
 
 fn Fleet.receive_pong(edit self, edit tx: Tx, robot: RobotName, now: Moment) {
+  claim every name: Text {
+    if @survived(name) > (old self).survived(name) {
+      (old self).has_pinged(robot, name, @survived(name))
+    }
+  }
+
+  claim if succeeds {
+    every id: SessionId {
+      @stage_of(id)
+        == if (old self).session_of(robot) == id {
+          some(Stage.open)
+        } else {
+          (old self).stage_of(id)
+        }
+    }
+  }
+
   before = @farm(robot).live_link(robot)
   if before.ping is none { fail Violation {} }
   was_in_doubt = @farm(robot).pace.is_in_doubt()
@@ -271,6 +335,8 @@ fn Fleet.receive_pong(edit self, edit tx: Tx, robot: RobotName, now: Moment) {
   promised = @farm(robot).live_link(robot).promised
   if promised != before.promised { @tell(edit tx, robot, :quiet(promised)) }
 
+  prove @session_of(robot) == (old self).session_of(robot)
+  prove every id: SessionId { @stage_of(id) == (old self).stage_of(id) }
   if @farm(robot).sessions.get(robot) is some(id) and @stage(id) is :knocking {
     @open_session(edit tx, robot, id)
   }
@@ -333,6 +399,19 @@ fn Fleet.is_open(self, robot: RobotName, id: SessionId) -> Bool {
 
 // A silent link may be dead, so a session begins with a ping.
 pub fn Fleet.knock(edit self, edit tx: Tx, robot: RobotName, now: Moment) -> Knock {
+  spec is_online = old (@link_of(robot) is not none and @survived(roster.farm_of(robot)) > 0s)
+
+  // A technician is turned away only from a robot that's in use or isn't online.
+  claim match result {
+    :knocking(id) => is_online
+      and (old self).stage_of(id) is none
+      and @stage_of(id) == :knocking
+      and @session_of(robot) == id
+      and @link_of(robot)?.is_wanted == true
+    :busy => (old self).session_of(robot) is not none
+    :away(whereabouts) => not is_online and whereabouts is :away(_, _)
+  }
+
   whereabouts = @locate(robot, now)
   if whereabouts is not :online(_) { return :away(whereabouts) }
   if @farm(robot).sessions.has(robot) { return :busy }
@@ -367,8 +446,17 @@ pub fn Fleet.forward(edit self, edit tx: Tx, id: SessionId, bytes: [u8]) {
   @tell(edit tx, @sessions.at(id).robot, :data(id, bytes))
 }
 
+// This session has come to this stage, and no other session or link has changed.
+spec fn Fleet.has_moved_to(self, before: Fleet, id: SessionId, stage: Stage) -> Bool {
+  @stage_of(id) == stage
+    and (every other: SessionId { other == id or @stage_of(other) == before.stage_of(other) })
+    and every robot: RobotName { @link_of(robot) == before.link_of(robot) }
+}
+
 fn Fleet.open_session(edit self, edit tx: Tx, robot: RobotName, id: SessionId) {
   proved require @session_of(robot) == id and @is_carrying(robot)
+
+  claim @has_moved_to(old self, id, :open)
 
   @session_to_edit(edit tx, id).stage = :open
   @tell(edit tx, robot, :open(id))
@@ -378,6 +466,7 @@ fn Fleet.open_session(edit self, edit tx: Tx, robot: RobotName, id: SessionId) {
 fn Fleet.end_session(edit self, edit tx: Tx, id: SessionId, stage: Stage) {
   require @stage(id) is :knocking | :open, stage is not :knocking | :open
 
+  claim @has_moved_to(old self, id, stage)
   claim @session_of((old self).sessions.at(id).robot) is none
 
   robot = @sessions.at(id).robot
