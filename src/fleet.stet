@@ -78,6 +78,49 @@ pub type Fleet {
     }
   }
 
+  // A session never changes robots, and only these methods move its bytes. Each says how.
+  claim every method except [farm_to_edit, session_to_edit] {
+    every id: SessionId {
+      if @robot_of(id) is some(robot) and Int(id) <= old @last_id {
+        (old self).robot_of(id) == robot
+      }
+    }
+  }
+  claim every method except [farm_to_edit, session_to_edit] { @last_id >= old @last_id }
+  claim every method except [receive, collect, leave, farm_to_edit, session_to_edit] {
+    every id: SessionId {
+      @bytes_for_technician(id) == (old self).bytes_for_technician(id)
+    }
+  }
+  claim every method except [
+    forward,
+    tell,
+    poll,
+    connect,
+    disconnect,
+    cut_off,
+    farm_to_edit,
+    session_to_edit,
+  ] {
+    every robot: RobotName { @data_for(robot) == (old self).data_for(robot) }
+  }
+
+spec fn Fleet.robot_of(self, id: SessionId) -> RobotName? { @sessions.get(id)?.robot }
+
+spec fn Fleet.bytes_for_technician(self, id: SessionId) -> [u8] {
+  if @sessions.get(id) is some(session) { session.from_robot } else { [] }
+}
+
+spec fn data_in(frames: [ToRobot]) -> [ToRobot] { frames.filter(frame => frame is :data(_, _)) }
+
+spec fn Fleet.data_for(self, robot: RobotName) -> [ToRobot] { data_in(@outbox(robot)) }
+
+spec fn Fleet.keeps_other_outboxes(self, before: Fleet, robot: RobotName) -> Bool {
+  every other: RobotName {
+    other == robot or identical(@outboxes.get(other), before.outboxes.get(other))
+  }
+}
+
 spec fn Fleet.survived(self, farm: Text) -> Duration { @farms.get(farm)?.pace.survived else 0s }
 
 spec fn Fleet.stage_of(self, id: SessionId) -> Stage? { @sessions.get(id)?.stage }
@@ -165,6 +208,9 @@ fn Fleet.new_id(edit self) -> Int {
 fn Fleet.tell(edit self, edit tx: Tx, robot: RobotName, take frame: ToRobot) {
   proved require if frame.is_for_session() { @is_carrying(robot) }
 
+  claim @outbox(robot) == (old self).outbox(robot) + [old frame]
+  claim @keeps_other_outboxes(old self, robot)
+
   @outboxes.at_to_edit(robot).push(frame)
   tx.wake_all(news_for(robot))
 }
@@ -184,6 +230,11 @@ fn Fleet.is_current(self, seat: Seat) -> Bool {
 }
 
 pub fn Fleet.connect(edit self, edit tx: Tx, robot: RobotName, now: Moment) -> Seat {
+  // A new link gets nothing of an earlier link's session.
+  claim @is_seated(result) and result.robot == robot and Int(result.link) > old @last_id
+  claim @session_of(robot) is none and @data_for(robot).is_empty()
+  claim @keeps_other_outboxes(old self, robot)
+
   @cut_off(edit tx, robot)
   link = LinkId(@new_id())
   @farm_to_edit(edit tx, robot).connect(robot, link, now)
@@ -198,6 +249,14 @@ pub fn Fleet.connect(edit self, edit tx: Tx, robot: RobotName, now: Moment) -> S
 }
 
 pub fn Fleet.disconnect(edit self, edit tx: Tx, seat: Seat, ending: Ending, now: Moment) {
+  claim if (old self).is_seated(seat) {
+    @session_of(seat.robot) is none and @outbox(seat.robot).is_empty()
+  } else {
+    identical(self, old self)
+  }
+
+  claim @keeps_other_outboxes(old self, seat.robot)
+
   if not @is_current(seat) { return }
   @cut_off(edit tx, seat.robot)
   @farm_to_edit(edit tx, seat.robot).lose(seat.robot, ending, now)
@@ -206,6 +265,7 @@ pub fn Fleet.disconnect(edit self, edit tx: Tx, seat: Seat, ending: Ending, now:
 // Drops what was waiting for a link that's ending, and tells the robot's technician, if it has one.
 fn Fleet.cut_off(edit self, edit tx: Tx, robot: RobotName) {
   claim @session_of(robot) is none and @outbox(robot).is_empty()
+  claim @keeps_other_outboxes(old self, robot)
 
   @outboxes.remove(robot)
   id = @farm(robot).sessions.get(robot) else return
@@ -215,6 +275,21 @@ fn Fleet.cut_off(edit self, edit tx: Tx, robot: RobotName) {
 
 // Does whatever is due, and returns none if the link is over.
 pub fn Fleet.poll(edit self, edit tx: Tx, seat: Seat, now: Moment) -> Orders? {
+  // The robot's current link is handed all that was waiting for it, once and in order.
+  claim if result is some(orders) {
+    (old self).is_seated(seat)
+      and (old self).outbox(seat.robot).is_prefix_of(orders.frames)
+      and orders.frames[(old self).outbox(seat.robot).size..].all(frame => frame is :ping(_))
+      and @outbox(seat.robot).is_empty()
+  }
+
+  claim if not (old self).is_seated(seat) { identical(self, old self) }
+  claim if result is none and (old self).is_seated(seat) {
+    @session_of(seat.robot) is none and @outbox(seat.robot).is_empty()
+  }
+
+  claim @keeps_other_outboxes(old self, seat.robot)
+
   if not @is_current(seat) { return none }
   robot = seat.robot
   var frames = replace(edit @outboxes.at_to_edit(robot), [])
@@ -266,6 +341,13 @@ spec fn Fleet.has_pinged(self, robot: RobotName, farm: Text, silence: Duration) 
   roster.farm_of(robot) == farm and @link_of(robot)?.ping?.silence == silence
 }
 
+// What this frame, on this connection, has for this session.
+spec fn Fleet.bytes_in(self, frame: FromRobot, seat: Seat, id: SessionId) -> [u8] {
+  :data(named, bytes) = frame else return []
+  is_own = named == id and @robot_of(id) == seat.robot and @is_seated(seat)
+  if is_own and @stage_of(id) == :open { bytes } else { [] }
+}
+
 pub fn Fleet.receive(edit self, edit tx: Tx, seat: Seat, frame: FromRobot, now: Moment) {
   spec is_answer = frame is :pong and (old self).is_seated(seat)
 
@@ -277,6 +359,14 @@ pub fn Fleet.receive(edit self, edit tx: Tx, seat: Seat, frame: FromRobot, now: 
   claim every name: Text {
     if @survived(name) > (old self).survived(name) {
       is_answer and (old self).has_pinged(seat.robot, name, @survived(name))
+    }
+  }
+
+  // Bytes reach a technician only from their own robot's current link, and all of those do.
+  claim if succeeds {
+    every id: SessionId {
+      @bytes_for_technician(id)
+        == (old self).bytes_for_technician(id) + (old self).bytes_in(frame, seat, id)
     }
   }
 
@@ -427,6 +517,12 @@ pub fn Fleet.knock(edit self, edit tx: Tx, robot: RobotName, now: Moment) -> Kno
 pub data Delivery { bytes: List<u8>, stage: Stage, room: Int }
 
 pub fn Fleet.collect(edit self, edit tx: Tx, id: SessionId) -> Delivery {
+  claim result.bytes == (old self).bytes_for_technician(id)
+  claim every other: SessionId {
+    @bytes_for_technician(other)
+      == if other == id { [] } else { (old self).bytes_for_technician(other) }
+  }
+
   bytes = @sessions.at_to_edit(id).take_from_robot()
   Session { robot, stage, room, .. } = @sessions.at(id)
   if stage is :open and not bytes.is_empty() { @tell(edit tx, robot, :ack(id, bytes.size)) }
@@ -441,6 +537,19 @@ pub fn Fleet.has_delivery(self, id: SessionId, room: Int) -> Bool {
 
 // Passes on a technician's bytes, unless the session has just ended.
 pub fn Fleet.forward(edit self, edit tx: Tx, id: SessionId, bytes: [u8]) {
+  // They go to the session's own robot, whole and behind what it was sent before, and to no other.
+  claim every robot: RobotName {
+    if (old self).robot_of(id) == robot and (old self).stage_of(id) == :open {
+      @outbox(robot).size == (old self).outbox(robot).size + 1
+        and (old self).outbox(robot).is_prefix_of(@outbox(robot))
+        and @outbox(robot).last() is some(:data(named, sent))
+        and named == id
+        and sent == bytes
+    } else {
+      @outbox(robot) == (old self).outbox(robot)
+    }
+  }
+
   if @stage(id) is not :open { return }
   @sessions.at_to_edit(id).use_room(bytes.size)
   @tell(edit tx, @sessions.at(id).robot, :data(id, bytes))
@@ -478,6 +587,11 @@ fn Fleet.end_session(edit self, edit tx: Tx, id: SessionId, stage: Stage) {
 
 // Forgets a session whose technician is done. It's safe to repeat.
 pub fn Fleet.leave(edit self, edit tx: Tx, id: SessionId) {
+  claim @robot_of(id) is none
+  claim every other: SessionId {
+    other == id or @bytes_for_technician(other) == (old self).bytes_for_technician(other)
+  }
+
   robot = @sessions.get(id)?.robot else return
   if @stage(id) is :open { @tell(edit tx, robot, :close(id)) }
   if @stage(id) is :open | :knocking { @end_session(edit tx, id, :closed) }
