@@ -41,6 +41,11 @@ pub type Farm {
   // No loss shortens it by itself. That takes a verdict.
   claim every method except [conclude] { @pace.interval() >= old @pace.interval() }
 
+  // A robot keeps its turn.
+  claim every method {
+    every name: RobotName { @robots.get(name)?.turn == (old self).robots.get(name)?.turn }
+  }
+
   // A link is silent only if nothing has arrived on it since the silence began.
   claim every _, robot in @robots {
     if robot.presence is :linked(link) and link.is_silent { link.heard == link.answered }
@@ -73,6 +78,9 @@ pub type Farm {
   }
 
 pub fn Farm.new(policy: Policy, turns: [(RobotName, Turn)], lesson: Lesson, now: Moment) -> Farm {
+  claim every name, robot in result.robots { turns.has((name, robot.turn)) }
+  claim every pair in turns { result.robots.has(pair.0) }
+
   // A restart doesn't hide an outage. A farm that the relay knew is out of reach until it dials.
   claim every loss: Loss, later: Moment {
     if lesson.survived > 0s and not loss.is_overreach and now <= loss.window.until {

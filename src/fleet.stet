@@ -78,6 +78,11 @@ pub type Fleet {
     }
   }
 
+  // A robot keeps its turn.
+  claim every method except [farm_to_edit, session_to_edit] {
+    every robot: RobotName { @turn_of(robot) == (old self).turn_of(robot) }
+  }
+
   // A session never changes robots, and only these methods move its bytes. Each says how.
   claim every method except [farm_to_edit, session_to_edit] {
     every id: SessionId {
@@ -104,6 +109,10 @@ pub type Fleet {
   ] {
     every robot: RobotName { @data_for(robot) == (old self).data_for(robot) }
   }
+
+spec fn Fleet.turn_of(self, robot: RobotName) -> Turn? {
+  @farms.get(roster.farm_of(robot))?.robots.get(robot)?.turn
+}
 
 spec fn Fleet.robot_of(self, id: SessionId) -> RobotName? { @sessions.get(id)?.robot }
 
@@ -159,9 +168,15 @@ pub fn Fleet.new(
   lessons: Map<Text, Lesson>,
   now: Moment,
 ) -> Fleet {
+  claim every robot, turn in turns { result.turn_of(robot) == turn }
+
   var fleet = Fleet { policy }
   members = turns.keys().group_by(robot => roster.farm_of(robot))
   for name, robots in members {
+    invariant every robot, turn in turns {
+      _rest.has(roster.farm_of(robot)) or fleet.turn_of(robot) == turn
+    }
+
     invariant every done: Text {
       if fleet.farms.has(done) { not _rest.has(done) }
     }
@@ -172,7 +187,19 @@ pub fn Fleet.new(
     }
 
     lesson = lessons.get(name) else Lesson {}
-    fleet.farms.put(name, Farm(policy, robots.map(robot => (robot, turns[robot])), lesson, now))
+    pairs = robots.map(robot => (robot, turns[robot]))
+    prove every robot, _ in turns {
+      if roster.farm_of(robot) == name { robots.has(robot) }
+    }
+
+    prove every pair in pairs { turns.get(pair.0) == pair.1 }
+    added = Farm(policy, pairs, lesson, now)
+    prove every index in 0..robots.size {
+      pairs[index].0 == robots[index] and added.robots.has(robots[index])
+    }
+
+    prove every robot in robots { added.robots.get(robot)?.turn == turns.get(robot) }
+    fleet.farms.put(name, added)
     fleet.regions.get_or_insert(roster.region_of(name), []).push(name)
   }
 
@@ -230,6 +257,11 @@ fn Fleet.is_current(self, seat: Seat) -> Bool {
 }
 
 pub fn Fleet.connect(edit self, edit tx: Tx, robot: RobotName, now: Moment) -> Seat {
+  claim @outbox(robot).first() is some(:welcome(_, cycle, until_turn))
+    and @turn_of(robot) is some(turn)
+    and cycle == turn.cycle
+    and until_turn == turn.next_after(now) - now
+
   // A new link gets nothing of an earlier link's session.
   claim @is_seated(result) and result.robot == robot and Int(result.link) > old @last_id
   claim @session_of(robot) is none and @data_for(robot).is_empty()
@@ -309,6 +341,10 @@ pub fn Fleet.poll(edit self, edit tx: Tx, seat: Seat, now: Moment) -> Orders? {
 // Records a ping, and returns its frame. It has to go out behind all that was waiting.
 fn Fleet.make_ping(edit self, edit tx: Tx, robot: RobotName, now: Moment) -> ToRobot {
   proved require @outbox(robot).is_empty()
+
+  claim result is :ping(until_turn)
+    and @turn_of(robot) is some(turn)
+    and until_turn == turn.next_after(now) - now
 
   spec before = self
   @farm_to_edit(edit tx, robot).ping(robot, now)

@@ -36,18 +36,60 @@ pub proof fn turns_are_spread(first: Size, second: Size, count: Size, cycle: Cyc
   claim share <= gap <= cycle.micros() - share
 }
 
-// Gives every robot a turn. The regions are interleaved, so that a region that comes back by itself
-// is spread over the whole cycle too.
+// These are at least a share of the cycle apart, whichever way around.
+spec fn are_apart(first: Turn, second: Turn, share: Int) -> Bool {
+  gap = max(first.offset, second.offset).micros() - min(first.offset, second.offset).micros()
+  share <= gap <= first.cycle.micros() - share and first.cycle == second.cycle
+}
+
+// Gives every robot a turn.
 pub fn assign(robots: [RobotName], cycle: Cycle) -> Map<RobotName, Turn> {
-  var line = List<(F64, RobotName)>()
-  for _, members in robots.group_by(robot => roster.region_of(robot)) {
-    for index, robot in members.sorted() {
-      line.push(((F64(index) + 0.5) / F64(members.size), robot))
+  claim every robot in robots { result.has(robot) }
+  claim every first, ours in result {
+    every second, theirs in result {
+      first == second or are_apart(ours, theirs, cycle.micros() / max(robots.size, 1))
     }
   }
 
-  line.sort_by(((fraction, robot)) => (fraction, robot[..]))
+  line = line_up(robots)
   var turns = Map<RobotName, Turn>()
-  for place, (_, robot) in line { turns[robot] = turn_at(place, line.size, cycle) }
+  for place, robot in line {
+    invariant every done in line[..place] { turns.has(done) }
+    invariant every name, turn in turns {
+      any earlier in 0..place {
+        line[earlier] == name
+          and turn.cycle == cycle
+          and turn.offset.micros() == earlier * cycle.micros() / line.size
+      }
+    }
+
+    turns[robot] = turn_at(place, line.size, cycle)
+  }
+
+  prove every second in 0..line.size {
+    every first in 0..second {
+      cycle.micros() / line.size
+        <= second * cycle.micros() / line.size - first * cycle.micros() / line.size
+        <= cycle.micros() - cycle.micros() / line.size
+    }
+  }
+
   turns
+}
+
+// Interleaves the regions, so that one that comes back by itself is spread over the whole cycle
+// too.
+fn line_up(robots: [RobotName]) -> List<RobotName> {
+  claim is_permutation(result, robots)
+
+  var fractions = Map<RobotName, F64>()
+  for _, members in robots.group_by(robot => roster.region_of(robot)) {
+    for index, robot in members.sorted() {
+      fractions[robot] = (F64(index) + 0.5) / F64(members.size)
+    }
+  }
+
+  var line = copy robots
+  line.sort_by(robot => (fractions[robot], robot[..]))
+  line
 }

@@ -1,3 +1,5 @@
+import random
+
 fn region(name: Str, size: Size) -> List<RobotName> {
   List.filled_by(size, farm => RobotName.of("{name}/{farm}/a") else panic("that's a name"))
 }
@@ -21,4 +23,20 @@ test "a small region beside a large one is spread over the cycle" {
   turns = assign(region("large", each(0, 50, 500)) + region("small", 10), 100s)
   offsets = region("small", 10).map(robot => turns[robot].offset).sorted()
   for index in 1..offsets.size { expect offsets[index] - offsets[index - 1] >= 9s }
+}
+
+type Sizes = List<u8> where it.size <= 8
+
+// Robots are told their turns in whole milliseconds.
+test "any fleet's turns are told apart, and stay the same if it's listed in another order" (
+  sizes: Sizes,
+  seed: u32,
+) {
+  var robots = List<RobotName>(), rng = random.new(seed)
+  for number, size in sizes { robots.append(region("region-{number}", Int(size))) }
+  turns = assign(robots, 2m)
+  expect Set.of(turns.values().map(turn => turn.offset.ms())).size == robots.size
+
+  rng.shuffle(edit robots)
+  expect assign(robots, 2m) == turns
 }
