@@ -1,8 +1,9 @@
 // These tests run the real main on a simulated network, disk and clock.
+import random
 import tasks
 import server/scenarios {
   becomes_true, checkpoint, close, power_loss, run_command, send_sigterm, set_disk_fault, start,
-  wait, write_bytes,
+  wait, write_bytes, write_bytes_until,
 }
 
 with scenarios
@@ -379,6 +380,98 @@ test "a robot can't acknowledge more than it was sent" {
     _ = send("tess", "abc")
     expect send("hill-a", "ACK {id} 4\n").ends_with("ERR bad\n")
     expect hear("tess", 1s) == "(closed)"
+  })
+}
+
+// ## Several sessions at once
+
+// Plays a robot until its session is closed. It echoes the technician's bytes, in pieces of any
+// size, and sends each piece to the other session too. Returns all that it was sent.
+fn echo(robot: Str, id: Str, other_id: Str, seed: u32) -> List<u8> {
+  var rng = random.new(seed), input = List<u8>(), output = List<u8>(), received = List<u8>()
+  loop {
+    piece = output.first_items(1 + rng.below(40_000))
+    reply = write_bytes(robot, piece, if piece.size < output.size { 1ms } else { 1s })
+    expect not reply.is_closed()
+    output.remove_range(0, piece.size)
+    input.extend(reply.bytes())
+
+    while input.find('\n') is some(end) {
+      var frame_size = end + 1
+      match input[..end].utf8_lossy().words().list() {
+        ["PING", _] => output.extend("PONG\n")
+        ["QUIET", _] => {}
+        ["ACK", named, _] => expect named == id
+        ["CLOSE", named] if named == id => return received
+        ["DATA", named, size] if named == id => {
+          frame_size += size.to_int() else panic("that's no size")
+          bytes = input.slice(end + 1, frame_size) else break
+          received.extend(bytes)
+          output.extend("ACK {id} {size}\n")
+          for to in [other_id, id] { output.extend(concat(["DATA {to} {size}\n", bytes])) }
+        }
+        else => panic("the robot got a frame that isn't its own")
+      }
+
+      input.remove_range(0, frame_size)
+    }
+  }
+}
+
+// Sends random bytes in bursts of these sizes, expects each back, and returns them all.
+fn chat(technician: Str, sizes: [Burst], seed: u32) -> List<u8> {
+  var rng = random.new(seed), sent = List<u8>()
+  for size in sizes {
+    burst = List.filled_by(size, _ => u8(rng.below(256)))
+    reply = write_bytes_until(technician, burst, 10s, so_far => so_far.bytes().size >= size)
+    expect reply.bytes() == burst
+    sent.extend(burst)
+  }
+
+  close(technician)
+  sent
+}
+
+type Burst = Int where 1 <= it <= 30_000
+type Bursts = List<Burst> where it.size <= 5
+
+test "two sessions at once each carry just their own bytes" (
+  first: Bursts,
+  second: Bursts,
+  seed: u32,
+  is_same_farm: Bool,
+) {
+  with_relay(() => {
+    other = if is_same_farm { "hill-b" } else { "vale-a" }
+    _ = tasks.map(["hill-a", other], robot => (sign_in(robot), beat(robot)))
+    _ = tasks.map(["tess", "theo"], sign_in)
+    (ours, theirs) =
+      tasks.all(() => open_session("tess", "hill-a"), () => open_session("theo", other))
+
+    ((tess_sent, we_got), (theo_sent, they_got)) = tasks.all(
+      () => tasks.all(() => chat("tess", first, seed), () => echo("hill-a", ours, theirs, seed)),
+      () => tasks.all(() => chat("theo", second, ~seed), () => echo(other, theirs, ours, ~seed)),
+    )
+    expect we_got == tess_sent and they_got == theo_sent
+  })
+}
+
+test "while a session's bytes wait in the relay, nobody else is told anything of them" {
+  with_session(id => {
+    filler = each("x", "secret")
+    for _ in 0..each(1, 6) {
+      _ = send("hill-a", "DATA {id} 16380\n" + filler.repeat(16380 / filler.size))
+    }
+
+    _ = send("tess", filler)
+    expect send("theo", "CONNECT north/hill/a\n") == "BUSY\n"
+    expect send("theo", "STATUS north/hill/a\n") == "ONLINE 7200\n"
+    expect send("stranger", "HELLO token-of-tess-0123456780\n") == "ERR denied\n"
+    expect sign_in("hill-b").words().count() == 6
+
+    // Nor is whoever takes the robot's place.
+    expect send("again", "HELLO token-of-hill-a-0123456789\n").words().count() == 6
+    expect hear("again", 1s) == ""
   })
 }
 
