@@ -12,10 +12,12 @@ import server/listener
 import server/saved_state
 import ./fleet { Fleet, Shared }
 import ./policy { Grace, Policy, Silence }
+import ./robots
 import ./roster
 import ./saved { database }
 import ./steady { SteadyClock }
 import ./talk
+import ./technicians
 import ./turns
 import ./upkeep
 
@@ -33,6 +35,16 @@ data Options is cli.Cli {
 }
   where shortest <= longest, "--shortest is above --longest",
     (certificate is none) == (key is none), "--certificate and --key go together"
+
+// There's no way to a robot but as a technician, and no way to be one but by signing in.
+claim never uses Fleet.knock except [technicians.serve]
+claim never uses Fleet.forward except [technicians.serve]
+claim never uses Fleet.collect except [technicians.serve]
+claim never uses technicians.serve except [talk.handle_connection]
+
+// The same goes for speaking as a robot.
+claim never uses Fleet.connect except [robots.serve]
+claim never uses robots.serve except [talk.handle_connection]
 
 // The exit code is 2 for a bad option, 3 if the data is in use, 4 if it's damaged, and 1 for any
 // other failure.

@@ -6,7 +6,7 @@ import server/auth_throttle
 import server/config
 import server/listener
 import ./robots
-import ./roster
+import ./roster { RobotName }
 import ./steady { SteadyClock }
 import ./technicians
 
@@ -26,6 +26,17 @@ pub fn handle_connection(
   identity: tls.Identity?,
   clock: SteadyClock,
 ) {
+  // A caller is served only as the owner of the token that it gave, and only in that owner's role.
+  claim before technicians.serve(_, who, _) {
+    last auth_throttle.verify_token_text returned :valid(name)
+      and name == who
+      and RobotName.of(name) is none
+  }
+
+  claim before robots.serve(_, robot, _) {
+    last auth_throttle.verify_token_text returned :valid(name) and name == robot
+  }
+
   if identity is some(own) {
     connection.start_tls(socket => Tls.accept(socket, own, [], none) is :secured)
   }
