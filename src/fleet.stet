@@ -634,6 +634,24 @@ pub fn Fleet.leave(edit self, edit tx: Tx, id: SessionId) {
   @sessions.remove(id)
 }
 
+// Whatever a robot says in a session, it makes no difference to what any technician is told of any
+// robot. Nothing calls this, since it's only here to be proved.
+pub fn hides_session(
+  take fleet: Fleet,
+  edit tx: Tx,
+  id: SessionId,
+  bytes: [u8],
+  robot: RobotName,
+  now: Moment,
+) -> Bool fails nothing {
+  claim result
+
+  var other = copy fleet
+  _ = other.sessions.at_to_edit(id).add_from_robot(bytes)
+  fleet.locate(robot, now) == other.locate(robot, now)
+    and fleet.knock(edit tx, robot, now) == other.knock(edit tx, robot, now)
+}
+
 // ## Witnesses
 
 // Calling and dismissing witnesses leaves their links, tests, sessions and paces alone.
