@@ -265,6 +265,7 @@ spec fn Farm.is_lost_with(self, robot: RobotName, loss: Loss, now: Moment) -> Bo
 }
 
 pub fn Farm.lose(edit self, robot: RobotName, ending: Ending, now: Moment) {
+  claim @link(robot) is none and @leaves_others_alone(old self, robot)
   claim @is_connected() or @last_link_lost?.window.until == now
   claim every loss: Loss {
     if (old self).is_lost_with(robot, loss, now) { @history.explains(loss) }

@@ -32,15 +32,16 @@ pub type Fleet {
       == Int(@farms.has(farm) and roster.region_of(farm) == region)
   }
 
-  // A session has its robot to itself, and while it lasts no robot on that farm is tested.
+  // No session's id is used again.
   claim every id: SessionId {
-    if @sessions.get(id) is some(session) {
-      Int(id) <= @last_id
-        and if session.stage is :knocking | :open {
-          @session_of(session.robot) == id
-            and @link_of(session.robot) is not none
-            and @farms.get(roster.farm_of(session.robot))?.test is none
-        }
+    if @sessions.has(id) { Int(id) <= @last_id }
+  }
+  claim every method except [farm_to_edit, session_to_edit] { @last_id >= old @last_id }
+
+  // A session has its robot to itself, and the robot's farm knows of it.
+  claim every id: SessionId {
+    if @sessions.get(id) is some(session) and session.stage is :knocking | :open {
+      @session_of(session.robot) == id and @link_of(session.robot) is not none
     }
   }
   claim every robot: RobotName {
@@ -91,7 +92,6 @@ pub type Fleet {
       }
     }
   }
-  claim every method except [farm_to_edit, session_to_edit] { @last_id >= old @last_id }
   claim every method except [receive, collect, leave, farm_to_edit, session_to_edit] {
     every id: SessionId {
       @bytes_for_technician(id) == (old self).bytes_for_technician(id)
@@ -291,7 +291,15 @@ pub fn Fleet.disconnect(edit self, edit tx: Tx, seat: Seat, ending: Ending, now:
 
   if not @is_current(seat) { return }
   @cut_off(edit tx, seat.robot)
+  spec before = self
   @farm_to_edit(edit tx, seat.robot).lose(seat.robot, ending, now)
+  prove every other: RobotName {
+    other == seat.robot or @session_of(other) == before.session_of(other)
+  }
+
+  prove every other: RobotName {
+    other == seat.robot or @link_of(other) == before.link_of(other)
+  }
 }
 
 // Drops what was waiting for a link that's ending, and tells the robot's technician, if it has one.
@@ -632,6 +640,12 @@ pub fn Fleet.leave(edit self, edit tx: Tx, id: SessionId) {
   if @stage(id) is :open { @tell(edit tx, robot, :close(id)) }
   if @stage(id) is :open | :knocking { @end_session(edit tx, id, :closed) }
   @sessions.remove(id)
+}
+
+pub proof fn no_test_in_a_session(fleet: Fleet, id: SessionId) {
+  claim if fleet.sessions.get(id) is some(session) and session.stage is :knocking | :open {
+    fleet.farms.get(roster.farm_of(session.robot)) is some(farm) and farm.test is none
+  }
 }
 
 // Whatever a robot says in a session, it makes no difference to what any technician is told of any
