@@ -1,4 +1,6 @@
 // The state that all connections share. Nothing here waits, and each method is given the time.
+part witnesses, verdicts
+
 import shared_state { SharedState, Table, Tx, Visitor }
 import tasks
 import ./farm { Ending, Farm, Inquiry }
@@ -664,257 +666,4 @@ pub fn hides_session(
   _ = other.sessions.at_to_edit(id).add_from_robot(bytes)
   fleet.locate(robot, now) == other.locate(robot, now)
     and fleet.knock(edit tx, robot, now) == other.knock(edit tx, robot, now)
-}
-
-// ## Witnesses
-
-// Calling and dismissing witnesses leaves their links, tests, sessions and paces alone.
-spec fn Fleet.differs_only_in_witnesses(self, other: Fleet) -> Bool {
-  every name: Text {
-    match (@farms.get(name), other.farms.get(name)) {
-      (some(ours), some(theirs)) => identical(
-        (ours.robots, ours.test, ours.sessions, ours.pace),
-        (theirs.robots, theirs.test, theirs.sessions, theirs.pace),
-      )
-      (none, none) => true
-      else => false
-    }
-  }
-}
-
-spec fn Fleet.is_connected(self, name: Text) -> Bool {
-  @farms.get(name) is some(farm) and farm.is_connected()
-}
-
-spec fn Fleet.is_watching(self, name: Text, window: Window) -> Bool {
-  @farms.get(name) is some(farm) and farm.is_summoned_until(window.until)
-}
-
-// A summons for a whole region, which goes out if a ping is still unanswered at `due`.
-data RollCall { region: Text, window: Window, due: Moment }
-
-// Returns the roll call that this robot's ping needs, unless one that has gone out covers it.
-fn Fleet.roll_call_for(self, robot: RobotName) -> RollCall? {
-  Window { from, until } = try @farm(robot).ping_at_stake(robot)
-  region = roster.region_of(robot)
-  if @roll_calls.get(region) is some(covered) and until < covered { return none }
-
-  // One drop can hold up a ping on every farm. The rounding lets those share a few roll calls.
-  pause = summons.pause(@policy.grace)
-  RollCall {
-    region,
-    window: Window { from, until: until.round_down(pause) + pause },
-    due: from + pause,
-  }
-}
-
-// The farm whose ping it is gets a summons too, since it's a witness for any that share the call.
-fn Fleet.call_roll(edit self, edit tx: Tx, call: RollCall) {
-  claim @differs_only_in_witnesses(old self)
-  claim every name: Text {
-    if roster.region_of(name) == call.region and @is_connected(name) {
-      @is_watching(name, call.window)
-    }
-  }
-
-  @roll_calls.put(call.region, call.window.until)
-  @summon(edit tx, @regions.at(call.region), call.window)
-}
-
-// If this robot has just begun the test that decides a recheck, summons witnesses for all of it.
-fn Fleet.watch_deciding_test(edit self, edit tx: Tx, robot: RobotName) {
-  claim @differs_only_in_witnesses(old self)
-  claim if (old self).farm(robot).deciding_test(robot) is some(window) {
-    every name in (old self).pick_witnesses(robot) { @is_watching(name, window) }
-  }
-
-  window = @farm(robot).deciding_test(robot) else return
-  @summon(edit tx, @pick_witnesses(robot), window)
-}
-
-// Returns the fewest neighbors that could show an outage. A witness can't test, so farms that have
-// rechecks of their own come last.
-fn Fleet.pick_witnesses(self, robot: RobotName) -> List<Text> {
-  spec region = @regions.at(roster.region_of(robot))
-  spec neighbors = region.count(name => name != roster.farm_of(robot))
-  spec connected = region.count(name => name != roster.farm_of(robot) and @is_connected(name))
-
-  // They're a twentieth of the neighbors, or else all that are connected.
-  claim 20 * result.size >= neighbors or result.size == connected
-  claim every name: Text {
-    result.count_of(name)
-      <= Int(region.has(name) and name != roster.farm_of(robot) and @is_connected(name))
-  }
-
-  own = roster.farm_of(robot)
-  names = @regions.at(roster.region_of(robot))
-  var willing = List<Text>(), doubting = List<Text>()
-  for index, name in names {
-    invariant willing.size + doubting.size
-      == names[..index].count(other => other != own and @is_connected(other))
-    invariant every other: Text {
-      willing.count_of(other) + doubting.count_of(other)
-        == if other != own and @is_connected(other) { names[..index].count_of(other) } else { 0 }
-    }
-
-    farm = @farms.at(name)
-    if name == own or not farm.is_connected() { continue }
-    if farm.pace.is_in_doubt() { doubting.push(name) } else { willing.push(name) }
-  }
-
-  (willing + doubting).first_items(outage.quorum(names.count(name => name != own)))
-}
-
-fn Fleet.summon(edit self, edit tx: Tx, names: [Text], window: Window) {
-  claim @differs_only_in_witnesses(old self)
-  claim every name in names {
-    if @is_connected(name) { @is_watching(name, window) }
-  }
-
-  for index, name in names {
-    invariant @differs_only_in_witnesses(old self)
-    invariant every done in names[..index] {
-      if @is_connected(done) { @is_watching(done, window) }
-    }
-
-    tx.wake_all(farm_news(name))
-    @farms.at_to_edit(name).summon(window)
-  }
-}
-
-// Ends every summons in this robot's region, unless some farm's interval is still in doubt.
-fn Fleet.dismiss_witnesses(edit self, robot: RobotName) {
-  claim @differs_only_in_witnesses(old self)
-
-  // No recheck loses a witness, in this region or another.
-  claim every doubter: Text, name: Text {
-    if (old self).farms.get(doubter) is some(farm)
-        and farm.pace.is_in_doubt()
-        and roster.region_of(name) == roster.region_of(doubter) {
-      identical(@farms.get(name), (old self).farms.get(name))
-    }
-  }
-
-  region = roster.region_of(robot)
-  if @farm(robot).pace.is_in_doubt() { return }  // That's the usual case, and is quick to see.
-  if @regions.at(region).any(name => @farms.at(name).pace.is_in_doubt()) { return }
-  prove every name in @regions.at(region) { @farms.get(name)?.pace.recheck is none }
-  @roll_calls.remove(region)
-  for name in copy @regions.at(region) {
-    invariant @differs_only_in_witnesses(old self)
-    invariant every other: Text {
-      roster.region_of(other) == region or identical(@farms.get(other), (old self).farms.get(other))
-    }
-
-    if @farms.at(name).is_summoned() { @farms.at_to_edit(name).dismiss() }
-  }
-}
-
-// ## Verdicts
-
-// A farm whose lost test can be judged, and the time up to which its region's losses are known.
-pub data Hearing { farm: Text, accounted_until: Moment }
-
-// Every link in the region has been heard from at this time or later.
-spec fn Fleet.is_heard_until(self, region: Text, time: Moment) -> Bool {
-  every name: Text {
-    if @farms.get(name) is some(farm) and roster.region_of(name) == region {
-      every _, robot in farm.robots {
-        if robot.presence is :linked(link) { time <= link.heard }
-      }
-    }
-  }
-}
-
-// The whole region has been heard from since the farm's test was lost.
-spec fn Fleet.may_judge(self, hearing: Hearing) -> Bool {
-  @farms.get(hearing.farm)?.inquiry is some(inquiry)
-    and inquiry.loss.window.until < hearing.accounted_until
-    and @is_heard_until(roster.region_of(hearing.farm), hearing.accounted_until)
-}
-
-pub fn Fleet.due_hearings(self, now: Moment) -> List<Hearing> {
-  // A link that died with the farm's has been missed by the time of the verdict.
-  claim every hearing in result { @may_judge(hearing) }
-
-  var hearings = List<Hearing>()
-  for region in @regions.keys() {
-    invariant every hearing in hearings { @may_judge(hearing) }
-
-    names = @regions.at(region)
-    accounted_until = names.map(name => @farms.at(name).accounted_until(now)).min()
-      else panic("a region has a farm")
-    prove every other in names { accounted_until <= @farms.at(other).accounted_until(now) }
-    prove @is_heard_until(region, accounted_until)
-    for name in names {
-      invariant every hearing in hearings { @may_judge(hearing) }
-
-      hearing = Hearing { farm: name, accounted_until }
-      prove roster.region_of(name) == region
-      if @ready_inquiry(hearing, now) is not none { hearings.push(hearing) }
-    }
-  }
-
-  hearings
-}
-
-fn Fleet.ready_inquiry(self, hearing: Hearing, now: Moment) -> Inquiry? {
-  inquiry = try @farms.at(hearing.farm).inquiry
-  if inquiry.is_ready(hearing.accounted_until, now) { inquiry } else { none }
-}
-
-spec fn Fleet.count_vanished(self, names: [Text], own: Text, loss: Loss, now: Moment) -> Int {
-  names.count(
-    name => name != own and @farms.get(name) is some(farm) and farm.has_vanished(loss, now)
-  )
-}
-
-// Asks every other farm in the region what became of it at the time of this one's loss.
-fn Fleet.gather_testimony(self, own: Text, loss: Loss, now: Moment) -> List<Testimony> {
-  spec region = @regions.at(roster.region_of(own))
-
-  claim result.size == region.count(name => name != own)
-  claim result.count(farm => farm is :vanished) >= @count_vanished(region, own, loss, now)
-
-  names = @regions.at(roster.region_of(own))
-  var neighbors = List<Testimony>()
-  for index, name in names {
-    invariant neighbors.size == names[..index].count(other => other != own)
-    invariant neighbors.count(farm => farm is :vanished)
-      >= @count_vanished(names[..index], own, loss, now)
-
-    if name != own { neighbors.push(@farms.at(name).testify(loss, now)) }
-  }
-
-  neighbors
-}
-
-// At least a twentieth of the region's other farms vanished when this one lost its test.
-spec fn Fleet.is_loss_shared(self, own: Text, now: Moment) -> Bool {
-  inquiry = @farms.get(own)?.inquiry else return false
-  names = @regions.get(roster.region_of(own)) else return false
-  vanished = @count_vanished(names, own, inquiry.loss, now)
-  vanished >= 1 and 20 * vanished >= names.count(name => name != own)
-}
-
-pub fn Fleet.conclude(edit self, edit tx: Tx, hearing: Hearing, jitter: Jitter, now: Moment) {
-  // A verdict teaches nothing to any other farm, nor to this one if its loss was shared.
-  claim every name: Text {
-    if name != hearing.farm or (old self).is_loss_shared(name, now) {
-      @farms.get(name)?.pace.survived == (old self).farms.get(name)?.pace.survived
-        and @farms.get(name)?.pace.ceiling == (old self).farms.get(name)?.pace.ceiling
-    }
-  }
-
-  inquiry = @ready_inquiry(hearing, now) else return  // A recheck has begun since.
-  neighbors = @gather_testimony(hearing.farm, inquiry.loss, now)
-  prove neighbors.count(farm => farm is :vanished) + neighbors.count(farm => farm is :stayed)
-    <= neighbors.size
-  was_in_doubt = @pace(hearing.farm).is_in_doubt()
-  tx.wake_all(farm_news(hearing.farm))
-  verdict = @farms.at_to_edit(hearing.farm).conclude(neighbors, jitter, now)
-  if was_in_doubt { @dismiss_witnesses(inquiry.test.robot) }
-  tx.log_after_commit(
-    "lost {inquiry.test.robot} in a test of {inquiry.test.silence}: {verdict.name}"
-  )
 }
