@@ -459,11 +459,14 @@ test "two sessions at once each carry just their own bytes" (
 test "while a session's bytes wait in the relay, nobody else is told anything of them" {
   with_session(id => {
     filler = each("x", "secret")
-    for _ in 0..each(1, 6) {
-      _ = send("hill-a", "DATA {id} 16380\n" + filler.repeat(16380 / filler.size))
+    _ = send("tess", filler)
+
+    // Tess reads nothing from here on, and her connection has room for five frames.
+    for count in 1..=each(1, 6) {
+      reply = send("hill-a", "DATA {id} 16380\n" + filler.repeat(16380 / filler.size))
+      expect reply.contains("ACK") == (count <= 5)
     }
 
-    _ = send("tess", filler)
     expect send("theo", "CONNECT north/hill/a\n") == "BUSY\n"
     expect send("theo", "STATUS north/hill/a\n") == "ONLINE 7200\n"
     expect send("stranger", "HELLO token-of-tess-0123456780\n") == "ERR denied\n"
