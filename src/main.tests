@@ -2,8 +2,8 @@
 import random
 import tasks
 import server/scenarios {
-  becomes_true, checkpoint, close, power_loss, run_command, send_sigterm, set_disk_fault, start,
-  wait, write_bytes, write_bytes_until,
+  becomes_true, checkpoint, close, move_clock, power_loss, run_command, send_sigterm,
+  set_disk_fault, start, wait, write_bytes, write_bytes_until,
 }
 
 with scenarios
@@ -138,6 +138,32 @@ test "silences lengthen as a robot survives them, and then settle" {
     }
 
     expect beat("hill-a") == ""
+  })
+}
+
+test "a silence shows nothing if even part of a frame arrives in it" {
+  with_relay(() => {
+    _ = sign_in("hill-a")
+    expect beat("hill-a") == "QUIET 2000\n"
+    _ = send("hill-a", "PO")
+    expect hear("hill-a", 3s).starts_with("PING ")
+
+    // It's given the same test again.
+    expect send("hill-a", "NG\n") == ""
+    expect beat("hill-a") == "QUIET 4000\n"
+  })
+}
+
+test "setting the machine's clock neither ends a silence early nor draws it out" {
+  with_relay(() => {
+    _ = sign_in("hill-a")
+    for _ in 0..3 { _ = beat("hill-a") }
+    move_clock(each(1h, -1h))
+
+    // This wakes the farm, in the middle of its test of 8 seconds.
+    expect sign_in("hill-b").ends_with("QUIET 3600\n")
+    expect hear("hill-a", 7s) == ""
+    expect hear("hill-a", 1s).starts_with("PING ")
   })
 }
 
