@@ -154,19 +154,6 @@ test "a silence shows nothing if even part of a frame arrives in it" {
   })
 }
 
-test "setting the machine's clock neither ends a silence early nor draws it out" {
-  with_relay(() => {
-    _ = sign_in("hill-a")
-    for _ in 0..3 { _ = beat("hill-a") }
-    move_clock(each(1h, -1h))
-
-    // This wakes the farm, in the middle of its test of 8 seconds.
-    expect sign_in("hill-b").ends_with("QUIET 3600\n")
-    expect hear("hill-a", 7s) == ""
-    expect hear("hill-a", 1s).starts_with("PING ")
-  })
-}
-
 test "a lost test is put down to an outage only if a neighbor vanished too" {
   with_relay(() => {
     (neighbor, verdict) = each(("vale-a", "regional_outage"), ("moor-a", "idle_timeout"))
@@ -302,6 +289,19 @@ test "no robot on the farm is tested during a session" {
 
     close("tess")
     expect beat("hill-a") == "QUIET 16000\n"
+  })
+}
+
+test "setting the machine's clock neither lengthens a silence that's cut short nor delays a ping" {
+  with_relay(() => {
+    bring_online("hill-a")
+    _ = tasks.map(["tess", "theo"], sign_in)
+    move_clock(each(1h, -1h))
+
+    // This ends a test of 16 seconds that has only just begun.
+    _ = open_session("tess", "hill-a")
+    expect send("theo", "STATUS north/hill/a\n") == "ONLINE 7200\n"
+    expect hear("hill-a", 8s).starts_with("PING ")
   })
 }
 
