@@ -118,3 +118,37 @@ test "the end of one farm's recheck doesn't dismiss the witnesses of another's" 
   for time in [23, 27, 35] { fleet.beat("north/hill", at(time)) }
   expect fleet.witnesses().is_empty()
 }
+
+test "the verdict that ends the last recheck lets its witnesses go" {
+  var fleet = before_deciding_test(), tx = Tx.for_test()
+  fleet.beat("north/hill", at(9))
+  fleet.ping("north/hill", at(11))
+  fleet.dial("north/hill", at(11))
+  for farm in ["north/hill", "north/dale", "north/vale"] { fleet.beat(farm, at(16)) }
+  expect fleet.witnesses() == ["north/dale"]
+
+  for hearing in fleet.due_hearings(at(16)) { fleet.conclude(edit tx, hearing, 0, at(16)) }
+  expect fleet.pace("north/hill").interval() == 900ms
+  expect fleet.witnesses().is_empty()
+}
+
+// Polls the farm, and returns when it next has to be.
+fn Fleet.next_poll(edit self, farm: Str, now: Moment) -> Moment? {
+  var tx = Tx.for_test()
+  @poll(edit tx, @seat(farm), now)?.due
+}
+
+test "a roll call for one late ping is extended for another that has longer to be answered" {
+  var fleet = settled(["north/hill", "north/dale", "north/vale"])
+  fleet.dial("north/dale", at(0))
+  fleet.start_recheck("north/hill", at(1))
+  fleet.ping("north/hill", at(3))
+  fleet.start_recheck("north/vale", at(6))
+  fleet.ping("north/vale", at(8))
+  expect fleet.next_poll("north/hill", at(8)) == at(23)
+  expect fleet.next_poll("north/vale", at(13)) == at(28)
+
+  // Dale is asked every five seconds until both pings have run out, and then has its interval.
+  for time in [13, 18, 23, 28, 33] { fleet.beat("north/dale", at(time)) }
+  expect fleet.next_poll("north/dale", at(33)) == at(33) + 7.2s
+}
