@@ -70,6 +70,9 @@ pub type Farm {
     }
   }
 
+  // A farm stays out of reach until a robot dials.
+  claim every method except [connect, lose] { @last_link_lost == old @last_link_lost }
+
   // A loss that's on record stays there, however long a neighbor's verdict takes.
   claim every method {
     every loss: Loss {
@@ -160,6 +163,7 @@ pub fn Farm.connect(edit self, robot: RobotName, id: LinkId, now: Moment) {
     }
   }
 
+  claim @remembers_drops(old self, now)
   claim @link(robot) is some(after)
     and after.id == id
     and after.answered == now
@@ -208,6 +212,7 @@ pub fn Farm.answer(edit self, robot: RobotName, now: Moment) {
     and after.is_silent
       == not (@sessions.has(robot) or (old self).link(robot)?.ping?.is_in_session == true)
   claim @leaves_others_alone(old self, robot)
+  claim @remembers_drops(old self, now)
 
   link = @live_link(robot)
   ping = link.ping else panic("the caller has checked that a ping is out")
@@ -223,6 +228,7 @@ pub fn Farm.answer(edit self, robot: RobotName, now: Moment) {
 fn Farm.begin_silence(edit self, robot: RobotName, id: LinkId, is_drained: Bool, now: Moment) {
   // A test that's running is left to finish.
   claim if old @test is not none { @test == old @test }
+  claim @remembers_drops(old self, now)
 
   @show_reach(now)
   must_rest = @inquiry is not none or @is_summoned()
@@ -245,6 +251,7 @@ fn Farm.begin_silence(edit self, robot: RobotName, id: LinkId, is_drained: Bool,
 // Records input other than the answer to a ping.
 pub fn Farm.hear(edit self, robot: RobotName, now: Moment) {
   claim @link(robot) is some(after) and not after.is_silent and after.heard == now
+  claim @remembers_drops(old self, now)
 
   @robots[robot].presence = :linked(Link { ..@live_link(robot), heard: now, is_silent: false })
   @show_reach(now)
@@ -378,13 +385,16 @@ spec fn Farm.is_unheard_through(self, drop: Window, loss: Loss, now: Moment) -> 
     and 4 * (drop.until - drop.from).micros() > 3 * @policy.grace.micros() + 3
 }
 
+// Whatever ends a drop leaves the drop on record.
+spec fn Farm.remembers_drops(self, before: Farm, now: Moment) -> Bool {
+  every drop: Window, loss: Loss {
+    if before.is_unheard_through(drop, loss, now) { @history.explains(loss) }
+  }
+}
+
 // Records that something has arrived from the farm.
 fn Farm.show_reach(edit self, now: Moment) {
-  // The answer that ends a drop leaves the drop on record.
-  claim every drop: Window, loss: Loss {
-    if (old self).is_unheard_through(drop, loss, now) { @history.explains(loss) }
-  }
-
+  claim @remembers_drops(old self, now)
   claim if now <= (old @summons?.until else now) { @summons?.until == old @summons?.until }
 
   current = @summons else return

@@ -116,6 +116,10 @@ spec fn Fleet.turn_of(self, robot: RobotName) -> Turn? {
   @farms.get(roster.farm_of(robot))?.robots.get(robot)?.turn
 }
 
+spec fn Fleet.is_turn_in(self, robot: RobotName, wait: Duration, now: Moment) -> Bool {
+  @turn_of(robot) is some(turn) and wait == turn.next_after(now) - now
+}
+
 spec fn Fleet.robot_of(self, id: SessionId) -> RobotName? { @sessions.get(id)?.robot }
 
 spec fn Fleet.bytes_for_technician(self, id: SessionId) -> [u8] {
@@ -321,7 +325,9 @@ pub fn Fleet.poll(edit self, edit tx: Tx, seat: Seat, now: Moment) -> Orders? {
   claim if result is some(orders) {
     (old self).is_seated(seat)
       and (old self).outbox(seat.robot).is_prefix_of(orders.frames)
-      and orders.frames[(old self).outbox(seat.robot).size..].all(frame => frame is :ping(_))
+      and orders.frames[(old self).outbox(seat.robot).size..].all(frame => {
+        frame is :ping(until_turn) and @is_turn_in(seat.robot, until_turn, now)
+      })
       and @outbox(seat.robot).is_empty()
   }
 
@@ -352,9 +358,7 @@ pub fn Fleet.poll(edit self, edit tx: Tx, seat: Seat, now: Moment) -> Orders? {
 fn Fleet.make_ping(edit self, edit tx: Tx, robot: RobotName, now: Moment) -> ToRobot {
   proved require @outbox(robot).is_empty()
 
-  claim result is :ping(until_turn)
-    and @turn_of(robot) is some(turn)
-    and until_turn == turn.next_after(now) - now
+  claim result is :ping(until_turn) and @is_turn_in(robot, until_turn, now)
 
   spec before = self
   @farm_to_edit(edit tx, robot).ping(robot, now)
