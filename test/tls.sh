@@ -1,4 +1,4 @@
-#!/bin/sh
+#!/bin/bash
 # With a certificate, the built relay serves its callers over TLS.
 set -e
 if ! command -v openssl >/dev/null; then
@@ -8,7 +8,8 @@ fi
 
 openssl req -x509 -newkey ec -pkeyopt ec_paramgen_curve:P-256 -nodes -days 1 -subj /CN=relay \
   -keyout key.pem -out certificate.pem 2>/dev/null
-echo "tess 2 token-of-tess-0123456789" >tokens
+echo "north/hill/a 1 token-of-hill-a-0123456789" >tokens
+echo "tess 2 token-of-tess-0123456789" >>tokens
 
 mkfifo output
 timeout 60 "$PROGRAM" --listen "127.0.0.1:$PORT" --tokens tokens \
@@ -17,6 +18,18 @@ relay=$!
 trap 'kill $relay; wait $relay' EXIT
 read -r _ <output
 
-reply=$(printf 'HELLO token-of-tess-0123456789\nSTATUS north/hill/a\nBYE\n' |
-  openssl s_client -quiet -verify_return_error -CAfile certificate.pem -connect "127.0.0.1:$PORT")
+dial() {
+  timeout 30 openssl s_client -quiet -verify_return_error -CAfile certificate.pem \
+    -connect "127.0.0.1:$PORT"
+}
+
+reply=$(printf 'HELLO token-of-tess-0123456789\nSTATUS north/hill/b\nBYE\n' | dial)
 test "$reply" = "$(printf 'OK\nERR unknown\nERR bad')"
+
+# The robot is written to on descriptor 3, and read on 4.
+mkfifo to_robot from_robot
+dial <to_robot >from_robot &
+exec 3>to_robot 4<from_robot
+echo "HELLO token-of-hill-a-0123456789" >&3
+read -r kind _ <&4
+test "$kind" = WELCOME
