@@ -1,5 +1,6 @@
 // Signs a connection in, and hands it to the code for robots or for technicians.
 import net
+import sockets
 import tasks
 import tls
 import server/auth_throttle
@@ -36,6 +37,9 @@ pub fn handle_connection(
   claim before robots.serve(_, robot, _) {
     last auth_throttle.verify_token_text returned :valid(name) and name == robot
   }
+
+  // A secured socket's options can't be set.
+  claim before Sockets.set_option(_, _, _) { listener.Connection.start_tls never called }
 
   if identity is some(own) {
     connection.start_tls(socket => Tls.accept(socket, own, [], none) is :secured)
