@@ -1,11 +1,9 @@
 // Serves a robot's connection, once it has signed in.
 import shared_state
-import sockets
 import server/listener
 import ./farm { Ending }
 import ./fleet { Seat, Shared }
 import ./frames { Violation }
-import ./policy
 import ./roster { RobotName }
 import ./steady { SteadyClock }
 
@@ -17,7 +15,6 @@ fn disconnect(seat: Seat, ending: Ending, clock: SteadyClock) {
 }
 
 pub fn serve(edit connection: listener.Connection, robot: RobotName, clock: SteadyClock) {
-  postpone_keepalive(connection)
   seat = shared_state.change(Shared, (state, tx) => state.connect(edit tx, robot, clock.now()))
   occupant = Occupant { seat, clock }
   exchange_frames(edit connection, occupant.seat, clock) catch e {
@@ -32,15 +29,6 @@ pub fn serve(edit connection: listener.Connection, robot: RobotName, clock: Stea
         fail reason
       }
     }
-  }
-}
-
-// TCP's own probes would cost the farm data, and would keep the router awake during a test.
-fn postpone_keepalive(connection: listener.Connection) {
-  idle = policy.max_silence + 1h
-  if Sockets.set_option(connection.socket, :keepalive_idle, :time(idle)) is :failed(error) {
-    Log.line("can't turn off a robot's TCP keepalive: {error}")
-    fail listener.EndReason.aborted
   }
 }
 

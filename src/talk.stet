@@ -6,6 +6,7 @@ import tls
 import server/auth_throttle
 import server/config
 import server/listener
+import ./policy
 import ./robots
 import ./roster { RobotName }
 import ./steady { SteadyClock }
@@ -38,10 +39,13 @@ pub fn handle_connection(
     last auth_throttle.verify_token_text returned :valid(name) and name == robot
   }
 
-  // A secured socket's options can't be set.
+  // No robot is probed by the kernel. A secured socket's options can't be set, so with TLS that's
+  // settled before it's known who is calling.
+  claim before robots.serve(_, _, _) { Sockets.set_option(what: :keepalive_idle) returned :done }
   claim before Sockets.set_option(_, _, _) { listener.Connection.start_tls never called }
 
   if identity is some(own) {
+    postpone_keepalive(connection)
     connection.start_tls(socket => Tls.accept(socket, own, [], none) is :secured)
   }
 
@@ -50,11 +54,23 @@ pub fn handle_connection(
   token = line.strip_prefix("HELLO ") else return connection.send("ERR bad\n")
   match auth_throttle.verify_token_text(connection.socket, token, tokens) {
     :valid(name) => match roster.caller_named(name) {
-      :robot(robot) => robots.serve(edit connection, robot, clock)
+      :robot(robot) => {
+        if identity is none { postpone_keepalive(connection) }
+        robots.serve(edit connection, robot, clock)
+      }
       :technician(who) => technicians.serve(edit connection, who, clock)
     }
     :invalid => connection.send("ERR denied\n")
     :try_later => connection.send("ERR later\n")
+  }
+}
+
+// TCP's own probes would cost the farm data, and would keep the router awake during a test.
+fn postpone_keepalive(connection: listener.Connection) {
+  idle = policy.max_silence + 1h
+  if Sockets.set_option(connection.socket, :keepalive_idle, :time(idle)) is :failed(error) {
+    Log.line("can't turn off TCP keepalive: {error}")
+    fail listener.EndReason.aborted
   }
 }
 
