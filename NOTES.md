@@ -1,6 +1,10 @@
 # Notes
 
 ## Open questions
+- **May a quiet session over TLS end after ten minutes?** TCP's keepalive has to be put off before the
+  handshake, when the caller may still be a robot, so it can't find a technician who has vanished. The
+  limit frees their robot, and the price is that a long silent job needs a byte now and then. A
+  separate port for technicians would need no limit.
 - **Is it right that a very slow neighbor counts as cut off?** The relay can't tell a slow answer from
   one that a drop held up. Here a witness gets half of `--grace` to answer. That favors rule 2, and the
   price is that in a small region, a farm that's always slower keeps its neighbors from shortening
@@ -48,7 +52,8 @@
 - A robot that signs in again replaces its old connection, and that ends its session.
 - A technician who closes only their sending side ends the session too. What they had sent is still
   delivered, unless the robot makes no room for it for a minute.
-- A technician who is silent for ten minutes outside a session is disconnected. A session has no limit.
+- A technician who is silent for ten minutes outside a session is disconnected. A session has no limit,
+  except that over TLS it's reset after ten minutes in which neither end sends or acknowledges anything.
 - What farms have learned is saved once in each `--grace`, and at shutdown. A restart forgets rechecks
   and tests that have no verdict.
 - The token file is read only at startup. Adding or removing a robot moves the others' turns.

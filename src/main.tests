@@ -2,8 +2,8 @@
 import random
 import tasks
 import server/scenarios {
-  becomes_true, checkpoint, close, move_clock, power_loss, run_command, send_sigterm,
-  set_disk_fault, start, wait, write_bytes, write_bytes_until,
+  checkpoint, close, move_clock, power_loss, run_command, send_sigterm, set_disk_fault, start, wait,
+  write_bytes, write_bytes_until,
 }
 
 with scenarios
@@ -379,12 +379,42 @@ test "a robot that never makes room is freed soon after its technician leaves" {
   with_session(id => {
     _ = send("tess", "x".repeat(70_000))
     close("tess")
-    expect becomes_true(90s, () => {
-      heard = hear("hill-a", 1s)
-      if heard.contains("PING") { _ = send("hill-a", "PONG\n") }
-      heard.contains("CLOSE {id}")
-    })
+    expect closes_within(90s, "hill-a", id)
   })
+}
+
+// Answers the robot's pings for up to this long, and returns whether its session was closed.
+fn closes_within(time: Duration, robot: Str, id: Str) -> Bool {
+  end = checkpoint().at + time.ms()
+  while checkpoint().at < end {
+    heard = hear(robot, 5s)
+    if heard.contains("CLOSE {id}") { return true }
+    if heard.contains("PING") and send(robot, "PONG\n").contains("CLOSE {id}") { return true }
+  }
+
+  false
+}
+
+// A scene's TLS passes bytes as they are, and reads neither file.
+test "over TLS alone, a session ends after ten minutes in which neither end does anything" {
+  (is_secured, size) = (each(false, true), each(1, 70_000))
+  flags: List<Text> = if is_secured { ["--certificate=pem", "--key=pem"] } else { [] }
+  scenarios.run(
+    main,
+    settings: flags + ["--listen=127.0.0.1:8090", "--tokens=tokens"],
+    files: [("tokens", token_file), ("pem", "")],
+    () => {
+      bring_online("hill-a")
+      _ = sign_in("tess")
+      id = open_session("tess", "hill-a")
+      expect not closes_within(9m, "hill-a", id)
+      _ = send("tess", "x".repeat(size))
+      expect not closes_within(9m, "hill-a", id)
+      _ = send("hill-a", "DATA {id} 1\nx")
+      expect not closes_within(9m, "hill-a", id)
+      expect closes_within(2m, "hill-a", id) == is_secured
+    },
+  )
 }
 
 test "a technician who stops reading doesn't hold up the robot's heartbeats" {

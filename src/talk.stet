@@ -29,7 +29,7 @@ pub fn handle_connection(
   clock: SteadyClock,
 ) {
   // A caller is served only as the owner of the token that it gave, and only in that owner's role.
-  claim before technicians.serve(_, who, _) {
+  claim before technicians.serve(_, who, _, _) {
     last auth_throttle.verify_token_text returned :valid(name)
       and name == who
       and RobotName.of(name) is none
@@ -58,7 +58,11 @@ pub fn handle_connection(
         if identity is none { postpone_keepalive(connection) }
         robots.serve(edit connection, robot, clock)
       }
-      :technician(who) => technicians.serve(edit connection, who, clock)
+      :technician(who) => {
+        // Without TCP's probes, only a lull shows that a technician has vanished from a session.
+        max_lull = if identity is none { forever } else { technicians.max_idle }
+        technicians.serve(edit connection, who, max_lull, clock)
+      }
     }
     :invalid => connection.send("ERR denied\n")
     :try_later => connection.send("ERR later\n")

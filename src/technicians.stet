@@ -9,6 +9,9 @@ import ./steady { SteadyClock }
 
 const max_line_size = 256
 
+// How long a technician may be silent outside a session.
+pub const max_idle = 10m
+
 // How long a robot has to make room for the last bytes of a technician who has hung up.
 const linger = 1m
 
@@ -21,8 +24,14 @@ fn leave(id: SessionId) {
   shared_state.change(Shared, (state, tx) => state.leave(edit tx, id))
 }
 
-pub fn serve(edit connection: listener.Connection, technician: Str, clock: SteadyClock) {
-  connection.idle_timeout = 10m
+// A session ends if nothing happens in it for `max_lull`.
+pub fn serve(
+  edit connection: listener.Connection,
+  technician: Str,
+  max_lull: Duration,
+  clock: SteadyClock,
+) {
+  connection.idle_timeout = max_idle
   connection.send("OK\n")
   loop {
     connection.mark_idle()
@@ -37,7 +46,10 @@ pub fn serve(edit connection: listener.Connection, technician: Str, clock: Stead
       :status => connection.send(describe(locate(robot, clock)))
       :connect => if knock(edit connection, robot, clock) is some(visit) {
         Log.line("connected {technician} to {robot}")
-        relay(edit connection, visit.id) catch :draining { fail listener.EndReason.aborted }
+        relay(edit connection, visit.id, max_lull) catch :draining {
+          fail listener.EndReason.aborted
+        }
+
         return
       }
     }
@@ -99,8 +111,8 @@ fn knock(edit connection: listener.Connection, robot: RobotName, clock: SteadyCl
 fn stage(id: SessionId) -> session.Stage { shared_state.read(Shared, state => state.stage(id)) }
 
 // Carries bytes both ways until either end is done.
-fn relay(edit connection: listener.Connection, id: SessionId) {
-  var patience = forever
+fn relay(edit connection: listener.Connection, id: SessionId, max_lull: Duration) {
+  var patience = max_lull
   loop {
     Delivery { bytes, stage, room } =
       shared_state.change(Shared, (state, tx) => state.collect(edit tx, id))
@@ -119,9 +131,15 @@ fn relay(edit connection: listener.Connection, id: SessionId) {
         :peer_closed => patience = linger
         :timed_out => fail listener.EndReason.closed
       }
-    } else if connection.wait_for_input_or(news, forever, () => has_delivery(id, room)) is :input {
-      input = connection.read_some(min(room, frames.max_data_size))
-      shared_state.change(Shared, (state, tx) => state.forward(edit tx, id, input))
+    } else {
+      match connection.wait_for_input_or(news, max_lull, () => has_delivery(id, room)) {
+        :condition_met => {}
+        :input => {
+          input = connection.read_some(min(room, frames.max_data_size))
+          shared_state.change(Shared, (state, tx) => state.forward(edit tx, id, input))
+        }
+        :timed_out => fail listener.EndReason.aborted
+      }
     }
   }
 }
