@@ -74,3 +74,11 @@ cat <&4
 open_session
 exec 3>&-
 LC_ALL=C cat <&4 2>&1 | grep -q reset
+
+# So is one whose relay is killed. `timeout` has put the relay in a process group of its own.
+sign_in_robot c
+await QUIET
+open_session
+trap - EXIT
+kill -KILL -- -$relay
+LC_ALL=C cat <&4 2>&1 | grep -q reset
