@@ -51,7 +51,7 @@
 - A farm stops testing once it's within an eighth of its ceiling. It tries the ceiling again each week.
 - A robot that signs in again replaces its old connection, and that ends its session.
 - A technician who closes only their sending side ends the session too. What they had sent is still
-  delivered, unless the robot makes no room for it for a minute.
+  delivered, unless the robot makes no room for it for a minute, and then the session is reset.
 - A technician who is silent for ten minutes outside a session is disconnected. A session has no limit,
   except that over TLS it's reset after ten minutes in which neither end sends or acknowledges anything.
 - What farms have learned is saved once in each `--grace`, and at shutdown. A restart forgets rechecks

@@ -1,4 +1,5 @@
 // Serves a technician's connection, once they have signed in.
+import net
 import shared_state
 import server/listener
 import ./fleet { Delivery, Shared, Whereabouts }
@@ -46,10 +47,14 @@ pub fn serve(
       :status => connection.send(describe(locate(robot, clock)))
       :connect => if knock(edit connection, robot, clock) is some(visit) {
         Log.line("connected {technician} to {robot}")
-        relay(edit connection, visit.id, max_lull) catch :draining {
-          fail listener.EndReason.aborted
+
+        // Only a finished session is closed cleanly. Any other ending resets it, even a crash.
+        Net.reset_on_close(connection.socket)
+        relay(edit connection, visit.id, max_lull) catch e {
+          if e is not :closed { fail listener.EndReason.aborted }
         }
 
+        Net.shutdown(connection.socket)
         return
       }
     }
@@ -110,7 +115,8 @@ fn knock(edit connection: listener.Connection, robot: RobotName, clock: SteadyCl
 
 fn stage(id: SessionId) -> session.Stage { shared_state.read(Shared, state => state.stage(id)) }
 
-// Carries bytes both ways until either end is done.
+// Carries bytes both ways. It returns if the robot ends the session, and fails with `:closed` if
+// the technician does and all that they sent has been passed on.
 fn relay(edit connection: listener.Connection, id: SessionId, max_lull: Duration) {
   var patience = max_lull
   loop {
@@ -119,8 +125,6 @@ fn relay(edit connection: listener.Connection, id: SessionId, max_lull: Duration
     connection.send(bytes)
     connection.flush()
     if stage is :closed { return }
-
-    // The reset shows that it's unfinished.
     if stage is :cut_off { fail listener.EndReason.aborted }
 
     connection.mark_idle()
@@ -129,7 +133,7 @@ fn relay(edit connection: listener.Connection, id: SessionId, max_lull: Duration
       match connection.wait_for(news, patience, () => has_delivery(id, room)) {
         :condition_met => {}
         :peer_closed => patience = linger
-        :timed_out => fail listener.EndReason.closed
+        :timed_out => fail listener.EndReason.aborted
       }
     } else {
       match connection.wait_for_input_or(news, max_lull, () => has_delivery(id, room)) {
