@@ -66,6 +66,28 @@ test "the relay doesn't start if a name doesn't suit its role" {
   )
 }
 
+fn with_tokens(file: Str, scene: fn()) {
+  scenarios.run(
+    main,
+    settings: ["--listen=127.0.0.1:8090", "--tokens=tokens"],
+    files: [("tokens", file)],
+    scene,
+  )
+}
+
+test "a token with no role doesn't borrow one from another token of the same name" {
+  with_tokens("tess 2 token-of-tess-0123456789\ntess 0 token-of-old-0123456789\n", () => {
+    expect sign_in("tess") == "OK\n"
+    expect sign_in("old") == "ERR denied\n"
+  })
+}
+
+test "a name may have two tokens, as while one replaces the other" {
+  with_tokens("tess 2 token-of-tess-0123456789\ntess 2 token-of-old-0123456789\n", () => {
+    for token in ["tess", "old"] { expect sign_in(token) == "OK\n" }
+  })
+}
+
 // ## Heartbeats
 
 // Waits for the relay to say something, or to hang up.
