@@ -2,8 +2,8 @@
 import random
 import tasks
 import server/scenarios {
-  checkpoint, close, move_clock, power_loss, run_command, send_sigterm, set_disk_fault, start, wait,
-  write_bytes, write_bytes_until,
+  checkpoint, close, move_clock, power_loss, run_command, send_sigterm, set_disk_fault, start,
+  start_command, wait, write_bytes, write_bytes_until,
 }
 
 with scenarios
@@ -85,6 +85,40 @@ test "a token with no role doesn't borrow one from another token of the same nam
 test "a name may have two tokens, as while one replaces the other" {
   with_tokens("tess 2 token-of-tess-0123456789\ntess 2 token-of-old-0123456789\n", () => {
     for token in ["tess", "old"] { expect sign_in(token) == "OK\n" }
+  })
+}
+
+type Owner = tess | theo | hill | vale
+type Role = Int where 0 <= it <= 3
+data Entry { owner: Owner, role: Role }
+type Entries = List<Entry> where 1 <= it.size <= 4
+
+fn Entry.name(self) -> Text {
+  if @owner is :hill | :vale { "north/{@owner.name}/a" } else { @owner.name }
+}
+
+table first_word(owner: Owner, role: Role) -> Str {
+  :hill or :vale | 1 => "WELCOME"
+  :tess or :theo | 2 => "OK"
+  _              | _ => "ERR"
+}
+
+test "whatever else is in the token file, a token gets just what its own line gives it" (
+  entries: Entries,
+) {
+  var file = ""
+  for line, entry in entries {
+    file.add("{entry.name()} {entry.role} token-of-{line}-0123456789\n")
+  }
+
+  expected = entries.map(entry => first_word(entry.owner, entry.role))
+  scenarios.run(main, autostart: false, files: [("tokens", file)], () => {
+    relay = start_command("--listen 127.0.0.1:8090 --tokens tokens")
+    if relay.wait_for_exit(1s) is some(code) {
+      expect code == 2 and expected.has("ERR")
+    } else {
+      for line, word in expected { expect sign_in("{line}").words().first() == word }
+    }
   })
 }
 
