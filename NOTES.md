@@ -57,5 +57,7 @@
 - What farms have learned is saved once in each `--grace`, and at shutdown. A restart forgets rechecks
   and tests that have no verdict.
 - The token file is read only at startup. Adding or removing a robot moves the others' turns.
+- A name may have several tokens. One whose role is neither 1 nor 2 is denied, and if its name has no
+  better one, the relay doesn't start.
 - Each part of a robot's name has 1 to 64 lower-case letters, digits or hyphens. A technician's name
   has no slash.

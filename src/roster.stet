@@ -16,9 +16,9 @@ fn is_name_part(text: Str) -> Bool {
   1 <= text.size <= 64 and text.bytes.all(c => c is 'a'..='z' | '0'..='9' | '-')
 }
 
-// Returns the robots' names, and fails unless every name in the file suits its role.
+// Returns each robot's name once, and fails unless every name in the file has a role that suits it.
 pub fn robots_in(tokens: config.Tokens) -> List<RobotName> {
-  technicians = tokens.names_with(technician_role)
+  technicians = Set.of(tokens.names_with(technician_role))
   for name in technicians {
     if name.has('/') {
       fail config.exit_error(2, "the technician {name} has a / in their name")
@@ -26,7 +26,7 @@ pub fn robots_in(tokens: config.Tokens) -> List<RobotName> {
   }
 
   var robots = List<RobotName>()
-  for name in tokens.names_with(robot_role) {
+  for name in Set.of(tokens.names_with(robot_role)) {
     robots.push(
       RobotName.of(name) else fail config.exit_error(2, "the robot {name} isn't REGION/FARM/ROBOT")
     )
@@ -39,9 +39,10 @@ pub fn robots_in(tokens: config.Tokens) -> List<RobotName> {
   robots
 }
 
-// Says who owns a token that has been verified. `robots_in` has checked that the name is enough.
-pub fn caller_named(name: Str) -> Caller {
-  if RobotName.of(name) is some(robot) { :robot(robot) } else { :technician(name) }
+// Says who a token signs in as. A name may have several tokens, and each has a role of its own.
+pub fn caller(name: Str, role: Int) -> Caller? {
+  if role == technician_role { return :technician(name) }
+  if role == robot_role { :robot(try RobotName.of(name)) } else { none }
 }
 
 pub fn region_of(robot_or_farm: Str) -> Text { robot_or_farm.cut('/').0 }

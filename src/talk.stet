@@ -3,12 +3,14 @@ import net
 import sockets
 import tasks
 import tls
+import server/auth
 import server/auth_throttle
 import server/config
+import server/credentials
 import server/listener
 import ./policy
 import ./robots
-import ./roster { RobotName }
+import ./roster
 import ./steady { SteadyClock }
 import ./technicians
 
@@ -28,15 +30,19 @@ pub fn handle_connection(
   identity: tls.Identity?,
   clock: SteadyClock,
 ) {
-  // A caller is served only as the owner of the token that it gave, and only in that owner's role.
+  // A caller is served only as the owner of the token that it gave, and only in that token's role.
   claim before technicians.serve(_, who, _, _) {
     last auth_throttle.verify_token_text returned :valid(name)
       and name == who
-      and RobotName.of(name) is none
+      and last auth.by_token returned :known(owner)
+      and owner.role == 2
   }
 
   claim before robots.serve(_, robot, _) {
-    last auth_throttle.verify_token_text returned :valid(name) and name == robot
+    last auth_throttle.verify_token_text returned :valid(name)
+      and name == robot
+      and last auth.by_token returned :known(owner)
+      and owner.role == 1
   }
 
   // No robot is probed by the kernel. A secured socket's options can't be set, so with TLS that's
@@ -53,20 +59,28 @@ pub fn handle_connection(
   line = connection.read_line(max_hello_size).utf8_lossy()
   token = line.strip_prefix("HELLO ") else return connection.send("ERR bad\n")
   match auth_throttle.verify_token_text(connection.socket, token, tokens) {
-    :valid(name) => match roster.caller_named(name) {
-      :robot(robot) => {
+    :valid(name) => match roster.caller(name, role_of(token, tokens)) {
+      some(:robot(robot)) => {
         if identity is none { postpone_keepalive(connection) }
         robots.serve(edit connection, robot, clock)
       }
-      :technician(who) => {
+      some(:technician(who)) => {
         // Without TCP's probes, only a lull shows that a technician has vanished from a session.
         max_lull = if identity is none { forever } else { technicians.max_idle }
         technicians.serve(edit connection, who, max_lull, clock)
       }
+      none => connection.send("ERR denied\n")
     }
     :invalid => connection.send("ERR denied\n")
     :try_later => connection.send("ERR later\n")
   }
+}
+
+// Nothing slows down guesses here, so this is only for a token that has been verified.
+fn role_of(token: Str, tokens: config.Tokens) -> Int {
+  :known(owner) = auth.by_token(credentials.any_from_text(token), tokens)
+    else panic("the token has been verified")
+  owner.role
 }
 
 // TCP's own probes would cost the farm data, and would keep the router awake during a test.
