@@ -318,6 +318,25 @@ test "a technician who finds the tunnel dead is told when the robot should be ba
   })
 }
 
+test "a robot that keeps talking but never answers doesn't keep a technician waiting" {
+  with_relay(() => {
+    bring_online("hill-a")
+    _ = tasks.map(["tess", "theo"], sign_in)
+    expect send("tess", "CONNECT north/hill/a\n") == ""
+    for _ in 0..6 {
+      wait(10s)
+      _ = send("hill-a", "CLOSE 0\n")
+    }
+
+    expect hear("tess", 100ms) == "AWAY arriving 0\n"
+
+    // It's free for whoever asks next, and they get it if it answers after all.
+    expect send("theo", "CONNECT north/hill/a\n") == ""
+    expect send("hill-a", "PONG\n").contains("OPEN ")
+    expect hear("theo", 100ms) == "CONNECTED\n"
+  })
+}
+
 test "a robot that's lost in a session ends it, and is free for the next" {
   with_relay(() => {
     bring_online("hill-a")
