@@ -337,6 +337,35 @@ test "a robot that keeps talking but never answers doesn't keep a technician wai
   })
 }
 
+// What a robot may send, other than an answer. The last begins a frame that never ends.
+table Noise | text: Str {
+  close     | "CLOSE 0\n"
+  ack       | "ACK 0 1\n"
+  data      | "DATA 0 1\nx"
+  long_data | "DATA 0 16384\n"
+}
+
+type Pause = Int where 1 <= it <= 25
+data Remark { after_seconds: Pause, noise: Noise }
+type Remarks = List<Remark> where it.size <= 8
+
+test "whatever a robot sends in place of an answer, a technician is told within two graces" (
+  remarks: Remarks,
+) {
+  with_relay(() => {
+    bring_online("hill-a")
+    _ = sign_in("tess")
+    (reply, _) = tasks.all(
+      () => write_bytes("tess", "CONNECT north/hill/a\n", 41s).bytes(),
+      () => for remark in remarks {
+        wait(remark.after_seconds * 1s)
+        if write_bytes("hill-a", remark.noise.text, 1ms).is_closed() { break }
+      },
+    )
+    expect reply.starts_with("AWAY ")
+  })
+}
+
 test "a robot that's lost in a session ends it, and is free for the next" {
   with_relay(() => {
     bring_online("hill-a")
