@@ -90,7 +90,7 @@ fn serve(
     address.port,
     talk.options,
     port => Console.line("listening on {address.line_with_port(port)}"),
-    connection => talk.handle_connection(edit connection, tokens, identity, clock),
+    connection => talk.handle_connection(edit connection, tokens, identity, policy, clock),
     talk.send_goodbye,
     background: () => upkeep.run(policy, clock),
   )

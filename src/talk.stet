@@ -8,7 +8,7 @@ import server/auth_throttle
 import server/config
 import server/credentials
 import server/listener
-import ./policy
+import ./policy { Policy, max_silence }
 import ./robots
 import ./roster
 import ./steady { SteadyClock }
@@ -28,6 +28,7 @@ pub fn handle_connection(
   edit connection: listener.Connection,
   tokens: config.Tokens,
   identity: tls.Identity?,
+  policy: Policy,
   clock: SteadyClock,
 ) {
   // A caller is served only as the owner of the token that it gave, and only in that token's role.
@@ -64,11 +65,8 @@ pub fn handle_connection(
         if identity is none { postpone_keepalive(connection) }
         robots.serve(edit connection, robot, clock)
       }
-      some(:technician(who)) => {
-        // Without TCP's probes, only a lull shows that a technician has vanished from a session.
-        max_lull = if identity is none { forever } else { technicians.max_idle }
-        technicians.serve(edit connection, who, max_lull, clock)
-      }
+      some(:technician(who)) =>
+        technicians.serve(edit connection, who, limits_for(policy, identity), clock)
       none => connection.send("ERR denied\n")
     }
     :invalid => connection.send("ERR denied\n")
@@ -83,9 +81,18 @@ fn role_of(token: Str, tokens: config.Tokens) -> Int {
   owner.role
 }
 
+fn limits_for(policy: Policy, identity: tls.Identity?) -> technicians.Limits {
+  technicians.Limits {
+    // A silent robot is lost after one grace, and then the technician hears when it should be back.
+    max_wait: policy.grace * 2,
+    // Without TCP's probes, only a lull shows that a technician has vanished from a session.
+    max_lull: if identity is none { forever } else { technicians.max_idle },
+  }
+}
+
 // TCP's own probes would cost the farm data, and would keep the router awake during a test.
 fn postpone_keepalive(connection: listener.Connection) {
-  idle = policy.max_silence + 1h
+  idle = max_silence + 1h
   if Sockets.set_option(connection.socket, :keepalive_idle, :time(idle)) is :failed(error) {
     Log.line("can't turn off TCP keepalive: {error}")
     fail listener.EndReason.aborted

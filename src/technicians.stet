@@ -1,6 +1,7 @@
 // Serves a technician's connection, once they have signed in.
 import net
 import shared_state
+import tasks
 import server/listener
 import ./fleet { Delivery, Shared, Whereabouts }
 import ./frames { milliseconds }
@@ -16,6 +17,11 @@ pub const max_idle = 10m
 // How long a robot has to make room for the last bytes of a technician who has hung up.
 const linger = 1m
 
+pub data Limits {
+  max_wait: Duration,  // How long a robot has to answer a request, whatever else it sends.
+  max_lull: Duration,  // How long a session may go with nothing happening in it.
+}
+
 type Verb = status | connect
 
 // However the connection ends, even in a panic, the robot is free again.
@@ -25,11 +31,10 @@ fn leave(id: SessionId) {
   shared_state.change(Shared, (state, tx) => state.leave(edit tx, id))
 }
 
-// A session ends if nothing happens in it for `max_lull`.
 pub fn serve(
   edit connection: listener.Connection,
   technician: Str,
-  max_lull: Duration,
+  limits: Limits,
   clock: SteadyClock,
 ) {
   connection.idle_timeout = max_idle
@@ -45,12 +50,12 @@ pub fn serve(
 
     match verb {
       :status => connection.send(describe(locate(robot, clock)))
-      :connect => if knock(edit connection, robot, clock) is some(visit) {
+      :connect => if knock(edit connection, robot, limits.max_wait, clock) is some(visit) {
         Log.line("connected {technician} to {robot}")
 
         // Only a finished session is closed cleanly. Any other ending resets it, even a crash.
         Net.reset_on_close(connection.socket)
-        relay(edit connection, visit.id, max_lull) catch e {
+        relay(edit connection, visit.id, limits.max_lull) catch e {
           if e is not :closed { fail listener.EndReason.aborted }
         }
 
@@ -86,23 +91,27 @@ fn describe(whereabouts: Whereabouts) -> Text {
 }
 
 // Answers a CONNECT, and returns the session if it has opened.
-fn knock(edit connection: listener.Connection, robot: RobotName, clock: SteadyClock) -> Visit? {
+fn knock(
+  edit connection: listener.Connection,
+  robot: RobotName,
+  max_wait: Duration,
+  clock: SteadyClock,
+) -> Visit? {
   match shared_state.change(Shared, (state, tx) => state.knock(edit tx, robot, clock.now())) {
     :busy => connection.send("BUSY\n")
     :away(whereabouts) => connection.send(describe(whereabouts))
     :knocking(id) => {
       visit = Visit { id }
       connection.flush()
-      if not fleet.session_news(id).wait_until(forever, () => stage(id) is not :knocking) {
-        fail listener.EndReason.draining
-      }
-
-      if stage(id) is not :unanswered {
+      _ = fleet.session_news(id).wait_until(max_wait, () => stage(id) is not :knocking)
+      if tasks.is_canceled() { fail listener.EndReason.draining }
+      if stage(id) is not :knocking | :unanswered {
         connection.send("CONNECTED\n")
         return visit
       }
 
-      // If the robot is online, it has just dialed again, and the technician can ask at once.
+      // If the robot is online, it has just dialed again or has yet to answer, and the technician
+      // can ask again at once.
       whereabouts = locate(robot, clock)
       connection.send(
         describe(if whereabouts is :online(_) { :away(:arriving, 0s) } else { whereabouts })
