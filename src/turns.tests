@@ -25,6 +25,16 @@ test "a small region beside a large one is spread over the cycle" {
   for index in 1..offsets.size { expect offsets[index] - offsets[index - 1] >= 9s }
 }
 
+fn regions(count: Size, size: Size) -> List<RobotName> {
+  List.filled_by(count, number => number).flat_map(number => region("region-{size}-{number}", size))
+}
+
+test "a region beside many smaller ones is spread over the cycle too" {
+  turns = assign(regions(990, 1) + region("north", 10), 100s)
+  offsets = region("north", 10).map(robot => turns[robot].offset).sorted()
+  for index in 1..offsets.size { expect offsets[index] - offsets[index - 1] >= 9s }
+}
+
 type Sizes = List<u8> where it.size <= 8
 
 // Robots are told their turns in whole milliseconds.
