@@ -35,6 +35,24 @@ test "a region beside many smaller ones is spread over the cycle too" {
   for index in 1..offsets.size { expect offsets[index] - offsets[index - 1] >= 9s }
 }
 
+type RegionSize = Int where 1 <= it <= 12
+type RegionCount = Int where 1 <= it <= 100
+type Mix = Map<RegionSize, RegionCount> where it.size <= 4
+
+// Each size of region that the fleet has may put a gap out by one place in the line.
+test "whatever other regions there are, each one's turns are evenly spaced" (mix: Mix) {
+  robots = mix.entry_list().flat_map(entry => regions(entry.value, entry.key))
+  turns = assign(robots, 2m)
+  for _, members in robots.group_by(robot => roster.region_of(robot)) {
+    (even, slack) = (2m / members.size, 2m * mix.size / robots.size + 2us)
+    offsets = members.map(robot => turns[robot].offset).sorted()
+    for index, offset in offsets {
+      next = offsets.get(index + 1) else (offsets[0] + 2m)
+      expect even - slack <= next - offset <= even + slack
+    }
+  }
+}
+
 type Sizes = List<u8> where it.size <= 8
 
 // Robots are told their turns in whole milliseconds.
