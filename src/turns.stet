@@ -83,9 +83,13 @@ fn line_up(robots: [RobotName]) -> List<RobotName> {
   claim is_permutation(result, robots)
 
   var fractions = Map<RobotName, F64>()
-  for _, members in robots.group_by(robot => roster.region_of(robot)) {
-    for index, robot in members.sorted() {
-      fractions[robot] = (F64(index) + 0.5) / F64(members.size)
+  regions = robots.sorted().group_by(robot => roster.region_of(robot)).values()
+  for size, alike in regions.group_by(members => members.size) {
+    // Regions of one size would all want the same places, so they're dealt out in rotation.
+    for rank, members in alike {
+      for index, robot in members {
+        fractions[robot] = (F64(index * alike.size + rank) + 0.5) / F64(size * alike.size)
+      }
     }
   }
 
