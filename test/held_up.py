@@ -1,7 +1,8 @@
 #!/usr/bin/env python3
 # A drop can hold up the frame that begins a silence, and then the router sees less of that silence
 # than the relay does. Only real TCP shows that, so a packet filter on the robot plays the drop.
-import ctypes, os, socket, struct, subprocess, sys, time
+import ctypes, itertools, os, socket, struct, subprocess, sys, time
+from concurrent.futures import ThreadPoolExecutor
 
 SO_ATTACH_FILTER, SO_DETACH_FILTER = 26, 27
 REJECT_ALL = ctypes.create_string_buffer(struct.pack("HBBI", 6, 0, 0, 0))
@@ -52,14 +53,19 @@ if sys.platform != "linux":
         reason.write("packet filters need Linux")
     sys.exit()
 
+# A drop falls on WELCOME or on the next QUIET, and ends early in the silence, late or after it.
+patterns = [[0] * before + [drop] for before in [0, 1] for drop in [0.8, 1.5, 3, 4.5]]
 with open("tokens", "w") as tokens:
     tokens.write("tess 2 token-of-tess-0123456789\n")
-    tokens.write("north/hill/a 1 token-of-hill-0123456789\n")
+    for farm in range(len(patterns)):
+        tokens.write(f"north/{farm}/a 1 token-of-{farm}-0123456789\n")
 
 flags = [f"--listen=127.0.0.1:{PORT}", "--tokens=tokens", "--shortest=2s", "--longest=4s"]
-with subprocess.Popen(["timeout", "60", os.environ["PROGRAM"], *flags], stdout=subprocess.PIPE) as relay:
+command = ["timeout", "60", os.environ["PROGRAM"], *flags]
+with subprocess.Popen(command, stdout=subprocess.PIPE) as relay:
     try:
         relay.stdout.readline()
-        play("hill", [0, 1.2])
+        with ThreadPoolExecutor(len(patterns)) as pool:
+            list(pool.map(play, itertools.count(), patterns))
     finally:
         relay.terminate()
