@@ -35,6 +35,8 @@
 - A session stops tests on its whole farm, which can still be a witness. Every technician may reach
   every robot.
 - After a session, its robot isn't tested until it has answered a ping that was sent after the end.
+- A test is run again if TCP hasn't acknowledged its `QUIET` within a twentieth of the silence. So on a
+  slow link, the shortest tests are each run twice.
 - A witness's own test is cut short, and starts again afterward.
 - An extra ping that goes unanswered ends a link no sooner than its next heartbeat would have, unless
   a technician asks for the robot. If it's answered after the grace, one more corrects the robot's turn.

@@ -203,7 +203,8 @@ pub fn Farm.answer(edit self, robot: RobotName, now: Moment) {
   // The farm is credited with the silence that came before the ping, and no more.
   claim old @link(robot) is some(before)
     and before.ping is some(sent)
-    and @pace.survived == max(old @pace.survived, sent.silence)
+    and @pace.survived
+      == max(old @pace.survived, if before.was_held_up { 0s } else { sent.silence })
 
   // The next silence starts now, and counts only if no session's frames can cross in it.
   claim @link(robot) is some(after)
@@ -216,7 +217,7 @@ pub fn Farm.answer(edit self, robot: RobotName, now: Moment) {
 
   link = @live_link(robot)
   ping = link.ping else panic("the caller has checked that a ping is out")
-  @pace.survive(ping.silence)
+  if not link.was_held_up { @pace.survive(ping.silence) }
   if @is_testing(robot) { @test = none }
   @begin_silence(robot, link.id, not ping.is_in_session, now)
 
@@ -255,6 +256,12 @@ pub fn Farm.hear(edit self, robot: RobotName, now: Moment) {
 
   @robots[robot].presence = :linked(Link { ..@live_link(robot), heard: now, is_silent: false })
   @show_reach(now)
+}
+
+// Records that the router is seeing less of this silence than the relay is. A loss in it still
+// counts, since a router that forgets in part of a silence would forget in all of it.
+pub fn Farm.hold_up(edit self, robot: RobotName) {
+  @robots[robot].presence = :linked(Link { ..@live_link(robot), was_held_up: true })
 }
 
 fn Farm.want(edit self, robot: RobotName) {

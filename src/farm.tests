@@ -164,6 +164,21 @@ test "a test that the robot talks through shows nothing" {
   expect farm.pace.survived == 1s
 }
 
+test "a test whose start was held up is run again if it's answered, and judged if it's lost" {
+  var farm = hill()
+  beat(edit farm, a)
+  farm.hold_up(a)
+  if each(true, false) {
+    beat(edit farm, a)
+    expect farm.pace.survived == 1s and farm.test == Test { robot: a, silence: 2s }
+    beat(edit farm, a)
+    expect farm.pace.survived == 2s
+  } else {
+    _ = miss(edit farm)
+    expect farm.inquiry?.test == Test { robot: a, silence: 2s }
+  }
+}
+
 test "a farm counts as vanished for as long as it's out of reach, up to a day" {
   var farm = hill()
   loss_at = [100, 86_000, 87_000].map(time => Loss {

@@ -386,6 +386,13 @@ pub fn Fleet.hear(edit self, edit tx: Tx, seat: Seat, now: Moment) {
   if @is_current(seat) { @farm_to_edit(edit tx, seat.robot).hear(seat.robot, now) }
 }
 
+// Records that the frame which announced this silence is taking too long to arrive.
+pub fn Fleet.hold_up(edit self, edit tx: Tx, seat: Seat) {
+  claim if (old self).is_seated(seat) { @link_of(seat.robot)?.was_held_up == true }
+
+  if @is_current(seat) { @farm_to_edit(edit tx, seat.robot).hold_up(seat.robot) }
+}
+
 // The robot is on this farm, and has a ping out that ended a silence of this length.
 spec fn Fleet.has_pinged(self, robot: RobotName, farm: Text, silence: Duration) -> Bool {
   roster.farm_of(robot) == farm and @link_of(robot)?.ping?.silence == silence

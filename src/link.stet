@@ -18,7 +18,12 @@ pub data Link {
   is_silent: Bool,          // Nothing has crossed the link since `answered`, or is about to.
   is_wanted: Bool = false,  // It needs a ping at once, as when a technician is waiting.
   ping: Ping? = none,
+  was_held_up: Bool = false,  // What was sent as the silence began took too long to arrive.
 }
+
+// Returns how long the frame that announces a silence has to arrive. A test that's cut short can
+// count from half of its length, so this stays within the tenth that an interval leaves out.
+pub fn time_to_arrive(silence: Duration) -> Duration { silence / 20 }
 
 // Returns when the link needs a ping for its own sake.
 pub fn Link.next_ping(self, allowed: Duration) -> Moment {

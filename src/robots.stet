@@ -1,9 +1,11 @@
 // Serves a robot's connection, once it has signed in.
+import net
 import shared_state
 import server/listener
 import ./farm { Ending }
 import ./fleet { Seat, Shared }
 import ./frames { Violation }
+import ./link
 import ./roster { RobotName }
 import ./steady { SteadyClock }
 
@@ -33,15 +35,26 @@ pub fn serve(edit connection: listener.Connection, robot: RobotName, clock: Stea
 }
 
 fn exchange_frames(edit connection: listener.Connection, seat: Seat, clock: SteadyClock) {
+  var arrives_by: Moment? = none  // When the latest QUIET should have reached the robot.
   loop {
+    if arrives_by is some(time) and clock.now() >= time {
+      arrives_by = none
+      if Net.unacked_bytes(connection.socket) > 0 {
+        shared_state.change(Shared, (state, tx) => state.hold_up(edit tx, seat))
+      }
+    }
+
     orders =
       shared_state.change(Shared, (state, tx) => state.poll(edit tx, seat, clock.now())) else return
     connection.send(orders.frames.flat_map(frame => frames.encode(frame)))
+    for frame in orders.frames {
+      if frame is :quiet(silence) { arrives_by = clock.now() + link.time_to_arrive(silence) }
+    }
 
     connection.mark_idle()
     outcome = connection.wait_for_more_input_or(
       fleet.news_for(seat.robot),
-      orders.due - clock.now(),
+      min(orders.due, arrives_by else orders.due) - clock.now(),
       () => shared_state.read(Shared, state => state.has_news(seat, orders.due)),
     )
     if outcome is :input { receive_frames(edit connection, seat, clock) }
