@@ -285,6 +285,14 @@ pub fn Farm.lose(edit self, robot: RobotName, ending: Ending, now: Moment) {
     if (old self).is_lost_with(robot, loss, now) { @history.explains(loss) }
   }
 
+  // The neighbors are asked about all the time in which a lost test's link may have died. It's an
+  // overreach only if it had been silent for longer than the farm has survived.
+  claim if @inquiry != old @inquiry and @inquiry is some(inquiry) {
+    old @link(robot) is some(lost)
+      and inquiry.loss.window == Window { from: lost.heard, until: now }
+      and if inquiry.loss.is_overreach { lost.silence(now) > old @pace.survived }
+  }
+
   link = @live_link(robot)
   @end_session(robot)
   robot_notices = match ending {
