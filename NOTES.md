@@ -5,6 +5,16 @@
   handshake, when the caller may still be a robot, so it can't find a technician who has vanished. The
   limit frees their robot, and the price is that a long silent job needs a byte now and then. A
   separate port for technicians would need no limit.
+- **Should a robot's own hang-ups count as its router's timeouts?** They do, since some routers close
+  or reset an idle link. The price is that a farm whose only robot crashes every ten seconds for two
+  hours goes from a heartbeat every 259 seconds to one every 10, until its ceiling is tried a week later.
+- **Should ending a session confirm that its bytes arrived?** A technician's close, even of just their
+  sending side, ends it at once. They get no reply to their last bytes, and their close is clean even if
+  the robot's link has just died. And a robot gets the same `CLOSE` whether or not its technician
+  finished. Telling those apart takes new frames, and so new firmware.
+- **Is a loss that a whole region shares still a timeout, if every farm was testing a longer silence?**
+  It is if the robots dial back on time, so that farms with the same router can settle. The price is
+  that two such outages, as in a new region's first hours, set its ceilings too low for a week.
 - **Is it right that a very slow neighbor counts as cut off?** The relay can't tell a slow answer from
   one that a drop held up. Here a witness gets half of `--grace` to answer. That favors rule 2, and the
   price is that in a small region, a farm that's always slower keeps its neighbors from shortening
@@ -12,7 +22,8 @@
 - **Should the relay save when it last heard each farm?** It doesn't, so after a restart it can't tell
   a farm that's in an outage from one that has closed down. Here both count as out of reach for a day.
   That favors rule 2, and the price is that in a small region, a closed farm that's still in the token
-  file keeps its neighbors from shortening their intervals for a day after each restart.
+  file keeps its neighbors from shortening their intervals for a day after each restart. And after a power
+  cut, `AWAY unseen` gives the robot's next turn, though it won't dial until its silence has run out.
 
 ## Rules that must always hold
 1. My farm's working interval never exceeds a silence that it has been seen to survive.
@@ -54,6 +65,12 @@
 - A robot that signs in again replaces its old connection, and that ends its session.
 - A technician who closes only their sending side ends the session too. What they had sent is still
   delivered, unless the robot makes no room for it for a minute, and then the session is reset.
+- A technician who hangs up with more than 64 KB that a stalled robot has no room for keeps it busy until
+  TCP gives up, which takes about eight minutes.
+- While a technician leaves the robot's bytes unread, their own aren't passed on, and after a minute the
+  session is reset.
+- A robot that stops for 30 seconds partway through a frame loses its link.
+- A robot that keeps sending frames keeps its link, even if it never answers its ping.
 - A technician who is silent for ten minutes outside a session is disconnected. A session has no limit,
   except that over TLS it's reset after ten minutes in which neither end sends or acknowledges anything.
 - What farms have learned is saved once in each `--grace`, and at shutdown. A restart forgets rechecks
