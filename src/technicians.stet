@@ -52,9 +52,6 @@ pub fn serve(
       :status => connection.send(describe(locate(robot, clock)))
       :connect => if knock(edit connection, robot, limits.max_wait, clock) is some(visit) {
         Log.line("connected {technician} to {robot}")
-
-        // Only a finished session is closed cleanly. Any other ending resets it, even a crash.
-        Net.reset_on_close(connection.socket)
         relay(edit connection, visit.id, limits.max_lull) catch e {
           if e is not :closed { fail listener.EndReason.aborted }
         }
@@ -106,6 +103,8 @@ fn knock(
       _ = fleet.session_news(id).wait_until(max_wait, () => stage(id) is not :knocking)
       if tasks.is_canceled() { fail listener.EndReason.draining }
       if stage(id) is not :knocking | :unanswered {
+        // Only a finished session is closed cleanly. Any other ending resets it, even a crash.
+        Net.reset_on_close(connection.socket)
         connection.send("CONNECTED\n")
         return visit
       }
