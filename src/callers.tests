@@ -1,0 +1,94 @@
+// Plays robots and technicians on a scene's own sockets. Unlike the named connections of main.tests,
+// these can close just their sending side, and can tell a reset from a clean close.
+import net
+import tasks
+import server/scenarios
+import ./main
+
+// Starts a relay whose farms learn within seconds. Each of these farms in the north has one robot.
+pub fn with_quick_relay(farms: [Str], flags: [Str], scene: fn()) {
+  var tokens = "tess 2 token-of-tess-0123456789\n"
+  for farm in farms { tokens.add("north/{farm}/a 1 token-of-{farm}-0123456789\n") }
+  scenarios.run(
+    main.main,
+    settings: flags + [
+      "--listen=127.0.0.1:8090", "--tokens=tokens", "--shortest=100ms", "--longest=3200ms",
+      "--grace=300ms", "--cycle=1s",
+    ],
+    files: [("tokens", tokens), ("pem", "")],
+    scene,
+  )
+}
+
+pub type State = open | closed | reset
+
+pub type Caller { pub socket: net.Conn, pub input: List<u8> = [], pub state: State = :open }
+
+pub fn Caller.new(name: Str) -> Caller {
+  :ok(socket) = Net.connect("127.0.0.1", 8090) else panic("the relay isn't listening")
+  caller = Caller { socket }
+  caller.say("HELLO token-of-{name}-0123456789\n")
+  caller
+}
+
+pub fn Caller.say(self, text: Str) { _ = Net.write(@socket, text) }
+
+// Waits up to this long for more input, and returns whether any came.
+pub fn Caller.listen(edit self, time: Duration) -> Bool {
+  if @state is not :open or time <= 0s { return false }
+  match tasks.limit_waits(time, () => Net.read(@socket, edit @input, 1 << 20)) {
+    :ok(_) => return true
+    :closed => @state = :closed
+    :malformed => @state = :reset
+    :timed_out | :canceled => {}
+  }
+
+  false
+}
+
+// Returns all that has arrived since the last call, and what has become of the connection.
+pub fn Caller.news(edit self) -> (Text, State) {
+  while @listen(20ms) {}  // A scene's network takes a few milliseconds.
+  (replace(edit @input, []).utf8_lossy(), @state)
+}
+
+pub type Robot {
+  pub line: Caller,
+  pub session: Text? = none,  // The one that it takes to be open.
+  pub received: Int = 0,      // How many bytes it has had in that one.
+}
+
+pub fn Robot.new(farm: Str) -> Robot { Robot { line: Caller(farm) } }
+
+// Answers pings for this long, or until the link ends.
+pub fn Robot.idle(edit self, time: Duration) {
+  end = Clock.now() + time
+  while @line.listen(end - Clock.now()) { @read_frames() }
+}
+
+fn Robot.read_frames(edit self) {
+  while @line.input.find('\n') is some(end) {
+    var size = end + 1
+    match @line.input[..end].utf8_lossy().words().list() {
+      ["PING", _] => @line.say("PONG\n")
+      ["OPEN", id] => (@session, @received) = (id, 0)
+      ["CLOSE", _] => @session = none
+      ["DATA", _, length] => {
+        size += number(length)
+        if size > @line.input.size { return }
+        @received += number(length)
+      }
+      else => {}
+    }
+
+    @line.input.remove_range(0, size)
+  }
+}
+
+fn number(word: Str) -> Int { word.to_int() else panic("that's no number") }
+
+fn Robot.id(self) -> Text { @session else panic("the robot has no session") }
+
+pub fn Robot.send(self, text: Str) { @line.say("DATA {@id()} {text.size}\n{text}") }
+
+pub fn Robot.acknowledge(self, size: Int) { @line.say("ACK {@id()} {size}\n") }
