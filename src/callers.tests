@@ -52,10 +52,18 @@ pub fn Caller.news(edit self) -> (Text, State) {
   (replace(edit @input, []).utf8_lossy(), @state)
 }
 
+// Returns what a technician who has just signed in is told at once.
+pub fn ask(command: Str) -> Text {
+  var tess = Caller("tess")
+  tess.say("{command}\n")
+  tess.news().0.trim_prefix("OK\n").trim()
+}
+
 pub type Robot {
   pub line: Caller,
   pub session: Text? = none,  // The one that it takes to be open.
   pub received: Int = 0,      // How many bytes it has had in that one.
+  pub quiet: Duration = 0s,   // The silence that it was last told to expect.
 }
 
 pub fn Robot.new(farm: Str) -> Robot { Robot { line: Caller(farm) } }
@@ -71,6 +79,7 @@ fn Robot.read_frames(edit self) {
     var size = end + 1
     match @line.input[..end].utf8_lossy().words().list() {
       ["PING", _] => @line.say("PONG\n")
+      ["QUIET", silence] => @quiet = number(silence) * 1ms
       ["OPEN", id] => (@session, @received) = (id, 0)
       ["CLOSE", _] => @session = none
       ["DATA", _, length] => {
@@ -92,3 +101,8 @@ fn Robot.id(self) -> Text { @session else panic("the robot has no session") }
 pub fn Robot.send(self, text: Str) { @line.say("DATA {@id()} {text.size}\n{text}") }
 
 pub fn Robot.acknowledge(self, size: Int) { @line.say("ACK {@id()} {size}\n") }
+
+pub fn Robot.end_session(edit self) {
+  @line.say("CLOSE {@id()}\n")
+  @session = none
+}

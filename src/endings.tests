@@ -1,7 +1,7 @@
 // How a session ends, as its technician and its robot see it.
 import net
 import server/scenarios
-import ./callers { Caller, Robot, with_quick_relay }
+import ./callers { Caller, Robot, ask, with_quick_relay }
 
 with scenarios
 
@@ -31,6 +31,12 @@ fn Visit.upload(edit self, size: Int) {
   Net.shutdown(@tess.socket)
 }
 
+// Expects the technician to read this, and the session to close cleanly at once.
+fn Visit.expect_close_after(edit self, reply: Str) {
+  @robot.idle(20ms)
+  expect @tess.news() == (reply, :closed) and @robot.session is none
+}
+
 // Expects the session to stay open for all but the last second of this time, and then to be reset.
 fn Visit.expect_reset_in(edit self, time: Duration) {
   @robot.idle(time - 1s)
@@ -40,13 +46,70 @@ fn Visit.expect_reset_in(edit self, time: Duration) {
   _ = connect(edit @robot)  // It's free again.
 }
 
-test "an upload that the robot never makes room for is reset" {
+fn with_visit(scene: fn(edit Visit)) {
   with_quick_relay(["hill"], [], () => {
     var visit = Visit()
-    visit.upload(70_000)
+    scene(edit visit)
+  })
+}
+
+test "an upload over a link that has died is reset" {
+  with_visit(visit => {
+    visit.upload(1000)
+    _ = visit.tess.listen(4s)
+    expect visit.tess.news() == ("", :reset)
+  })
+}
+
+test "a session stays open until the robot has acknowledged the upload" {
+  with_visit(visit => {
+    visit.upload(1000)
+    visit.robot.idle(1s)
+    expect visit.robot.session is not none
+    expect ask("CONNECT north/hill/a") == "BUSY"
+
+    visit.robot.send("ok")
+    visit.robot.acknowledge(1000)
+    visit.expect_close_after("ok")
+  })
+}
+
+test "a technician who has sent nothing gets a clean close at once" {
+  with_visit(visit => {
+    visit.upload(0)
+    visit.expect_close_after("")
+  })
+}
+
+test "an upload is reset a minute after the robot last acknowledged any, or made room for more" {
+  with_visit(visit => {
+    visit.upload(each(1000, 70_000))
     visit.robot.idle(1s)
     visit.robot.acknowledge(600)
     visit.expect_reset_in(1m)
+  })
+}
+
+test "a slow robot has a minute for each acknowledgment" {
+  with_visit(visit => {
+    visit.upload(1000)
+    for (pause, size) in [(1s, 600), (40s, 200), (40s, 200)] {
+      visit.robot.idle(pause)
+      expect visit.tess.news() == ("", :open)
+      visit.robot.acknowledge(size)
+    }
+
+    visit.expect_close_after("")
+  })
+}
+
+test "a robot that ends the session itself closes it cleanly, whatever it has acknowledged" {
+  with_visit(visit => {
+    visit.upload(1000)
+    visit.robot.idle(100ms)
+    visit.robot.send("no")
+    visit.robot.end_session()
+    visit.expect_close_after("no")
   })
 }
 
