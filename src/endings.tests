@@ -1,7 +1,7 @@
 // How a session ends, as its technician and its robot see it.
 import net
 import server/scenarios
-import ./callers { Caller, Robot, ask, with_quick_relay }
+import ./callers { Caller, Robot, State, ask, with_quick_relay }
 
 with scenarios
 
@@ -127,5 +127,71 @@ test "over TLS, so is one that goes quiet halfway through an upload" {
     var visit = Visit()
     visit.tess.say("x".repeat(each(1000, 70_000)))
     visit.expect_reset_in(10m)
+  })
+}
+
+// ## Any upload
+
+type Quarters = Int where 0 <= it <= 4
+
+// What a robot may do while a technician waits. It acknowledges a share of what it owes.
+type Deed = acknowledge(Quarters) | talk | end_session | hang_up
+
+// No number of these pauses comes within three seconds of a minute.
+const pause_length = 7s
+
+type Pauses = Int where 0 <= it <= 9
+data Step { pauses: Pauses, deed: Deed }
+type Steps = List<Step> where it.size <= 6
+type Upload = Int where 0 <= it <= 150_000
+
+// Has the robot take these steps, up to one that should end the session. Returns what the
+// technician should then have read, and the state that their connection should be in.
+fn Visit.play(edit self, size: Int, steps: [Step]) -> (Text, State) {
+  var acknowledged = 0, stalled = 0s, said = ""
+  for step in steps {
+    if acknowledged == size { break }
+    @robot.idle(step.pauses * pause_length + 50ms)
+    stalled += step.pauses * pause_length
+    if stalled > 1m { return (said, :reset) }
+
+    expect @robot.session is not none
+    match step.deed {
+      :acknowledge(quarters) => {
+        share = (@robot.received - acknowledged) * quarters / 4
+        @robot.acknowledge(share)
+        acknowledged += share
+        if share > 0 { stalled = 0s }
+      }
+      :talk => {
+        @robot.send("{acknowledged} ")
+        said.add("{acknowledged} ")
+        _ = @tess.listen(20ms)  // A reset would discard what they hadn't read.
+      }
+      :end_session => {
+        @robot.end_session()
+        return (said, :closed)
+      }
+      :hang_up => {
+        Net.shutdown(@robot.line.socket)
+        @robot.session = none
+        return (said, :reset)
+      }
+    }
+  }
+
+  (said, if acknowledged == size { :closed } else { :open })
+}
+
+test "whatever the robot does, an upload closes cleanly just if it's acknowledged or refused" (
+  size: Upload,
+  steps: Steps,
+) {
+  with_visit(visit => {
+    visit.upload(size)
+    (said, state) = visit.play(size, steps)
+    visit.robot.idle(50ms)
+    expect visit.tess.news() == (said, state)
+    expect (visit.robot.session is not none) == (state is :open)
   })
 }

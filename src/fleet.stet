@@ -112,6 +112,16 @@ pub type Fleet {
     every robot: RobotName { @data_for(robot) == (old self).data_for(robot) }
   }
 
+  // Only these methods change what a robot has yet to acknowledge, or say that it ended a session.
+  claim every method except [forward, receive, leave, farm_to_edit, session_to_edit] {
+    every id: SessionId { @unacknowledged(id) == (old self).unacknowledged(id) }
+  }
+  claim every method except [receive, end_session, farm_to_edit, session_to_edit] {
+    every id: SessionId {
+      if @stage_of(id) == :closed { (old self).stage_of(id) == :closed }
+    }
+  }
+
 spec fn Fleet.turn_of(self, robot: RobotName) -> Turn? {
   @farms.get(roster.farm_of(robot))?.robots.get(robot)?.turn
 }
@@ -124,6 +134,10 @@ spec fn Fleet.robot_of(self, id: SessionId) -> RobotName? { @sessions.get(id)?.r
 
 spec fn Fleet.bytes_for_technician(self, id: SessionId) -> [u8] {
   if @sessions.get(id) is some(session) { session.from_robot } else { [] }
+}
+
+spec fn Fleet.unacknowledged(self, id: SessionId) -> Int {
+  session.window - (@sessions.get(id)?.room else session.window)
 }
 
 spec fn data_in(frames: [ToRobot]) -> [ToRobot] { frames.filter(frame => frame is :data(_, _)) }
@@ -405,6 +419,12 @@ spec fn Fleet.bytes_in(self, frame: FromRobot, seat: Seat, id: SessionId) -> [u8
   if is_own and @stage_of(id) == :open { bytes } else { [] }
 }
 
+// How many of this session's bytes this frame, on this connection, acknowledges.
+spec fn Fleet.acknowledged_in(self, frame: FromRobot, seat: Seat, id: SessionId) -> Int {
+  :ack(named, size) = frame else return 0
+  if named == id and @robot_of(id) == seat.robot and @is_seated(seat) { size } else { 0 }
+}
+
 pub fn Fleet.receive(edit self, edit tx: Tx, seat: Seat, frame: FromRobot, now: Moment) {
   spec is_answer = frame is :pong and (old self).is_seated(seat)
 
@@ -434,6 +454,18 @@ pub fn Fleet.receive(edit self, edit tx: Tx, seat: Seat, frame: FromRobot, now: 
         == (is_answer
           and (old self).stage_of(id) == :knocking
           and (old self).session_of(seat.robot) == id)
+    }
+  }
+
+  // Only a session's own robot, on its current link, can acknowledge its bytes or close it.
+  claim every id: SessionId {
+    @unacknowledged(id)
+      >= (old self).unacknowledged(id) - (old self).acknowledged_in(frame, seat, id)
+  }
+
+  claim every id: SessionId {
+    if @stage_of(id) == :closed and (old self).stage_of(id) != :closed {
+      frame == :close(id) and (old self).robot_of(id) == seat.robot and (old self).is_seated(seat)
     }
   }
 
@@ -575,6 +607,7 @@ pub data Delivery { bytes: List<u8>, stage: Stage, room: Int }
 
 pub fn Fleet.collect(edit self, edit tx: Tx, id: SessionId) -> Delivery {
   claim result.bytes == (old self).bytes_for_technician(id)
+  claim result.stage == @stage_of(id) and result.room == session.window - @unacknowledged(id)
   claim every other: SessionId {
     @bytes_for_technician(other)
       == if other == id { [] } else { (old self).bytes_for_technician(other) }
@@ -605,6 +638,12 @@ pub fn Fleet.forward(edit self, edit tx: Tx, id: SessionId, bytes: [u8]) {
     } else {
       @outbox(robot) == (old self).outbox(robot)
     }
+  }
+
+  // Each byte is owed an acknowledgment, even if it came too late to be sent.
+  claim every other: SessionId {
+    @unacknowledged(other)
+      == (old self).unacknowledged(other) + if other == id { bytes.size } else { 0 }
   }
 
   if @stage(id) is not :open { return }
@@ -647,6 +686,10 @@ pub fn Fleet.leave(edit self, edit tx: Tx, id: SessionId) {
   claim @robot_of(id) is none
   claim every other: SessionId {
     other == id or @bytes_for_technician(other) == (old self).bytes_for_technician(other)
+  }
+
+  claim every other: SessionId {
+    other == id or @unacknowledged(other) == (old self).unacknowledged(other)
   }
 
   robot = @sessions.get(id)?.robot else return

@@ -31,12 +31,25 @@ fn leave(id: SessionId) {
   shared_state.change(Shared, (state, tx) => state.leave(edit tx, id))
 }
 
+// The robot has ended the session. Or else the technician's input has been read to its end, and
+// since the last of it was passed on, the robot has been seen to owe no acknowledgment.
+spec fn has_finished() -> Bool {
+  last fleet.Fleet.collect returned delivery
+    and (delivery.stage is :closed
+      or (delivery.room == session.window
+        and listener.Connection.read_some failed :closed
+        and after fleet.Fleet.forward returned _ { fleet.Fleet.collect returned _ }))
+}
+
 pub fn serve(
   edit connection: listener.Connection,
   technician: Str,
   limits: Limits,
   clock: SteadyClock,
 ) {
+  // A session is closed cleanly only if it has finished.
+  claim before Net.shutdown(_) { has_finished() }
+
   connection.idle_timeout = max_idle
   connection.send("OK\n")
   loop {
