@@ -8,10 +8,6 @@
 - **Should a robot's own hang-ups count as its router's timeouts?** They do, since some routers close
   or reset an idle link. The price is that a farm whose only robot crashes every ten seconds for two
   hours goes from a heartbeat every 259 seconds to one every 10, until its ceiling is tried a week later.
-- **Should ending a session confirm that its bytes arrived?** A technician's close, even of just their
-  sending side, ends it at once. They get no reply to their last bytes, and their close is clean even if
-  the robot's link has just died. And a robot gets the same `CLOSE` whether or not its technician
-  finished. Telling those apart takes new frames, and so new firmware.
 - **Is a loss that a whole region shares still a timeout, if every farm was testing a longer silence?**
   It is if the robots dial back on time, so that farms with the same router can settle. The price is
   that two such outages, as in a new region's first hours, set its ceilings too low for a week.
@@ -35,6 +31,8 @@
    be back.
 6. Only a signed-in technician reaches my robot, and a session's bytes go, whole and in order, to
    nobody but its other end.
+7. If I end a session and it closes cleanly, the robot has acknowledged every byte that I sent, unless
+   it ended the session first.
 
 ## Other rules
 - A loss is shared if one in twenty of the region's other farms vanished or was out of reach at the
@@ -63,12 +61,16 @@
   times the length of the test.
 - A farm stops testing once it's within an eighth of its ceiling. It tries the ceiling again each week.
 - A robot that signs in again replaces its old connection, and that ends its session.
-- A technician who closes only their sending side ends the session too. What they had sent is still
-  delivered, unless the robot makes no room for it for a minute, and then the session is reset.
-- A technician who hangs up with more than 64 KB that a stalled robot has no room for keeps it busy until
-  TCP gives up, which takes about eight minutes.
-- While a technician leaves the robot's bytes unread, their own aren't passed on, and after a minute the
-  session is reset.
+- After a technician's close, the robot's minute starts when the relay sees that close, and again at each
+  `ACK` of at least a byte. Its data and its answers to pings buy no time.
+- TCP holds a close back behind an upload that the relay has no room for, which takes over 128 KB. If the
+  robot stalls then, the minute doesn't start. A technician who has hung up keeps it busy until TCP gives
+  up, in about eight minutes, and one who has closed only their sending side does until they leave.
+- If a technician has closed both ways, the robot's bytes are dropped and the upload goes on, with up to
+  1 MB that has reached the relay. A connection that's reset before its close is seen ends the session at
+  once.
+- While a technician leaves the robot's bytes unread, their own aren't passed on, and the end of the
+  session waits for them. After a minute in which they read nothing, it's reset.
 - A robot that stops for 30 seconds partway through a frame loses its link.
 - A robot that keeps sending frames keeps its link, even if it never answers its ping.
 - A technician who is silent for ten minutes outside a session is disconnected. A session has no limit,

@@ -113,6 +113,101 @@ test "a robot that ends the session itself closes it cleanly, whatever it has ac
   })
 }
 
+test "a link that's lost just after the last acknowledgment doesn't spoil the upload" {
+  with_visit(visit => {
+    size = each(1000, 65_536)
+    visit.upload(size)
+    visit.robot.idle(100ms)
+    visit.robot.acknowledge(size)
+    Net.shutdown(visit.robot.line.socket)
+    expect visit.tess.news() == ("", :closed)
+  })
+}
+
+test "an upload that's still waiting when the relay stops is reset" {
+  with_visit(visit => {
+    visit.upload(each(1000, 70_000))
+    visit.robot.idle(100ms)
+    scenarios.send_sigterm()
+    expect visit.tess.news() == ("", :reset)
+  })
+}
+
+test "a farm isn't tested while an upload waits" {
+  with_quick_relay(["hill"], [], () => {
+    var robot = Robot("hill")
+    robot.idle(1s)
+    var visit = Visit { tess: connect(edit robot), robot }
+    visit.upload(1000)
+    visit.robot.idle(10s)
+    expect visit.robot.quiet == 360ms
+
+    visit.robot.acknowledge(1000)
+    visit.robot.idle(10s)
+    expect visit.robot.quiet == 2880ms
+  })
+}
+
+test "an upload goes on after its technician has gone altogether, however much the robot says" {
+  with_visit(visit => {
+    size = each(1000, 70_000)
+    visit.tess.say("x".repeat(size))
+    Net.close(visit.tess.socket)
+    for _ in 0..4 {
+      visit.robot.idle(1s)
+      visit.robot.send("working")
+      visit.robot.acknowledge(size / 5)
+    }
+
+    visit.robot.idle(1s)
+    expect visit.robot.received == size and visit.robot.session is not none
+    visit.robot.acknowledge(size / 5)
+    visit.robot.idle(20ms)
+    expect visit.robot.session is none
+  })
+}
+
+// Has the robot say more than the technician's connection has room for.
+fn Visit.flood(edit self) {
+  for _ in 0..6 {
+    @robot.idle(100ms)
+    @robot.send("x".repeat(16_384))
+  }
+}
+
+test "a technician who is slow to read gets all of the reply, but one who misses any is reset" {
+  with_visit(visit => {
+    visit.upload(1000)
+    visit.flood()
+    visit.robot.acknowledge(1000)
+    if each(true, false) {
+      visit.robot.idle(50s)
+      expect visit.tess.news() == ("x".repeat(6 * 16_384), :closed)
+    } else {
+      visit.robot.idle(70s)
+      expect visit.tess.news().1 == :reset
+    }
+  })
+}
+
+test "bytes that were still to be sent when the link was lost are missed, even if no others are" {
+  with_visit(visit => {
+    visit.upload(70_000)
+    visit.robot.idle(100ms)
+    for _ in 0..4 { visit.robot.send("x".repeat(16_384)) }
+    visit.robot.idle(100ms)
+
+    // The relay learns that there's room, and is then held up by the technician until it's too
+    // late.
+    visit.robot.send("x".repeat(16_384))
+    visit.robot.acknowledge(65_536)
+    visit.robot.idle(100ms)
+    Net.shutdown(visit.robot.line.socket)
+    visit.robot.idle(100ms)
+    expect visit.robot.received == 65_536 and visit.tess.news().1 == :reset
+  })
+}
+
 test "over TLS, a session that goes quiet halfway through a download is reset" {
   with_quick_relay(["hill"], tls, () => {
     var visit = Visit()

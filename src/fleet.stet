@@ -646,8 +646,8 @@ pub fn Fleet.forward(edit self, edit tx: Tx, id: SessionId, bytes: [u8]) {
       == (old self).unacknowledged(other) + if other == id { bytes.size } else { 0 }
   }
 
-  if @stage(id) is not :open { return }
   @sessions.at_to_edit(id).use_room(bytes.size)
+  if @stage(id) is not :open { return }
   @tell(edit tx, @sessions.at(id).robot, :data(id, bytes))
 }
 

@@ -475,7 +475,8 @@ test "a robot is sent one window at a time, and all that a technician sent befor
     expect hear("hill-a", 1s).count("x") == 65_536
     rest = send("hill-a", "ACK {id} 65536\n")
     expect rest.count("x") == 70_000 - 65_536
-    expect rest.ends_with("CLOSE {id}\n")
+    expect not rest.contains("CLOSE")
+    expect send("hill-a", "ACK {id} {70_000 - 65_536}\n") == "CLOSE {id}\n"
   })
 }
 

@@ -14,8 +14,12 @@ const max_line_size = 256
 // How long a technician may be silent outside a session.
 pub const max_idle = 10m
 
-// How long a robot has to make room for the last bytes of a technician who has hung up.
+// Once a technician has closed, how long the robot may go without acknowledging more of their
+// bytes.
 const linger = 1m
+
+// How much of their upload is then read ahead, which has to fit in a connection's memory.
+const max_read_ahead = 1 << 20
 
 pub data Limits {
   max_wait: Duration,  // How long a robot has to answer a request, whatever else it sends.
@@ -37,7 +41,8 @@ spec fn has_finished() -> Bool {
   last fleet.Fleet.collect returned delivery
     and (delivery.stage is :closed
       or (delivery.room == session.window
-        and listener.Connection.read_some failed :closed
+        and listener.Connection.fill_buffer failed :closed
+        and last listener.Connection.buffered_size returned 0
         and after fleet.Fleet.forward returned _ { fleet.Fleet.collect returned _ }))
 }
 
@@ -67,6 +72,7 @@ pub fn serve(
         Log.line("connected {technician} to {robot}")
         relay(edit connection, visit.id, limits.max_lull) catch e {
           if e is not :closed { fail listener.EndReason.aborted }
+          finish(edit connection, visit.id)
         }
 
         Net.shutdown(connection.socket)
@@ -137,36 +143,94 @@ fn knock(
 fn stage(id: SessionId) -> session.Stage { shared_state.read(Shared, state => state.stage(id)) }
 
 // Carries bytes both ways. It returns if the robot ends the session, and fails with `:closed` if
-// the technician does and all that they sent has been passed on.
+// the technician closes.
 fn relay(edit connection: listener.Connection, id: SessionId, max_lull: Duration) {
-  var patience = max_lull
+  claim if succeeds { has_finished() }
+
   loop {
-    Delivery { bytes, stage, room } =
-      shared_state.change(Shared, (state, tx) => state.collect(edit tx, id))
-    connection.send(bytes)
-    connection.flush()
+    Delivery { bytes, stage, room } = collect(id)
+    deliver(edit connection, bytes)
     if stage is :closed { return }
     if stage is :cut_off { fail listener.EndReason.aborted }
 
-    connection.mark_idle()
     news = fleet.session_news(id)
     if room == 0 {
-      match connection.wait_for(news, patience, () => has_delivery(id, room)) {
+      match connection.wait_for(news, max_lull, () => has_delivery(id, room)) {
         :condition_met => {}
-        :peer_closed => patience = linger
+        :peer_closed => fail listener.EndReason.closed
         :timed_out => fail listener.EndReason.aborted
       }
     } else {
       match connection.wait_for_input_or(news, max_lull, () => has_delivery(id, room)) {
         :condition_met => {}
-        :input => {
-          input = connection.read_some(min(room, frames.max_data_size))
-          shared_state.change(Shared, (state, tx) => state.forward(edit tx, id, input))
-        }
+        :input => forward(id, connection.read_some(min(room, frames.max_data_size)))
         :timed_out => fail listener.EndReason.aborted
       }
     }
   }
+}
+
+// Carries on after the technician has closed. It returns once the robot has acknowledged all that
+// they sent, or has ended the session.
+fn finish(edit connection: listener.Connection, id: SessionId) {
+  claim if succeeds { has_finished() } else { fails :aborted }
+
+  var deadline = Clock.monotonic() + linger, known_room = session.window, is_all_read = false
+
+  // If they closed both ways, the robot's bytes break their connection. Their upload goes on
+  // regardless, which is why it's read ahead of each write.
+  var is_broken = false
+  loop {
+    invariant if is_all_read { listener.Connection.fill_buffer failed :closed }
+
+    while not is_all_read and not is_broken and connection.buffered_size() < max_read_ahead {
+      invariant not is_all_read or listener.Connection.fill_buffer failed :closed
+
+      connection.fill_buffer() catch e {
+        if e is :closed { is_all_read = true } else { is_broken = true }
+      }
+    }
+
+    Delivery { bytes, stage, room } = collect(id)
+    now = Clock.monotonic()
+    if room > known_room { deadline = now + linger }
+    if not is_broken {
+      deliver(edit connection, bytes) catch _ { is_broken = true }
+    }
+
+    unsent = connection.buffered_size()
+    is_all_sent = unsent == 0 and (is_all_read or is_broken)
+    if stage is :closed or (is_all_sent and room == session.window) { break }
+    if stage is :cut_off or now >= deadline or tasks.is_canceled() {
+      fail listener.EndReason.aborted
+    }
+
+    size = min(unsent, min(room, frames.max_data_size))
+    known_room = room - size
+    if size > 0 {
+      forward(id, connection.buffered()[..size])
+      connection.skip(size)
+    } else {
+      news = fleet.session_news(id)
+      _ = news.wait_until(deadline - Clock.monotonic(), () => has_delivery(id, room))
+    }
+  }
+
+  if is_broken { fail listener.EndReason.aborted }
+}
+
+fn collect(id: SessionId) -> Delivery {
+  shared_state.change(Shared, (state, tx) => state.collect(edit tx, id))
+}
+
+fn deliver(edit connection: listener.Connection, bytes: [u8]) {
+  connection.send(bytes)
+  connection.flush()
+  connection.mark_idle()
+}
+
+fn forward(id: SessionId, input: [u8]) {
+  shared_state.change(Shared, (state, tx) => state.forward(edit tx, id, input))
 }
 
 fn has_delivery(id: SessionId, room: Int) -> Bool {
