@@ -64,6 +64,7 @@ pub type Robot {
   pub session: Text? = none,  // The one that it takes to be open.
   pub received: Int = 0,      // How many bytes it has had in that one.
   pub quiet: Duration = 0s,   // The silence that it was last told to expect.
+  pub turn: Moment? = none,   // A time at which its turn to dial comes.
 }
 
 pub fn Robot.new(farm: Str) -> Robot { Robot { line: Caller(farm) } }
@@ -74,10 +75,11 @@ pub fn Robot.idle(edit self, time: Duration) {
   while @line.listen(end - Clock.now()) { @read_frames() }
 }
 
-fn Robot.read_frames(edit self) {
+pub fn Robot.read_frames(edit self) {
   while @line.input.find('\n') is some(end) {
     var size = end + 1
     match @line.input[..end].utf8_lossy().words().list() {
+      ["WELCOME", _, _, wait] => @turn = Clock.now() + number(wait) * 1ms
       ["PING", _] => @line.say("PONG\n")
       ["QUIET", silence] => @quiet = number(silence) * 1ms
       ["OPEN", id] => (@session, @received) = (id, 0)

@@ -1,0 +1,151 @@
+// When the whole server tries a ceiling again. Each farm has one robot, which dials at its turn.
+import tasks
+import server/scenarios { send_sigterm, start, wait }
+import ./callers { Robot, ask, with_quick_relay }
+
+with scenarios
+
+// A robot's router, and what else goes wrong for it.
+data Site {
+  farm: Text,
+  timeout: Duration = 24h,
+  hangs_up: Bool = false,  // For a minute from 10 seconds on, it does so 350 ms after each dial.
+  drops: Int = 0,          // How many of its tests of 800 ms are lost in a drop.
+}
+
+// A silence that a robot was told to expect, and when. Times are from the start of the play.
+data Notice { at: Duration, silence: Duration }
+
+// Plays the site's robot for this long.
+fn play(take site: Site, length: Duration) -> List<Notice> {
+  origin = Clock.now()
+  var notices = List<Notice>()
+  while Clock.now() < origin + length {
+    var robot = Robot(site.farm)
+    play_link(edit robot, edit site, edit notices, origin, origin + length)
+    var turn = robot.turn else panic("it wasn't welcomed")
+    while turn < Clock.now() { turn += 1s }
+    Net.close(robot.line.socket)
+    wait(turn - Clock.now())
+  }
+
+  notices
+}
+
+fn play_link(
+  edit robot: Robot,
+  edit site: Site,
+  edit notices: List<Notice>,
+  origin: Moment,
+  end: Moment,
+) {
+  var crossed = Clock.now(), until = end, timeout = site.timeout
+  if site.hangs_up and crossed < origin + 70s { until = max(crossed + 350ms, origin + 10s) }
+  while robot.line.listen(until - Clock.now()) {
+    if Clock.now() - crossed >= timeout { return wait(300ms) }
+    crossed = Clock.now()
+    before = robot.quiet
+    robot.read_frames()
+    if robot.quiet != before {
+      notices.push(Notice { at: crossed - origin, silence: robot.quiet })
+    }
+
+    if robot.quiet == 800ms and site.drops > 0 { (site.drops, timeout) = (site.drops - 1, 0s) }
+  }
+}
+
+fn status(farm: Str) -> Text { ask("STATUS north/{farm}/a") }
+
+// Asks after the farm each second for this long, and expects this interval whenever it's online.
+fn watch(farm: Str, interval: Int, length: Duration) {
+  end = Clock.now() + length
+  while Clock.now() < end {
+    reply = status(farm)
+    expect reply == "ONLINE {interval}" or reply.starts_with("AWAY ")
+    wait(1s)
+  }
+}
+
+test "a farm whose robot kept restarting soon gets its interval back" {
+  with_quick_relay(["hill", "dale"], [], () => {
+    _ = tasks.all(
+      () => play(Site { farm: "hill", hangs_up: true }, 251s),
+      () => play(Site { farm: "dale" }, 251s),
+      () => {
+        wait(9s)
+        expect status("hill") == "ONLINE 2880"
+        watch("dale", 2880, 62s)
+        expect status("hill").trim_prefix("ONLINE ").to_int() is some(interval) and interval < 350
+        watch("dale", 2880, 177s)
+        expect status("hill") == "ONLINE 2880"
+      },
+    )
+  })
+}
+
+// Returns when the robot was told of each test of this silence.
+fn tests_of(silence: Duration, notices: [Notice]) -> List<Duration> {
+  notices.filter(notice => notice.silence == silence).map(notice => notice.at)
+}
+
+// A wait counts from a verdict, which comes a few seconds after the test that it judges has begun.
+fn expect_waits(tests: [Duration], waits: [Duration]) {
+  expect tests.size == waits.size + 1
+  for index, length in waits {
+    expect length < tests[index + 1] - tests[index] < length + 5s
+  }
+}
+
+test "a new region that two drops catch in the same test soon gets past it" {
+  farms = ["hill", "dale", "vale", "moor"]
+  with_quick_relay(farms, [], () => {
+    _ = tasks.map(farms, farm => {
+      (notices, _) = tasks.all(
+        () => play(Site { farm, drops: 2 }, 121s),
+        () => {
+          wait(30s)
+          expect status(farm) == "ONLINE 675"
+          wait(89s)
+          expect status(farm) == "ONLINE 2880"
+        },
+      )
+      expect_waits(tests_of(800ms, notices)[1..], [80s])
+    })
+  })
+}
+
+// Plays a hill whose router forgets after 490 ms. It shows 405 from `settled` on.
+fn play_hill(length: Duration, settled: Duration) -> List<Notice> {
+  (notices, _, _) = tasks.all(
+    () => play(Site { farm: "hill", timeout: 490ms }, length),
+    () => play(Site { farm: "dale" }, length),
+    () => {
+      wait(settled)
+      watch("hill", 405, length - settled)
+    },
+  )
+  notices
+}
+
+test "a true ceiling is tried less and less often, and nothing is tested in between" {
+  with_quick_relay(["hill", "dale"], [], () => {
+    notices = play_hill(400s, 30s)
+    expect_waits(tests_of(500ms, notices)[1..], [50s, 100s, 200s])
+    expect notices.all(notice => notice.at < 30s or [405ms, 500ms].has(notice.silence))
+  })
+}
+
+test "the wait and its start outlast a restart" {
+  with_quick_relay(["hill", "dale"], [], () => {
+    origin = Clock.now()
+    before = tests_of(500ms, play_hill(235s, 30s))
+    expect_waits(before[1..], [50s, 100s])
+    if each(true, false) { send_sigterm() } else { scenarios.power_loss() }
+    start([])
+
+    restarted = Clock.now() - origin
+    after = tests_of(500ms, play_hill(160s, 0s)).map(time => restarted + time)
+    expect 55s < restarted - before[3] < 70s
+    expect_waits(before[3..] + after, [200s])
+  })
+}
