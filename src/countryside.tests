@@ -173,6 +173,27 @@ test "a farm whose router is replaced adapts, whether it allows less or more" {
   world.expect_settled()
 }
 
+type Limit = Int where 20 <= it <= 600
+type Hours = Int where 2 <= it <= 48
+
+// Whatever the trouble was, the relay took it for a router that allows less.
+test "a farm outlives any trouble by no more than it lasted, and a hundred of its silences" (
+  seconds: Limit,
+  hours: Hours,
+  was_settled: Bool,
+  has_two: Bool,
+) {
+  var world = World([2h, 2h], if has_two { 2 } else { 1 })
+  if was_settled { world.run_for(6h) }
+  world.routers["north/0"].timeout = seconds * 1s
+  world.run_for(hours * 1h)
+
+  // A ceiling is within an eighth of the timeout, and the climb from it takes a few hours.
+  world.routers["north/0"].timeout = 2h
+  world.run_for(hours * 1h + seconds * 1s * 100 * 9 / 8 + 4h)
+  world.expect_settled()
+}
+
 // Farms that time out together look like an outage, so each has to wait until it fails alone.
 test "a region adapts within days when its carrier cuts every farm's timeout at once" {
   var world = settled(List.filled(6, 30m), each(1, 2))
