@@ -7,10 +7,10 @@
   separate port for technicians would need no limit.
 - **Should a robot's own hang-ups count as its router's timeouts?** They do, since some routers close
   or reset an idle link. The price is that a farm whose only robot crashes every ten seconds for two
-  hours goes from a heartbeat every 259 seconds to one every 10, until its ceiling is tried a week later.
+  hours goes from a heartbeat every 259 seconds to one every 10, until its ceiling is tried again.
 - **Is a loss that a whole region shares still a timeout, if every farm was testing a longer silence?**
   It is if the robots dial back on time, so that farms with the same router can settle. The price is
-  that two such outages, as in a new region's first hours, set its ceilings too low for a week.
+  that two such outages, as in a new region's first hours, set its ceilings too low until they're tried again.
 - **Is it right that a very slow neighbor counts as cut off?** The relay can't tell a slow answer from
   one that a drop held up. Here a witness gets half of `--grace` to answer. That favors rule 2, and the
   price is that in a small region, a farm that's always slower keeps its neighbors from shortening
@@ -33,6 +33,7 @@
    nobody but its other end.
 7. If I end a session and it closes cleanly, the robot has acknowledged every byte that I sent, unless
    it ended the session first.
+8. Trying a ceiling again never shortens my farm's interval.
 
 ## Other rules
 - A loss is shared if one in twenty of the region's other farms vanished or was out of reach at the
@@ -59,7 +60,11 @@
   day again for each farm that has learned an interval, but only for its neighbors' rechecks.
 - After an outage spoils a test, the farm rests for a random time, which doubles each time up to 128
   times the length of the test.
-- A farm stops testing once it's within an eighth of its ceiling. It tries the ceiling again each week.
+- A farm stops testing once it's within an eighth of its ceiling. README.md says when it tries that again.
+- A ceiling that was saved before ceilings had waits keeps its week. While the relay is stopped, a wait
+  runs on by the machine's date.
+- A try that's cut short for a witness's ping doesn't double the wait, even if that ping is lost and
+  judged an idle timeout.
 - A robot that signs in again replaces its old connection, and that ends its session.
 - After a technician's close, the robot's minute starts when the relay sees that close, and again at each
   `ACK` of at least a byte. Its data and its answers to pings buy no time.

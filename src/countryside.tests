@@ -152,7 +152,8 @@ test "each farm finds its own interval, and then stays connected on few heartbea
   before = copy world.routers
   world.run_for(24h)
   for farm, router in world.routers {
-    expect router.dials == before[farm].dials
+    // Only these two have a try of their ceilings that day, which costs a dial.
+    expect router.dials == before[farm].dials + Int(router.timeout <= 5m)
     beats = 24h / (min(router.timeout, 1h) * 4 / 5) + 1
     expect router.pings - before[farm].pings <= beats * world.robots.size / 4
   }
@@ -225,17 +226,24 @@ fn World.run_without_shortening(edit self, minutes: Int) {
   }
 }
 
-test "settled farms come through a day of repeated outages with the same intervals" {
+test "settled farms come through a day of repeated outages, which change no interval" {
   var world = settled([10m, 20m, 40m, 2h], each(1, 2))
-  before = world.intervals()
   (period, hit) = (each(3m, 7m, 31m), each(2, 4))
   for _ in 0..24h / period {
     farms = world.routers.keys().last_items(hit)
     world.outages = world.outages.last_items(30)
       + [Outage { farms, from: world.now + 1s, until: world.now + 10s }]
+    before = world.routers.keys().map(farm => (farm, world.fleet.pace(farm)))
     world.run_for(period)
-    expect world.intervals() == before
+    for (farm, pace) in before {
+      // A try of a ceiling can lengthen the interval, if a summons cuts it short.
+      is_due = pace.ceiling is some(ceiling) and ceiling.found + ceiling.wait <= world.now
+      interval = world.fleet.pace(farm).interval()
+      expect interval == pace.interval() or (is_due and interval > pace.interval())
+    }
   }
+
+  world.expect_settled()
 }
 
 // Cuts off every farm for `length` once in each period, and expects no interval to change.

@@ -19,7 +19,13 @@ pub type Ending = openly | silently
 pub data Test { robot: RobotName, silence: Duration }
 
 // A lost test that has no verdict yet. The farm tries nothing new until it has one.
-pub data Inquiry { test: Test, loss: Loss, back_by: Moment, came_back_on_time: Bool = false }
+pub data Inquiry {
+  test: Test,
+  loss: Loss,
+  back_by: Moment,
+  was_cut_short: Bool,  // The robot was pinged early, as a witness.
+  came_back_on_time: Bool = false,
+}
 
 pub type Farm {
   policy: Policy,
@@ -306,17 +312,23 @@ pub fn Farm.lose(edit self, robot: RobotName, ending: Ending, now: Moment) {
   absence = Absence { loss: Loss { window, is_overreach: 0s < @pace.survived < silence }, back_by }
   @robots[robot].presence = :away(absence)
   if not @is_connected() { @last_link_lost = absence.loss }
-  @learn_from(robot, absence, silence)
+  @learn_from(robot, absence, silence, was_cut_short: link.ping?.is_early == true)
 }
 
-fn Farm.learn_from(edit self, robot: RobotName, absence: Absence, silence: Duration) {
+fn Farm.learn_from(
+  edit self,
+  robot: RobotName,
+  absence: Absence,
+  silence: Duration,
+  was_cut_short: Bool,
+) {
   Absence { loss, back_by } = absence
   test = if @is_testing(robot) { @test.take() } else { none }
   if silence <= @pace.trusted() {
     // A new recheck starts from nothing, so no earlier test has a say in it.
     if @pace.miss(loss.window, @policy) { (@test, @inquiry) = (none, none) }
   } else if test is some(lost) {
-    @inquiry = Inquiry { test: lost, loss, back_by: back_by + @policy.grace }
+    @inquiry = Inquiry { test: lost, loss, back_by: back_by + @policy.grace, was_cut_short }
   } else if @pace.recheck is not none {
     // While the interval is in doubt, so are the losses of the robots that keep to it. If those
     // were taken for an outage, a region whose routers all changed could never adapt.
@@ -488,9 +500,18 @@ pub fn Farm.conclude(edit self, neighbors: [Testimony], jitter: Jitter, now: Mom
   // A shorter interval is one that a recheck has just survived.
   claim @pace.survived == old @pace.survived or @pace.survived == old @pace.recheck
 
+  // A try of the ceiling shortens nothing. Only a timeout in a whole one puts off the next.
+  claim if old @inquiry is some(lost) and old @pace.ceiling?.silence == lost.test.silence {
+    @pace.survived == old @pace.survived
+      and if lost.was_cut_short or result is not :idle_timeout {
+        @pace.ceiling == old @pace.ceiling
+      }
+  }
+
   inquiry = @inquiry.take() else panic("the caller has checked that there's an inquiry")
   verdict = outage.judge(neighbors, inquiry.came_back_on_time)
   match verdict {
+    :idle_timeout if inquiry.was_cut_short and @pace.is_retry(inquiry.test.silence) => {}
     :idle_timeout => @pace.time_out(inquiry.test.silence, now)
     :regional_outage | :local_outage => {
       @pace.set_back(inquiry.loss.window.until - inquiry.loss.window.from, jitter, now)

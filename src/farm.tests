@@ -207,6 +207,47 @@ test "after a restart, a farm that hasn't dialed excuses all but an overreach, f
   expect farm.testify(loss, at(90_000)) == testimony
 }
 
+// ## Trying a ceiling again
+
+const due_ceiling = pace.Ceiling { silence: 45s, found: at(-4500), wait: 4500s }
+
+// A farm that works at 36 seconds, whose robot a has begun a try of its ceiling at time 0.
+fn retrying() -> Farm {
+  turns = [(a, Turn { offset: 10s, cycle: 1m })]
+  var farm = Farm(Policy {}, turns, Lesson { survived: 40s, ceiling: due_ceiling }, at(0))
+  farm.connect(a, LinkId(1), at(0))
+  expect farm.test == Test { robot: a, silence: 45s }
+  farm
+}
+
+test "a lost try doubles the wait only if it ran its course and timed out" {
+  (is_summoned, neighbor, lateness) =
+    (each(false, true), each(Testimony.stayed, Testimony.vanished), each(0s, 1m))
+  var farm = retrying()
+  if is_summoned { farm.summon(Window { from: at(37), until: at(50) }) }
+  back = miss(edit farm) + lateness
+  farm.connect(a, LinkId(2), back)
+  _ = farm.conclude([neighbor], 0, back)
+
+  expect farm.pace.interval() == 36s
+  expect farm.pace.ceiling
+    == if not is_summoned and neighbor is :stayed and lateness == 0s {
+      pace.Ceiling { silence: 45s, found: back, wait: 9000s }
+    } else {
+      due_ceiling
+    }
+}
+
+test "a try that a session cuts short is run again afterward" {
+  var farm = retrying()
+  farm.begin_session(a, SessionId(3))
+  farm.ping(a, at(42))
+  farm.answer(a, at(42))
+  farm.end_session(a)
+  beat(edit farm, a)
+  expect farm.pace.ceiling == due_ceiling and farm.test == Test { robot: a, silence: 45s }
+}
+
 // ## Bearing witness
 
 // A farm that has settled at 54 minutes, and is summoned from 100 to 120 seconds.

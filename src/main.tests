@@ -758,7 +758,9 @@ test "a farm adapts while its only neighbor is in a session, and the session is 
           line = "line {time_since(origin)}\n"
           expect write_bytes("theo", line, 1s).bytes() == line.bytes
           expect status("north/vale/a") == "ONLINE 14400\n"
-          if time_since(origin) > finished_at - 30_000 {
+
+          // Soon after this, hill loses its link to a try of its ceiling.
+          if finished_at - 60_000 < time_since(origin) < finished_at - 30_000 {
             interval = status("north/hill/a").strip_prefix("ONLINE ")?.trim().to_int()
             expect interval is some(ms) and 4000 <= ms <= 4500
           }

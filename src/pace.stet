@@ -6,15 +6,21 @@
 import ./outage { Window }
 import ./policy { Policy }
 
-// A ceiling is tried again after this long, in case the router has been replaced.
-const ceiling_lifetime = 24h * 7
+// A ceiling may be a mistake, or the router may have been replaced, so it's tried again. The first
+// wait is this many times its silence, and each try that times out doubles that, up to a week.
+const silences_before_retry = 100
+const longest_wait = 24h * 7
 
 // The longest rest is then 128 times the lost test. That's rare enough for a whole region to take
 // turns at failing without its looking like an outage.
 const max_setbacks = 6
 
-// A silence that the router is known not to tolerate.
-pub data Ceiling { silence: Duration, found: Moment }
+// A silence that the router seems not to tolerate.
+pub data Ceiling {
+  silence: Duration,
+  found: Moment,                  // When it was last judged to have timed out.
+  wait: Duration = longest_wait,  // How long after that it's tried. Older lessons have the default.
+} where wait <= longest_wait
 
 // The part of a pace that's saved.
 pub data Lesson { survived: Duration = 0s, ceiling: Ceiling? = none }
@@ -42,9 +48,13 @@ pub type Pace {
   claim if @ceiling is some(ceiling) { ceiling.silence > @survived }
   claim if @recheck is some(climbed) { 0s < climbed <= @survived }
 
+  // Only a timeout sets a ceiling, or moves its next try.
+  claim every method except [time_out] { @ceiling is none or @ceiling == old @ceiling }
+
 // The operator may have lowered the longest silence since the lesson was learned.
 pub fn Pace.new(lesson: Lesson, policy: Policy) -> Pace {
   claim result.survived == min(lesson.survived, policy.longest)
+  claim result.ceiling == lesson.ceiling
 
   Pace { survived: min(lesson.survived, policy.longest), ceiling: lesson.ceiling }
 }
@@ -63,11 +73,16 @@ pub fn Pace.trusted(self) -> Duration { @recheck else @survived }
 
 pub fn Pace.is_in_doubt(self) -> Bool { @recheck is not none }
 
+// Returns whether a test of this silence is a try of the ceiling.
+pub fn Pace.is_retry(self, silence: Duration) -> Bool { @ceiling?.silence == silence }
+
 // Returns whether one timeout in a test of this silence would shorten the interval.
 pub fn Pace.hangs_on(self, silence: Duration) -> Bool { @is_in_doubt() and @suspect == silence }
 
 pub fn Pace.survive(edit self, silence: Duration) {
   claim @survived == max(old @survived, silence)
+  claim @ceiling
+    == if old @ceiling is some(known) and known.silence > silence { known } else { none }
 
   if silence >= with_margin(@trusted()) { @missed_at = none }
   if silence <= @trusted() { return }
@@ -108,13 +123,31 @@ pub fn Pace.miss(edit self, window: Window, policy: Policy) -> Bool {
 pub fn Pace.time_out(edit self, silence: Duration, now: Moment) {
   claim @survived == old @survived or @survived == old @recheck
 
+  // A try of the ceiling doubles its wait, and any other ceiling starts from the first.
+  claim if old @ceiling is some(tried) and tried.silence == silence {
+    @ceiling == Ceiling { silence, found: now, wait: min(tried.wait * 2, 168h) }
+  } else {
+    @ceiling == old @ceiling
+      or @ceiling == Ceiling { silence, found: now, wait: min(silence * 100, 168h) }
+  }
+
   if silence <= @trusted() { return }  // The farm has survived that much since.
-  if @suspect != silence and @ceiling?.silence != silence {
+  if @ceiling is some(tried) and @is_retry(silence) {
+    @ceiling = Ceiling { silence, found: now, wait: min(tried.wait * 2, longest_wait) }
+    return @begin_step()
+  }
+
+  if @suspect != silence {
     @suspect = silence
     return
   }
 
-  @ceiling = Ceiling { silence, found: now }
+  @ceiling = Ceiling {
+    silence,
+    found: now,
+    wait: min(silence * silences_before_retry, longest_wait),
+  }
+
   if @recheck.take() is some(climbed) { @survived = climbed }
   @begin_step()
 }
@@ -131,6 +164,18 @@ pub fn Pace.set_back(edit self, wasted: Duration, jitter: Jitter, now: Moment) {
 pub fn Pace.next_test(self, policy: Policy, must_rest: Bool, now: Moment) -> Duration? {
   // A test is never a leap, so a robot that fails one isn't out of reach for long.
   claim if result is some(silence) { 0s < silence <= @trusted() * 2 }
+
+  // A settled farm tests nothing until its wait and any rest are over, and then tries its ceiling.
+  claim if @ceiling is some(ceiling) and ceiling.silence - @survived <= @survived / 8 {
+    if @recheck is none and ceiling.silence <= policy.longest {
+      result
+        == if must_rest or now < max(@rests_until, ceiling.found + ceiling.wait) {
+          none
+        } else {
+          some(ceiling.silence)
+        }
+    }
+  }
 
   is_resting = must_rest or now < @rests_until
   if @recheck is some(climbed) {
@@ -149,5 +194,5 @@ fn Pace.longer_test(self, policy: Policy, now: Moment) -> Duration? {
   ceiling = @ceiling else return doubled
   gap = ceiling.silence - @survived
   if gap > @survived / 8 { return min(@survived + gap / 2, doubled) }
-  if now >= ceiling.found + ceiling_lifetime { min(ceiling.silence, doubled) } else { none }
+  if now >= ceiling.found + ceiling.wait { min(ceiling.silence, doubled) } else { none }
 }

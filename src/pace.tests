@@ -56,14 +56,57 @@ test "one unlucky timeout is forgotten" {
   expect pace.survived == 1h
 }
 
-test "a ceiling is tried once a week, and lifted if the router now allows more" {
+// Expects the ceiling to be tried after just this wait, and returns when that is.
+fn expect_try(pace: Pace, since: Moment, wait: Duration) -> Moment {
+  expect pace.next_test(Policy {}, false, since + wait - 1ms) is none
+  expect pace.next_test(Policy {}, false, since + wait) == pace.ceiling?.silence
+  since + wait
+}
+
+// It has survived 44 seconds, and has a ceiling of 48.
+fn settled() -> Pace {
   var pace = having_survived(16s)
   _ = search(edit pace, 45s)
-  expect search(edit pace, 45s, start + 167h) == []
-  expect search(edit pace, 45s, start + 168h) == [48s]
-  expect search(edit pace, 2h, start + 335h) == []
-  _ = search(edit pace, 2h, start + 336h)
+  pace
+}
+
+test "a ceiling's wait doubles up to a week, and it's lifted if the router now allows more" {
+  var pace = settled(), now = start
+  for wait in [80m, 160m, 320m, 640m, 1280m, 2560m, 5120m, 168h, 168h] {
+    now = expect_try(pace, now, wait) + 3m  // The verdict takes a while.
+    expect search(edit pace, 45s, now) == [48s]
+  }
+
+  _ = search(edit pace, 2h, expect_try(pace, now, 168h))
   expect pace.survived == 1h
+}
+
+test "even a first wait is no longer than a week" {
+  var pace = having_survived(7h)
+  for _ in 0..2 { pace.time_out(7.5h, start) }
+  expect pace.ceiling?.wait == 168h
+}
+
+test "a ceiling that's found in a recheck, or above one that was lifted, has the first wait" {
+  var pace = settled()
+  now = start + 80m
+  _ = search(edit pace, 45s, now)
+  if each(true, false) {
+    expect not pace.miss_between(81m, 82m) and pace.miss_between(82m, 83m)
+    _ = search(edit pace, 19s, now + 160m)
+    _ = expect_try(pace, now + 160m, 100 * 20s)
+  } else {
+    _ = search(edit pace, 50s, now + 160m)
+    _ = expect_try(pace, now + 160m, 100 * 54s)
+  }
+}
+
+test "a ceiling that was saved with no wait keeps its week" {
+  var pace =
+    Pace(Lesson { survived: 44s, ceiling: Ceiling { silence: 48s, found: start } }, Policy {})
+  now = expect_try(pace, start, 168h)
+  expect search(edit pace, 45s, now) == [48s]
+  _ = expect_try(pace, now, 168h)
 }
 
 test "each setback doubles the rest before the next test" {
