@@ -238,6 +238,24 @@ test "a lost try doubles the wait only if it ran its course and timed out" {
     }
 }
 
+// The router now closes a link after 38 seconds, which only a try ever reaches.
+test "tries that are closed just past the interval don't put the interval in doubt" {
+  var farm = retrying()
+  for link in 2..=3 {
+    now = farm.live_link(a).answered + min(farm.allowed_silence(a), 38s)
+    if farm.is_testing(a) { farm.connect(a, LinkId(link), now) } else { beat(edit farm, a) }
+  }
+
+  // So two drops of the farm's own line, in what would be a recheck's first test, shorten nothing.
+  for _ in 0..2 {
+    back = miss_and_return(edit farm)
+    if farm.inquiry is not none { _ = farm.conclude([:stayed], 0, back) }
+    beat(edit farm, a)
+  }
+
+  expect farm.pace.interval() == 36s
+}
+
 test "a try that a session cuts short is run again afterward" {
   var farm = retrying()
   farm.begin_session(a, SessionId(3))
