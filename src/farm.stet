@@ -299,6 +299,15 @@ pub fn Farm.lose(edit self, robot: RobotName, ending: Ending, now: Moment) {
       and if inquiry.loss.is_overreach { lost.silence(now) > old @pace.survived }
   }
 
+  // A try of the ceiling that has outlasted the interval is judged, and casts no doubt on that.
+  claim if old @test is some(test) and old @pace.ceiling?.silence == test.silence {
+    if test.robot == robot
+        and old @link(robot) is some(lost)
+        and lost.silence(now) > @pace.interval() {
+      identical(@pace, old @pace) and @inquiry?.test == test
+    }
+  }
+
   link = @live_link(robot)
   @end_session(robot)
   robot_notices = match ending {
