@@ -63,6 +63,8 @@
 - A farm stops testing once it's within an eighth of its ceiling. README.md says when it tries that again.
 - A ceiling that was saved before ceilings had waits keeps its week. While the relay is stopped, a wait
   runs on by the machine's date.
+- A try whose link ends after the interval is judged as a lost test, even if the farm has survived that
+  much. One that ends sooner is a lost heartbeat.
 - A try that's cut short for a witness's ping doesn't double the wait, even if that ping is lost and
   judged an idle timeout.
 - A robot that signs in again replaces its old connection, and that ends its session.

@@ -333,7 +333,10 @@ fn Farm.learn_from(
 ) {
   Absence { loss, back_by } = absence
   test = if @is_testing(robot) { @test.take() } else { none }
-  if silence <= @pace.trusted() {
+
+  // No heartbeat lasts past the interval, so a try that's lost there isn't a missed heartbeat.
+  is_retry = test is some(lost) and @pace.is_retry(lost.silence)
+  if silence <= if is_retry { @pace.interval() } else { @pace.trusted() } {
     // A new recheck starts from nothing, so no earlier test has a say in it.
     if @pace.miss(loss.window, @policy) { (@test, @inquiry) = (none, none) }
   } else if test is some(lost) {

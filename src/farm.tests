@@ -256,6 +256,13 @@ test "tries that are closed just past the interval don't put the interval in dou
   expect farm.pace.interval() == 36s
 }
 
+test "a try whose link is closed past the interval is judged, and one that's closed sooner isn't" {
+  (closed, is_judged) = each((36s, false), (36s + 1ms, true), (44s, true))
+  var farm = retrying()
+  farm.lose(a, :openly, at(0) + closed)
+  expect (farm.inquiry is not none) == is_judged
+}
+
 test "a try that a session cuts short is run again afterward" {
   var farm = retrying()
   farm.begin_session(a, SessionId(3))
