@@ -1,25 +1,7 @@
 # Notes
 
 ## Open questions
-- **May a quiet session over TLS end after ten minutes?** TCP's keepalive has to be put off before the
-  handshake, when the caller may still be a robot, so it can't find a technician who has vanished. The
-  limit frees their robot, and the price is that a long silent job needs a byte now and then. A
-  separate port for technicians would need no limit.
-- **Should a robot's own hang-ups count as its router's timeouts?** They do, since some routers close
-  or reset an idle link. The price is that a farm whose only robot crashes every ten seconds for two
-  hours goes from a heartbeat every 259 seconds to one every 10, until its ceiling is tried again.
-- **Is a loss that a whole region shares still a timeout, if every farm was testing a longer silence?**
-  It is if the robots dial back on time, so that farms with the same router can settle. The price is
-  that two such outages, as in a new region's first hours, set its ceilings too low until they're tried again.
-- **Is it right that a very slow neighbor counts as cut off?** The relay can't tell a slow answer from
-  one that a drop held up. Here a witness gets half of `--grace` to answer. That favors rule 2, and the
-  price is that in a small region, a farm that's always slower keeps its neighbors from shortening
-  their intervals.
-- **Should the relay save when it last heard each farm?** It doesn't, so after a restart it can't tell
-  a farm that's in an outage from one that has closed down. Here both count as out of reach for a day.
-  That favors rule 2, and the price is that in a small region, a closed farm that's still in the token
-  file keeps its neighbors from shortening their intervals for a day after each restart. And after a power
-  cut, `AWAY unseen` gives the robot's next turn, though it won't dial until its silence has run out.
+None.
 
 ## Rules that must always hold
 1. My farm's working interval never exceeds a silence that it has been seen to survive.
@@ -53,11 +35,19 @@
 - The witnesses of a deciding test are the first connected farms in the region's line of turns, except
   that farms with rechecks of their own come last. So the same farms tend to pay for it.
 - Farms that are all lost in tests of longer silences don't count as an outage for each other. At
-  worst that sets a ceiling too low, and it never shortens an interval.
+  worst that sets a ceiling too low until it's tried again, and it never shortens an interval.
+- A robot's own hang-ups can count as timeouts, since some routers close or reset an idle link. So one
+  that keeps crashing can shorten its farm's interval, until the ceiling is tried again.
+- A neighbor that takes over half of `--grace` to answer as a witness counts as cut off. In a small
+  region, one that's always that slow keeps its neighbors from shortening their intervals.
 - While a farm is in a recheck, a lost link that isn't under test counts as an outage for its neighbors
   only if it was the farm's last, or had been silent for no longer than the recheck has climbed.
 - A farm that has been out of reach for over a day no longer counts as a witness. A restart starts that
   day again for each farm that has learned an interval, but only for its neighbors' rechecks.
+- The relay doesn't save when it last heard each farm. So in a small region, a closed farm that's still in
+  the token file keeps its neighbors from shortening their intervals for a day after each restart. And
+  after a power cut, `AWAY unseen` gives a robot's next turn, though it won't dial until its silence has
+  run out.
 - After an outage spoils a test, the farm rests for a random time, which doubles each time up to 128
   times the length of the test.
 - A farm stops testing once it's within an eighth of its ceiling. README.md says when it tries that again.
@@ -82,6 +72,7 @@
 - A robot that keeps sending frames keeps its link, even if it never answers its ping.
 - A technician who is silent for ten minutes outside a session is disconnected. A session has no limit,
   except that over TLS it's reset after ten minutes in which neither end sends or acknowledges anything.
+  TCP's keepalive is put off there, so nothing else would find a technician who has vanished.
 - What farms have learned is saved once in each `--grace`, and at shutdown. A restart forgets rechecks
   and tests that have no verdict.
 - The token file is read only at startup. Adding or removing a robot moves the others' turns.
