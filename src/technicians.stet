@@ -184,8 +184,6 @@ fn finish(edit connection: listener.Connection, id: SessionId) {
     invariant if is_all_read { listener.Connection.fill_buffer failed :closed }
 
     while not is_all_read and not is_broken and connection.buffered_size() < max_read_ahead {
-      invariant not is_all_read or listener.Connection.fill_buffer failed :closed
-
       connection.fill_buffer() catch e {
         if e is :closed { is_all_read = true } else { is_broken = true }
       }
