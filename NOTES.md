@@ -1,7 +1,11 @@
 # Notes
 
 ## Open questions
-None.
+- **Should a stalled upload be reset even if its technician hasn't been seen to close?** It isn't, since
+  a robot may be slow on purpose. But TCP holds a close back behind bytes that the relay has no room for,
+  which takes over 128 KB, and then the robot's minute doesn't start. A technician who has hung up keeps
+  it busy until TCP gives up, in about eight minutes. One who has closed only their sending side waits
+  until they give up, or over TLS for ten minutes. Neither gets a clean close.
 
 ## Rules that must always hold
 1. My farm's working interval never exceeds a silence that it has been seen to survive.
@@ -60,9 +64,6 @@ None.
 - A robot that signs in again replaces its old connection, and that ends its session.
 - After a technician's close, the robot's minute starts when the relay sees that close, and again at each
   `ACK` of at least a byte. Its data and its answers to pings buy no time.
-- TCP holds a close back behind an upload that the relay has no room for, which takes over 128 KB. If the
-  robot stalls then, the minute doesn't start. A technician who has hung up keeps it busy until TCP gives
-  up, in about eight minutes, and one who has closed only their sending side does until they leave.
 - If a technician has closed both ways, the robot's bytes are dropped and the upload goes on, with up to
   1 MB that has reached the relay. A connection that's reset before its close is seen ends the session at
   once.
