@@ -178,7 +178,7 @@ type Limit = Int where 20 <= it <= 600
 type Hours = Int where 2 <= it <= 48
 
 // Whatever the trouble was, the relay took it for a router that allows less.
-test "a farm outlives any trouble by no more than it lasted, and a hundred of its silences" (
+test "a farm outlives any trouble by no more than it lasted, and a hundred times its ceiling" (
   seconds: Limit,
   hours: Hours,
   was_settled: Bool,
@@ -189,9 +189,11 @@ test "a farm outlives any trouble by no more than it lasted, and a hundred of it
   world.routers["north/0"].timeout = seconds * 1s
   world.run_for(hours * 1h)
 
-  // A ceiling is within an eighth of the timeout, and the climb from it takes a few hours.
+  // A first ceiling may still be awaiting its verdict. The climb from it takes a few hours.
+  ceiling = world.fleet.pace("north/0").ceiling?.silence else seconds * 2s
+  expect ceiling <= seconds * 2s
   world.routers["north/0"].timeout = 2h
-  world.run_for(hours * 1h + seconds * 1s * 100 * 9 / 8 + 4h)
+  world.run_for(hours * 1h + ceiling * 100 + 4h)
   world.expect_settled()
 }
 
