@@ -79,11 +79,10 @@ def expect(robot, kind):
 # Opens a session, in which the technician sends this many bytes.
 def begin(context, size):
     robot, tess = Caller("hill", context), Caller("tess", context)
-    expect(robot, "PING")
-    robot.send(b"PONG\n")
-    expect(robot, "PING")
+    while expect(robot, "QUIET")[1] != "450":  # The farm has no interval yet.
+        pass
+
     tess.send(b"CONNECT north/hill/a\n")
-    robot.send(b"PONG\n")
     session = expect(robot, "OPEN")[1]
     assert (tess.words(), tess.words()) == (["OK"], ["CONNECTED"])
     tess.send(b"x" * size)
