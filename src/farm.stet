@@ -517,6 +517,10 @@ pub fn Farm.conclude(edit self, neighbors: [Testimony], jitter: Jitter, now: Mom
     @pace.survived == old @pace.survived
       and if lost.was_cut_short or result is not :idle_timeout {
         @pace.ceiling == old @pace.ceiling
+      } else {
+        old @pace.ceiling is some(tried)
+          and @pace.ceiling?.found == now
+          and @pace.ceiling?.wait == min(tried.wait * 2, 168h)
       }
   }
 
