@@ -1,11 +1,11 @@
 # Notes
 
 ## Open questions
-- **Should a stalled upload be reset even if its technician hasn't been seen to close?** It isn't, since
-  a robot may be slow on purpose. But TCP holds a close back behind bytes that the relay has no room for,
-  which takes over 128 KB, and then the robot's minute doesn't start. A technician who has hung up keeps
-  it busy until TCP gives up, in about eight minutes. One who has closed only their sending side waits
-  until they give up, or over TLS for ten minutes. Neither gets a clean close.
+- **Should a visit's promise cover an interval that changes under it?** Rechecks go on in a visit, and
+  one can shorten the interval while the farm's other robots are keeping to the old one. They're pinged
+  as soon as the new one has passed, but any that the router has forgotten are due back by the old.
+  Likewise a new farm's first silence is a tenth over the interval that it leads to. So rule 9 goes by the
+  interval that the farm had when the silence began. A later `BOOKED` does allow for those robots.
 
 ## Rules that must always hold
 1. My farm's working interval never exceeds a silence that it has been seen to survive.
@@ -20,6 +20,9 @@
 7. If I end a session and it closes cleanly, the robot has acknowledged every byte that I sent, unless
    it ended the session first.
 8. Trying a ceiling again never shortens my farm's interval.
+9. From the time that `BOOKED` gave until my visit ends, no robot on that farm is in a silence over its
+   interval (once it has one), or still due back from one.
+10. While I'm in line for a robot, nobody who asked after me gets it.
 
 ## Other rules
 - A loss is shared if one in twenty of the region's other farms vanished or was out of reach at the
@@ -35,7 +38,8 @@
   slow link, the shortest tests are each run twice.
 - A witness's own test is cut short, and starts again afterward.
 - An extra ping that goes unanswered ends a link no sooner than its next heartbeat would have, unless
-  a technician asks for the robot. If it's answered after the grace, one more corrects the robot's turn.
+  a technician asks for the robot or a booking calls off its test. If it's answered after the grace, one
+  more corrects the robot's turn.
 - The witnesses of a deciding test are the first connected farms in the region's line of turns, except
   that farms with rechecks of their own come last. So the same farms tend to pay for it.
 - Farms that are all lost in tests of longer silences don't count as an outage for each other. At
@@ -67,13 +71,30 @@
 - If a technician has closed both ways, the robot's bytes are dropped and the upload goes on, with up to
   1 MB that has reached the relay. A connection that's reset before its close is seen ends the session at
   once.
+- A stalled upload isn't reset until its technician is seen to close, since a robot may be slow on
+  purpose. TCP holds a close back behind bytes that the relay has no room for, which takes over 128 KB,
+  and then the robot's minute doesn't start. A technician who has hung up keeps it busy until TCP gives
+  up, in about eight minutes. One who has closed only their sending side waits until they give up, or over
+  TLS for ten minutes. Neither gets a clean close.
 - While a technician leaves the robot's bytes unread, their own aren't passed on, and the end of the
   session waits for them. After a minute in which they read nothing, it's reset.
 - A robot that stops for 30 seconds partway through a frame loses its link.
 - A robot that keeps sending frames keeps its link, even if it never answers its ping.
-- A technician who is silent for ten minutes outside a session is disconnected. A session has no limit,
-  except that over TLS it's reset after ten minutes in which neither end sends or acknowledges anything.
-  TCP's keepalive is put off there, so nothing else would find a technician who has vanished.
+- A technician who is silent for ten minutes outside a session or a line is disconnected. A session has no
+  limit, except that over TLS it's reset after ten minutes in which neither end sends or acknowledges
+  anything. TCP's keepalive is put off there, so nothing else would find a technician who has vanished.
+- For a booking, a robot's silence is the one that it was told to expect, however early it was lost. One
+  that has missed its turn no longer delays `BOOKED`. One that keeps talking but doesn't answer in twice
+  the grace is taken to be lost.
+- `BOOK` calls off a test only once the booking is saved. A test that's called off and then lost gets no
+  verdict, and is a lost heartbeat if the farm has survived that much.
+- A booking is saved as dates by the machine's clock. Setting that clock afterward doesn't move it until
+  the relay restarts. It stands even if its technician is taken out of the token file.
+- A number is plain digits, and is checked before the name that goes with it.
+- Every `WAIT` is in line until it gets `CONNECTED`, even for a robot that's free. What its technician
+  sends meanwhile goes to the robot if they're connected, and is otherwise read as their next commands.
+- Joining a line calls off no test. The ping for the first in line does, as for `CONNECT`.
+- At its limit, a `WAIT` that's first in line, and whose ping is still out, gets `AWAY arriving 0`.
 - What farms have learned is saved once in each `--grace`, and at shutdown. A restart forgets rechecks
   and tests that have no verdict.
 - The token file is read only at startup. Adding or removing a robot moves the others' turns.
