@@ -1,4 +1,5 @@
 // The robots behind one router. Nothing here waits, and each method is given the time.
+import ./booking { Booking }
 import ./link { Link, LinkId, Ping }
 import ./outage { History, Loss, Testimony, Verdict, Window }
 import ./pace { Jitter, Lesson, Pace }
@@ -34,6 +35,7 @@ pub type Farm {
   pub readonly test: Test? = none,
   pub readonly inquiry: Inquiry? = none,
   pub readonly sessions: Map<RobotName, SessionId> = Map(),
+  pub readonly bookings: Map<Text, Booking> = Map(),  // By technician. Some may have ended.
   history: History = History(),
   last_link_lost: Loss? = none,  // While no robot is connected, the loss that made it so.
   summons: Summons? = none,
@@ -242,7 +244,8 @@ fn Farm.begin_silence(edit self, robot: RobotName, id: LinkId, is_drained: Bool,
   if is_drained
       and @test is none
       and @sessions.is_empty()
-      and @pace.next_test(@policy, must_rest, now) is some(silence) {
+      and @pace.next_test(@policy, must_rest, now) is some(silence)
+      and not @must_put_off(robot, silence, now) {
     @test = Test { robot, silence }
   }
 
@@ -365,6 +368,35 @@ pub fn Farm.begin_session(edit self, robot: RobotName, id: SessionId) {
 }
 
 pub fn Farm.end_session(edit self, robot: RobotName) { @sessions.swap_remove(robot) }
+
+// ## Visits
+
+fn Farm.is_long(self, silence: Duration) -> Bool { @has_interval() and silence > @pace.interval() }
+
+// Returns whether this is a long silence that could keep the robot out of reach in the visit. A
+// robot that's lost takes a grace to notice, up to a cycle to dial, and a grace to get through.
+fn Farm.could_spoil(
+  self,
+  visit: Booking,
+  robot: RobotName,
+  silence: Duration,
+  start: Moment,
+) -> Bool {
+  @is_long(silence)
+    and visit.overlaps(start, silence + @robots[robot].turn.cycle + @policy.grace * 2)
+}
+
+fn Farm.must_put_off(self, robot: RobotName, silence: Duration, now: Moment) -> Bool {
+  @bookings.any((_, visit) => @could_spoil(visit, robot, silence, now))
+}
+
+// Replaces the technician's booking.
+pub fn Farm.book(edit self, technician: Text, visit: Booking, now: Moment) {
+  @bookings.retain((_, other) => not other.has_ended(now))
+  @bookings[technician] = visit
+}
+
+pub fn Farm.unbook(edit self, technician: Text) { @bookings.swap_remove(technician) }
 
 // ## Bearing witness
 

@@ -273,6 +273,52 @@ test "a try that a session cuts short is run again afterward" {
   expect farm.pace.ceiling == due_ceiling and farm.test == Test { robot: a, silence: 45s }
 }
 
+// ## Visits
+
+fn visit(from: Int, until: Int) -> Booking { Booking { from: at(from), until: at(until) } }
+
+// Its next test is of 16 seconds, which with a cycle and two graces would last from 15 to 131.
+test "a long test is put off just if it, a cycle and twice the grace would overlap a visit" {
+  (booked, is_put_off) = each(
+    (visit(0, 15), false),
+    (visit(0, 16), true),
+    (visit(50, 51), true),
+    (visit(130, 200), true),
+    (visit(131, 200), false),
+  )
+  var farm = hill()
+  for _ in 0..3 { beat(edit farm, a) }
+  farm.ping(a, at(15))
+  farm.book("theo", visit(500, 600), at(0))
+  farm.book("tess", booked, at(0))
+  farm.answer(a, at(15))
+  expect farm.live_link(a).promised == if is_put_off { 7.2s } else { 16s }
+}
+
+test "a new farm gets its first interval in a visit, and is tested once no booking is in the way" {
+  var farm = hill()
+  for technician in ["tess", "theo"] { farm.book(technician, visit(0, 100), at(0)) }
+  beat(edit farm, a)
+  expect farm.pace.interval() == 900ms and farm.test is none
+
+  farm.unbook("tess")
+  beat(edit farm, a)
+  expect farm.test is none
+
+  farm.book("theo", visit(500, 600), at(2))
+  beat(edit farm, a)
+  expect farm.test == Test { robot: a, silence: 2s }
+}
+
+test "a recheck goes on in a visit" {
+  var farm = hill()
+  while farm.pace.survived < 1h { beat(edit farm, a) }
+  farm.book("tess", visit(0, 40_000), at(0))
+  for _ in 0..2 { _ = miss_and_return(edit farm) }
+  for _ in 0..2 { beat(edit farm, a) }
+  expect farm.test == Test { robot: a, silence: 8s }
+}
+
 // ## Bearing witness
 
 // A farm that has settled at 54 minutes, and is summoned from 100 to 120 seconds.
