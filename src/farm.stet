@@ -9,7 +9,12 @@ import ./session { SessionId }
 import ./summons { Summons }
 import ./turns { Turn }
 
-pub data Absence { loss: Loss, back_by: Moment }
+pub data Absence {
+  loss: Loss,
+  back_by: Moment,
+  promised: Duration,  // The silence that the robot had been told to expect.
+}
+
 pub type Presence = unseen | linked(Link) | away(Absence)
 pub data Robot { turn: Turn, presence: Presence = :unseen }
 
@@ -321,7 +326,12 @@ pub fn Farm.lose(edit self, robot: RobotName, ending: Ending, now: Moment) {
   back_by = @robots[robot].turn.next_after(robot_notices)
   silence = link.silence(now)
   window = Window { from: link.heard, until: now }
-  absence = Absence { loss: Loss { window, is_overreach: 0s < @pace.survived < silence }, back_by }
+  absence = Absence {
+    loss: Loss { window, is_overreach: 0s < @pace.survived < silence },
+    back_by,
+    promised: link.promised,
+  }
+
   @robots[robot].presence = :away(absence)
   if not @is_connected() { @last_link_lost = absence.loss }
   @learn_from(robot, absence, silence, was_cut_short: link.ping?.is_early == true)
@@ -334,7 +344,7 @@ fn Farm.learn_from(
   silence: Duration,
   was_cut_short: Bool,
 ) {
-  Absence { loss, back_by } = absence
+  Absence { loss, back_by, .. } = absence
   test = if @is_testing(robot) { @test.take() } else { none }
 
   // No heartbeat lasts past the interval, so a try that's lost there isn't a missed heartbeat.
@@ -390,13 +400,47 @@ fn Farm.must_put_off(self, robot: RobotName, silence: Duration, now: Moment) -> 
   @bookings.any((_, visit) => @could_spoil(visit, robot, silence, now))
 }
 
-// Replaces the technician's booking.
+// This goes by the link and not the test. A robot whose test has been called off already, or whose
+// farm's interval has just been shortened, still expects the longer silence.
+fn Farm.is_in_the_way(self, robot: RobotName, visit: Booking) -> Bool {
+  @link(robot) is some(link) and @could_spoil(visit, robot, link.promised, link.heard)
+}
+
+// Replaces the technician's booking, and calls off any silence that's in its way.
 pub fn Farm.book(edit self, technician: Text, visit: Booking, now: Moment) {
   @bookings.retain((_, other) => not other.has_ended(now))
   @bookings[technician] = visit
+  for robot in @robots.keys() {
+    if not @is_in_the_way(robot, visit) { continue }
+    if @is_testing(robot) { @test = none }
+    @want(robot)
+  }
 }
 
 pub fn Farm.unbook(edit self, technician: Text) { @bookings.swap_remove(technician) }
+
+// Returns whether a robot that was in this visit's way has yet to answer, or to be lost.
+pub fn Farm.is_calling_off(self, visit: Booking) -> Bool {
+  @robots.any((robot, _) => @is_in_the_way(robot, visit) and @live_link(robot).is_wanted)
+}
+
+// Returns the visit's start or, if later, when every robot that's lost in a long silence should be
+// back. One that's still in the way is taken to be lost.
+pub fn Farm.ready_for(self, visit: Booking) -> Moment {
+  var ready = visit.from
+  for name, robot in @robots {
+    match robot.presence {
+      :unseen => {}
+      :away(absence) => if @is_long(absence.promised) { ready = max(ready, absence.back_by) }
+      :linked(link) => if @is_in_the_way(name, visit) {
+        robot_notices = max(@due(name), link.abandoned_at(@policy.grace))
+        ready = max(ready, robot.turn.next_after(robot_notices))
+      }
+    }
+  }
+
+  ready
+}
 
 // ## Bearing witness
 

@@ -319,6 +319,75 @@ test "a recheck goes on in a visit" {
   expect farm.test == Test { robot: a, silence: 8s }
 }
 
+// A farm that works at 28.8 seconds, whose robot a began a test of 64 at 63 seconds.
+fn testing() -> Farm {
+  var farm = hill()
+  for _ in 0..6 { beat(edit farm, a) }
+  farm.ping(b, at(63))
+  farm.answer(b, at(63))
+  expect farm.test == Test { robot: a, silence: 64s }
+  farm
+}
+
+test "a booking calls off a long test just if that would overlap it" {
+  (booked, is_called_off) = each((visit(226, 300), true), (visit(227, 300), false))
+  var farm = testing()
+  farm.book("tess", booked, at(70))
+  expect (farm.test is none) == is_called_off and farm.is_calling_off(booked) == is_called_off
+  expect (farm.due(a) <= at(70)) == is_called_off and farm.due(b) == at(63) + 28.8s
+
+  farm.ping(a, at(70))
+  farm.answer(a, at(70))
+  expect not farm.is_calling_off(booked) and farm.ready_for(booked) == booked.from
+}
+
+// Its turns come at 130 and 190, and it gives up on a silent link at 147.
+test "a farm is ready once a robot that's lost in a long silence should be back" {
+  (ending, start, ready) = each(
+    (some(Ending.silently), 70, 190),
+    (some(Ending.silently), 200, 200),
+    (some(Ending.openly), 70, 130),
+    (none, 70, 190),
+  )
+  var farm = testing()
+  farm.book("tess", visit(start, 300), at(70))
+  farm.ping(a, at(70))
+  if ending is some(how) { farm.lose(a, how, at(90)) }
+  expect farm.ready_for(visit(start, 300)) == at(ready) and farm.inquiry is none
+}
+
+test "a robot that's lost within the interval, or before there is one, delays no visit" {
+  var farm = if each(true, false) { testing() } else { hill() }
+  farm.ping(a, at(70))
+  if farm.has_interval() {
+    farm.book("tess", visit(70, 300), at(70))
+    farm.answer(a, at(70))
+  }
+
+  farm.lose(a, :silently, at(90))
+  expect farm.ready_for(visit(70, 300)) == at(70)
+}
+
+test "a booking also ends a long silence that's left over from a session's calling it off" {
+  var farm = testing()
+  farm.begin_session(b, SessionId(3))
+  expect farm.due(a) == at(63) + 28.8s
+  farm.book("tess", visit(70, 300), at(70))
+  expect farm.due(a) <= at(70) and farm.is_calling_off(visit(70, 300))
+}
+
+test "a try that a booking calls off keeps its wait, even if it's lost" {
+  var farm = retrying()
+  farm.book("tess", visit(44, 100), at(44))
+  farm.ping(a, at(44))
+  farm.lose(a, :silently, at(64))
+  farm.connect(a, LinkId(2), at(70))
+  expect farm.inquiry is none and farm.test is none
+
+  beat(edit farm, a)
+  expect farm.pace.ceiling == due_ceiling and farm.test == Test { robot: a, silence: 45s }
+}
+
 // ## Bearing witness
 
 // A farm that has settled at 54 minutes, and is summoned from 100 to 120 seconds.
