@@ -7,7 +7,8 @@ import ./main
 
 // Starts a relay whose farms learn within seconds. Each of these farms in the north has one robot.
 pub fn with_quick_relay(farms: [Str], flags: [Str], scene: fn()) {
-  var tokens = "tess 2 token-of-tess-0123456789\n"
+  var tokens = ""
+  for name in ["tess", "theo", "una"] { tokens.add("{name} 2 token-of-{name}-0123456789\n") }
   for farm in farms { tokens.add("north/{farm}/a 1 token-of-{farm}-0123456789\n") }
   scenarios.run(
     main.main,
@@ -53,10 +54,25 @@ pub fn Caller.news(edit self) -> (Text, State) {
 }
 
 // Returns what a technician who has just signed in is told at once.
-pub fn ask(command: Str) -> Text {
-  var tess = Caller("tess")
-  tess.say("{command}\n")
-  tess.news().0.trim_prefix("OK\n").trim()
+pub fn ask(command: Str, technician: Str = "tess") -> Text {
+  var caller = Caller(technician)
+  caller.say("{command}\n")
+  caller.news().0.trim_prefix("OK\n").trim()
+}
+
+// Signs a technician in, and sends a command whose reply is left for later.
+pub fn begin(command: Str, technician: Str = "tess") -> Caller {
+  var caller = Caller(technician)
+  expect caller.news() == ("OK\n", :open)
+  caller.say("{command}\n")
+  caller
+}
+
+// Waits for a reply, and returns it with how long that took.
+pub fn Caller.reply(edit self) -> (Text, Duration) {
+  since = Clock.now()
+  _ = @listen(3h)
+  (replace(edit @input, []).utf8_lossy().trim(), Clock.now() - since)
 }
 
 pub type Robot {
@@ -96,7 +112,7 @@ pub fn Robot.read_frames(edit self) {
   }
 }
 
-fn number(word: Str) -> Int { word.to_int() else panic("that's no number") }
+pub fn number(word: Str) -> Int { word.to_int() else panic("that's no number") }
 
 fn Robot.id(self) -> Text { @session else panic("the robot has no session") }
 

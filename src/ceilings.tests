@@ -1,70 +1,10 @@
 // When the whole server tries a ceiling again. Each farm has one robot, which dials at its turn.
 import tasks
 import server/scenarios { send_sigterm, start, wait }
-import ./callers { Robot, ask, with_quick_relay }
+import ./callers { with_quick_relay }
+import ./sites { Notice, Site, play, status, tests_of, watch }
 
 with scenarios
-
-// A robot's router, and what else goes wrong for it.
-data Site {
-  farm: Text,
-  timeout: Duration = 24h,
-  hangs_up: Bool = false,  // For a minute from 10 seconds on, it does so 350 ms after each dial.
-  drops: Int = 0,          // How many of its tests of 800 ms are lost in a drop.
-}
-
-// A silence that a robot was told to expect, and when. Times are from the start of the play.
-data Notice { at: Duration, silence: Duration }
-
-// Plays the site's robot for this long.
-fn play(take site: Site, length: Duration) -> List<Notice> {
-  origin = Clock.now()
-  var notices = List<Notice>()
-  while Clock.now() < origin + length {
-    var robot = Robot(site.farm)
-    play_link(edit robot, edit site, edit notices, origin, origin + length)
-    var turn = robot.turn else panic("it wasn't welcomed")
-    while turn < Clock.now() { turn += 1s }
-    Net.close(robot.line.socket)
-    wait(turn - Clock.now())
-  }
-
-  notices
-}
-
-fn play_link(
-  edit robot: Robot,
-  edit site: Site,
-  edit notices: List<Notice>,
-  origin: Moment,
-  end: Moment,
-) {
-  var crossed = Clock.now(), until = end, timeout = site.timeout
-  if site.hangs_up and crossed < origin + 70s { until = max(crossed + 350ms, origin + 10s) }
-  while robot.line.listen(until - Clock.now()) {
-    if Clock.now() - crossed >= timeout { return wait(300ms) }
-    crossed = Clock.now()
-    before = robot.quiet
-    robot.read_frames()
-    if robot.quiet != before {
-      notices.push(Notice { at: crossed - origin, silence: robot.quiet })
-    }
-
-    if robot.quiet == 800ms and site.drops > 0 { (site.drops, timeout) = (site.drops - 1, 0s) }
-  }
-}
-
-fn status(farm: Str) -> Text { ask("STATUS north/{farm}/a") }
-
-// Asks after the farm each second for this long, and expects this interval whenever it's online.
-fn watch(farm: Str, interval: Int, length: Duration) {
-  end = Clock.now() + length
-  while Clock.now() < end {
-    reply = status(farm)
-    expect reply == "ONLINE {interval}" or reply.starts_with("AWAY ")
-    wait(1s)
-  }
-}
 
 test "a farm whose robot kept restarting soon gets its interval back" {
   with_quick_relay(["hill", "dale"], [], () => {
@@ -81,11 +21,6 @@ test "a farm whose robot kept restarting soon gets its interval back" {
       },
     )
   })
-}
-
-// Returns when the robot was told of each test of this silence.
-fn tests_of(silence: Duration, notices: [Notice]) -> List<Duration> {
-  notices.filter(notice => notice.silence == silence).map(notice => notice.at)
 }
 
 // A wait counts from a verdict, which comes a few seconds after the test that it judges has begun.

@@ -3,6 +3,7 @@ part witnesses, verdicts
 
 import shared_state { SharedState, Table, Tx, Visitor }
 import tasks
+import ./booking { Booking }
 import ./farm { Ending, Farm, Inquiry }
 import ./frames { FromRobot, ToRobot, Violation }
 import ./link { Link, LinkId }
@@ -243,7 +244,7 @@ fn Fleet.farm_to_edit(edit self, edit tx: Tx, robot: RobotName) -> edit Farm {
   @farms.at_to_edit(roster.farm_of(robot))
 }
 
-fn farm_news(farm: Str) -> tasks.Notify { farm_changed.derive_from_text(farm) }
+pub fn farm_news(farm: Str) -> tasks.Notify { farm_changed.derive_from_text(farm) }
 
 pub fn news_for(robot: RobotName) -> tasks.Notify { farm_news(roster.farm_of(robot)) }
 
@@ -557,6 +558,36 @@ pub fn Fleet.locate(self, robot: RobotName, now: Moment) -> Whereabouts {
       :away(if is_overdue { :overdue } else { :redialing }, back_in)
     }
   }
+}
+
+// ## Visits
+
+pub fn Fleet.has_farm(self, farm: Str) -> Bool { @farms.has(farm) }
+
+pub fn Fleet.bookings(self, farm: Str) -> Map<Text, Booking> { @farms.at(farm).bookings }
+
+pub fn Fleet.book(
+  edit self,
+  edit tx: Tx,
+  farm: Text,
+  technician: Text,
+  visit: Booking,
+  now: Moment,
+) {
+  tx.wake_all(farm_news(farm))
+  @farms.at_to_edit(farm).book(technician, visit, now)
+}
+
+pub fn Fleet.unbook(edit self, farm: Text, technician: Text) {
+  @farms.at_to_edit(farm).unbook(technician)
+}
+
+pub fn Fleet.is_calling_off(self, farm: Str, visit: Booking) -> Bool {
+  @farms.at(farm).is_calling_off(visit)
+}
+
+pub fn Fleet.ready_for(self, farm: Str, visit: Booking) -> Moment {
+  @farms.at(farm).ready_for(visit)
 }
 
 // ## Sessions

@@ -3,6 +3,8 @@ import net
 import shared_state
 import tasks
 import server/listener
+import ./commands { Command }
+import ./diary
 import ./fleet { Delivery, Shared, Whereabouts }
 import ./frames { milliseconds }
 import ./roster { RobotName }
@@ -26,7 +28,8 @@ pub data Limits {
   max_lull: Duration,  // How long a session may go with nothing happening in it.
 }
 
-type Verb = status | connect
+// A command named a robot or a farm that isn't in the token file.
+data Unknown {}
 
 // However the connection ends, even in a panic, the robot is free again.
 unique type Visit { id: SessionId } cleanup leave(id)
@@ -60,43 +63,57 @@ pub fn serve(
   loop {
     connection.mark_idle()
     line = connection.read_line(max_line_size).utf8_lossy()
-    (verb, name) = parse(line) else return connection.send("ERR bad\n")
-    robot = known_robot(name) else {
+    command = commands.parse(line) else return connection.send("ERR bad\n")
+    opened = answer(edit connection, command, technician, limits.max_wait, clock) catch Unknown(_) {
       connection.send("ERR unknown\n")
       continue
     }
 
-    match verb {
-      :status => connection.send(describe(locate(robot, clock)))
-      :connect => if knock(edit connection, robot, limits.max_wait, clock) is some(visit) {
-        Log.line("connected {technician} to {robot}")
-        relay(edit connection, visit.id, limits.max_lull) catch e {
-          if e is not :closed { fail listener.EndReason.aborted }
-          finish(edit connection, visit.id)
-        }
-
-        Net.shutdown(connection.socket)
-        return
-      }
+    visit = opened else continue
+    relay(edit connection, visit.id, limits.max_lull) catch e {
+      if e is not :closed { fail listener.EndReason.aborted }
+      finish(edit connection, visit.id)
     }
+
+    Net.shutdown(connection.socket)
+    return
   }
 }
 
-fn parse(line: Str) -> (Verb, Str)? {
-  match line.words().list() {
-    ["STATUS", name] => (:status, name)
-    ["CONNECT", name] => (:connect, name)
-    else => none
+// Replies to a command, and returns the session if it has opened one.
+fn answer(
+  edit connection: listener.Connection,
+  command: Command,
+  technician: Str,
+  max_wait: Duration,
+  clock: SteadyClock,
+) -> Visit? {
+  match command {
+    :status(robot) => connection.send(describe(locate(known_robot(robot), clock)))
+    :connect(robot) =>
+      return knock(edit connection, known_robot(robot), technician, max_wait, clock)
+    :book(farm, start, length) => {
+      connection.flush()
+      connection.send(diary.book(known_farm(farm), technician, start, length, max_wait, clock))
+    }
+    :unbook(farm) => connection.send(diary.unbook(known_farm(farm), technician))
+    :visits(farm) => connection.send(diary.list(known_farm(farm), clock.now()))
   }
+
+  none
 }
 
 fn locate(robot: RobotName, clock: SteadyClock) -> Whereabouts {
   shared_state.read(Shared, state => state.locate(robot, clock.now()))
 }
 
-fn known_robot(name: Str) -> RobotName? {
-  robot = try RobotName.of(name)
-  if shared_state.read(Shared, state => state.has(robot)) { robot } else { none }
+fn known_robot(name: Str) -> RobotName {
+  robot = RobotName.of(name) else fail Unknown {}
+  if shared_state.read(Shared, state => state.has(robot)) { robot } else { fail Unknown {} }
+}
+
+fn known_farm(name: Str) -> Text {
+  if shared_state.read(Shared, state => state.has_farm(name)) { name } else { fail Unknown {} }
 }
 
 fn describe(whereabouts: Whereabouts) -> Text {
@@ -110,6 +127,7 @@ fn describe(whereabouts: Whereabouts) -> Text {
 fn knock(
   edit connection: listener.Connection,
   robot: RobotName,
+  technician: Str,
   max_wait: Duration,
   clock: SteadyClock,
 ) -> Visit? {
@@ -125,6 +143,7 @@ fn knock(
         // Only a finished session is closed cleanly. Any other ending resets it, even a crash.
         Net.reset_on_close(connection.socket)
         connection.send("CONNECTED\n")
+        Log.line("connected {technician} to {robot}")
         return visit
       }
 

@@ -1,0 +1,216 @@
+// Booked visits, on the whole server. Each farm has one robot, which dials at its turn.
+import server/scenarios { wait }
+import ./callers { Caller, Robot, ask, begin, number, with_quick_relay }
+import ./sites { Notice, Site, play, status, tests_of }
+
+with scenarios
+
+const hill = Site { farm: "hill" }
+
+// Plays hill and dale beside the scene, which is given their start. Returns what each was told.
+fn with_farms(site: Site, length: Duration, scene: fn(Moment)) -> (List<Notice>, List<Notice>) {
+  origin = Clock.now()
+  (_, ours, theirs) = tasks.all(
+    () => scene(origin),
+    () => play(site, length),
+    () => play(Site { farm: "dale" }, length),
+  )
+  (ours, theirs)
+}
+
+fn wait_until(time: Moment) { wait(time - Clock.now()) }
+
+// Expects the farm to be online with this interval, from now until that time.
+fn expect_steady(farm: Str, interval: Int, until: Moment) {
+  while Clock.now() < until - 250ms {
+    expect status(farm) == "ONLINE {interval}"
+    wait(200ms)
+  }
+
+  wait_until(until)
+}
+
+test "a new farm keeps to its first interval in a visit, and learns afterward" {
+  with_quick_relay(["hill", "dale"], [], () => {
+    end = Clock.now() + 10s
+    expect ask("BOOK north/hill 0 10000") == "BOOKED 0"
+    (ours, theirs) = with_farms(hill, 21s, _ => {
+      wait(200ms)
+      expect_steady("hill", 90, end)
+      wait(10s)
+      expect status("hill") == "ONLINE 2880"
+    })
+
+    expect ours.all(notice => notice.at > 9900ms or notice.silence <= 100ms)
+    expect theirs.map(notice => notice.silence.ms()) == [100, 200, 400, 800, 1600, 3200, 2880]
+    expect theirs.all(notice => notice.at < 7s)
+  })
+}
+
+test "a farm tests what it has time for before a visit, and the rest once nobody has it booked" {
+  (is_removed, is_shared) = each((false, false), (true, false), (true, true))
+  with_quick_relay(["hill", "dale"], [], () => {
+    if is_shared {
+      expect ask("BOOK north/hill 7000 5000", "theo") == "BOOKED 7000"
+    }
+
+    expect ask("BOOK north/hill 7000 5000") == "BOOKED 7000"
+    free = if is_removed and not is_shared { 8s } else { 11900ms }
+    (ours, _) = with_farms(hill, 19s, origin => {
+      wait(6900ms)
+      expect_steady("hill", 1440, origin + 8s)
+      if is_removed { expect ask("UNBOOK north/hill") == "OK" }
+      if free > 8s { expect_steady("hill", 1440, origin + free) }
+      wait_until(origin + free + 6s)
+      expect status("hill") == "ONLINE 2880"
+    })
+
+    expect ours.map(notice => notice.silence.ms()) == [100, 200, 400, 800, 1600, 1440, 3200, 2880]
+    expect tests_of(3200ms, ours)[0] > free
+  })
+}
+
+// Hill's first test of 3200 begins about 3.1 seconds after it dials.
+const mid_test = 5100ms
+
+test "a booking calls off a test that's in its way, which shows the silence that it had" {
+  with_quick_relay(["hill", "dale"], [], () => {
+    _ = with_farms(hill, 26s, origin => {
+      wait(mid_test)
+      var tess = begin("BOOK north/hill 0 20000")
+      (reply, time) = tess.reply()
+      expect reply == "BOOKED 0" and time < 50ms
+      interval = number(status("hill").trim_prefix("ONLINE "))
+      expect 1750 <= interval <= 1850
+      expect_steady("hill", interval, origin + mid_test + 20s)
+    })
+  })
+}
+
+test "if that test's robot is lost, everyone who books meanwhile is told when it will be back" {
+  with_quick_relay(["hill", "dale"], [], () => {
+    var ready = 0s
+    (ours, _) = with_farms(Site { ..hill, timeout: 1900ms }, 25s, origin => {
+      wait(mid_test)
+      var tess = begin("BOOK north/hill 0 20000")
+      arrival = Clock.now()
+      var theo = begin("BOOK north/hill 0 1000", "theo")
+      lag = Clock.now() - arrival
+      (reply, time) = tess.reply()
+      promised = number(reply.trim_prefix("BOOKED ")) * 1ms
+      expect 290ms < lag + time < 330ms and 1450ms <= promised <= 2500ms
+      expect is_near(theo.reply().0.trim_prefix("BOOKED "), promised - lag)
+      expect ask("BOOK north/hill 5000 1000", "una") == "BOOKED 5000"
+
+      ready = arrival + promised - origin
+      wait_until(origin + ready + 20ms)
+      expect_steady("hill", 1440, origin + 24900ms)
+    })
+
+    [last] = ours.filter(notice => notice.at > mid_test) else panic("it didn't keep one link")
+    expect last.is_sign_in and last.silence == 1440ms and ready - 20ms < last.at < ready + 20ms
+  })
+}
+
+fn is_near(word: Str, time: Duration) -> Bool { time - 20ms <= number(word) * 1ms <= time + 20ms }
+
+test "a test that will be over in time runs on" {
+  with_quick_relay(["hill", "dale"], [], () => {
+    (ours, _) = with_farms(hill, 8s, _ => {
+      wait(mid_test)
+      expect ask("BOOK north/hill 10000 5000") == "BOOKED 10000"
+    })
+
+    expect ours.map(notice => notice.silence.ms()) == [100, 200, 400, 800, 1600, 3200, 2880]
+  })
+}
+
+test "a robot that keeps talking but never answers delays a booking by only twice the grace" {
+  with_quick_relay(["hill"], [], () => {
+    var robot = Robot("hill")
+    robot.idle(mid_test)
+    var tess = begin("BOOK north/hill 0 20000")
+    ((reply, time), _) = tasks.all(
+      () => tess.reply(),
+      () => for _ in 0..10 {
+        wait(200ms)
+        robot.line.say("CLOSE 0\n")
+      },
+    )
+    expect 600ms <= time < 650ms and number(reply.trim_prefix("BOOKED ")) > 3500
+  })
+}
+
+test "a ceiling's try waits for the end of a visit, and that doesn't double its wait" {
+  with_quick_relay(["hill", "dale"], [], () => {
+    expect ask("BOOK north/hill 40000 30000") == "BOOKED 40000"
+    (ours, _) = with_farms(Site { ..hill, timeout: 490ms }, 180s, origin => {
+      wait(39900ms)
+      expect_steady("hill", 405, origin + 69900ms)
+    })
+
+    [_, found, first, second] = tests_of(500ms, ours) else panic("there weren't two tries")
+    expect found < 17s and 69900ms < first < 71s and 100s < second - first < 105s
+    expect not ours.any(notice => 30s < notice.at < first)
+  })
+}
+
+test "a farm whose router allows less adapts in a visit, with a booked farm as its witness" {
+  is_dale_booked = each(false, true)
+  with_quick_relay(["hill", "dale"], [], () => {
+    site = Site { ..hill, timeout: 490ms, timeout_from: Clock.now() + 10s }
+    (_, theirs) = with_farms(site, 101s, origin => {
+      wait(10s)
+      expect status("hill") == "ONLINE 2880"
+      expect ask("BOOK north/hill 0 60000") == "BOOKED 0"
+      if is_dale_booked { expect ask("BOOK north/dale 0 60000") == "BOOKED 0" }
+      wait_until(origin + 40s)
+      expect_steady("hill", 360, origin + 70s)
+      wait(30s)
+      expect status("hill") == "ONLINE 405" and status("dale") == "ONLINE 2880"
+    })
+
+    expect theirs.all(notice => notice.at < 10s)
+  })
+}
+
+// Expects these bookings of hill, each with its start and end, to be listed in this order.
+fn expect_visits(visits: [(Str, Duration, Duration)]) {
+  reply = ask("VISITS north/hill")
+  lines = reply.lines()
+  expect lines[0] == "VISITS {visits.size}" and lines.size == visits.size + 1
+  for index, (name, start, end) in visits {
+    [who, from, until] = lines[index + 1].words().list() else panic("that's no visit")
+    expect who == name and start - 200ms <= number(from) * 1ms <= start
+    expect end - 200ms <= number(until) * 1ms <= end
+  }
+}
+
+test "each technician has one booking of a farm, and they're listed by start and then name" {
+  with_quick_relay(["hill", "dale"], [], () => {
+    expect ask("BOOK north/hill 60000 10000") == "BOOKED 60000"
+    expect ask("BOOK north/hill 0 30000", "theo") == "BOOKED 0"
+    wait(5s)
+    expect ask("UNBOOK north/hill", "una") == "OK"
+    expect ask("UNBOOK north/dale") == "OK"
+    expect_visits([("theo", 0s, 25s), ("tess", 55s, 65s)])
+    expect ask("VISITS north/dale") == "VISITS 0"
+
+    expect ask("BOOK north/hill 0 1000") == "BOOKED 0"
+    expect_visits([("tess", 0s, 1s), ("theo", 0s, 24900ms)])
+    wait(1s)
+    expect_visits([("theo", 0s, 23900ms)])
+    expect ask("UNBOOK north/hill", "theo") == "OK"
+    expect_visits([])
+  })
+}
+
+test "a technician can ask again after an unknown farm, but not after a bad number" {
+  with_quick_relay(["hill"], [], () => {
+    var tess = begin("BOOK north/nowhere 0 1000\nBOOK north/hill/a 0 1000\nUNBOOK x\nVISITS north")
+    expect tess.news() == ("ERR unknown\n".repeat(4), :open)
+    tess.say(each("BOOK north/hill 0 999\n", "BOOK north/hill -1 1000\n"))
+    expect tess.news() == ("ERR bad\n", :closed)
+    expect_visits([])
+  })
+}
