@@ -90,6 +90,8 @@
   verdict, and is a lost heartbeat if the farm has survived that much.
 - A booking is saved as dates by the machine's clock. Setting that clock afterward doesn't move it until
   the relay restarts. It stands even if its technician is taken out of the token file.
+- If the disk fails partway through a save, and the relay dies before it can undo that, a change that got
+  `ERR later` may be there after the restart.
 - A number is plain digits, and is checked before the name that goes with it.
 - Every `WAIT` is in line until it gets `CONNECTED`, even for a robot that's free. What its technician
   sends meanwhile goes to the robot if they're connected, and is otherwise read as their next commands.

@@ -6,3 +6,7 @@ pub fn Booking.overlaps(self, start: Moment, length: Duration) -> Bool {
 }
 
 pub fn Booking.has_ended(self, now: Moment) -> Bool { @until <= now }
+
+pub fn Booking.moved_by(self, time: Duration) -> Booking {
+  Booking { from: @from + time, until: @until + time }
+}

@@ -5,7 +5,39 @@ import server/listener
 import ./booking { Booking }
 import ./fleet { Shared }
 import ./frames { milliseconds }
+import ./saved
 import ./steady { SteadyClock }
+
+// A change to the bookings couldn't be saved.
+pub data Unsaved {}
+
+// Gives the fleet the bookings that were saved. A farm may have left the token file since.
+pub fn restore(clock: SteadyClock) {
+  bookings = saved.load_bookings()
+  shared_state.change(Shared, (state, tx) => {
+    for (farm, technician), visit in bookings {
+      if state.has_farm(farm) { state.book(edit tx, farm, technician, visit, clock.now()) }
+    }
+  })
+}
+
+// Replaces or removes the technician's booking, on the disk and then in the fleet.
+fn put(farm: Text, technician: Text, visit: Booking?, clock: SteadyClock) {
+  dated = visit?.moved_by(clock.lag())
+  saved.save_booking(farm, technician, dated) catch e {
+    Log.line("can't save {technician}'s booking of {farm}: {e}")
+    fail Unsaved {}
+  }
+
+  // If the technician has booked again on another connection, it's for that one to tell the fleet.
+  latest = saved.load_booking(farm, technician)
+  shared_state.change(Shared, (state, tx) => {
+    if latest is none { state.unbook(farm, technician) }
+    if latest == dated and visit is some(booked) {
+      state.book(edit tx, farm, technician, booked, clock.now())
+    }
+  })
+}
 
 // The robot of a test that this calls off has `max_wait` to answer.
 pub fn book(
@@ -18,10 +50,7 @@ pub fn book(
 ) -> Text {
   arrival = clock.now()
   visit = Booking { from: arrival + start, until: arrival + start + length }
-  shared_state.change(
-    Shared,
-    (state, tx) => state.book(edit tx, farm, technician, visit, clock.now()),
-  )
+  put(farm, technician, visit, clock)
   _ = fleet.farm_news(farm).wait_until(max_wait, () => not is_calling_off(farm, visit))
   if tasks.is_canceled() { fail listener.EndReason.draining }
 
@@ -33,8 +62,8 @@ fn is_calling_off(farm: Text, visit: Booking) -> Bool {
   shared_state.read(Shared, state => state.is_calling_off(farm, visit))
 }
 
-pub fn unbook(farm: Text, technician: Text) -> Text {
-  shared_state.change(Shared, (state, _) => state.unbook(farm, technician))
+pub fn unbook(farm: Text, technician: Text, clock: SteadyClock) -> Text {
+  put(farm, technician, none, clock)
   "OK\n"
 }
 

@@ -1,5 +1,5 @@
 // Booked visits, on the whole server. Each farm has one robot, which dials at its turn.
-import server/scenarios { wait }
+import server/scenarios { kill, move_clock, power_loss, send_sigterm, set_disk_fault, start, wait }
 import ./callers { Caller, Robot, ask, begin, number, with_quick_relay }
 import ./sites { Notice, Site, play, status, tests_of }
 
@@ -179,9 +179,9 @@ fn expect_visits(visits: [(Str, Duration, Duration)]) {
   reply = ask("VISITS north/hill")
   lines = reply.lines()
   expect lines[0] == "VISITS {visits.size}" and lines.size == visits.size + 1
-  for index, (name, start, end) in visits {
+  for index, (name, begins, end) in visits {
     [who, from, until] = lines[index + 1].words().list() else panic("that's no visit")
-    expect who == name and start - 200ms <= number(from) * 1ms <= start
+    expect who == name and begins - 200ms <= number(from) * 1ms <= begins
     expect end - 200ms <= number(until) * 1ms <= end
   }
 }
@@ -212,5 +212,108 @@ test "a technician can ask again after an unknown farm, but not after a bad numb
     tess.say(each("BOOK north/hill 0 999\n", "BOOK north/hill -1 1000\n"))
     expect tess.news() == ("ERR bad\n", :closed)
     expect_visits([])
+  })
+}
+
+// ## Saving
+
+test "bookings and their removal outlast a crash just after the reply, and run on meanwhile" {
+  with_quick_relay(["hill", "dale"], [], () => {
+    expect ask("BOOK north/hill 0 30000", "una") == "BOOKED 0"
+    expect ask("UNBOOK north/hill", "una") == "OK"
+    expect ask("BOOK north/hill 60000 10000") == "BOOKED 60000"
+    var theo = begin("BOOK north/hill 0 30000", "theo")
+    expect theo.reply().0 == "BOOKED 0"
+    end = Clock.now() + 30s
+    if each(true, false) { kill() } else { power_loss() }
+    wait(5s)
+    start([])
+
+    expect_visits([("theo", 0s, 25s), ("tess", 55s, 65s)])
+    expect ask("VISITS north/dale") == "VISITS 0"
+    expect ask("BOOK north/hill 1000 1000") == "BOOKED 1000"
+    expect ask("VISITS north/hill").starts_with("VISITS 2\n")
+    _ = with_farms(hill, 25s, _ => {
+      wait(200ms)
+      expect_steady("hill", 90, end - 100ms)
+    })
+  })
+}
+
+test "a booking keeps its time when the machine's clock is set, or has been before a restart" {
+  with_quick_relay(["hill"], [], () => {
+    expect ask("BOOK north/hill 0 30000", "theo") == "BOOKED 0"
+    move_clock(each(10s, -1h))
+    expect ask("BOOK north/hill 60000 10000") == "BOOKED 60000"
+    expect_visits([("theo", 0s, 30s), ("tess", 60s, 70s)])
+    expect ask("UNBOOK north/hill", "theo") == "OK"
+    send_sigterm()
+    start([])
+    expect_visits([("tess", 60s, 70s)])
+  })
+}
+
+test "a change that can't be saved is refused, and leaves the bookings and the test alone" {
+  with_quick_relay(["hill", "dale"], [], () => {
+    expect ask("BOOK north/hill 60000 10000") == "BOOKED 60000"
+    end = Clock.now() + 70s
+    (ours, _) = with_farms(hill, 8s, _ => {
+      wait(mid_test)
+      set_disk_fault(each(:full, :error))
+      var tess = begin(each("BOOK north/hill 0 20000", "UNBOOK north/hill"))
+      expect tess.news() == ("ERR later\n", :closed)
+      expect_visits([("tess", end - Clock.now() - 10s, end - Clock.now())])
+    })
+
+    expect ours.map(notice => notice.silence.ms()) == [100, 200, 400, 800, 1600, 3200, 2880]
+    set_disk_fault(:ok)
+    wait(30s)
+    expect ask("BOOK north/dale 0 1000") == "BOOKED 0"
+    kill()
+    start([])
+    expect_visits([("tess", end - Clock.now() - 10s, end - Clock.now())])
+  })
+}
+
+test "a slow disk delays the reply, but not the visit" {
+  with_quick_relay(["hill"], [], () => {
+    set_disk_fault(:slow(each(2s, 2m)))
+    var tess = begin("BOOK north/hill 600000 10000")
+    (reply, time) = tess.reply()
+    expect reply == "BOOKED 600000" and time >= 2s
+    expect_visits([("tess", 600s - time + 10ms, 610s - time + 10ms)])
+  })
+}
+
+// Returns hill's bookings, each with its length in seconds.
+fn lengths() -> List<(Text, Int)> {
+  ask("VISITS north/hill").lines()[1..].map(line => {
+    [who, from, until] = line.words().list() else panic("that's no visit")
+    ("{who}", (number(until) - number(from)) / 1000)
+  })
+}
+
+test "of several changes at once, the one that the relay goes by is the one that it saved" {
+  with_quick_relay(["hill"], [], () => {
+    requests = [
+      ("tess", "BOOK north/hill 60000 1000"),
+      ("tess", "UNBOOK north/hill"),
+      ("tess", "BOOK north/hill 60000 2000"),
+      ("theo", "BOOK north/hill 30000 3000"),
+    ]
+    replies = simulate(only: [], () => tasks.map(requests, ((technician, command)) => {
+      var caller = Caller(technician)
+      expect caller.reply().0 == "OK"
+      caller.say("{command}\n")
+      caller.reply().0
+    }))
+
+    expect replies == ["BOOKED 60000", "OK", "BOOKED 60000", "BOOKED 30000"]
+
+    before = lengths()
+    expect before.first() == ("theo", 3)
+    power_loss()
+    start([])
+    expect lengths() == before
   })
 }

@@ -10,6 +10,7 @@ import tls
 import server/config
 import server/listener
 import server/saved_state
+import ./diary
 import ./fleet { Fleet, Shared }
 import ./policy { Grace, Policy, Silence }
 import ./robots
@@ -25,7 +26,7 @@ import ./upkeep
 data Options is cli.Cli {
   listen: net.Address,      // where robots and technicians connect
   tokens: cli.File,         // lines of NAME ROLE TOKEN, for robots (1) and technicians (2)
-  data: cli.File?,          // the folder for what the farms have learned (data by default)
+  data: cli.File?,          // the folder for farms' lessons and bookings (data by default)
   certificate: cli.File?,   // a PEM certificate chain, which turns TLS on
   key: cli.File?,           // the certificate's private key
   shortest: Silence = 1s,   // the silence that a farm starts from
@@ -60,6 +61,7 @@ fn main() {
     clock = SteadyClock()
     fleet = Fleet(policy, schedule, saved.load(), clock.now())
     with Shared = shared_state.new(fleet, Fleet.visit_tables) {
+      diary.restore(clock)
       database.upkeep().run(() => {
         serve(options.listen, tokens, identity, policy, clock)
         upkeep.save_lessons()

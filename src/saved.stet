@@ -1,10 +1,17 @@
-// What each farm has learned, kept across restarts. Links and doubts don't outlast the process.
+// What each farm has learned, and who has booked a visit, kept across restarts. Links, doubts and
+// lines don't outlast the process.
 import server/rules
 import server/saved_state
 import server/store
+import ./booking { Booking }
 import ./pace { Lesson }
 
-pub type State { lessons: store.Table<Text, Lesson> = store.Table() }
+pub type State {
+  lessons: store.Table<Text, Lesson> = store.Table(),
+  // By farm and technician. The times are by the machine's clock, which the next start will go by.
+  bookings: store.Table<(Text, Text), Booking> = store.Table(),
+}
+
 pub State is store.Tables
 
 pub State is saved_state.Stored {
@@ -18,5 +25,27 @@ pub fn load() -> Map<Text, Lesson> { database.state().lessons.all().to_map() }
 pub fn save(lessons: [(Text, Lesson)]) {
   database.change(rules.no_caller(), (state, _) => {
     for (farm, lesson) in lessons { state.lessons.put(farm, lesson) }
+  })
+}
+
+pub fn load_bookings() -> Map<(Text, Text), Booking> { database.state().bookings.all().to_map() }
+
+pub fn load_booking(farm: Text, technician: Text) -> Booking? {
+  database.state().bookings.get((farm, technician))
+}
+
+// Replaces or removes the technician's booking, and drops any of the farm's that have ended.
+pub fn save_booking(farm: Text, technician: Text, visit: Booking?) {
+  database.change(rules.no_caller(), (state, tx) => {
+    for key in state.bookings.keys_in(:under(farm)) {
+      if state.bookings.get(key) is some(other) and other.has_ended(tx.now) {
+        state.bookings.remove(key)
+      }
+    }
+
+    match visit {
+      some(booked) => state.bookings.put((farm, technician), booked)
+      none => state.bookings.remove((farm, technician))
+    }
   })
 }

@@ -7,3 +7,6 @@ pub fn SteadyClock.new() -> SteadyClock {
 }
 
 pub fn SteadyClock.now(self) -> Moment { @start + (Clock.monotonic() - @origin) }
+
+// Returns how far the machine's clock has been set forward since the relay started.
+pub fn SteadyClock.lag(self) -> Duration { Clock.now() - @now() }

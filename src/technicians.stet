@@ -64,8 +64,13 @@ pub fn serve(
     connection.mark_idle()
     line = connection.read_line(max_line_size).utf8_lossy()
     command = commands.parse(line) else return connection.send("ERR bad\n")
-    opened = answer(edit connection, command, technician, limits.max_wait, clock) catch Unknown(_) {
-      connection.send("ERR unknown\n")
+    opened = answer(edit connection, command, technician, limits.max_wait, clock) catch e {
+      match e {
+        Unknown(_) => connection.send("ERR unknown\n")
+        diary.Unsaved(_) => return connection.send("ERR later\n")
+        listener.EndReason(reason) => fail reason
+      }
+
       continue
     }
 
@@ -96,7 +101,10 @@ fn answer(
       connection.flush()
       connection.send(diary.book(known_farm(farm), technician, start, length, max_wait, clock))
     }
-    :unbook(farm) => connection.send(diary.unbook(known_farm(farm), technician))
+    :unbook(farm) => {
+      connection.flush()
+      connection.send(diary.unbook(known_farm(farm), technician, clock))
+    }
     :visits(farm) => connection.send(diary.list(known_farm(farm), clock.now()))
   }
 
