@@ -124,3 +124,8 @@ pub fn Robot.end_session(edit self) {
   @line.say("CLOSE {@id()}\n")
   @session = none
 }
+
+// Returns the first word of each frame that has arrived, and answers none of them.
+pub fn Robot.overhear(edit self) -> List<Text> {
+  @line.news().0.lines().map(line => "{line.cut(' ').0}")
+}

@@ -3,6 +3,7 @@
 pub type Command =
   | status(robot: Text)
   | connect(robot: Text)
+  | wait(robot: Text, limit: Duration)
   | book(farm: Text, start: Duration, length: Duration)
   | unbook(farm: Text)
   | visits(farm: Text)
@@ -12,6 +13,7 @@ pub fn parse(line: Str) -> Command? {
   match line.words().list() {
     ["STATUS", robot] => :status(robot)
     ["CONNECT", robot] => :connect(robot)
+    ["WAIT", robot, limit] => :wait(robot, try parse_time(limit, 1s, 2h))
     ["BOOK", farm, start, length] =>
       :book(farm, try parse_time(start, 0s, 24h * 30), try parse_time(length, 1s, 12h))
     ["UNBOOK", farm] => :unbook(farm)
@@ -43,4 +45,9 @@ test "a booking's times are plain digits, within their limits" {
     "0 99999999999999999999",
   )
   expect parse("BOOK north/hill {times}") is none
+}
+
+test "a wait's limit is from a second to two hours" {
+  for limit in [1s, 2h] { expect parse("WAIT a {limit.ms()}") == :wait("a", limit) }
+  expect parse("WAIT a {each("", "999", "7200001", "-1000", "1e3")}") is none
 }

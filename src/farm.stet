@@ -21,6 +21,9 @@ pub data Robot { turn: Turn, presence: Presence = :unseen }
 // Whether the robot can tell that its link has ended, or will only notice the missing ping.
 pub type Ending = openly | silently
 
+// A place in a robot's line.
+pub type Ticket = distinct Int
+
 // A robot that's being left in a silence other than the farm's interval.
 pub data Test { robot: RobotName, silence: Duration }
 
@@ -40,7 +43,8 @@ pub type Farm {
   pub readonly test: Test? = none,
   pub readonly inquiry: Inquiry? = none,
   pub readonly sessions: Map<RobotName, SessionId> = Map(),
-  pub readonly bookings: Map<Text, Booking> = Map(),  // By technician. Some may have ended.
+  pub readonly bookings: Map<Text, Booking> = Map(),         // By technician. Some may have ended.
+  pub readonly lines: Map<RobotName, List<Ticket>> = Map(),  // In order of arrival. None is empty.
   history: History = History(),
   last_link_lost: Loss? = none,  // While no robot is connected, the loss that made it so.
   summons: Summons? = none,
@@ -379,6 +383,20 @@ pub fn Farm.begin_session(edit self, robot: RobotName, id: SessionId) {
 
 pub fn Farm.end_session(edit self, robot: RobotName) { @sessions.swap_remove(robot) }
 
+// ## Lines
+
+pub fn Farm.first_in_line(self, robot: RobotName) -> Ticket? { @lines.get(robot)?.first() }
+
+pub fn Farm.join_line(edit self, robot: RobotName, ticket: Ticket) {
+  @lines.get_or_insert(robot, []).push(ticket)
+}
+
+pub fn Farm.leave_line(edit self, robot: RobotName, ticket: Ticket) {
+  edit line = @lines.get(robot) else return
+  line.retain(other => other != ticket)
+  if line.is_empty() { @lines.swap_remove(robot) }
+}
+
 // ## Visits
 
 fn Farm.is_long(self, silence: Duration) -> Bool { @has_interval() and silence > @pace.interval() }
@@ -397,7 +415,8 @@ fn Farm.could_spoil(
 }
 
 fn Farm.must_put_off(self, robot: RobotName, silence: Duration, now: Moment) -> Bool {
-  @bookings.any((_, visit) => @could_spoil(visit, robot, silence, now))
+  (@is_long(silence) and not @lines.is_empty())
+    or @bookings.any((_, visit) => @could_spoil(visit, robot, silence, now))
 }
 
 // This goes by the link and not the test. A robot whose test has been called off already, or whose

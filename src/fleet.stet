@@ -4,7 +4,7 @@ part witnesses, verdicts
 import shared_state { SharedState, Table, Tx, Visitor }
 import tasks
 import ./booking { Booking }
-import ./farm { Ending, Farm, Inquiry }
+import ./farm { Ending, Farm, Inquiry, Ticket }
 import ./frames { FromRobot, ToRobot, Violation }
 import ./link { Link, LinkId }
 import ./outage { Loss, Testimony, Window }
@@ -17,6 +17,7 @@ import ./turns { Turn }
 
 const farm_changed = tasks.Notify.new()
 const session_changed = tasks.Notify.new()
+const came_first = tasks.Notify.new()
 
 pub shared port Shared = SharedState<Fleet>
 
@@ -590,6 +591,32 @@ pub fn Fleet.ready_for(self, farm: Str, visit: Booking) -> Moment {
   @farms.at(farm).ready_for(visit)
 }
 
+// ## Lines
+
+pub fn ticket_news(ticket: Ticket) -> tasks.Notify { came_first.derive(Int(ticket)) }
+
+pub fn Fleet.join_line(edit self, robot: RobotName) -> Ticket {
+  ticket = Ticket(@new_id())
+  @farms.at_to_edit(roster.farm_of(robot)).join_line(robot, ticket)
+  ticket
+}
+
+// It's safe to repeat.
+pub fn Fleet.leave_line(edit self, edit tx: Tx, robot: RobotName, ticket: Ticket) {
+  @farms.at_to_edit(roster.farm_of(robot)).leave_line(robot, ticket)
+  if @farm(robot).first_in_line(robot) is some(next) { tx.wake_all(ticket_news(next)) }
+}
+
+pub fn Fleet.is_first(self, robot: RobotName, ticket: Ticket) -> Bool {
+  @farm(robot).first_in_line(robot) == ticket
+}
+
+// Returns whether somebody else has the robot, or is ahead of this ticket. Anyone in line is ahead
+// of a technician who has none.
+pub fn Fleet.is_taken(self, robot: RobotName, ticket: Ticket?) -> Bool {
+  @farm(robot).sessions.has(robot) or @farm(robot).first_in_line(robot) != ticket
+}
+
 // ## Sessions
 
 pub type Knock = knocking(SessionId) | busy | away(Whereabouts)
@@ -608,7 +635,13 @@ fn Fleet.is_open(self, robot: RobotName, id: SessionId) -> Bool {
 }
 
 // A silent link may be dead, so a session begins with a ping.
-pub fn Fleet.knock(edit self, edit tx: Tx, robot: RobotName, now: Moment) -> Knock {
+pub fn Fleet.knock(
+  edit self,
+  edit tx: Tx,
+  robot: RobotName,
+  now: Moment,
+  ticket: Ticket? = none,
+) -> Knock {
   spec is_online = old (@link_of(robot) is not none and @survived(roster.farm_of(robot)) > 0s)
 
   // A technician is turned away only from a robot that's in use or isn't online.
@@ -624,7 +657,7 @@ pub fn Fleet.knock(edit self, edit tx: Tx, robot: RobotName, now: Moment) -> Kno
 
   whereabouts = @locate(robot, now)
   if whereabouts is not :online(_) { return :away(whereabouts) }
-  if @farm(robot).sessions.has(robot) { return :busy }
+  if @is_taken(robot, ticket) { return :busy }
 
   id = SessionId(@new_id())
   tx.wake_all(news_for(robot))

@@ -5,6 +5,7 @@ import tasks
 import server/listener
 import ./commands { Command }
 import ./diary
+import ./farm { Ticket }
 import ./fleet { Delivery, Shared, Whereabouts }
 import ./frames { milliseconds }
 import ./roster { RobotName }
@@ -13,7 +14,7 @@ import ./steady { SteadyClock }
 
 const max_line_size = 256
 
-// How long a technician may be silent outside a session.
+// How long a technician may be silent outside a session or a line.
 pub const max_idle = 10m
 
 // Once a technician has closed, how long the robot may go without acknowledging more of their
@@ -22,6 +23,9 @@ const linger = 1m
 
 // How much of their upload is then read ahead, which has to fit in a connection's memory.
 const max_read_ahead = 1 << 20
+
+// How often a technician's wait in line stops to see whether the relay is shutting down.
+const shutdown_check = 250ms
 
 pub data Limits {
   max_wait: Duration,  // How long a robot has to answer a request, whatever else it sends.
@@ -36,6 +40,13 @@ unique type Visit { id: SessionId } cleanup leave(id)
 
 fn leave(id: SessionId) {
   shared_state.change(Shared, (state, tx) => state.leave(edit tx, id))
+}
+
+// Nor does a technician who has gone hold up a line.
+unique type Place { robot: RobotName, ticket: Ticket } cleanup leave_line(robot, ticket)
+
+fn leave_line(robot: RobotName, ticket: Ticket) {
+  shared_state.change(Shared, (state, tx) => state.leave_line(edit tx, robot, ticket))
 }
 
 // The robot has ended the session. Or else the technician's input has been read to its end, and
@@ -97,6 +108,8 @@ fn answer(
     :status(robot) => connection.send(describe(locate(known_robot(robot), clock)))
     :connect(robot) =>
       return knock(edit connection, known_robot(robot), technician, max_wait, clock)
+    :wait(robot, limit) =>
+      return wait_in_line(edit connection, known_robot(robot), technician, limit, clock)
     :book(farm, start, length) => {
       connection.flush()
       connection.send(diary.book(known_farm(farm), technician, start, length, max_wait, clock))
@@ -147,24 +160,113 @@ fn knock(
       connection.flush()
       _ = fleet.session_news(id).wait_until(max_wait, () => stage(id) is not :knocking)
       if tasks.is_canceled() { fail listener.EndReason.draining }
-      if stage(id) is not :knocking | :unanswered {
-        // Only a finished session is closed cleanly. Any other ending resets it, even a crash.
-        Net.reset_on_close(connection.socket)
-        connection.send("CONNECTED\n")
-        Log.line("connected {technician} to {robot}")
+      if has_opened(id) {
+        announce(edit connection, robot, technician)
         return visit
       }
 
-      // If the robot is online, it has just dialed again or has yet to answer, and the technician
-      // can ask again at once.
-      whereabouts = locate(robot, clock)
-      connection.send(
-        describe(if whereabouts is :online(_) { :away(:arriving, 0s) } else { whereabouts })
-      )
+      connection.send(describe_unanswered(locate(robot, clock)))
     }
   }
 
   none
+}
+
+fn has_opened(id: SessionId) -> Bool { stage(id) is not :knocking | :unanswered }
+
+fn announce(edit connection: listener.Connection, robot: RobotName, technician: Str) {
+  // Only a finished session is closed cleanly. Any other ending resets it, even a crash.
+  Net.reset_on_close(connection.socket)
+  connection.send("CONNECTED\n")
+  Log.line("connected {technician} to {robot}")
+}
+
+// If the robot is online, it has just dialed again or has yet to answer, and the technician can ask
+// again at once.
+fn describe_unanswered(whereabouts: Whereabouts) -> Text {
+  describe(if whereabouts is :online(_) { :away(:arriving, 0s) } else { whereabouts })
+}
+
+// Answers a WAIT, and returns the session if it has opened.
+fn wait_in_line(
+  edit connection: listener.Connection,
+  robot: RobotName,
+  technician: Str,
+  limit: Duration,
+  clock: SteadyClock,
+) -> Visit? {
+  deadline = Clock.monotonic() + limit
+  connection.flush()
+  ticket = shared_state.change(Shared, (state, _) => state.join_line(robot))
+  place = Place { robot, ticket }
+  if wait_for_robot(edit connection, place, deadline, clock) is some(visit) {
+    announce(edit connection, robot, technician)
+    return visit
+  }
+
+  whereabouts = locate(robot, clock)
+  is_busy = whereabouts is :online(_) and is_taken(place)
+  connection.send(if is_busy { "BUSY\n" } else { describe_unanswered(whereabouts) })
+  none
+}
+
+// Asks for the robot whenever it's free, and returns the session once it has answered.
+fn wait_for_robot(
+  edit connection: listener.Connection,
+  place: Place,
+  deadline: MonotonicTime,
+  clock: SteadyClock,
+) -> Visit? {
+  (robot, ticket) = (place.robot, place.ticket)
+
+  // Each frame of a session is news of its farm, so only the first in line listens for that.
+  stand_by(edit connection, fleet.ticket_news(ticket), deadline, () => is_first(place))
+  while Clock.monotonic() < deadline {
+    knocked =
+      shared_state.change(Shared, (state, tx) => state.knock(edit tx, robot, clock.now(), ticket))
+    :knocking(id) = knocked else {
+      stand_by(edit connection, fleet.news_for(robot), deadline, () => {
+        not is_taken(place) and locate(robot, clock) is :online(_)
+      })
+
+      continue
+    }
+
+    visit = Visit { id }
+    stand_by(edit connection, fleet.session_news(id), deadline, () => stage(id) is not :knocking)
+
+    // The technician's close may have come just as the robot's answer did.
+    stand_by(edit connection, fleet.session_news(id), Clock.monotonic(), () => false)
+    if has_opened(id) { return visit }
+  }
+
+  none
+}
+
+// Waits until `test` holds or the deadline comes, and fails if the technician closes.
+fn stand_by(
+  edit connection: listener.Connection,
+  news: tasks.Notify,
+  deadline: MonotonicTime,
+  test: concurrent nonblocking fn() -> Bool,
+) {
+  loop {
+    time_left = max(deadline - Clock.monotonic(), 0s)
+    match connection.wait_for(news, min(time_left, shutdown_check), test) {
+      :condition_met => return
+      :peer_closed => fail listener.EndReason.closed
+      :timed_out if listener.is_draining() => fail listener.EndReason.draining
+      :timed_out => if time_left <= shutdown_check { return }
+    }
+  }
+}
+
+fn is_first(place: Place) -> Bool {
+  shared_state.read(Shared, state => state.is_first(place.robot, place.ticket))
+}
+
+fn is_taken(place: Place) -> Bool {
+  shared_state.read(Shared, state => state.is_taken(place.robot, place.ticket))
 }
 
 fn stage(id: SessionId) -> session.Stage { shared_state.read(Shared, state => state.stage(id)) }

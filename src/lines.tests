@@ -1,0 +1,224 @@
+// Technicians who wait for a robot, on the whole server.
+import net
+import tasks
+import server/scenarios { checkpoint, send_sigterm, start, wait }
+import ./callers { Caller, Robot, ask, begin, number, with_quick_relay }
+
+with scenarios
+
+const patiently = "WAIT north/hill/a 60000"
+
+// Lets hill learn an interval of 360, and connects tess to its robot.
+fn with_session(scene: fn(edit Robot, edit Caller)) {
+  with_quick_relay(["hill"], [], () => {
+    var robot = Robot("hill")
+    robot.idle(750ms)
+    var tess = begin("CONNECT north/hill/a")
+    expect_connected(edit robot, edit tess)
+    scene(edit robot, edit tess)
+  })
+}
+
+fn expect_connected(edit robot: Robot, edit technician: Caller) {
+  robot.read_frames()
+  robot.idle(50ms)
+  expect technician.news() == ("CONNECTED\n", :open) and robot.session is not none
+}
+
+fn expect_waiting(edit technician: Caller) { expect technician.news() == ("", :open) }
+
+test "a robot that's free is connected as soon as it answers, with what was sent meanwhile" {
+  with_quick_relay(["hill"], [], () => {
+    var robot = Robot("hill")
+    robot.idle(2s)
+    var tess = begin("{patiently}\nabc")
+    expect_connected(edit robot, edit tess)
+    expect robot.received == 4
+  })
+}
+
+test "the line gets the robot in order of arrival, and nobody slips in" {
+  with_session((robot, tess) => {
+    var theo = begin(patiently, "theo"), una = begin(patiently, "una")
+    robot.idle(5s)
+    expect_waiting(edit theo)
+
+    // It has just answered, so no heartbeat comes in what follows.
+    _ = robot.line.listen(1s)
+    robot.read_frames()
+    _ = tasks.all(
+      () => {
+        wait(40ms)
+        Net.shutdown(tess.socket)
+        expect robot.overhear() == ["CLOSE", "PING"]
+        expect_waiting(edit theo)
+        robot.line.say("PONG\n")
+        expect_connected(edit robot, edit theo)
+      },
+      () => {
+        var rival = Caller("tess")
+        expect rival.reply().0 == "OK"
+        for _ in 0..50 {
+          rival.say("CONNECT north/hill/a\n")
+          expect rival.reply().0 == "BUSY"
+        }
+      },
+    )
+
+    expect_waiting(edit una)
+    robot.end_session()
+    expect_connected(edit robot, edit una)
+  })
+}
+
+test "whoever closes leaves the line, and nothing that they sent reaches the robot" {
+  with_session((robot, tess) => {
+    var theo = begin(patiently, "theo"), una = begin(patiently, "una")
+    theo.say("CONNECT north/hill/a\n" + "x".repeat(each(0, 70_000)))
+    robot.idle(100ms)
+
+    // He goes while tess is at work, or while his ping is out, or just as it's answered.
+    when = each(0, 1, 2)
+    if when > 0 {
+      Net.shutdown(tess.socket)
+      expect robot.overhear() == ["CLOSE", "PING"]
+    }
+
+    is_half = each(true, false)
+    _ = tasks.all(
+      () => if is_half { Net.shutdown(theo.socket) } else { Net.close(theo.socket) },
+      () => if when == 2 { robot.line.say("PONG\n") },
+    )
+    wait(10ms)
+    if when == 0 { Net.shutdown(tess.socket) }
+    if when == 1 { robot.line.say("PONG\n") }
+
+    _ = robot.line.listen(20ms)
+    expect not robot.line.input.contains("DATA")
+    expect_connected(edit robot, edit una)
+    expect robot.received == 0
+    if is_half { expect theo.news().0 == "" and theo.state is not :open }
+  })
+}
+
+test "at their limit a technician is told that the robot is busy, and may ask again" {
+  with_session((robot, _) => {
+    var theo = begin(patiently, "theo")
+    limit = each(1s, 11m)
+    var una = begin("WAIT north/hill/a {limit.ms()}", "una")
+    robot.idle(limit - 50ms)
+    expect_waiting(edit una)
+    robot.idle(50ms)
+    expect una.news() == ("BUSY\n", :open)
+
+    robot.idle(5s)
+    una.say("STATUS north/hill/a\n")
+    expect una.reply().0.starts_with("ONLINE ")
+    expect theo.news().0 == if limit > 1m { "BUSY\n" } else { "" }
+  })
+}
+
+// Lets hill learn an interval of 360, and switches its robot off.
+fn switch_off() {
+  var robot = Robot("hill")
+  robot.idle(750ms)
+  Net.close(robot.line.socket)
+}
+
+test "a line outlasts the idle limit and a link that dies, and no long test begins meanwhile" {
+  flags: List<Text> = if each(false, true) { ["--certificate=pem", "--key=pem"] } else { [] }
+  with_quick_relay(["hill"], flags, () => {
+    switch_off()
+    var tess = begin("WAIT north/hill/a 900000"), theo = begin("WAIT north/hill/a 900000", "theo")
+    wait(11m)
+    expect ask("CONNECT north/hill/a", "una").starts_with("AWAY overdue ")
+
+    var dead = Robot("hill")
+    expect dead.line.news().0.contains("QUIET 360\nPING ")
+    wait(1s)
+    expect_waiting(edit tess)
+
+    var robot = Robot("hill")
+    _ = robot.line.listen(1s)
+    expect robot.line.input.contains("QUIET 200\n")  // The two losses have begun a recheck.
+    expect_connected(edit robot, edit tess)
+    robot.idle(5s)
+    expect_waiting(edit tess)
+    expect_waiting(edit theo)
+
+    // Once the line is gone, so is what held the tests back.
+    Net.close(theo.socket)
+    robot.end_session()
+    robot.idle(2s)
+    expect robot.quiet >= 800ms
+  })
+}
+
+test "at their limit a technician is told where a robot that's away is, as STATUS would" {
+  with_quick_relay(["hill"], [], () => {
+    switch_off()
+    var theo = begin(patiently, "theo")
+    if each(true, false) { Net.close(theo.socket) }
+    var tess = begin("WAIT north/hill/a 2000")
+    ((reply, time), expected) = tasks.all(
+      () => tess.reply(),
+      () => {
+        due = Clock.now() + 2s
+        var una = Caller("una")
+        expect una.reply().0 == "OK"
+        wait(due - Clock.now())
+        una.say("STATUS north/hill/a\n")
+        una.reply().0
+      },
+    )
+    expect 1990ms < time < 2020ms and reply.starts_with("AWAY overdue ")
+    (ours, theirs) = (reply.trim_prefix("AWAY overdue "), expected.trim_prefix("AWAY overdue "))
+    expect (number(ours) - number(theirs)).abs() < 10
+  })
+}
+
+test "a robot that keeps talking but never answers is arriving for the first, and busy for the rest" {
+  with_quick_relay(["hill"], [], () => {
+    var robot = Robot("hill")
+    robot.idle(750ms)
+    var tess = begin("WAIT north/hill/a 2000"), theo = begin("WAIT north/hill/a 1000", "theo")
+    var una = begin(patiently, "una")
+    for _ in 0..15 {
+      robot.line.say("CLOSE 0\n")
+      wait(200ms)
+    }
+
+    expect (tess.news().0, theo.news().0) == ("AWAY arriving 0\n", "BUSY\n")
+    expect_connected(edit robot, edit una)
+  })
+}
+
+test "a technician can wait for a new farm's robot, but not for one that's unknown" {
+  with_quick_relay(["hill"], [], () => {
+    var tess = begin("WAIT north/hill/b 1000\nWAIT north/hill 1000\n{patiently}")
+    expect tess.news() == ("ERR unknown\nERR unknown\n", :open)
+    expect ask("WAIT north/hill/a 7200001") == "ERR bad"
+
+    var robot = Robot("hill")
+    robot.idle(100ms)
+    expect_connected(edit robot, edit tess)
+    expect robot.quiet == 90ms
+  })
+}
+
+test "a restart ends every wait, and doesn't wait for them" {
+  with_quick_relay(["hill"], [], () => {
+    switch_off()
+    var tess = begin(patiently), theo = begin(patiently, "theo")
+    wait(1s)
+    since = checkpoint()
+    send_sigterm()
+    expect since.exit_codes() == [0] and checkpoint().at - since.at < 1000
+    expect tess.news().0 == "" and tess.state is not :open
+    expect theo.news().0 == "" and theo.state is not :open
+
+    start([])
+    var robot = Robot("hill"), una = begin("CONNECT north/hill/a", "una")
+    expect_connected(edit robot, edit una)
+  })
+}
