@@ -2,6 +2,7 @@
 // timeout and every outage, and its robots go only by the frames that reach them.
 import random
 import shared_state { Tx }
+import ./booking { Booking }
 import ./fleet { Fleet, Seat }
 import ./policy { Policy }
 import ./roster { RobotName }
@@ -9,6 +10,7 @@ import ./turns
 
 const cycle = 2m
 const start = Moment.epoch()
+const booked_farm = "north/0"
 
 // While an outage lasts nothing gets through, and afterward the routers have forgotten every link.
 data Outage { farms: List<Text>, from: Moment, until: Moment }
@@ -22,7 +24,8 @@ data Robot {
   heard: Moment = start,  // When a frame last got through.
   quiet: Duration = 0s,
   grace: Duration = 0s,
-  dials_at: Moment = start,  // When the robot will dial, unless it hears more.
+  dials_at: Moment = start,   // When the robot will dial, unless it hears more.
+  is_overlong: Bool = false,  // It's in a silence over the interval, or due back from one.
 }
 
 type World {
@@ -30,6 +33,7 @@ type World {
   routers: Map<Text, Router>,
   robots: List<Robot>,
   outages: List<Outage> = [],
+  promises: Map<Text, Booking> = Map(),  // What each technician has been told of the first farm.
   now: Moment = start,
   rng: random.Rng = random.new(1),
 }
@@ -74,6 +78,12 @@ fn World.run_for(edit self, time: Duration) {
       if robot.seat is not none { next = min(next, robot.due) }
     }
 
+    if @promises.any((_, promise) => promise.from < next and @now < promise.until) {
+      expect not @robots.any(
+        robot => robot.is_overlong and roster.farm_of(robot.name) == booked_farm
+      )
+    }
+
     @now = next
   }
 }
@@ -83,6 +93,7 @@ fn World.step(edit self, index: Size) {
   farm = roster.farm_of(robot.name)
   if @now >= robot.dials_at {
     robot.dials_at += cycle
+    robot.is_overlong = false
     if not @is_cut(farm, @now) {
       // A robot that can get through does so just when a technician would have been told.
       if @fleet.locate(robot.name, @now - 1ms) is :away(reason, back_in) and reason is not :unseen {
@@ -120,6 +131,10 @@ fn World.step(edit self, index: Size) {
           robot.due = @now
         }
       }
+    }
+
+    if not orders.frames.is_empty() {
+      robot.is_overlong = 0s < @fleet.pace(farm).interval() < robot.quiet
     }
 
     while robot.dials_at <= robot.heard + robot.quiet + robot.grace { robot.dials_at += cycle }
@@ -271,4 +286,49 @@ type Seconds = Int where 10 <= it <= 900
 test "nor does one that flaps at any other rate" (up: Seconds, down: Seconds, has_two: Bool) {
   var world = settled([30m, 2h], if has_two { 2 } else { 1 })
   world.flap((up + down) * 1s, down * 1s)
+}
+
+// ## Visits
+
+// Books the first farm, and waits for the reply as a technician would.
+fn World.book(edit self, technician: Text, visit: Booking) {
+  var tx = Tx.for_test()
+  arrival = @now
+  @promises.swap_remove(technician)
+  @fleet.book(edit tx, booked_farm, technician, visit, @now)
+  while @fleet.is_calling_off(booked_farm, visit) { @run_for(1s) }
+  expect @now - arrival <= 21s
+
+  ready = @fleet.ready_for(booked_farm, visit)
+  expect visit.from <= ready <= max(visit.from, arrival + 1h + 20s + cycle)
+  if ready < visit.until { @promises[technician] = Booking { ..visit, from: ready } }
+}
+
+type Event = tess_books | theo_books | tess_unbooks | outage | new_router
+data Happening { after: Seconds, event: Event, start: u8, length: Minutes }
+
+test "whatever is booked and lost, no robot is in a long silence in a visit, or due back from one" (
+  happenings: List<Happening>,
+  timeout: Limit,
+  has_three: Bool,
+) {
+  var world = World([timeout * 3s, 2h], if has_three { 3 } else { 1 })
+  for Happening { after, event, start: soon, length } in happenings.first_items(30) {
+    world.run_for(after * 1s)
+    from = world.now + Int(soon) * 3s
+    visit = Booking { from, until: from + length * 10s }
+    match event {
+      :tess_books => world.book("tess", visit)
+      :theo_books => world.book("theo", Booking { ..visit, from: world.now })
+      :tess_unbooks => {
+        world.fleet.unbook(booked_farm, "tess")
+        world.promises.swap_remove("tess")
+      }
+      :outage =>
+        world.outages.push(Outage { farms: world.routers.keys(), from, until: from + length * 1s })
+      :new_router => world.routers[booked_farm].timeout = length * 20s
+    }
+  }
+
+  world.run_for(1h)
 }

@@ -3,6 +3,7 @@ import net
 import tasks
 import server/scenarios { checkpoint, send_sigterm, start, wait }
 import ./callers { Caller, Robot, ask, begin, number, with_quick_relay }
+import ./sites { Site, play }
 
 with scenarios
 
@@ -220,5 +221,63 @@ test "a restart ends every wait, and doesn't wait for them" {
     start([])
     var robot = Robot("hill"), una = begin("CONNECT north/hill/a", "una")
     expect_connected(edit robot, edit una)
+  })
+}
+
+// ## Many at once
+
+type Tenths = Int where 0 <= it <= 30
+type Manner = connects | waits | gives_up
+
+// A technician who asks at some time, is patient for a while, and works for a while if connected.
+data Errand { at: Tenths, manner: Manner, patience: Tenths, work: Tenths }
+type Errands = List<Errand> where 2 <= it.size <= 6
+
+// When a technician asked, when they were answered or hung up, and when they were done.
+data Outcome { asked: Moment, answered: Moment, reply: Text, done: Moment }
+
+fn run_errand(errand: Errand, at: Moment) -> Outcome {
+  var caller = Caller("tess")
+  expect caller.reply().0 == "OK"
+  wait(at - Clock.now())
+  (asked, limit) = (Clock.now(), 1s + errand.patience * 300ms)
+  caller.say(match errand.manner {
+    :connects => "CONNECT north/hill/a\n"
+    :waits => "WAIT north/hill/a {limit.ms()}\n"
+    :gives_up => "{patiently}\n"
+  })
+
+  expect caller.listen(limit + 20ms) or errand.manner is :gives_up
+  (answered, reply) = (Clock.now(), caller.input.utf8_lossy().trim())
+  if reply == "CONNECTED" {
+    _ = caller.listen(errand.work * 50ms)
+  } else if errand.manner is not :connects {
+    expect answered >= asked + limit
+  }
+
+  done = Clock.now()
+  Net.close(caller.socket)
+  Outcome { asked, answered, reply, done }
+}
+
+test "however technicians come and go, none gets the robot while an earlier one is in line" (
+  errands: Errands,
+  timeout: Tenths,
+  hangs_up: Bool,
+) {
+  with_quick_relay(["hill"], [], () => {
+    site = Site { farm: "hill", timeout: 300ms + timeout * 100ms, hangs_up }
+    origin = Clock.now()
+    (outcomes, _) = tasks.all(
+      () => tasks.map_index(errands.size, index => {
+        run_errand(errands[index], origin + 8s + errands[index].at * 100ms + index * 10ms)
+      }),
+      () => play(site, 24s),
+    )
+    for winner in outcomes.filter(outcome => outcome.reply == "CONNECTED") {
+      for other in outcomes.filter(outcome => outcome.asked < winner.asked) {
+        expect other.done < winner.answered + 5ms
+      }
+    }
   })
 }
