@@ -95,6 +95,9 @@
 - A number is plain digits, and is checked before the name that goes with it.
 - Every `WAIT` is in line until it gets `CONNECTED`, even for a robot that's free. What its technician
   sends meanwhile goes to the robot if they're connected, and is otherwise read as their next commands.
+- A close can be held back in line too, behind over 128 KB. A technician who has hung up then keeps their
+  place, and their session opens and closes with none of their bytes. One who has closed only their sending
+  side is connected as if they hadn't. Over TLS, one who has vanished keeps their place too.
 - Joining a line calls off no test. The ping for the first in line does, as for `CONNECT`.
 - At its limit, a `WAIT` that's first in line, and whose ping is still out, gets `AWAY arriving 0`.
 - What farms have learned is saved once in each `--grace`, and at shutdown. A restart forgets rechecks

@@ -27,6 +27,9 @@ const max_read_ahead = 1 << 20
 // How often a technician's wait in line stops to see whether the relay is shutting down.
 const shutdown_check = 250ms
 
+// How long what they sent in line is held back, at most, in case they have hung up.
+const max_round_trip = 5s
+
 pub data Limits {
   max_wait: Duration,  // How long a robot has to answer a request, whatever else it sends.
   max_lull: Duration,  // How long a session may go with nothing happening in it.
@@ -201,6 +204,7 @@ fn wait_in_line(
   place = Place { robot, ticket }
   if wait_for_robot(edit connection, place, deadline, clock) is some(visit) {
     announce(edit connection, robot, technician)
+    if connection.buffered_size() > 0 { check_for_hang_up(edit connection) }
     return visit
   }
 
@@ -241,6 +245,19 @@ fn wait_for_robot(
   }
 
   none
+}
+
+// TCP holds a close back behind input that there's no room for. But if the technician has hung up,
+// their machine answers CONNECTED with a reset, so this waits to see how it's received.
+fn check_for_hang_up(edit connection: listener.Connection) {
+  connection.flush()
+  deadline = Clock.monotonic() + max_round_trip
+  while Net.peek(connection.socket) is not :broken {
+    if Net.unacked_bytes(connection.socket) == 0 or Clock.monotonic() >= deadline { return }
+    if tasks.sleep(5ms) is not :woke { break }
+  }
+
+  fail listener.EndReason.aborted
 }
 
 // Waits until `test` holds or the deadline comes, and fails if the technician closes.

@@ -136,6 +136,30 @@ def an_upload_outlasts_its_technician(context):
     expect(robot, "CLOSE")
 
 
+# The largest of these is more than the relay has room for, so TCP holds its close back.
+def whoever_leaves_the_line_sends_nothing(context):
+    robot, tess, session = begin(context, 0)
+    line = []
+    for size in [1000, 70_000, 70_000, 300_000, 3]:
+        line.append(Caller("tess", context))
+        line[-1].socket.setsockopt(socket.SOL_SOCKET, socket.SO_SNDBUF, 1 << 20)
+        assert line[-1].words() == ["OK"]
+        line[-1].send(b"WAIT north/hill/a 20000\n" + b"x" * size)
+        time.sleep(0.05)
+
+    for caller in line[:2]:
+        caller.close_sending_side()
+        assert caller.rest()[0] == b""
+    for caller in line[2:4]:
+        caller.socket.close()
+
+    robot.send(f"CLOSE {session}\n".encode())
+    while (words := robot.words())[0] != "DATA":
+        if words[0] == "PING":
+            robot.send(b"PONG\n")
+    assert words[2] == "3" and line[4].words() == ["CONNECTED"], words
+
+
 def run(flags, context):
     flags += [f"--listen=127.0.0.1:{PORT}", "--tokens=tokens"]
     flags += ["--shortest=500ms", "--longest=500ms", "--grace=3s"]
@@ -146,6 +170,7 @@ def run(flags, context):
             a_dead_link_is_reset(context)
             the_reply_comes_before_a_clean_close(context)
             an_upload_outlasts_its_technician(context)
+            whoever_leaves_the_line_sends_nothing(context)
         finally:
             relay.terminate()
 
