@@ -43,7 +43,8 @@ pub type Farm {
   pub readonly test: Test? = none,
   pub readonly inquiry: Inquiry? = none,
   pub readonly sessions: Map<RobotName, SessionId> = Map(),
-  pub readonly bookings: Map<Text, Booking> = Map(),         // By technician. Some may have ended.
+  // By technician, and some may have ended. They're shared, since each frame copies its farm.
+  pub readonly bookings: Frozen<Map<Text, Booking>> = Frozen.of(Map()),
   pub readonly lines: Map<RobotName, List<Ticket>> = Map(),  // In order of arrival. None is empty.
   history: History = History(),
   last_link_lost: Loss? = none,  // While no robot is connected, the loss that made it so.
@@ -427,8 +428,11 @@ fn Farm.is_in_the_way(self, robot: RobotName, visit: Booking) -> Bool {
 
 // Replaces the technician's booking, and calls off any silence that's in its way.
 pub fn Farm.book(edit self, technician: Text, visit: Booking, now: Moment) {
-  @bookings.retain((_, other) => not other.has_ended(now))
-  @bookings[technician] = visit
+  @bookings.edit_value(bookings => {
+    bookings.retain((_, other) => not other.has_ended(now))
+    bookings[technician] = visit
+  })
+
   for robot in @robots.keys() {
     if not @is_in_the_way(robot, visit) { continue }
     if @is_testing(robot) { @test = none }
@@ -436,7 +440,9 @@ pub fn Farm.book(edit self, technician: Text, visit: Booking, now: Moment) {
   }
 }
 
-pub fn Farm.unbook(edit self, technician: Text) { @bookings.swap_remove(technician) }
+pub fn Farm.unbook(edit self, technician: Text) {
+  @bookings.edit_value(bookings => { _ = bookings.swap_remove(technician) })
+}
 
 // Returns whether a robot that was in this visit's way has yet to answer, or to be lost.
 pub fn Farm.is_calling_off(self, visit: Booking) -> Bool {
