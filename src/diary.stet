@@ -23,6 +23,10 @@ pub fn restore(clock: SteadyClock) {
 
 // Replaces or removes the technician's booking, on the disk and then in the fleet.
 fn put(farm: Text, technician: Text, visit: Booking?, clock: SteadyClock) {
+  // Nothing is changed or confirmed until it has been saved.
+  claim if succeeds { saved.save_booking returned _ }
+  claim before shared_state.change(_, _) { saved.save_booking returned _ }
+
   dated = visit?.moved_by(clock.lag())
   saved.save_booking(farm, technician, dated) catch e {
     Log.line("can't save {technician}'s booking of {farm}: {e}")

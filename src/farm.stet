@@ -53,6 +53,9 @@ pub type Farm {
   // No robot is tested while a technician is at work anywhere on the farm.
   claim @test is none or @sessions.is_empty()
 
+  // A test ends with its robot's link.
+  claim if @test is some(test) { @robots.get(test.robot)?.presence is some(:linked(_)) }
+
   // Only an answered ping can lengthen the interval.
   claim every method except [answer] { @pace.survived <= old @pace.survived }
 
@@ -75,11 +78,16 @@ pub type Farm {
       if robot.presence is :linked(link) {
         (old self).robots.get(name)?.presence is some(:linked(before))
           and link.answered == before.answered
+          and link.promised == before.promised
           and link.ping == before.ping
           and (before.is_silent or not link.is_silent)
       }
     }
   }
+
+  // Only technicians change the bookings and the lines.
+  claim every method except [book, unbook] { identical(@bookings, old @bookings) }
+  claim every method except [join_line, leave_line] { identical(@lines, old @lines) }
 
   // A summons is only ever extended, until it's dismissed or the farm is heard from after its end.
   claim every pub method except [connect, answer, hear, dismiss] {
@@ -144,9 +152,16 @@ pub fn Farm.allowed_silence(self, robot: RobotName) -> Duration {
 
 // Returns when the robot should be pinged, or given up on if a ping is out.
 pub fn Farm.due(self, robot: RobotName) -> Moment {
-  // Unless it's the one under test, a robot is pinged within a silence that its farm has survived.
+  // Unless it's the one under test, a robot is pinged within the interval.
   claim if not @is_testing(robot) and @pace.survived > 0s {
-    if @link(robot) is some(link) and link.ping is none { result <= link.answered + @pace.survived }
+    if @link(robot) is some(link) and link.ping is none {
+      result <= link.answered + @pace.interval()
+    }
+  }
+
+  // One that's wanted is pinged at once.
+  claim if @link(robot) is some(link) and link.ping is none and link.is_wanted {
+    result <= link.answered
   }
 
   link = @live_link(robot)
@@ -187,6 +202,7 @@ pub fn Farm.connect(edit self, robot: RobotName, id: LinkId, now: Moment) {
     and after.answered == now
     and after.ping is none
   claim @leaves_others_alone(old self, robot)
+  claim @respects_plans(robot)
 
   if @link(robot) is not none { @lose(robot, :openly, now) }
   if edit @inquiry is some(inquiry) and inquiry.test.robot == robot and now <= inquiry.back_by {
@@ -232,6 +248,7 @@ pub fn Farm.answer(edit self, robot: RobotName, now: Moment) {
       == not (@sessions.has(robot) or (old self).link(robot)?.ping?.is_in_session == true)
   claim @leaves_others_alone(old self, robot)
   claim @remembers_drops(old self, now)
+  claim @respects_plans(robot)
 
   link = @live_link(robot)
   ping = link.ping else panic("the caller has checked that a ping is out")
@@ -245,25 +262,30 @@ pub fn Farm.answer(edit self, robot: RobotName, now: Moment) {
 
 // A link is drained if no frame of an earlier session can still be on it.
 fn Farm.begin_silence(edit self, robot: RobotName, id: LinkId, is_drained: Bool, now: Moment) {
+  proved require not @is_testing(robot)
+
+  claim @respects_plans(robot)
+
   // A test that's running is left to finish.
   claim if old @test is not none { @test == old @test }
   claim @remembers_drops(old self, now)
 
   @show_reach(now)
   must_rest = @inquiry is not none or @is_summoned()
+  var promised = @allowed_silence(robot)
   if is_drained
       and @test is none
       and @sessions.is_empty()
       and @pace.next_test(@policy, must_rest, now) is some(silence)
       and not @must_put_off(robot, silence, now) {
-    @test = Test { robot, silence }
+    (@test, promised) = (Test { robot, silence }, silence)
   }
 
   @robots[robot].presence = :linked(Link {
     id,
     answered: now,
     heard: now,
-    promised: @allowed_silence(robot),
+    promised,
     is_silent: is_drained and not @sessions.has(robot),
   })
 }
@@ -299,6 +321,8 @@ spec fn Farm.is_lost_with(self, robot: RobotName, loss: Loss, now: Moment) -> Bo
 
 pub fn Farm.lose(edit self, robot: RobotName, ending: Ending, now: Moment) {
   claim @link(robot) is none and @leaves_others_alone(old self, robot)
+  claim @robots.get(robot)?.presence is some(:away(gone))
+    and gone.promised == (old self).link(robot)?.promised
   claim @is_connected() or @last_link_lost?.window.until == now
   claim every loss: Loss {
     if (old self).is_lost_with(robot, loss, now) { @history.explains(loss) }
@@ -337,20 +361,20 @@ pub fn Farm.lose(edit self, robot: RobotName, ending: Ending, now: Moment) {
     promised: link.promised,
   }
 
+  ended = if @is_testing(robot) { @test.take() } else { none }
   @robots[robot].presence = :away(absence)
   if not @is_connected() { @last_link_lost = absence.loss }
-  @learn_from(robot, absence, silence, was_cut_short: link.ping?.is_early == true)
+  @learn_from(ended, absence, silence, was_cut_short: link.ping?.is_early == true)
 }
 
 fn Farm.learn_from(
   edit self,
-  robot: RobotName,
+  test: Test?,
   absence: Absence,
   silence: Duration,
   was_cut_short: Bool,
 ) {
   Absence { loss, back_by, .. } = absence
-  test = if @is_testing(robot) { @test.take() } else { none }
 
   // No heartbeat lasts past the interval, so a try that's lost there isn't a missed heartbeat.
   is_retry = test is some(lost) and @pace.is_retry(lost.silence)
@@ -388,17 +412,47 @@ pub fn Farm.end_session(edit self, robot: RobotName) { @sessions.swap_remove(rob
 
 pub fn Farm.first_in_line(self, robot: RobotName) -> Ticket? { @lines.get(robot)?.first() }
 
+pub spec fn Farm.line(self, robot: RobotName) -> [Ticket] { @lines.get(robot) else [] }
+
 pub fn Farm.join_line(edit self, robot: RobotName, ticket: Ticket) {
+  claim every name: RobotName {
+    @line(name)
+      == if name == robot { (old self).line(name) + [ticket] } else { (old self).line(name) }
+  }
+
   @lines.get_or_insert(robot, []).push(ticket)
 }
 
 pub fn Farm.leave_line(edit self, robot: RobotName, ticket: Ticket) {
+  claim @line(robot) == (old self).line(robot).filter(other => other != ticket)
+  claim every name: RobotName { name == robot or @line(name) == (old self).line(name) }
+
   edit line = @lines.get(robot) else return
   line.retain(other => other != ticket)
   if line.is_empty() { @lines.swap_remove(robot) }
 }
 
 // ## Visits
+
+// The robot has been told to expect a silence over its farm's interval.
+spec fn Farm.expects_long_silence(self, robot: RobotName) -> Bool {
+  @robots.get(robot)?.presence is some(:linked(link)) and 0s < @pace.interval() < link.promised
+}
+
+// It has, and that silence, a cycle and twice the grace would together overlap the visit.
+spec fn Farm.threatens(self, robot: RobotName, visit: Booking) -> Bool {
+  @expects_long_silence(robot)
+    and @robots.get(robot) is some(found)
+    and found.presence is :linked(link)
+    and link.heard < visit.until
+    and visit.from < link.heard + (link.promised + found.turn.cycle + @policy.grace * 2)
+}
+
+// The robot's silence threatens no visit, and is long only if nobody on the farm is in line.
+spec fn Farm.respects_plans(self, robot: RobotName) -> Bool {
+  (every _, visit in @bookings { not @threatens(robot, visit) })
+    and if @expects_long_silence(robot) { @lines.is_empty() }
+}
 
 fn Farm.is_long(self, silence: Duration) -> Bool { @has_interval() and silence > @pace.interval() }
 
@@ -426,21 +480,63 @@ fn Farm.is_in_the_way(self, robot: RobotName, visit: Booking) -> Bool {
   @link(robot) is some(link) and @could_spoil(visit, robot, link.promised, link.heard)
 }
 
+spec fn Farm.is_wanted(self, robot: RobotName) -> Bool {
+  @robots.get(robot)?.presence is some(:linked(link)) and link.is_wanted
+}
+
+// The robots are as they were, except that more of them may be wanted.
+spec fn Farm.differs_only_in_wants(self, before: Farm) -> Bool {
+  every name: RobotName {
+    @robots.get(name) == before.robots.get(name)
+      or (before.robots.get(name) is some(robot)
+        and robot.presence is :linked(link)
+        and @robots.get(name)
+          == Robot { ..robot, presence: :linked(Link { ..link, is_wanted: true }) })
+  }
+}
+
 // Replaces the technician's booking, and calls off any silence that's in its way.
 pub fn Farm.book(edit self, technician: Text, visit: Booking, now: Moment) {
+  // Nobody else loses a booking that has yet to end.
+  claim @bookings.get(technician) == visit
+  claim every other, theirs in old @bookings {
+    if other != technician and now < theirs.until { @bookings.get(other) == theirs }
+  }
+
+  // A robot that threatens the visit is wanted at once, and the test ends just if it's that
+  // robot's.
+  claim every robot: RobotName {
+    if @threatens(robot, visit) { @is_wanted(robot) }
+  }
+
+  claim @test
+    == if old @test is some(test) and not @threatens(test.robot, visit) { test } else { none }
+  claim @differs_only_in_wants(old self)
+    and identical(@pace, old @pace)
+    and @inquiry == old @inquiry
+
   @bookings.edit_value(bookings => {
     bookings.retain((_, other) => not other.has_ended(now))
     bookings[technician] = visit
   })
 
-  for robot in @robots.keys() {
-    if not @is_in_the_way(robot, visit) { continue }
-    if @is_testing(robot) { @test = none }
-    @want(robot)
+  if @test is some(test) and @is_in_the_way(test.robot, visit) { @test = none }
+  names = @robots.keys()
+  for index, robot in names {
+    invariant @differs_only_in_wants(old self)
+    invariant every done in names[..index] {
+      if @threatens(done, visit) { @is_wanted(done) }
+    }
+
+    if @is_in_the_way(robot, visit) { @want(robot) }
   }
 }
 
 pub fn Farm.unbook(edit self, technician: Text) {
+  claim every name: Text {
+    @bookings.get(name) == if name == technician { none } else { (old @bookings).get(name) }
+  }
+
   @bookings.edit_value(bookings => { _ = bookings.swap_remove(technician) })
 }
 
@@ -449,9 +545,24 @@ pub fn Farm.is_calling_off(self, visit: Booking) -> Bool {
   @robots.any((robot, _) => @is_in_the_way(robot, visit) and @live_link(robot).is_wanted)
 }
 
+// When the robot should be back, if it was lost in a silence over its farm's interval.
+spec fn Farm.back_from_long_silence(self, robot: RobotName) -> Moment? {
+  :away(absence) = try @robots.get(robot)?.presence else return none
+  if 0s < @pace.interval() < absence.promised { absence.back_by } else { none }
+}
+
 // Returns the visit's start or, if later, when every robot that's lost in a long silence should be
 // back. One that's still in the way is taken to be lost.
 pub fn Farm.ready_for(self, visit: Booking) -> Moment {
+  claim visit.from <= result
+  claim every name, _ in @robots {
+    if @back_from_long_silence(name) is some(back) { back <= result }
+  }
+
+  claim result == visit.from or any name: RobotName {
+    @back_from_long_silence(name) == result or @threatens(name, visit)
+  }
+
   var ready = visit.from
   for name, robot in @robots {
     match robot.presence {

@@ -88,6 +88,16 @@ pub type Fleet {
     every robot: RobotName { @turn_of(robot) == (old self).turn_of(robot) }
   }
 
+  // A robot is given out only by `knock`, and only technicians change its line.
+  claim every method except [knock, farm_to_edit, session_to_edit] {
+    every robot: RobotName {
+      @session_of(robot) is none or @session_of(robot) == (old self).session_of(robot)
+    }
+  }
+  claim every method except [join_line, leave_line, farm_to_edit, session_to_edit] {
+    every robot: RobotName { @line_for(robot) == (old self).line_for(robot) }
+  }
+
   // A session never changes robots, and only these methods move its bytes. Each says how.
   claim every method except [farm_to_edit, session_to_edit] {
     every id: SessionId {
@@ -164,6 +174,10 @@ spec fn Fleet.link_of(self, robot: RobotName) -> Link? {
 
 spec fn Fleet.session_of(self, robot: RobotName) -> SessionId? {
   @farms.get(roster.farm_of(robot))?.sessions.get(robot)
+}
+
+spec fn Fleet.line_for(self, robot: RobotName) -> [Ticket] {
+  if @farms.get(roster.farm_of(robot)) is some(farm) { farm.line(robot) } else { [] }
 }
 
 spec fn Fleet.outbox(self, robot: RobotName) -> [ToRobot] { @outboxes.get(robot) else [] }
@@ -596,6 +610,13 @@ pub fn Fleet.ready_for(self, farm: Str, visit: Booking) -> Moment {
 pub fn ticket_news(ticket: Ticket) -> tasks.Notify { came_first.derive(Int(ticket)) }
 
 pub fn Fleet.join_line(edit self, robot: RobotName) -> Ticket {
+  // A newcomer goes last, with a ticket that nobody has had.
+  claim @line_for(robot) == (old self).line_for(robot) + [result]
+  claim old @last_id < Int(result) <= @last_id
+  claim every other: RobotName {
+    other == robot or @line_for(other) == (old self).line_for(other)
+  }
+
   ticket = Ticket(@new_id())
   @farms.at_to_edit(roster.farm_of(robot)).join_line(robot, ticket)
   ticket
@@ -603,6 +624,11 @@ pub fn Fleet.join_line(edit self, robot: RobotName) -> Ticket {
 
 // It's safe to repeat.
 pub fn Fleet.leave_line(edit self, edit tx: Tx, robot: RobotName, ticket: Ticket) {
+  claim @line_for(robot) == (old self).line_for(robot).filter(other => other != ticket)
+  claim every other: RobotName {
+    other == robot or @line_for(other) == (old self).line_for(other)
+  }
+
   @farms.at_to_edit(roster.farm_of(robot)).leave_line(robot, ticket)
   if @farm(robot).first_in_line(robot) is some(next) { tx.wake_all(ticket_news(next)) }
 }
@@ -644,15 +670,24 @@ pub fn Fleet.knock(
 ) -> Knock {
   spec is_online = old (@link_of(robot) is not none and @survived(roster.farm_of(robot)) > 0s)
 
-  // A technician is turned away only from a robot that's in use or isn't online.
+  // A technician is turned away only from a robot that's in use, has somebody ahead of them in its
+  // line, or isn't online.
   claim match result {
     :knocking(id) => is_online
       and (old self).stage_of(id) is none
       and @stage_of(id) == :knocking
       and @session_of(robot) == id
       and @link_of(robot)?.is_wanted == true
-    :busy => (old self).session_of(robot) is not none
+    :busy =>
+      (old self).session_of(robot) is not none or (old self).line_for(robot).first() != ticket
     :away(whereabouts) => not is_online and whereabouts is :away(_, _)
+  }
+
+  // While anyone is in line for a robot, it goes to nobody but the first of them.
+  claim every other: RobotName {
+    if @session_of(other) != (old self).session_of(other) {
+      other == robot and (old self).line_for(robot).first() == ticket
+    }
   }
 
   whereabouts = @locate(robot, now)

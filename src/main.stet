@@ -43,7 +43,11 @@ claim never uses Fleet.forward except [technicians.serve]
 claim never uses Fleet.collect except [technicians.serve]
 claim never uses technicians.serve except [talk.handle_connection]
 
-// The same goes for speaking as a robot.
+// The same goes for standing in line, and for changing a booking.
+claim never uses Fleet.join_line except [technicians.serve]
+claim never uses saved.save_booking except [technicians.serve]
+
+// And for speaking as a robot.
 claim never uses Fleet.connect except [robots.serve]
 claim never uses robots.serve except [talk.handle_connection]
 
