@@ -345,7 +345,6 @@ fn Fleet.cut_off(edit self, edit tx: Tx, robot: RobotName) {
 
   @outboxes.remove(robot)
   id = @farm(robot).sessions.get(robot) else return
-  prove @session_of(robot) == id
   @end_session(edit tx, id, if @stage(id) is :knocking { :unanswered } else { :cut_off })
 }
 
