@@ -107,13 +107,15 @@ test "at their limit a technician is told that the robot is busy, and may ask ag
     var theo = begin(patiently, "theo")
     limit = each(1s, 11m)
     var una = begin("WAIT north/hill/a {limit.ms()}", "una")
+    head = each("", "STATUS ")  // Her next command may have begun already.
+    una.say(head)
     robot.idle(limit - 50ms)
     expect_waiting(edit una)
     robot.idle(50ms)
     expect una.news() == ("BUSY\n", :open)
 
     robot.idle(5s)
-    una.say("STATUS north/hill/a\n")
+    una.say("STATUS north/hill/a\n".trim_prefix(head))
     expect una.reply().0.starts_with("ONLINE ")
     expect theo.news().0 == if limit > 1m { "BUSY\n" } else { "" }
   })
@@ -131,6 +133,7 @@ test "a line outlasts the idle limit and a link that dies, and no long test begi
   with_quick_relay(["hill"], flags, () => {
     switch_off()
     var tess = begin("WAIT north/hill/a 900000"), theo = begin("WAIT north/hill/a 900000", "theo")
+    tess.say("abc")
     wait(11m)
     expect ask("CONNECT north/hill/a", "una").starts_with("AWAY overdue ")
 
@@ -144,6 +147,7 @@ test "a line outlasts the idle limit and a link that dies, and no long test begi
     expect robot.line.input.contains("QUIET 200\n")  // The two losses have begun a recheck.
     expect_connected(edit robot, edit tess)
     robot.idle(5s)
+    expect robot.received == 3
     expect_waiting(edit tess)
     expect_waiting(edit theo)
 
