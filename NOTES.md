@@ -1,11 +1,10 @@
 # Notes
 
 ## Open questions
-- **Should a visit's promise cover an interval that changes under it?** Rechecks go on in a visit, and
-  one can shorten the interval while the farm's other robots are keeping to the old one. They're pinged
-  as soon as the new one has passed, but any that the router has forgotten are due back by the old.
-  Likewise a new farm's first silence is a tenth over the interval that it leads to. So rule 9 goes by the
-  interval that the farm had when the silence began. A later `BOOKED` does allow for those robots.
+- **Should a setting hurry the try of a ceiling?** A farm can't work at an interval that it hasn't survived,
+  so one that's set beyond its ceiling stays where it is until the ceiling's next try, which can be a week
+  away. An installer who has just replaced the router may expect it sooner. The wait is kept, since each
+  try of a true ceiling loses a robot.
 
 ## Rules that must always hold
 1. My farm's working interval never exceeds a silence that it has been seen to survive.
@@ -20,9 +19,11 @@
 7. If I end a session and it closes cleanly, the robot has acknowledged every byte that I sent, unless
    it ended the session first.
 8. Trying a ceiling again never shortens my farm's interval.
-9. From the time that `BOOKED` gave until my visit ends, no robot on that farm is in a silence over its
-   interval (once it has one), or still due back from one.
+9. From the time that `BOOKED` gave until my visit ends, no robot on that farm is in a silence over the
+   interval that the farm had when that silence began (if it had one), or still due back from one.
 10. While I'm in line for a robot, nobody who asked after me gets it.
+11. While my setting stands, the farm's interval is never over it.
+12. While a farm is at its set interval, no test of a longer silence begins there.
 
 ## Other rules
 - A loss is shared if one in twenty of the region's other farms vanished or was out of reach at the
@@ -58,7 +59,8 @@
   run out.
 - After an outage spoils a test, the farm rests for a random time, which doubles each time up to 128
   times the length of the test.
-- A farm stops testing once it's within an eighth of its ceiling. README.md says when it tries that again.
+- A farm stops testing once it's within an eighth of its ceiling, unless a setting calls for a silence in
+  between. README.md says when it tries the ceiling again.
 - A ceiling that was saved before ceilings had waits keeps its week. While the relay is stopped, a wait
   runs on by the machine's date.
 - A try whose link ends after the interval is judged as a lost test, even if the farm has survived that
@@ -86,8 +88,10 @@
 - For a booking, a robot's silence is the one that it was told to expect, however early it was lost. One
   that has missed its turn no longer delays `BOOKED`. One that keeps talking but doesn't answer in twice
   the grace is taken to be lost.
-- `BOOK` calls off a test only once the booking is saved. A test that's called off and then lost gets no
-  verdict, and is a lost heartbeat if the farm has survived that much.
+- If a recheck or a setting shortens the interval, `BOOKED` also allows for the robots that are still
+  keeping to the old one, or were lost in it.
+- `BOOK` and `SET` call off a test only once the change is saved. A test that's called off and then lost gets
+  no verdict, and is a lost heartbeat if the farm has survived that much.
 - A booking is saved as dates by the machine's clock. Setting that clock afterward doesn't move it until
   the relay restarts. It stands even if its technician is taken out of the token file.
 - If the disk fails partway through a save, and the relay dies before it can undo that, a change that got
@@ -100,6 +104,13 @@
   side is connected as if they hadn't. Over TLS, one who has vanished keeps their place too.
 - Joining a line calls off no test. The ping for the first in line does, as for `CONNECT`.
 - At its limit, a `WAIT` that's first in line, and whose ping is still out, gets `AWAY arriving 0`.
+- A setting keeps the usual margin: a farm reaches it by surviving a silence that's a ninth longer, and
+  tests nothing beyond that. `SET` calls off a test that's beyond it, even if the farm isn't there yet.
+- A farm is at its set interval as soon as `STATUS` shows it, which is rounded up to a millisecond.
+- A recheck climbs only to the set interval. If it has already passed a new setting, it ends at the next
+  heartbeat that's answered.
+- A setting that's out of range after a restart stays saved as it was given. If `--shortest` is over nine
+  tenths of `--longest`, every `SET` gets `ERR bad`, and a saved setting counts as that nine tenths.
 - What farms have learned is saved once in each `--grace`, and at shutdown. A restart forgets rechecks
   and tests that have no verdict.
 - The token file is read only at startup. Adding or removing a robot moves the others' turns.
