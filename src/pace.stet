@@ -3,6 +3,8 @@
 // An ordinary loss never shortens the interval. Two in a row start a recheck, in which one robot
 // climbs back up from the shortest silence. Only a timeout in that climb shortens the interval, and
 // then to a silence that the climb has just survived.
+//
+// A technician's setting only ever holds the interval down. What the farm has learned is kept.
 import ./outage { Window }
 import ./policy { Policy }
 
@@ -29,19 +31,26 @@ pub data Lesson { survived: Duration = 0s, ceiling: Ceiling? = none }
 // A random share of a wait, in thousandths.
 pub type Jitter = Int where 0 <= it < 1000
 
+// The interval that a technician wants.
+pub type Setting = Duration where it > 0s
+
 type Setbacks = Int where 0 <= it <= max_setbacks
 
 // A router's timer isn't exact, so a farm works a tenth short of what it has survived.
 pub fn with_margin(silence: Duration) -> Duration { silence - silence / 10 }
+
+// Returns the silence that a farm has to survive, to work at this interval.
+fn without_margin(interval: Duration) -> Duration { interval + interval / 9 }
 
 pub type Pace {
   // The longest silence that the farm has survived, and hasn't timed out in since.
   pub readonly survived: Duration = 0s,
   pub readonly ceiling: Ceiling? = none,
   pub readonly recheck: Duration? = none,  // How far a recheck has climbed.
+  pub readonly setting: Setting? = none,
   missed_at: Moment? = none,  // When a trusted silence was lost, if none has been survived since.
   suspect: Duration? = none,  // A test that has timed out just once.
-  setbacks: Setbacks = 0,  // How many outages have spoiled the search's current step.
+  setbacks: Setbacks = 0,     // How many outages have spoiled the search's current step.
   rests_until: Moment = Moment.epoch(),
 }
   claim @survived >= 0s
@@ -65,7 +74,23 @@ pub fn Pace.lesson(self) -> Lesson { Lesson { survived: @survived, ceiling: @cei
 pub fn Pace.interval(self) -> Duration {
   claim 0s <= result <= @survived
 
-  with_margin(@survived)
+  learned = with_margin(@survived)
+  if @setting is some(setting) { min(learned, setting) } else { learned }
+}
+
+pub fn Pace.set(edit self, setting: Setting?) { @setting = setting }
+
+// This goes by whole milliseconds, as STATUS does.
+fn Pace.is_at_setting(self) -> Bool { @setting is some(setting) and @interval() > setting - 1ms }
+
+// Returns the longest silence that the setting leaves any reason to test.
+fn Pace.goal(self) -> Duration? {
+  setting = try @setting
+  if @is_at_setting() { @interval() } else { without_margin(setting) }
+}
+
+pub fn Pace.is_needless(self, silence: Duration) -> Bool {
+  @goal() is some(goal) and silence > goal
 }
 
 // Returns the longest silence that there's no reason to doubt.
@@ -84,8 +109,11 @@ pub fn Pace.survive(edit self, silence: Duration) {
   claim @ceiling
     == if old @ceiling is some(known) and known.silence > silence { known } else { none }
 
-  if silence >= with_margin(@trusted()) { @missed_at = none }
-  if silence <= @trusted() { return }
+  if silence >= min(with_margin(@trusted()), @interval()) { @missed_at = none }
+
+  // A recheck may have climbed past a new setting, and then it ends with the next heartbeat.
+  ends_recheck = @is_in_doubt() and silence >= @interval()
+  if silence <= @trusted() and not ends_recheck { return }
 
   if @ceiling is some(ceiling) and ceiling.silence <= silence { @ceiling = none }
   @survived = max(@survived, silence)
@@ -166,8 +194,11 @@ pub fn Pace.next_test(self, policy: Policy, must_rest: Bool, now: Moment) -> Dur
   claim if result is some(silence) { 0s < silence <= @trusted() * 2 }
 
   // A settled farm tests nothing until its wait and any rest are over, and then tries its ceiling.
+  // That's unless a setting has no use for so long a silence.
   claim if @ceiling is some(ceiling) and ceiling.silence - @survived <= @survived / 8 {
-    if @recheck is none and ceiling.silence <= policy.longest {
+    if @recheck is none
+        and ceiling.silence <= policy.longest
+        and not @is_needless(ceiling.silence) {
       result
         == if must_rest or now < max(@rests_until, ceiling.found + ceiling.wait) {
           none
@@ -181,7 +212,7 @@ pub fn Pace.next_test(self, policy: Policy, must_rest: Bool, now: Moment) -> Dur
   if @recheck is some(climbed) {
     // Even at rest, one robot keeps to a silence that still works. So the farm stays within reach,
     // and is a sound witness for its neighbors.
-    return if is_resting { with_margin(climbed) } else { min(climbed * 2, @interval()) }
+    return min(if is_resting { with_margin(climbed) } else { climbed * 2 }, @interval())
   }
 
   if is_resting { none } else { @longer_test(policy, now) }
@@ -189,9 +220,11 @@ pub fn Pace.next_test(self, policy: Policy, must_rest: Bool, now: Moment) -> Dur
 
 // Doubles the silence until one is too long, and then halves the gap until it's small.
 fn Pace.longer_test(self, policy: Policy, now: Moment) -> Duration? {
-  if @survived == 0s or @survived >= policy.longest { return none }
-  doubled = min(@survived * 2, policy.longest)
+  longest = min(policy.longest, @goal() else policy.longest)
+  if @survived == 0s or @survived >= longest { return none }
+  doubled = min(@survived * 2, longest)
   ceiling = @ceiling else return doubled
+  if @is_needless(ceiling.silence) { return doubled }
   gap = ceiling.silence - @survived
   if gap > @survived / 8 { return min(@survived + gap / 2, doubled) }
   if now >= ceiling.found + ceiling.wait { min(ceiling.silence, doubled) } else { none }

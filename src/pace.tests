@@ -162,3 +162,86 @@ test "a saved lesson is kept within the longest silence" {
   expect Pace(lesson, Policy {}).interval() == 54m
   expect Pace(lesson, Policy { longest: 10m }).interval() == 9m
 }
+
+// ## Settings
+
+test "a setting holds the interval down, and removing it brings back what was learned" {
+  var pace = settled()
+  pace.set(30s)
+  expect pace.interval() == 30s and pace.lesson() == settled().lesson()
+  expect pace.next_test(Policy {}, false, start + 1000h) is none
+
+  pace.set(none)
+  expect pace.interval() == 39.6s
+  _ = expect_try(pace, start, 80m)
+}
+
+test "a farm climbs to its setting, and tests no more than that takes" {
+  var pace = having_survived(32s)
+  pace.set(261s)
+  expect pace.interval() == 28.8s
+  expect search(edit pace, 5m) == [64s, 128s, 256s, 290s]
+  expect pace.interval() == 261s
+}
+
+type Milliseconds = Int where 1000 <= it <= 3_240_000
+
+test "a setting is reached with no loss if the router allows it, and otherwise changes little" (
+  wanted: Milliseconds,
+  seconds: Timeout,
+) {
+  var pace = having_survived(1s)
+  (setting, timeout) = (wanted * 1ms, seconds * 1s)
+  pace.set(setting)
+  tested = search(edit pace, timeout)
+  if setting < timeout * 9 / 10 {
+    expect tested.all(silence => silence < timeout) and setting - 1ms < pace.interval() <= setting
+  } else {
+    expect timeout * 4 / 5 <= pace.interval() <= min(setting, timeout * 9 / 10)
+  }
+}
+
+test "a settled farm tests at once for a setting below its ceiling, and waits for any other" {
+  var pace = settled()
+  pace.set(each(43.2s, 54m))
+  _ = expect_try(pace, start, 80m)
+
+  pace.set(40.05s)
+  expect search(edit pace, 45s) == [44.5s] and pace.interval() == 40.05s
+}
+
+test "a farm is at its setting if its interval rounds up to that" {
+  var pace = having_survived(4444ms)
+  pace.set(4s)
+  expect pace.interval() == 3999.6ms and search(edit pace, 2h).is_empty()
+}
+
+test "a heartbeat at the set interval parts two losses" {
+  var pace = having_survived(1h)
+  pace.set(1m)
+  expect not pace.miss_between(0m, 1m)
+  pace.survive(1m)
+  expect not pace.miss_between(5m, 6m) and pace.miss_between(7m, 8m)
+}
+
+test "a recheck climbs just to the set interval, and can end below it" {
+  var pace = in_doubt()
+  pace.set(10s)
+  if each(true, false) {
+    expect search(edit pace, 2h, start + 2h) == [2s, 4s, 8s, 10s] and pace.survived == 1h
+  } else {
+    expect search(edit pace, 9s, start + 2h) == [2s, 4s, 8s, 10s, 10s, 9s, 9s]
+    expect pace.interval() == 7.2s
+  }
+
+  expect pace.recheck is none
+}
+
+test "a recheck that has passed a new setting keeps to it, and ends" {
+  var pace = in_doubt()
+  pace.survive(32s)
+  pace.set(10s)
+  expect pace.next_test(Policy {}, each(true, false), start + 2h) == 10s
+  pace.survive(10s)
+  expect pace.recheck is none and pace.survived == 1h
+}
