@@ -2,7 +2,7 @@
 import ./booking { Booking }
 import ./link { Link, LinkId, Ping }
 import ./outage { History, Loss, Testimony, Verdict, Window }
-import ./pace { Jitter, Lesson, Pace }
+import ./pace { Jitter, Lesson, Pace, Setting }
 import ./policy { Policy }
 import ./roster { RobotName }
 import ./session { SessionId }
@@ -59,8 +59,8 @@ pub type Farm {
   // Only an answered ping can lengthen the interval.
   claim every method except [answer] { @pace.survived <= old @pace.survived }
 
-  // No loss shortens it by itself. That takes a verdict.
-  claim every method except [conclude] { @pace.interval() >= old @pace.interval() }
+  // No loss shortens it by itself. That takes a verdict, or a setting.
+  claim every method except [conclude, set] { @pace.interval() >= old @pace.interval() }
 
   // A robot keeps its turn.
   claim every method {
@@ -253,7 +253,9 @@ pub fn Farm.answer(edit self, robot: RobotName, now: Moment) {
   link = @live_link(robot)
   ping = link.ping else panic("the caller has checked that a ping is out")
   if not link.was_held_up { @pace.survive(ping.silence) }
-  if @is_testing(robot) { @test = none }
+
+  // A late answer can bring the farm to its set interval while another robot is being tested.
+  if @is_testing(robot) or @needless_test() is not none { @test = none }
   @begin_silence(robot, link.id, not ping.is_in_session, now)
 
   // A ping that was held up for so long has told the robot the wrong time for its turn.
@@ -576,6 +578,21 @@ pub fn Farm.ready_for(self, visit: Booking) -> Moment {
   }
 
   ready
+}
+
+// ## Settings
+
+fn Farm.needless_test(self) -> Test? {
+  test = try @test
+  if @pace.is_needless(test.silence) { test } else { none }
+}
+
+// Replaces or removes the setting, and calls off a test that it has no use for.
+pub fn Farm.set(edit self, setting: Setting?) {
+  @pace.set(setting)
+  test = @needless_test() else return
+  @test = none
+  @want(test.robot)
 }
 
 // ## Bearing witness

@@ -388,6 +388,61 @@ test "a try that a booking calls off keeps its wait, even if it's lost" {
   expect farm.pace.ceiling == due_ceiling and farm.test == Test { robot: a, silence: 45s }
 }
 
+// ## Settings
+
+// The test is of 64 seconds, which would make the interval 57.6.
+test "a setting calls off a test just if it has no use for so long a silence" {
+  (setting, is_called_off) = each((10s, true), (28.8s, true), (57s, true), (57.6s, false))
+  var farm = testing()
+  farm.set(setting)
+  expect (farm.test is none) == is_called_off and (farm.due(a) <= at(63)) == is_called_off
+  expect farm.due(b) == at(63) + min(setting, 28.8s)
+}
+
+test "a test that a setting calls off is followed by the one that it needs" {
+  var farm = testing()
+  farm.set(45s)
+  beat(edit farm, a)
+  expect farm.test == Test { robot: a, silence: 50s }
+  beat(edit farm, a)
+  expect farm.test is none and farm.live_link(a).promised == 45s
+}
+
+test "a late answer that brings a farm to its setting ends another robot's test" {
+  var farm = testing()
+  farm.set(45s)
+  for robot in [a, b] { farm.ping(robot, at(120)) }
+  farm.hold_up(b)
+  farm.answer(b, at(120))
+  expect farm.test == Test { robot: b, silence: 50s }
+
+  farm.answer(a, at(121))
+  expect farm.test is none and farm.due(b) == at(120) + 45s
+}
+
+test "a try that a setting calls off keeps its wait, even if it's lost" {
+  var farm = retrying()
+  farm.set(30s)
+  farm.ping(a, at(44))
+  farm.lose(a, :silently, at(64))
+  farm.connect(a, LinkId(2), at(70))
+  expect farm.inquiry is none and farm.test is none
+
+  farm.set(none)
+  beat(edit farm, a)
+  expect farm.pace.ceiling == due_ceiling and farm.test == Test { robot: a, silence: 45s }
+}
+
+test "a setting calls off a recheck's test only if that's longer" {
+  (setting, is_called_off) = each((7s, true), (8s, false))
+  var farm = hill()
+  while farm.pace.survived < 1h { beat(edit farm, a) }
+  for _ in 0..2 { _ = miss_and_return(edit farm) }
+  for _ in 0..2 { beat(edit farm, a) }
+  farm.set(setting)
+  expect farm.test == if is_called_off { none } else { some(Test { robot: a, silence: 8s }) }
+}
+
 // ## Bearing witness
 
 // A farm that has settled at 54 minutes, and is summoned from 100 to 120 seconds.

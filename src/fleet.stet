@@ -8,7 +8,7 @@ import ./farm { Ending, Farm, Inquiry, Ticket }
 import ./frames { FromRobot, ToRobot, Violation }
 import ./link { Link, LinkId }
 import ./outage { Loss, Testimony, Window }
-import ./pace { Jitter, Lesson, Pace }
+import ./pace { Jitter, Lesson, Pace, Setting }
 import ./policy { Policy }
 import ./roster { RobotName }
 import ./session { Session, SessionId, Stage }
@@ -64,8 +64,8 @@ pub type Fleet {
     if @outbox(robot).any(frame => frame.is_for_session()) { @is_carrying(robot) }
   }
 
-  // Only a verdict shortens a farm's interval.
-  claim every method except [conclude, farm_to_edit, session_to_edit] {
+  // Only a verdict or a setting shortens a farm's interval.
+  claim every method except [conclude, set, farm_to_edit, session_to_edit] {
     every name: Text {
       if (old self).farms.get(name) is some(before) {
         @farms.get(name) is some(after) and after.pace.interval() >= before.pace.interval()
@@ -602,6 +602,13 @@ pub fn Fleet.is_calling_off(self, farm: Str, visit: Booking) -> Bool {
 
 pub fn Fleet.ready_for(self, farm: Str, visit: Booking) -> Moment {
   @farms.at(farm).ready_for(visit)
+}
+
+// ## Settings
+
+pub fn Fleet.set(edit self, edit tx: Tx, farm: Text, setting: Setting?) {
+  tx.wake_all(farm_news(farm))
+  @farms.at_to_edit(farm).set(setting)
 }
 
 // ## Lines
