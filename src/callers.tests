@@ -5,11 +5,16 @@ import tasks
 import server/scenarios
 import ./main
 
-// Starts a relay whose farms learn within seconds. Each of these farms in the north has one robot.
+// Starts a relay whose farms learn within seconds. Each of these farms in the north has one robot,
+// a, and a name such as "hill/b" adds another.
 pub fn with_quick_relay(farms: [Str], flags: [Str], scene: fn()) {
   var tokens = ""
   for name in ["tess", "theo", "una"] { tokens.add("{name} 2 token-of-{name}-0123456789\n") }
-  for farm in farms { tokens.add("north/{farm}/a 1 token-of-{farm}-0123456789\n") }
+  for name in farms {
+    (farm, robot) = name.cut('/')
+    tokens.add("north/{farm}/{robot else "a"} 1 token-of-{name}-0123456789\n")
+  }
+
   scenarios.run(
     main.main,
     settings: flags + [

@@ -1,4 +1,6 @@
 // What a technician may ask. README.md describes each command.
+import ./pace { Setting }
+import ./policy { Policy }
 
 pub type Command =
   | status(robot: Text)
@@ -7,9 +9,10 @@ pub type Command =
   | book(farm: Text, start: Duration, length: Duration)
   | unbook(farm: Text)
   | visits(farm: Text)
+  | set(farm: Text, setting: Setting?)
 
 // Returns none if the line isn't a command, or has a number that's malformed or out of range.
-pub fn parse(line: Str) -> Command? {
+pub fn parse(line: Str, policy: Policy) -> Command? {
   match line.words().list() {
     ["STATUS", robot] => :status(robot)
     ["CONNECT", robot] => :connect(robot)
@@ -18,6 +21,9 @@ pub fn parse(line: Str) -> Command? {
       :book(farm, try parse_time(start, 0s, 24h * 30), try parse_time(length, 1s, 12h))
     ["UNBOOK", farm] => :unbook(farm)
     ["VISITS", farm] => :visits(farm)
+    ["SET", farm, interval] =>
+      :set(farm, try parse_time(interval, policy.shortest, pace.longest_setting(policy)))
+    ["UNSET", farm] => :set(farm, none)
     else => none
   }
 }
@@ -27,8 +33,8 @@ fn parse_time(word: Str, least: Duration, most: Duration) -> Duration? {
   if least <= time <= most { time } else { none }
 }
 
-expect parse("BOOK north/hill 0 1000") == :book("north/hill", 0s, 1s)
-expect parse("BOOK north/hill 2592000000 43200000") == :book("north/hill", 720h, 12h)
+expect parse("BOOK north/hill 0 1000", Policy {}) == :book("north/hill", 0s, 1s)
+expect parse("BOOK north/hill 2592000000 43200000", Policy {}) == :book("north/hill", 720h, 12h)
 
 test "a booking's times are plain digits, within their limits" {
   times = each(
@@ -44,10 +50,23 @@ test "a booking's times are plain digits, within their limits" {
     "9223372036854775807 1000",
     "0 99999999999999999999",
   )
-  expect parse("BOOK north/hill {times}") is none
+  expect parse("BOOK north/hill {times}", Policy {}) is none
 }
 
 test "a wait's limit is from a second to two hours" {
-  for limit in [1s, 2h] { expect parse("WAIT a {limit.ms()}") == :wait("a", limit) }
-  expect parse("WAIT a {each("", "999", "7200001", "-1000", "1e3")}") is none
+  for limit in [1s, 2h] {
+    expect parse("WAIT a {limit.ms()}", Policy {}) == :wait("a", limit)
+  }
+
+  expect parse("WAIT a {each("", "999", "7200001", "-1000", "1e3")}", Policy {}) is none
+}
+
+test "a setting is from the shortest silence to nine tenths of the longest" {
+  for time in [1s, 54m] {
+    expect parse("SET a {time.ms()}", Policy {}) == :set("a", time)
+  }
+
+  time = each("0", "999", "3240001", "-1000", "1s", "1000 1000", "9223372036854775807")
+  expect parse("SET a {time}", Policy {}) is none
+  expect parse("SET a 1000", Policy { longest: 1s }) is none
 }

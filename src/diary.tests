@@ -1,34 +1,9 @@
 // Booked visits, on the whole server. Each farm has one robot, which dials at its turn.
 import server/scenarios { kill, move_clock, power_loss, send_sigterm, set_disk_fault, start, wait }
 import ./callers { Caller, Robot, ask, begin, number, with_quick_relay }
-import ./sites { Notice, Site, play, status, tests_of }
+import ./sites { Site, expect_steady, hill, mid_test, status, tests_of, wait_until, with_farms }
 
 with scenarios
-
-const hill = Site { farm: "hill" }
-
-// Plays hill and dale beside the scene, which is given their start. Returns what each was told.
-fn with_farms(site: Site, length: Duration, scene: fn(Moment)) -> (List<Notice>, List<Notice>) {
-  origin = Clock.now()
-  (_, ours, theirs) = tasks.all(
-    () => scene(origin),
-    () => play(site, length),
-    () => play(Site { farm: "dale" }, length),
-  )
-  (ours, theirs)
-}
-
-fn wait_until(time: Moment) { wait(time - Clock.now()) }
-
-// Expects the farm to be online with this interval, from now until that time.
-fn expect_steady(farm: Str, interval: Int, until: Moment) {
-  while Clock.now() < until - 250ms {
-    expect status(farm) == "ONLINE {interval}"
-    wait(200ms)
-  }
-
-  wait_until(until)
-}
 
 test "a new farm keeps to its first interval in a visit, and learns afterward" {
   with_quick_relay(["hill", "dale"], [], () => {
@@ -69,9 +44,6 @@ test "a farm tests what it has time for before a visit, and the rest once nobody
     expect tests_of(3200ms, ours)[0] > free
   })
 }
-
-// Hill's first test of 3200 begins about 3.1 seconds after it dials.
-const mid_test = 5100ms
 
 test "a booking calls off a test that's in its way, which shows the silence that it had" {
   with_quick_relay(["hill", "dale"], [], () => {

@@ -39,6 +39,9 @@ type Setbacks = Int where 0 <= it <= max_setbacks
 // A router's timer isn't exact, so a farm works a tenth short of what it has survived.
 pub fn with_margin(silence: Duration) -> Duration { silence - silence / 10 }
 
+// Returns the longest interval that a farm could reach, in whole milliseconds.
+pub fn longest_setting(policy: Policy) -> Setting { with_margin(policy.longest).round_down(1ms) }
+
 // Returns the silence that a farm has to survive, to work at this interval.
 fn without_margin(interval: Duration) -> Duration { interval + interval / 9 }
 

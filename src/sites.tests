@@ -1,4 +1,5 @@
 // Plays a farm's one robot, which dials at its turn, and the router that it's behind.
+import tasks
 import server/scenarios { wait }
 import ./callers { Robot, ask }
 
@@ -70,4 +71,32 @@ pub fn watch(farm: Str, interval: Int, length: Duration) {
 // Returns when the robot was told of each test of this silence.
 pub fn tests_of(silence: Duration, notices: [Notice]) -> List<Duration> {
   notices.filter(notice => notice.silence == silence).map(notice => notice.at)
+}
+
+pub const hill = Site { farm: "hill" }
+
+// Hill's first test of 3200 begins about 3.1 seconds after it dials.
+pub const mid_test = 5100ms
+
+// Plays hill and dale beside the scene, which is given their start. Returns what each was told.
+pub fn with_farms(site: Site, length: Duration, scene: fn(Moment)) -> (List<Notice>, List<Notice>) {
+  origin = Clock.now()
+  (_, ours, theirs) = tasks.all(
+    () => scene(origin),
+    () => play(site, length),
+    () => play(Site { farm: "dale" }, length),
+  )
+  (ours, theirs)
+}
+
+pub fn wait_until(time: Moment) { wait(time - Clock.now()) }
+
+// Expects the farm to be online with this interval, from now until that time.
+pub fn expect_steady(farm: Str, interval: Int, until: Moment) {
+  while Clock.now() < until - 250ms {
+    expect status(farm) == "ONLINE {interval}"
+    wait(200ms)
+  }
+
+  wait_until(until)
 }

@@ -83,6 +83,7 @@ fn role_of(token: Str, tokens: config.Tokens) -> Int {
 
 fn limits_for(policy: Policy, identity: tls.Identity?) -> technicians.Limits {
   technicians.Limits {
+    policy,
     // A silent robot is lost after one grace, and then the technician hears when it should be back.
     max_wait: policy.grace * 2,
     // Without TCP's probes, only a lull shows that a technician has vanished from a session.

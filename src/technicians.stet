@@ -8,8 +8,10 @@ import ./diary
 import ./farm { Ticket }
 import ./fleet { Delivery, Shared, Whereabouts }
 import ./frames { milliseconds }
+import ./policy { Policy }
 import ./roster { RobotName }
 import ./session { SessionId }
+import ./settings
 import ./steady { SteadyClock }
 
 const max_line_size = 256
@@ -31,6 +33,7 @@ const shutdown_check = 250ms
 const max_round_trip = 5s
 
 pub data Limits {
+  policy: Policy,      // Which intervals may be set.
   max_wait: Duration,  // How long a robot has to answer a request, whatever else it sends.
   max_lull: Duration,  // How long a session may go with nothing happening in it.
 }
@@ -77,7 +80,7 @@ pub fn serve(
   loop {
     connection.mark_idle()
     line = connection.read_line(max_line_size).utf8_lossy()
-    command = commands.parse(line) else return connection.send("ERR bad\n")
+    command = commands.parse(line, limits.policy) else return connection.send("ERR bad\n")
     opened = answer(edit connection, command, technician, limits.max_wait, clock) catch e {
       match e {
         Unknown(_) => connection.send("ERR unknown\n")
@@ -122,6 +125,10 @@ fn answer(
       connection.send(diary.unbook(known_farm(farm), technician, clock))
     }
     :visits(farm) => connection.send(diary.list(known_farm(farm), clock.now()))
+    :set(farm, setting) => {
+      settings.put(known_farm(farm), setting)
+      connection.send("OK\n")
+    }
   }
 
   none
