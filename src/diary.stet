@@ -5,11 +5,8 @@ import server/listener
 import ./booking { Booking }
 import ./fleet { Shared }
 import ./frames { milliseconds }
-import ./saved
+import ./saved { Unsaved }
 import ./steady { SteadyClock }
-
-// A change to the bookings couldn't be saved.
-pub data Unsaved {}
 
 // Gives the fleet the bookings that were saved. A farm may have left the token file since.
 pub fn restore(clock: SteadyClock) {

@@ -16,6 +16,7 @@ import ./policy { Grace, Policy, Silence }
 import ./robots
 import ./roster
 import ./saved { database }
+import ./settings
 import ./steady { SteadyClock }
 import ./talk
 import ./technicians
@@ -26,7 +27,7 @@ import ./upkeep
 data Options is cli.Cli {
   listen: net.Address,      // where robots and technicians connect
   tokens: cli.File,         // lines of NAME ROLE TOKEN, for robots (1) and technicians (2)
-  data: cli.File?,          // the folder for farms' lessons and bookings (data by default)
+  data: cli.File?,          // the folder for lessons, bookings and settings (data by default)
   certificate: cli.File?,   // a PEM certificate chain, which turns TLS on
   key: cli.File?,           // the certificate's private key
   shortest: Silence = 1s,   // the silence that a farm starts from
@@ -43,9 +44,10 @@ claim never uses Fleet.forward except [technicians.serve]
 claim never uses Fleet.collect except [technicians.serve]
 claim never uses technicians.serve except [talk.handle_connection]
 
-// The same goes for standing in line, and for changing a booking.
+// The same goes for standing in line, and for changing a booking or a setting.
 claim never uses Fleet.join_line except [technicians.serve]
 claim never uses saved.save_booking except [technicians.serve]
+claim never uses saved.save_setting except [technicians.serve]
 
 // And for speaking as a robot.
 claim never uses Fleet.connect except [robots.serve]
@@ -66,6 +68,7 @@ fn main() {
     fleet = Fleet(policy, schedule, saved.load(), clock.now())
     with Shared = shared_state.new(fleet, Fleet.visit_tables) {
       diary.restore(clock)
+      settings.restore(policy)
       database.upkeep().run(() => {
         serve(options.listen, tokens, identity, policy, clock)
         upkeep.save_lessons()

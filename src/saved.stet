@@ -1,15 +1,19 @@
-// What each farm has learned, and who has booked a visit, kept across restarts. Links, doubts and
-// lines don't outlast the process.
+// What each farm has learned, its setting and who has booked a visit, kept across restarts. Links,
+// doubts and lines don't outlast the process.
 import server/rules
 import server/saved_state
 import server/store
 import ./booking { Booking }
-import ./pace { Lesson }
+import ./pace { Lesson, Setting }
+
+// A technician's change couldn't be saved.
+pub data Unsaved {}
 
 pub type State {
   lessons: store.Table<Text, Lesson> = store.Table(),
   // By farm and technician. The times are by the machine's clock, which the next start will go by.
   bookings: store.Table<(Text, Text), Booking> = store.Table(),
+  settings: store.Table<Text, Setting> = store.Table(),
 }
 
 pub State is store.Tables
@@ -46,6 +50,19 @@ pub fn save_booking(farm: Text, technician: Text, visit: Booking?) {
     match visit {
       some(booked) => state.bookings.put((farm, technician), booked)
       none => state.bookings.remove((farm, technician))
+    }
+  })
+}
+
+pub fn load_settings() -> Map<Text, Setting> { database.state().settings.all().to_map() }
+
+pub fn load_setting(farm: Text) -> Setting? { database.state().settings.get(farm) }
+
+pub fn save_setting(farm: Text, setting: Setting?) {
+  database.change(rules.no_caller(), (state, _) => {
+    match setting {
+      some(interval) => state.settings.put(farm, interval)
+      none => state.settings.remove(farm)
     }
   })
 }

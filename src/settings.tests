@@ -1,11 +1,13 @@
 // Set intervals, on the whole server. Each robot dials at its turn.
 import net
 import tasks
-import server/scenarios { wait }
-import ./callers { Robot, ask, begin, with_quick_relay }
+import server/scenarios { kill, power_loss, send_sigterm, set_disk_fault, start, wait }
+import ./callers { Caller, Robot, ask, begin, with_quick_relay }
 import ./sites { Site, expect_steady, hill, mid_test, status, tests_of, wait_until, with_farms }
 
 with scenarios
+
+const tick = 1010us  // A scene's network delivers this often, so no time is seen more exactly.
 
 // Answers pings for this long, on one link. Returns when each came, and the silence that followed.
 fn heartbeats(edit robot: Robot, length: Duration) -> List<(Duration, Duration)> {
@@ -37,7 +39,7 @@ test "a farm's robots keep to its setting, which anyone may replace or remove" {
         expect beats[0].0 < interval + 20ms and beats.size >= 9s / interval
         for at, (time, quiet) in beats {
           expect quiet == interval
-          expect at == 0 or interval <= time - beats[at - 1].0 < interval + 20ms
+          expect at == 0 or interval - tick <= time - beats[at - 1].0 < interval + 20ms
         }
       }),
       () => {

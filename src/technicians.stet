@@ -10,6 +10,7 @@ import ./fleet { Delivery, Shared, Whereabouts }
 import ./frames { milliseconds }
 import ./policy { Policy }
 import ./roster { RobotName }
+import ./saved { Unsaved }
 import ./session { SessionId }
 import ./settings
 import ./steady { SteadyClock }
@@ -84,7 +85,7 @@ pub fn serve(
     opened = answer(edit connection, command, technician, limits.max_wait, clock) catch e {
       match e {
         Unknown(_) => connection.send("ERR unknown\n")
-        diary.Unsaved(_) => return connection.send("ERR later\n")
+        Unsaved(_) => return connection.send("ERR later\n")
         listener.EndReason(reason) => fail reason
       }
 
@@ -126,6 +127,7 @@ fn answer(
     }
     :visits(farm) => connection.send(diary.list(known_farm(farm), clock.now()))
     :set(farm, setting) => {
+      connection.flush()
       settings.put(known_farm(farm), setting)
       connection.send("OK\n")
     }
