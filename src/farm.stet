@@ -13,6 +13,7 @@ pub data Absence {
   loss: Loss,
   back_by: Moment,
   promised: Duration,  // The silence that the robot had been told to expect.
+  was_long: Bool,      // That was over the farm's interval when it began.
 }
 
 pub type Presence = unseen | linked(Link) | away(Absence)
@@ -79,6 +80,7 @@ pub type Farm {
         (old self).robots.get(name)?.presence is some(:linked(before))
           and link.answered == before.answered
           and link.promised == before.promised
+          and link.was_long == before.was_long
           and link.ping == before.ping
           and (before.is_silent or not link.is_silent)
       }
@@ -288,6 +290,7 @@ fn Farm.begin_silence(edit self, robot: RobotName, id: LinkId, is_drained: Bool,
     answered: now,
     heard: now,
     promised,
+    was_long: @is_long(promised),
     is_silent: is_drained and not @sessions.has(robot),
   })
 }
@@ -325,6 +328,7 @@ pub fn Farm.lose(edit self, robot: RobotName, ending: Ending, now: Moment) {
   claim @link(robot) is none and @leaves_others_alone(old self, robot)
   claim @robots.get(robot)?.presence is some(:away(gone))
     and gone.promised == (old self).link(robot)?.promised
+    and gone.was_long == (old self).link(robot)?.was_long
   claim @is_connected() or @last_link_lost?.window.until == now
   claim every loss: Loss {
     if (old self).is_lost_with(robot, loss, now) { @history.explains(loss) }
@@ -361,6 +365,7 @@ pub fn Farm.lose(edit self, robot: RobotName, ending: Ending, now: Moment) {
     loss: Loss { window, is_overreach: 0s < @pace.survived < silence },
     back_by,
     promised: link.promised,
+    was_long: link.was_long,
   }
 
   ended = if @is_testing(robot) { @test.take() } else { none }
@@ -436,9 +441,10 @@ pub fn Farm.leave_line(edit self, robot: RobotName, ticket: Ticket) {
 
 // ## Visits
 
-// The robot has been told to expect a silence over its farm's interval.
+// The robot has been told to expect a silence over its farm's interval, as that was then or is now.
 spec fn Farm.expects_long_silence(self, robot: RobotName) -> Bool {
-  @robots.get(robot)?.presence is some(:linked(link)) and 0s < @pace.interval() < link.promised
+  @robots.get(robot)?.presence is some(:linked(link))
+    and (link.was_long or 0s < @pace.interval() < link.promised)
 }
 
 // It has, and that silence, a cycle and twice the grace would together overlap the visit.
@@ -450,16 +456,18 @@ spec fn Farm.threatens(self, robot: RobotName, visit: Booking) -> Bool {
     and visit.from < link.heard + (link.promised + found.turn.cycle + @policy.grace * 2)
 }
 
-// The robot's silence threatens no visit, and is long only if nobody on the farm is in line.
+// The robot's silence threatens no visit. If it's long, it's marked so, and nobody is in line.
 spec fn Farm.respects_plans(self, robot: RobotName) -> Bool {
   (every _, visit in @bookings { not @threatens(robot, visit) })
-    and if @expects_long_silence(robot) { @lines.is_empty() }
+    and @robots.get(robot)?.presence is some(:linked(link))
+    and link.was_long == (0s < @pace.interval() < link.promised)
+    and if link.was_long { @lines.is_empty() }
 }
 
 fn Farm.is_long(self, silence: Duration) -> Bool { @has_interval() and silence > @pace.interval() }
 
-// Returns whether this is a long silence that could keep the robot out of reach in the visit. A
-// robot that's lost takes a grace to notice, up to a cycle to dial, and a grace to get through.
+// Returns whether a loss in this silence could keep the robot out of reach in the visit. A robot
+// that's lost takes a grace to notice, up to a cycle to dial, and a grace to get through.
 fn Farm.could_spoil(
   self,
   visit: Booking,
@@ -467,19 +475,21 @@ fn Farm.could_spoil(
   silence: Duration,
   start: Moment,
 ) -> Bool {
-  @is_long(silence)
-    and visit.overlaps(start, silence + @robots[robot].turn.cycle + @policy.grace * 2)
+  visit.overlaps(start, silence + @robots[robot].turn.cycle + @policy.grace * 2)
 }
 
 fn Farm.must_put_off(self, robot: RobotName, silence: Duration, now: Moment) -> Bool {
-  (@is_long(silence) and not @lines.is_empty())
-    or @bookings.any((_, visit) => @could_spoil(visit, robot, silence, now))
+  @is_long(silence)
+    and (not @lines.is_empty()
+      or @bookings.any((_, visit) => @could_spoil(visit, robot, silence, now)))
 }
 
 // This goes by the link and not the test. A robot whose test has been called off already, or whose
 // farm's interval has just been shortened, still expects the longer silence.
 fn Farm.is_in_the_way(self, robot: RobotName, visit: Booking) -> Bool {
-  @link(robot) is some(link) and @could_spoil(visit, robot, link.promised, link.heard)
+  @link(robot) is some(link)
+    and (link.was_long or @is_long(link.promised))
+    and @could_spoil(visit, robot, link.promised, link.heard)
 }
 
 spec fn Farm.is_wanted(self, robot: RobotName) -> Bool {
@@ -547,10 +557,10 @@ pub fn Farm.is_calling_off(self, visit: Booking) -> Bool {
   @robots.any((robot, _) => @is_in_the_way(robot, visit) and @live_link(robot).is_wanted)
 }
 
-// When the robot should be back, if it was lost in a silence over its farm's interval.
+// When the robot should be back, if it was lost in a silence over its farm's interval, then or now.
 spec fn Farm.back_from_long_silence(self, robot: RobotName) -> Moment? {
   :away(absence) = try @robots.get(robot)?.presence else return none
-  if 0s < @pace.interval() < absence.promised { absence.back_by } else { none }
+  if absence.was_long or 0s < @pace.interval() < absence.promised { absence.back_by } else { none }
 }
 
 // Returns the visit's start or, if later, when every robot that's lost in a long silence should be
@@ -569,7 +579,9 @@ pub fn Farm.ready_for(self, visit: Booking) -> Moment {
   for name, robot in @robots {
     match robot.presence {
       :unseen => {}
-      :away(absence) => if @is_long(absence.promised) { ready = max(ready, absence.back_by) }
+      :away(absence) => if absence.was_long or @is_long(absence.promised) {
+        ready = max(ready, absence.back_by)
+      }
       :linked(link) => if @is_in_the_way(name, visit) {
         robot_notices = max(@due(name), link.abandoned_at(@policy.grace))
         ready = max(ready, robot.turn.next_after(robot_notices))

@@ -433,6 +433,26 @@ test "a try that a setting calls off keeps its wait, even if it's lost" {
   expect farm.pace.ceiling == due_ceiling and farm.test == Test { robot: a, silence: 45s }
 }
 
+// It gives up on its link at 23, and its next turn is at 70. By then 2 seconds is a short silence.
+test "a booking allows for a robot whose silence was long when it began" {
+  is_found_lost = each(true, false)
+  var farm = hill()
+  farm.ping(b, at(1))
+  beat(edit farm, a)
+  farm.set(1s)
+  farm.set(none)
+  farm.ping(a, at(2))
+  farm.answer(b, at(2))
+  for _ in 0..2 { beat(edit farm, b) }
+  expect farm.live_link(a).promised == 2s and farm.pace.interval() == 3.6s
+
+  if is_found_lost { farm.lose(a, :silently, at(22)) }
+  farm.book("tess", visit(22, 300), at(22))
+  farm.ping(b, at(22))
+  farm.answer(b, at(22))
+  expect farm.ready_for(visit(22, 300)) == at(70)
+}
+
 test "a setting calls off a recheck's test only if that's longer" {
   (setting, is_called_off) = each((7s, true), (8s, false))
   var farm = hill()

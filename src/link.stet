@@ -15,6 +15,7 @@ pub data Link {
   answered: Moment,         // When the robot signed in, or last answered a ping.
   heard: Moment,            // When anything last arrived.
   promised: Duration,       // The robot has been told to expect a ping this long after `answered`.
+  was_long: Bool,           // That was over the farm's interval at the time.
   is_silent: Bool,          // Nothing has crossed the link since `answered`, or is about to.
   is_wanted: Bool = false,  // It needs a ping at once, as when a technician is waiting.
   ping: Ping? = none,
