@@ -34,6 +34,7 @@ type World {
   robots: List<Robot>,
   outages: List<Outage> = [],
   promises: Map<Text, Booking> = Map(),  // What each technician has been told of the first farm.
+  setting: Duration? = none,             // The first farm's.
   now: Moment = start,
   rng: random.Rng = random.new(1),
 }
@@ -72,6 +73,8 @@ fn World.run_for(edit self, time: Duration) {
       expect @fleet.pace(farm).interval() <= router.longest_survived
     }
 
+    if @setting is some(setting) { expect @fleet.pace(booked_farm).interval() <= setting }
+
     var next = end
     for robot in @robots {
       next = min(next, robot.dials_at)
@@ -106,6 +109,7 @@ fn World.step(edit self, index: Size) {
     }
   }
 
+  var has_heard = false
   while robot.seat is some(seat) and (@now >= robot.due or @fleet.has_news(seat, robot.due)) {
     orders = @fleet.poll(edit tx, seat, @now) else {
       robot.seat = none
@@ -134,10 +138,15 @@ fn World.step(edit self, index: Size) {
     }
 
     if not orders.frames.is_empty() {
+      has_heard = true
       robot.is_overlong = 0s < @fleet.pace(farm).interval() < robot.quiet
     }
 
     while robot.dials_at <= robot.heard + robot.quiet + robot.grace { robot.dials_at += cycle }
+  }
+
+  if has_heard and farm == booked_farm and @setting is some(setting) {
+    expect robot.quiet <= if @is_at(setting) { setting } else { setting * 10 / 9 }
   }
 
   @robots[index] = robot
@@ -304,7 +313,7 @@ fn World.book(edit self, technician: Text, visit: Booking) {
   if ready < visit.until { @promises[technician] = Booking { ..visit, from: ready } }
 }
 
-type Event = tess_books | theo_books | tess_unbooks | outage | new_router
+type Event = tess_books | theo_books | tess_unbooks | outage | new_router | set | unset
 data Happening { after: Seconds, event: Event, start: u8, length: Minutes }
 
 test "whatever is booked and lost, no robot is in a long silence in a visit, or due back from one" (
@@ -327,8 +336,65 @@ test "whatever is booked and lost, no robot is in a long silence in a visit, or 
       :outage =>
         world.outages.push(Outage { farms: world.routers.keys(), from, until: from + length * 1s })
       :new_router => world.routers[booked_farm].timeout = length * 20s
+      :set => world.set(length * length * 400ms + 600ms)
+      :unset => world.set(none)
     }
   }
 
   world.run_for(1h)
+}
+
+// ## Settings
+
+// Sets the first farm's interval. While that stands, `run_for` checks what its robots are told.
+fn World.set(edit self, setting: Duration?) {
+  var tx = Tx.for_test()
+  @setting = setting
+  @fleet.set(edit tx, booked_farm, setting)
+}
+
+fn World.is_at(self, setting: Duration) -> Bool {
+  @fleet.pace(booked_farm).interval().round_up(1ms) == setting
+}
+
+test "a router that allows five minutes costs six links to find, and none if the farm is set" {
+  (setting, losses) = each((none, 6), (some(4m), 0))
+  var world = World([5m, 2h], 1)
+  world.set(setting)
+  world.run_for(6h)
+  expect world.routers[booked_farm].dials == 1 + losses
+  expect world.intervals() == [setting else 259.2s, 54m]
+}
+
+data Change { after: Seconds, setting: Seconds?, has_outage: Bool }
+
+test "whatever is set and lost, a farm forgets nothing, and gets to its last setting and stays" (
+  changes: List<Change>,
+  last: Seconds,
+  has_two: Bool,
+) {
+  var world = World([20m, 2h], if has_two { 2 } else { 1 }), survived = 0s
+  for Change { after, setting, has_outage } in changes.first_items(20) {
+    if has_outage {
+      outage = Outage { farms: world.routers.keys(), from: world.now + 1s, until: world.now + 10s }
+      world.outages.push(outage)
+    }
+
+    world.set(setting.map(seconds => seconds * 1s))
+    world.run_for(after * 1s)
+    expect world.fleet.pace(booked_farm).survived >= survived
+    survived = world.fleet.pace(booked_farm).survived
+  }
+
+  world.set(last * 1s)
+  world.run_for(12h)
+
+  // Outages that catch both farms in the same test can leave a ceiling, until that's tried.
+  if world.fleet.pace(booked_farm).ceiling is some(ceiling) and ceiling.silence < 20m {
+    world.run_for(ceiling.wait)
+  }
+
+  dials = world.routers[booked_farm].dials
+  world.run_for(1h)
+  expect world.is_at(last * 1s) and world.routers[booked_farm].dials == dials
 }
