@@ -62,6 +62,10 @@ pub type Farm {
 
   // No loss shortens it by itself. That takes a verdict, or a setting.
   claim every method except [conclude, set] { @pace.interval() >= old @pace.interval() }
+  claim every method except [conclude] { @pace.survived >= old @pace.survived }
+
+  // A farm that's at its set interval has no test of a longer silence.
+  claim if @test is some(test) { not @pace.defies_setting(test.silence) }
 
   // A robot keeps its turn.
   claim every method {
@@ -87,7 +91,8 @@ pub type Farm {
     }
   }
 
-  // Only technicians change the bookings and the lines.
+  // Only technicians change the setting, the bookings and the lines.
+  claim every method except [set] { @pace.setting == old @pace.setting }
   claim every method except [book, unbook] { identical(@bookings, old @bookings) }
   claim every method except [join_line, leave_line] { identical(@lines, old @lines) }
 
@@ -204,7 +209,8 @@ pub fn Farm.connect(edit self, robot: RobotName, id: LinkId, now: Moment) {
     and after.answered == now
     and after.ping is none
   claim @leaves_others_alone(old self, robot)
-  claim @respects_plans(robot)
+  claim if @sessions.has(robot) { (old @sessions).has(robot) }
+  claim @respects_plans(robot) and @respects_setting(robot)
 
   if @link(robot) is not none { @lose(robot, :openly, now) }
   if edit @inquiry is some(inquiry) and inquiry.test.robot == robot and now <= inquiry.back_by {
@@ -250,14 +256,17 @@ pub fn Farm.answer(edit self, robot: RobotName, now: Moment) {
       == not (@sessions.has(robot) or (old self).link(robot)?.ping?.is_in_session == true)
   claim @leaves_others_alone(old self, robot)
   claim @remembers_drops(old self, now)
-  claim @respects_plans(robot)
+  claim @respects_plans(robot) and @respects_setting(robot)
 
   link = @live_link(robot)
   ping = link.ping else panic("the caller has checked that a ping is out")
   if not link.was_held_up { @pace.survive(ping.silence) }
 
   // A late answer can bring the farm to its set interval while another robot is being tested.
-  if @is_testing(robot) or @needless_test() is not none { @test = none }
+  if @test is some(test) and (test.robot == robot or @pace.is_needless(test.silence)) {
+    @test = none
+  }
+
   @begin_silence(robot, link.id, not ping.is_in_session, now)
 
   // A ping that was held up for so long has told the robot the wrong time for its turn.
@@ -268,7 +277,7 @@ pub fn Farm.answer(edit self, robot: RobotName, now: Moment) {
 fn Farm.begin_silence(edit self, robot: RobotName, id: LinkId, is_drained: Bool, now: Moment) {
   proved require not @is_testing(robot)
 
-  claim @respects_plans(robot)
+  claim @respects_plans(robot) and @respects_setting(robot)
 
   // A test that's running is left to finish.
   claim if old @test is not none { @test == old @test }
@@ -276,12 +285,13 @@ fn Farm.begin_silence(edit self, robot: RobotName, id: LinkId, is_drained: Bool,
 
   @show_reach(now)
   must_rest = @inquiry is not none or @is_summoned()
-  var promised = @allowed_silence(robot)
+  var promised = @allowed_silence(robot), was_long = false
   if is_drained
       and @test is none
       and @sessions.is_empty()
       and @pace.next_test(@policy, must_rest, now) is some(silence)
       and not @must_put_off(robot, silence, now) {
+    was_long = @is_long(silence)
     (@test, promised) = (Test { robot, silence }, silence)
   }
 
@@ -290,7 +300,7 @@ fn Farm.begin_silence(edit self, robot: RobotName, id: LinkId, is_drained: Bool,
     answered: now,
     heard: now,
     promised,
-    was_long: @is_long(promised),
+    was_long,
     is_silent: is_drained and not @sessions.has(robot),
   })
 }
@@ -594,15 +604,29 @@ pub fn Farm.ready_for(self, visit: Booking) -> Moment {
 
 // ## Settings
 
-fn Farm.needless_test(self) -> Test? {
-  test = try @test
-  if @pace.is_needless(test.silence) { test } else { none }
+// If the farm is at its set interval, the robot hasn't been told to expect a longer silence.
+spec fn Farm.respects_setting(self, robot: RobotName) -> Bool {
+  @robots.get(robot)?.presence is some(:linked(link)) and not @pace.defies_setting(link.promised)
 }
 
 // Replaces or removes the setting, and calls off a test that it has no use for.
 pub fn Farm.set(edit self, setting: Setting?) {
+  claim @pace.setting == setting
+  claim @pace.lesson() == old @pace.lesson() and @pace.recheck == old @pace.recheck
+  claim @differs_only_in_wants(old self) and identical(@sessions, old @sessions)
+
+  // A test ends just if it's needless now, and then its robot is wanted at once.
+  claim if old @test is some(test) {
+    if @pace.is_needless(test.silence) {
+      @test is none and @is_wanted(test.robot)
+    } else {
+      @test == test
+    }
+  }
+
   @pace.set(setting)
-  test = @needless_test() else return
+  test = @test else return
+  if not @pace.is_needless(test.silence) { return }
   @test = none
   @want(test.robot)
 }

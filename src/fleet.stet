@@ -68,8 +68,17 @@ pub type Fleet {
   claim every method except [conclude, set, farm_to_edit, session_to_edit] {
     every name: Text {
       if (old self).farms.get(name) is some(before) {
-        @farms.get(name) is some(after) and after.pace.interval() >= before.pace.interval()
+        @farms.get(name) is some(after)
+          and after.pace.interval() >= before.pace.interval()
+          and after.pace.survived >= before.pace.survived
       }
+    }
+  }
+
+  // Only a technician changes a farm's setting.
+  claim every method except [set, farm_to_edit, session_to_edit] {
+    every name: Text {
+      @farms.get(name)?.pace.setting == (old self).farms.get(name)?.pace.setting
     }
   }
 
@@ -305,7 +314,14 @@ pub fn Fleet.connect(edit self, edit tx: Tx, robot: RobotName, now: Moment) -> S
 
   @cut_off(edit tx, robot)
   link = LinkId(@new_id())
+  spec before = self
   @farm_to_edit(edit tx, robot).connect(robot, link, now)
+  prove @session_of(robot) is none
+  prove every other: RobotName {
+    other == robot or @session_of(other) == before.session_of(other)
+  }
+
+  prove every other: RobotName { other == robot or @link_of(other) == before.link_of(other) }
   @watch_deciding_test(edit tx, robot)
 
   turn = @farm(robot).robots[robot].turn
@@ -607,6 +623,13 @@ pub fn Fleet.ready_for(self, farm: Str, visit: Booking) -> Moment {
 // ## Settings
 
 pub fn Fleet.set(edit self, edit tx: Tx, farm: Text, setting: Setting?) {
+  // No other farm is touched, and this one forgets nothing.
+  claim @farms.get(farm)?.pace.setting == setting
+  claim @farms.get(farm)?.pace.lesson() == (old self).farms.get(farm)?.pace.lesson()
+  claim every other: Text {
+    other == farm or identical(@farms.get(other), (old self).farms.get(other))
+  }
+
   tx.wake_all(farm_news(farm))
   @farms.at_to_edit(farm).set(setting)
 }

@@ -63,6 +63,9 @@ pub type Pace {
   // Only a timeout sets a ceiling, or moves its next try.
   claim every method except [time_out] { @ceiling is none or @ceiling == old @ceiling }
 
+  // Nothing that a farm learns or loses changes its setting.
+  claim every method except [set] { @setting == old @setting }
+
 // The operator may have lowered the longest silence since the lesson was learned.
 pub fn Pace.new(lesson: Lesson, policy: Policy) -> Pace {
   claim result.survived == min(lesson.survived, policy.longest)
@@ -77,11 +80,25 @@ pub fn Pace.lesson(self) -> Lesson { Lesson { survived: @survived, ceiling: @cei
 pub fn Pace.interval(self) -> Duration {
   claim 0s <= result <= @survived
 
+  // It's never over the setting, and is under it only if the farm has survived too little.
+  claim if @setting is some(setting) { result <= setting }
+  claim result == @setting or result == @survived - @survived / 10
+  claim result <= @survived - @survived / 10
+
   learned = with_margin(@survived)
   if @setting is some(setting) { min(learned, setting) } else { learned }
 }
 
-pub fn Pace.set(edit self, setting: Setting?) { @setting = setting }
+pub fn Pace.set(edit self, setting: Setting?) {
+  claim identical(self, Pace { ..old self, setting })
+
+  @setting = setting
+}
+
+// The farm has a setting, and STATUS shows it. This silence is longer.
+pub spec fn Pace.defies_setting(self, silence: Duration) -> Bool {
+  @setting is some(setting) and setting <= @interval().round_up(1ms) and setting < silence
+}
 
 // This goes by whole milliseconds, as STATUS does.
 fn Pace.is_at_setting(self) -> Bool { @setting is some(setting) and @interval() > setting - 1ms }
@@ -93,6 +110,11 @@ fn Pace.goal(self) -> Duration? {
 }
 
 pub fn Pace.is_needless(self, silence: Duration) -> Bool {
+  // A farm needs no more than its interval once it's at its setting, or a ninth over that before.
+  claim result
+    == (@setting is some(setting)
+      and silence > if setting - @interval() < 1ms { @interval() } else { setting + setting / 9 })
+
   @goal() is some(goal) and silence > goal
 }
 
@@ -195,6 +217,18 @@ pub fn Pace.set_back(edit self, wasted: Duration, jitter: Jitter, now: Moment) {
 pub fn Pace.next_test(self, policy: Policy, must_rest: Bool, now: Moment) -> Duration? {
   // A test is never a leap, so a robot that fails one isn't out of reach for long.
   claim if result is some(silence) { 0s < silence <= @trusted() * 2 }
+
+  // No test is longer than a setting needs.
+  claim if result is some(silence) { not @defies_setting(silence) and not @is_needless(silence) }
+
+  // A farm that's short of its setting climbs, unless it has a doubt, a rest or a ceiling to mind.
+  claim if @setting is some(setting) and 0s < @interval() <= setting - 1ms {
+    if @recheck is none and not must_rest and now >= @rests_until and @survived < policy.longest {
+      if @ceiling is none or @is_needless(@ceiling?.silence else 0s) {
+        result is some(silence) and silence > @survived
+      }
+    }
+  }
 
   // A settled farm tests nothing until its wait and any rest are over, and then tries its ceiling.
   // That's unless a setting has no use for so long a silence.
