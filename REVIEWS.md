@@ -1,5 +1,73 @@
 # Reviews
 
+## 2027-01-08, at 336da5d
+
+A second review of the same code, on real sockets, which looked where the one below didn't. I didn't run its four bugs
+again. "The fast options" are the ticket's: `--shortest 100ms --longest 3200ms --grace 300ms --cycle 1s`.
+
+- **The disk held.** A failing or full one gave `ERR later` and changed nothing, and a slow one held up no heartbeat.
+  A damaged journal stopped the relay with code 4, or else lost its last changes with a line in the log.
+- **These held too, with and without TLS:** silences and `WAIT`s of 11 minutes, closes and resets in line behind up to
+  120 KB, 400 MB each way, one-byte frames, and sessions that begin with HTTP or TLS. So did three minutes of ten
+  technicians who wait, book and set while links die and the relay stalls.
+- **So did these, over TLS:** a `QUIET` that's held up, uploads that are cut short, and 14,900 robots.
+- **Not tried:** a changed clock, backups, a technician's own slow line, or waits of over 11 minutes.
+
+### Bugs, worst first
+
+**1. Behind a router that closes idle links, a farm can lose its robot again and again, and never settle.**
+
+- *Input:* the fast options, but with `--longest 800ms`. Hill and a healthy neighbor show 720. Hill's router begins to
+  close idle links, at both ends, after 760 ms, which costs nothing at that interval. The relay is restarted with
+  `--longest 3200ms`. A router that resets them does the same, and so does one that changes while hill is climbing.
+- *Right answer:* hill loses a few tests, finds a ceiling and keeps its link at 720. It does so if the router forgets
+  silently, with 11 dials in all. README.md says that two timeouts make a ceiling, and NOTES.md allows for routers
+  that close or reset.
+- *Seen:* 62 dials in 150 seconds, with no slowing. The robot is given `QUIET` 1600, 1600, 200, 400 and 720, over and
+  over, and is lost in each 1600. No verdict is logged. When the neighbor's own router then changed, five or six of
+  its lost tests were put down to a `regional_outage`, where otherwise none was.
+- *It also happens with no change at all,* if the router's timer isn't exact. Of 24 new farms whose routers close after
+  a random 745 to 810 ms, three dialed 54 to 73 times in three minutes, and the others 4 or 5. It takes a timeout
+  between the farm's interval and the longest silence that it has survived.
+
+**2. Over TLS, `AWAY` is far too late for a robot that has hung up without `close_notify`.**
+
+- *Input:* TLS, `--shortest 20s --longest 40s --grace 300ms --cycle 1s`, and a farm that shows 36000. Its robot closes
+  its socket, as when its program is restarted, and dials at its next turn. A technician asks for its `STATUS`.
+- *Right answer:* `AWAY redialing` with under 1000, by rule 5. That's the answer without TLS, or after `close_notify`.
+  README.md asks that only of technicians, and has a robot dial at its turn whenever the connection ends.
+- *Seen:* `AWAY redialing 35918`, and the robot was back in a second. With just `--shortest 30m`, a robot whose turn
+  was ten seconds away got 1929561, or 32 minutes, against 9581 without TLS.
+
+**3. Over TLS, a download from a farm with a very slow line is reset, though the robot never stops sending.**
+
+- *Input:* TLS and the default options, and a farm that shows 14400. In a session the robot sends 100,000 bytes, in
+  frames of 16,384 and within its window. Its line carries a steady 700 bytes a second, so its `PONG` waits behind them.
+- *Right answer:* all of them, and a clean close, as without TLS. NOTES.md says that a robot that keeps sending frames
+  keeps its link even if it never answers, unless it stops for 30 seconds in one.
+- *Seen:* the relay ended the link after 43 seconds, and the technician got 16,384 bytes and a reset. It arrives whole
+  at 1,000 bytes a second, or in frames of 4,096. At 200 a second it's reset without TLS too, after a minute.
+
+**4. Technicians who wait for robots in a very large region's outage slow the whole relay.**
+
+- *Input:* the default options. All 14,000 farms of one region dial and are then lost. 400 technicians each `WAIT` for
+  a different one of those robots. Another downloads 2 MB from a healthy robot in another region.
+- *Right answer:* about the 0.01 seconds that it takes with nobody waiting, since nothing is happening in those lines.
+- *Seen:* 42 seconds, and 2.4 more to sign in and connect. The relay used a whole core for as long as they waited.
+  With 100 waiting it used four fifths of one, and the download was hardly slowed. In a region of 1,000 farms, 400
+  used a fifth.
+
+### Gaps that could hurt, for the owner to decide
+
+- **An outage among farms that are still learning is reported as `overdue`.** Ten farms, each with one robot in a test,
+  all lost their line. Twenty cycles later each gave `AWAY overdue`, where settled farms give `AWAY outage`. NOTES.md
+  names this gap, but says that at worst it sets a ceiling too low. It also points a technician at the wrong fault.
+- **A technician who reads steadily at 2 KB a second or less can be reset.** A download of 600,000 bytes ended after
+  about 128,000, with or without TLS. At 3 KB a second larger ones arrived whole. NOTES.md has a reset only after a
+  minute in which they read nothing. This seems to be the server library's limit on writes, so I don't count it as a bug.
+- **Over TLS, a full relay gives a failed handshake, and not the `ERR later` in README.md.** It was full at 14,936
+  robots, with a limit of 20,000 file descriptors.
+
 ## 2027-01-08, at 0929523
 
 I ran the built relay on real sockets, with robots that follow README.md behind routers that forget.
