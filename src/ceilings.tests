@@ -2,7 +2,7 @@
 import tasks
 import server/scenarios { send_sigterm, start, wait }
 import ./callers { with_quick_relay }
-import ./sites { Notice, Site, play, status, tests_of, watch }
+import ./sites { Notice, Site, hill, play, status, tests_of, wait_until, watch, with_farms }
 
 with scenarios
 
@@ -82,5 +82,35 @@ test "the wait and its start outlast a restart" {
     after = tests_of(500ms, play_hill(160s, 0s)).map(time => restarted + time)
     expect 55s < restarted - before[3] < 70s
     expect_waits(before[3..] + after, [200s])
+  })
+}
+
+fn restart_with_longest(longest: Str) {
+  start([
+    "--listen=127.0.0.1:8090",
+    "--tokens=tokens",
+    "--shortest=100ms",
+    "--longest={longest}",
+    "--grace=300ms",
+    "--cycle=1s",
+  ])
+}
+
+test "a farm settles if its router closes links between its interval and what it has survived" {
+  with_quick_relay(["hill", "dale"], [], () => {
+    restart_with_longest("800ms")
+    _ = with_farms(hill, 5s, origin => {
+      wait_until(origin + 4s)
+      for farm in ["hill", "dale"] { expect status(farm) == "ONLINE 720" }
+    })
+
+    restart_with_longest("3200ms")
+    (notices, _) = with_farms(Site { ..hill, timeout: 760ms, closes: true }, 150s, origin => {
+      wait_until(origin + 149s)
+      expect (status("hill"), status("dale")) == ("ONLINE 720", "ONLINE 2880")
+    })
+
+    dials = notices.filter(notice => notice.is_sign_in)
+    expect dials.size <= 15 and dials.count(dial => dial.at >= 60s) <= 2
   })
 }

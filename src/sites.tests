@@ -8,8 +8,13 @@ pub data Site {
   farm: Text,
   timeout: Duration = 24h,
   timeout_from: Moment = Moment.epoch(),  // Until then, it never forgets.
+  closes: Bool = false,  // It closes a link at the timeout, and doesn't just forget it.
   hangs_up: Bool = false,  // For a minute from 10 seconds on, it does so 350 ms after each dial.
   drops: Int = 0,  // How many of its tests of 800 ms are lost in a drop.
+}
+
+fn Site.closing_time(self, idle_since: Moment) -> Moment? {
+  if @closes { max(idle_since, @timeout_from) + @timeout } else { none }
 }
 
 // A silence that a robot was told to expect, and when. Times are from the start of the play.
@@ -40,7 +45,7 @@ fn play_link(
 ) {
   var crossed = Clock.now(), until = end, timeout = site.timeout
   if site.hangs_up and crossed < origin + 70s { until = max(crossed + 350ms, origin + 10s) }
-  while robot.line.listen(until - Clock.now()) {
+  while robot.line.listen(min(until, site.closing_time(crossed) else until) - Clock.now()) {
     if Clock.now() - max(crossed, site.timeout_from) >= timeout {
       return wait(crossed + robot.quiet + 300ms - Clock.now())
     }
