@@ -2,6 +2,7 @@
 // and what's sent in a drop waits for its end. So a link can outlast a drop that ends another.
 import random
 import shared_state { Tx }
+import ./farm { Ending }
 import ./fleet { Fleet, Seat }
 import ./frames { ToRobot }
 import ./pace { Ceiling, Lesson }
@@ -18,6 +19,8 @@ data Site {
   robots: Int = 1,
   first_dial: Duration = 0s,
   timeout: Duration = 24h,
+  slack: Duration = 0s,     // Up to this much is added to the timeout, anew for each silence.
+  ends: Ending? = none,     // How it ends an idle link at both ends, if it doesn't just forget it.
   latency: Duration = 0s,   // One way.
   forgets: Bool = false,    // Whether a drop makes the router forget its links.
   resets: Bool = false,     // Whether it resets a link that it has forgotten, or just ignores it.
@@ -36,6 +39,7 @@ data Robot {
   inbound: Deque<Packet> = Deque(),
   pongs: Deque<Moment> = Deque(),  // When each will reach the relay.
   crossed: Moment = start,         // When the router last passed anything on.
+  slack: Duration = 0s,            // What the router adds to its timeout in this silence.
   gives_up: Moment = start,        // When the robot will take its link for dead.
   quiet: Duration = 0s,
   answered: Moment = start,  // When the relay began the current silence.
@@ -83,9 +87,28 @@ fn Region.add_drop(edit self, from: Moment, length: Duration) {
   @drops = @drops.last_items(30) + [Drop { from, until: from + length }]
 }
 
+fn Region.expiry(self, robot: Robot) -> Moment {
+  robot.crossed + @sites[robot.site].timeout + robot.slack
+}
+
+fn Region.draw_slack(edit self, index: Size) {
+  most = @sites[@robots[index].site].slack
+  if most > 0s { @robots[index].slack = @between(0s, most) }
+}
+
+// Ends the robot's link so that it can tell at once. The relay takes a reset for a silent ending.
+fn Region.end_link(edit self, index: Size, ending: Ending) {
+  var tx = Tx.for_test()
+  edit robot = @robots[index]
+  @fleet.disconnect(edit tx, robot.seat.take() else return, ending, @now)
+  robot.inbound.clear()
+  robot.pongs.clear()
+  robot.gives_up = @now
+}
+
 fn Region.is_forgotten(self, robot: Robot) -> Bool {
   site = @sites[robot.site]
-  @now - robot.crossed >= site.timeout
+  @now >= @expiry(robot)
     or (site.forgets
       and not site.is_spared
       and @drops.any(drop => robot.crossed < drop.from <= @now))
@@ -108,6 +131,7 @@ fn Region.dial(edit self, index: Size) {
   (robot.due, robot.crossed, robot.gives_up) = (@now, @now, @now + @policy.grace)
   robot.answered = @now
   robot.dials += 1
+  @draw_slack(index)
 }
 
 fn Region.poll(edit self, index: Size, seat: Seat) {
@@ -183,12 +207,15 @@ fn Region.deliver_pong(edit self, index: Size) {
   if is_forgotten { return }
   @fleet.receive(edit tx, robot.seat else return, :pong, @now)
   (robot.due, robot.crossed, robot.answered) = (@now, @now, @now)
+  @draw_slack(index)
 }
 
 // Does one thing that's due for this robot, or returns false if there's none.
 fn Region.step(edit self, index: Size) -> Bool {
   robot = @robots[index]
-  if robot.inbound.first() is some(packet) and packet.arrives <= @now {
+  if robot.seat is not none and @sites[robot.site].ends is some(how) and @expiry(robot) <= @now {
+    @end_link(index, how)
+  } else if robot.inbound.first() is some(packet) and packet.arrives <= @now {
     @deliver_frame(index)
   } else if robot.pongs.first() is some(arrives) and arrives <= @now {
     @deliver_pong(index)
@@ -208,7 +235,11 @@ fn Region.advance(edit self, end: Moment) {
   var next = end, is_busy = true, tx = Tx.for_test()
   for robot in @robots {
     next = min(next, robot.turn)
-    if robot.seat is not none { next = min(next, robot.due) }
+    if robot.seat is not none {
+      next = min(next, robot.due)
+      if @sites[robot.site].ends is not none { next = min(next, @expiry(robot)) }
+    }
+
     if robot.inbound.first() is some(packet) { next = min(next, packet.arrives) }
     if robot.pongs.first() is some(arrives) { next = min(next, arrives) }
   }
@@ -539,6 +570,72 @@ test "restarts among the drops shorten nothing" (hill: Draw, dales: Neighbors, s
     for edit robot in region.robots[1..] { robot.turn += region.rng.below(120) * region.cycle }
     end = region.now + region.between(1s, 3m)
     while region.now < end { region.strike(brief_strike, end, promised => promised >= 2s) }
+  }
+
+  region.run_unshaken(1m)
+}
+
+// ## Routers that close or reset idle links
+
+const quick = Policy { shortest: 100ms, longest: 3200ms, grace: 300ms }
+
+// A router forgets an idle link, closes it or resets it.
+fn each_router() -> Ending? { each(none, some(Ending.openly), some(Ending.silently)) }
+
+fn Region.dials(self, site: Int) -> Int {
+  @robots.filter(robot => robot.site == site).sum(robot => robot.dials)
+}
+
+type Doublings = Int where 0 <= it <= 4
+type Percent = Int where 91 <= it <= 180
+
+// Many of these timeouts are just short of a silence that the farm has survived, or will test.
+test "a farm settles, whatever it had learned and however its router ends idle links" (
+  survived: Doublings,
+  allowed: Doublings,
+  percent: Percent,
+  has_two: Bool,
+) {
+  timeout = 1ms * (percent << allowed) + 500us
+  hill = Site { robots: if has_two { 2 } else { 1 }, timeout, ends: each_router() }
+  var region = Region(quick, 1s, Lesson { survived: 100ms * (1 << survived) }, [hill, Site {}])
+  region.run_for(5m)
+
+  // From now on it loses a link only to a try of its ceiling, and those get rarer.
+  (dials, interval) = (region.dials(0), region.interval(0))
+  region.run_for(5m)
+  expect region.dials(0) <= dials + 2 and region.interval(0) == interval
+  expect timeout * 4 / 5 <= interval < timeout
+  expect region.interval(1) == 2880ms and region.dials(1) == 1
+}
+
+test "so does a new farm whose router's timer isn't exact" (seed: u32) {
+  hill = Site { timeout: 745ms, slack: 65ms, ends: each_router() }
+  var region = Region(quick, 1s, Lesson {}, [hill, Site {}])
+  region.rng = random.new(seed)
+  region.run_for(3m)
+  expect region.dials(0) <= 25 and 600ms <= region.interval(0) < 745ms
+}
+
+test "so do neighbors with the same router, whose links end together" {
+  sites = List.filled(each(2, 12), Site { timeout: 760ms, ends: each_router() })
+  var region = Region(quick, 1s, Lesson { survived: 800ms }, sites)
+  region.run_for(150s)
+  for site in 0..sites.size {
+    expect region.dials(site) <= 15 and region.interval(site) == 720ms
+    expect region.fleet.pace(farm_name(site)).ceiling?.silence == 900ms
+  }
+}
+
+test "links that are reset together shorten nothing, at any point in their silences" {
+  var region = Region(quick, 1s, Lesson { survived: 3200ms }, [Site {}, Site {}])
+  idle = each(95ms, 190ms, 380ms, 760ms, 1s, 1500ms)
+  for _ in 0..each(4, 12) {
+    while region.robots.any(robot => robot.seat is none or region.now - robot.crossed < idle) {
+      region.run_unshaken(5ms)
+    }
+
+    for index in 0..2 { region.end_link(index, :silently) }
   }
 
   region.run_unshaken(1m)

@@ -352,11 +352,12 @@ pub fn Farm.lose(edit self, robot: RobotName, ending: Ending, now: Moment) {
       and if inquiry.loss.is_overreach { lost.silence(now) > old @pace.survived }
   }
 
-  // A try of the ceiling that has outlasted the interval is judged, and casts no doubt on that.
-  claim if old @test is some(test) and old @pace.ceiling?.silence == test.silence {
+  // A test of a longer silence than the farm trusts, such as a try of its ceiling, is judged if it
+  // has outlasted a heartbeat, however the link ends. It casts no doubt on the interval.
+  claim if old @test is some(test) and test.silence > old @pace.trusted() {
     if test.robot == robot
         and old @link(robot) is some(lost)
-        and lost.silence(now) > @pace.interval() {
+        and lost.silence(now) > min(@pace.interval(), pace.with_margin(old @pace.trusted())) {
       identical(@pace, old @pace) and @inquiry?.test == test
     }
   }
