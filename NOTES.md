@@ -24,6 +24,7 @@
 10. While I'm in line for a robot, nobody who asked after me gets it.
 11. While my setting stands, the farm's interval is never over it.
 12. While a farm is at its set interval, no test of a longer silence begins there.
+13. My farm settles, whether its router forgets, closes or resets idle links.
 
 ## Other rules
 - A loss is shared if one in twenty of the region's other farms vanished or was out of reach at the
@@ -63,8 +64,9 @@
   between. README.md says when it tries the ceiling again.
 - A ceiling that was saved before ceilings had waits keeps its week. While the relay is stopped, a wait
   runs on by the machine's date.
-- A try whose link ends after the interval is judged as a lost test, even if the farm has survived that
-  much. One that ends sooner is a lost heartbeat.
+- A test whose link ends after the interval is judged as if it had run its course, even if the farm has
+  survived as much as it lasted. One that ends sooner is a lost heartbeat. In a recheck, the line is at nine
+  tenths of what that has climbed to.
 - A try that's cut short for a witness's ping doesn't double the wait, even if that ping is lost and
   judged an idle timeout.
 - A robot that signs in again replaces its old connection, and that ends its session.

@@ -334,6 +334,17 @@ spec fn Farm.is_lost_with(self, robot: RobotName, loss: Loss, now: Moment) -> Bo
     and (@pace.recheck is none or @is_testing(robot))
 }
 
+// Returns the silence that's lost if the robot's link ends after this long. Some routers end a link
+// at their timeout, where others forget it until the ping. So a test that has outlasted a heartbeat
+// is lost as a whole, however much of it was left.
+fn Farm.silence_at_stake(self, robot: RobotName, lasted: Duration) -> Duration {
+  if @test is some(test) and test.robot == robot and lasted > @pace.heartbeat() {
+    return test.silence
+  }
+
+  lasted
+}
+
 pub fn Farm.lose(edit self, robot: RobotName, ending: Ending, now: Moment) {
   claim @link(robot) is none and @leaves_others_alone(old self, robot)
   claim @robots.get(robot)?.presence is some(:away(gone))
@@ -345,11 +356,13 @@ pub fn Farm.lose(edit self, robot: RobotName, ending: Ending, now: Moment) {
   }
 
   // The neighbors are asked about all the time in which a lost test's link may have died. It's an
-  // overreach only if it had been silent for longer than the farm has survived.
+  // overreach only if the test was of a longer silence than the farm has survived.
   claim if @inquiry != old @inquiry and @inquiry is some(inquiry) {
     old @link(robot) is some(lost)
       and inquiry.loss.window == Window { from: lost.heard, until: now }
-      and if inquiry.loss.is_overreach { lost.silence(now) > old @pace.survived }
+      and if inquiry.loss.is_overreach {
+        inquiry.test.silence > old @pace.survived and lost.silence(now) > old @pace.heartbeat()
+      }
   }
 
   // A test of a longer silence than the farm trusts, such as a try of its ceiling, is judged if it
@@ -370,7 +383,7 @@ pub fn Farm.lose(edit self, robot: RobotName, ending: Ending, now: Moment) {
   }
 
   back_by = @robots[robot].turn.next_after(robot_notices)
-  silence = link.silence(now)
+  silence = @silence_at_stake(robot, link.silence(now))
   window = Window { from: link.heard, until: now }
   absence = Absence {
     loss: Loss { window, is_overreach: 0s < @pace.survived < silence },
@@ -393,10 +406,7 @@ fn Farm.learn_from(
   was_cut_short: Bool,
 ) {
   Absence { loss, back_by, .. } = absence
-
-  // No heartbeat lasts past the interval, so a try that's lost there isn't a missed heartbeat.
-  is_retry = test is some(lost) and @pace.is_retry(lost.silence)
-  if silence <= if is_retry { @pace.interval() } else { @pace.trusted() } {
+  if silence <= @pace.trusted() {
     // A new recheck starts from nothing, so no earlier test has a say in it.
     if @pace.miss(loss.window, @policy) { (@test, @inquiry) = (none, none) }
   } else if test is some(lost) {
@@ -639,7 +649,7 @@ pub fn Farm.set(edit self, setting: Setting?) {
 pub fn Farm.ping_at_stake(self, robot: RobotName) -> Window? {
   if not @pace.is_in_doubt() or not @is_testing(robot) { return none }
   ping = try @live_link(robot).ping
-  if ping.silence <= @pace.trusted() { return none }
+  if @silence_at_stake(robot, ping.silence) <= @pace.trusted() { return none }
   deadline = @due(robot)
   Window { from: deadline - @policy.grace, until: deadline }
 }

@@ -91,11 +91,12 @@ test "a verdict waits until the neighbors have been heard from, and the robot is
   expect inquiry.is_ready(at(24), at(91))
 }
 
-test "a link that ends early in a test says nothing about that test" {
+test "a link that ends within the interval says nothing about its test, and a later one is judged" {
+  (lasted, is_judged) = each((900ms, false), (901ms, true), (1s, true))
   var farm = hill()
   beat(edit farm, a)
-  farm.lose(a, :openly, at(2))
-  expect farm.test is none and farm.inquiry is none
+  farm.lose(a, :openly, at(1) + lasted)
+  expect farm.test is none and (farm.inquiry is not none) == is_judged
 }
 
 // Loses a, and has it dial back on time.
@@ -524,6 +525,20 @@ test "a summons cuts a test short, which shows only the silence that it had" {
   expect farm.pace.survived == 19s and farm.test is none
   beat(edit farm, a)
   expect farm.test == Test { robot: a, silence: 38s }
+}
+
+// It has climbed to 4 seconds, and is testing 8.
+test "a recheck's ping that's sent early is at stake just if losing it would be judged" {
+  (silence, is_judged) = each((3.6s, false), (3.7s, true), (5s, true))
+  var farm = hill()
+  while farm.pace.survived < 1h { beat(edit farm, a) }
+  for _ in 0..2 { _ = miss_and_return(edit farm) }
+  for _ in 0..2 { beat(edit farm, a) }
+  farm.ping(a, farm.live_link(a).answered + silence)
+  expect (farm.ping_at_stake(a) is not none) == is_judged
+
+  farm.lose(a, :silently, farm.due(a))
+  expect (farm.inquiry is not none) == is_judged
 }
 
 test "a summons doesn't make a witness of a farm that's long gone" {

@@ -121,6 +121,9 @@ pub fn Pace.is_needless(self, silence: Duration) -> Bool {
 // Returns the longest silence that there's no reason to doubt.
 pub fn Pace.trusted(self) -> Duration { @recheck else @survived }
 
+// Returns the silence that the farm relies on, which leaves the margin below what it trusts.
+pub fn Pace.heartbeat(self) -> Duration { min(with_margin(@trusted()), @interval()) }
+
 pub fn Pace.is_in_doubt(self) -> Bool { @recheck is not none }
 
 // Returns whether a test of this silence is a try of the ceiling.
@@ -134,7 +137,7 @@ pub fn Pace.survive(edit self, silence: Duration) {
   claim @ceiling
     == if old @ceiling is some(known) and known.silence > silence { known } else { none }
 
-  if silence >= min(with_margin(@trusted()), @interval()) { @missed_at = none }
+  if silence >= @heartbeat() { @missed_at = none }
 
   // A recheck may have climbed past a new setting, and then it ends with the next heartbeat.
   ends_recheck = @is_in_doubt() and silence >= @interval()
