@@ -40,8 +40,8 @@ class Caller:
         self.socket.sendall(self.outbound.read())
 
     # Returns false at a clean close.
-    def receive(self):
-        data = self.pump(lambda: self.tls.read(WINDOW)) if self.tls else self.socket.recv(WINDOW)
+    def receive(self, size=WINDOW):
+        data = self.pump(lambda: self.tls.read(size)) if self.tls else self.socket.recv(size)
         self.input += data
         return bool(data)
 
