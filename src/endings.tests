@@ -290,3 +290,78 @@ test "whatever the robot does, an upload closes cleanly just if it's acknowledge
     expect (visit.robot.session is not none) == (state is :open)
   })
 }
+
+// ## Any download
+
+// Has the robot send this many frames and close. All but the last four have been acknowledged,
+// or all of them if the technician's connection has room.
+fn Visit.download(edit self, frames: Int) -> Text {
+  var said = ""
+  for frame in 0..frames {
+    piece = "{frame}".repeat(16_384)
+    @robot.send(piece)
+    said.add(piece)
+    @robot.idle(20ms)
+  }
+
+  @robot.end_session()
+  @robot.idle(20ms)
+  said
+}
+
+type Frames = Int where 0 <= it <= 9
+type Seconds = Int where 0 <= it <= 5  // README.md allows for resetting a much slower reader.
+type Typing = nothing | key | paste
+data Stint { pause: Seconds, typing: Typing }
+type Stints = List<Stint> where it.size <= 9
+
+// Each stint ends with her reading up to a frame's worth. A paste is more than a connection holds.
+test "whatever a technician sends after the robot has closed, they get it all and it goes nowhere" (
+  frames: Frames,
+  stints: Stints,
+  is_secured: Bool,
+) {
+  with_quick_relay(["hill"], if is_secured { tls } else { [] }, () => {
+    var visit = Visit()
+    said = visit.download(frames)
+    _theo = connect(edit visit.robot)  // The robot is free at once.
+    edit tess = visit.tess
+    for Stint { pause, typing } in stints {
+      if tess.input.size == said.size { break }
+      visit.robot.idle(pause * 1s + 20ms)
+      if typing is not :nothing {
+        expect Net.write(tess.socket, "k".repeat(if typing is :key { 1 } else { 300_000 })) is :sent
+      }
+
+      expect Net.read(tess.socket, edit tess.input, 16_384) is :ok(_)
+    }
+
+    expect tess.news() == (said, :closed)
+    visit.robot.idle(20ms)
+    expect visit.robot.received == 0
+  })
+}
+
+test "a shutdown doesn't wait for one who has yet to close" {
+  with_visit(visit => {
+    said = visit.download(1)
+    since = scenarios.checkpoint()
+    scenarios.send_sigterm()
+    expect since.exit_codes() == [0] and scenarios.checkpoint().at - since.at < 3000
+    expect visit.tess.news() == (said, :closed)
+  })
+}
+
+test "one who stops reading, or never closes, is let go after a minute, however much they send" {
+  with_visit(visit => {
+    _ = visit.download(each(0, 2, 9))
+    if each(true, false) { _ = visit.tess.news() }
+    since = Clock.now()
+    while Net.write(visit.tess.socket, "k") is :sent {
+      expect Clock.now() - since < 70s
+      visit.robot.idle(1s)
+    }
+
+    expect Clock.now() - since > 59s
+  })
+}

@@ -1,5 +1,5 @@
 # Plays robots and technicians on real sockets, with or without TLS, for the scripts beside this.
-import contextlib, os, shutil, socket, ssl, subprocess
+import contextlib, os, shutil, socket, ssl, subprocess, tempfile
 
 PORT = int(os.environ["PORT"])
 WINDOW, FRAME = 65_536, 16_384
@@ -87,14 +87,15 @@ def transports():
         yield trusting, ["--certificate=certificate.pem", "--key=key.pem"]
 
 
-# Runs a relay for tess and these farms in the north, each of which has one robot, a.
+# Runs a new relay for tess and these farms in the north, each of which has one robot, a.
 @contextlib.contextmanager
-def relay(farms, flags):
+def relay(farms, flags, seconds=60):
     with open("tokens", "w") as tokens:
         tokens.write("tess 2 token-of-tess-0123456789\n")
         tokens.writelines(f"north/{farm}/a 1 token-of-{farm}-0123456789\n" for farm in farms)
 
-    command = ["timeout", "60", os.environ["PROGRAM"], f"--listen=127.0.0.1:{PORT}", "--tokens=tokens"]
+    command = ["timeout", str(seconds), os.environ["PROGRAM"], f"--listen=127.0.0.1:{PORT}"]
+    command += ["--tokens=tokens", f"--data={tempfile.mkdtemp(dir='.')}"]
     with subprocess.Popen(command + flags, stdout=subprocess.PIPE) as process:
         try:
             process.stdout.readline()

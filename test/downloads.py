@@ -5,12 +5,11 @@ import contextlib, random, time
 from concurrent.futures import ThreadPoolExecutor
 from callers import FRAME, WINDOW, Caller, expect, relay, transports
 
-RATE = 20_000  # How many bytes the technician reads in a second.
-
 
 # Returns the robot once it has answered a ping, which gives its farm an interval.
 def sign_in(farm, context):
     robot = Caller(farm, context)
+    robot.socket.settimeout(None)  # Its silences may be long.
     for _ in range(2):
         expect(robot, "QUIET")
     return robot
@@ -56,22 +55,22 @@ def serve_twice(robot, download):
     assert robot.read(int(expect(robot, "DATA")[2])) == b"next"
 
 
-# Reads to the end at a steady rate, and sends a byte at each of these times.
-def read_and_type(tess, times):
+# Reads to the end at this many bytes a second, and sends a byte at each of these times.
+def read_and_type(tess, rate, times):
     start, times = time.monotonic(), list(times)
-    while tess.receive(RATE // 10):
-        time.sleep(max(start + len(tess.input) / RATE - time.monotonic(), 0))
+    while tess.receive(rate // 10):
+        time.sleep(max(start + len(tess.input) / rate - time.monotonic(), 0))
         if times and time.monotonic() >= start + times[0]:
             del times[0]
             tess.send(b"k")
 
 
-def a_slow_reader_may_type(context, farm, size, times):
+def a_slow_reader_may_type(context, farm, size, rate, times):
     robot, download = sign_in(farm, context), random.randbytes(size)
     with ThreadPoolExecutor() as pool:
         serving = pool.submit(serve_twice, robot, download)
         tess = connect(farm, context)
-        read_and_type(tess, times)
+        read_and_type(tess, rate, times)
         assert tess.input == download
         theo = connect(farm, context)
         theo.send(b"next")
@@ -96,12 +95,13 @@ def one_who_reads_last_may_paste(context, farm):
     assert tess.rest() == (b"OK\nCONNECTED\n" + b"y" * size, "closed")
 
 
-for context, flags in transports():
-    with relay(["hill", "dale", "vale"], flags), ThreadPoolExecutor() as pool:
-        long_size = 200_000 if context else 600_000  # That keeps this script well under a minute.
-        for case in [
-            pool.submit(a_slow_reader_may_type, context, "hill", 200_000, [3]),
-            pool.submit(a_slow_reader_may_type, context, "dale", long_size, range(1, 60)),
-            pool.submit(one_who_reads_last_may_paste, context, "vale"),
-        ]:
-            case.result()
+if __name__ == "__main__":
+    for context, flags in transports():
+        with relay(["hill", "dale", "vale"], flags), ThreadPoolExecutor() as pool:
+            long_size = 200_000 if context else 600_000  # That keeps this script well under a minute.
+            for case in [
+                pool.submit(a_slow_reader_may_type, context, "hill", 200_000, 20_000, [3]),
+                pool.submit(a_slow_reader_may_type, context, "dale", long_size, 20_000, range(1, 60)),
+                pool.submit(one_who_reads_last_may_paste, context, "vale"),
+            ]:
+                case.result()

@@ -1,0 +1,40 @@
+#!/usr/bin/env python3
+# After a robot has closed, a technician has as long as they keep reading, and a minute otherwise.
+# This takes five minutes, so run it by hand: slow/slow_readers.py tmp/main
+import os, sys, tempfile, time
+from concurrent.futures import ThreadPoolExecutor
+
+os.environ.update(PROGRAM=os.path.abspath(sys.argv[1]), PORT=os.environ.get("PORT", "17100"))
+sys.path.append(os.path.join(os.path.dirname(os.path.abspath(__file__)), "../test"))
+from callers import relay, transports
+from downloads import a_slow_reader_may_type, connect, serve, sign_in
+
+
+# Returns how long after the robot's close the relay goes on taking her bytes.
+def time_held(context, farm, reads):
+    robot = sign_in(farm, context)
+    with ThreadPoolExecutor() as pool:
+        serving = pool.submit(serve, robot, b"y" * 200_000)
+        tess = connect(farm, context)
+        serving.result()
+
+    since = time.monotonic()
+    assert not reads or tess.rest() == (b"y" * 200_000, "closed")
+    try:
+        while True:
+            tess.send(b"k")
+            time.sleep(0.5)
+    except ConnectionError:
+        return time.monotonic() - since
+
+
+with tempfile.TemporaryDirectory() as folder:
+    os.chdir(folder)
+    for context, flags in transports():
+        with relay(["hill", "dale", "vale"], flags, 300), ThreadPoolExecutor() as pool:
+            reading = pool.submit(a_slow_reader_may_type, context, "hill", 600_000, 4000, range(999))
+            finished = pool.submit(time_held, context, "dale", reads=True)
+            stopped = pool.submit(time_held, context, "vale", reads=False)
+            print(finished.result(), stopped.result())
+            assert 60 < finished.result() < 75 and 60 < stopped.result() < 140
+            reading.result()
