@@ -25,6 +25,8 @@
 11. While my setting stands, the farm's interval is never over it.
 12. While a farm is at its set interval, no test of a longer silence begins there.
 13. My farm settles, whether its router forgets, closes or resets idle links.
+14. Nothing that I send costs me bytes that the robot was told had been passed on. README.md says how long
+    I have to read them.
 
 ## Other rules
 - A loss is shared if one in twenty of the region's other farms vanished or was out of reach at the
@@ -81,7 +83,8 @@
   up, in about eight minutes. One who has closed only their sending side waits until they give up, or over
   TLS for ten minutes. Neither gets a clean close.
 - While a technician leaves the robot's bytes unread, their own aren't passed on, and the end of the
-  session waits for them. After a minute in which they read nothing, it's reset.
+  session waits for them. After a minute in which they read nothing, it's reset. Once the robot has closed,
+  what they send is read and dropped, and buys them no time.
 - A robot that stops for 30 seconds partway through a frame loses its link.
 - A robot that keeps sending frames keeps its link, even if it never answers its ping.
 - A technician who is silent for ten minutes outside a session or a line is disconnected. A session has no

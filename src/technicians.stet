@@ -27,7 +27,11 @@ const linger = 1m
 // How much of their upload is then read ahead, which has to fit in a connection's memory.
 const max_read_ahead = 1 << 20
 
-// How often a technician's wait in line stops to see whether the relay is shutting down.
+// Once a robot has closed, how long its technician may go without receiving more of its bytes. When
+// all of those have arrived, it's how long they have to read them and close.
+const max_stall = 1m
+
+// How often a long wait for a technician stops to see whether the relay is shutting down.
 const shutdown_check = 250ms
 
 // How long what they sent in line is held back, at most, in case they have hung up.
@@ -76,6 +80,7 @@ pub fn serve(
   // A session is closed cleanly only if it has finished.
   claim before Net.shutdown(_) { has_finished() }
 
+  socket = connection.socket
   connection.idle_timeout = max_idle
   connection.send("OK\n")
   loop {
@@ -93,14 +98,19 @@ pub fn serve(
     }
 
     visit = opened else continue
-    relay(edit connection, visit.id, limits.max_lull) catch e {
-      if e is not :closed { fail listener.EndReason.aborted }
-      finish(edit connection, visit.id)
-    }
+    tasks.cancel_when(
+      () => relay(edit connection, visit.id, limits.max_lull) catch e {
+        if e is not :closed { fail listener.EndReason.aborted }
+        finish(edit connection, visit.id)
+      },
+      () => discard_late_input(socket, visit.id),
+    )
 
-    Net.shutdown(connection.socket)
-    return
+    Net.shutdown(socket)
+    break
   }
+
+  wait_for_close(socket)
 }
 
 // Replies to a command, and returns the session if it has opened one.
@@ -388,4 +398,29 @@ fn forward(id: SessionId, input: [u8]) {
 
 fn has_delivery(id: SessionId, room: Int) -> Bool {
   shared_state.read(Shared, state => state.has_delivery(id, room))
+}
+
+// Once the robot has closed, this takes the technician's input until it's canceled. They may not
+// read until they have finished sending, and then the robot's last bytes would never get through.
+fn discard_late_input(socket: net.Conn, id: SessionId) {
+  if not fleet.session_news(id).wait_until(forever, () => stage(id) is :closed) { return }
+  discard_input(socket)
+  _ = tasks.sleep(forever)
+}
+
+// A closed socket answers input with a reset, which would cost the technician what they have yet to
+// read. So it's kept open until they close, or stall.
+fn wait_for_close(socket: net.Conn) {
+  var on_its_way = Net.unacked_bytes(socket), deadline = Clock.monotonic() + max_stall
+  while Clock.monotonic() < deadline and not listener.is_draining() and not tasks.is_canceled() {
+    if tasks.within(shutdown_check, () => discard_input(socket)) is :whole(_) { return }
+    before = replace(edit on_its_way, Net.unacked_bytes(socket))
+    if on_its_way < before { deadline = Clock.monotonic() + max_stall }
+  }
+}
+
+// Reads to the end, and passes nothing on.
+fn discard_input(socket: net.Conn) {
+  var input = List<u8>()
+  while Net.read(socket, edit input, frames.max_data_size) is :ok(_) { input.clear() }
 }
