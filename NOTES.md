@@ -27,6 +27,7 @@
 13. My farm settles, whether its router forgets, closes or resets idle links.
 14. Nothing that I send costs me bytes that the robot was told had been passed on. README.md says how long
     I have to read them.
+15. With or without TLS, `AWAY` gives the turn at which my robot should dial, by what it's taken to have heard.
 
 ## Other rules
 - A loss is shared if one in twenty of the region's other farms vanished or was out of reach at the
@@ -71,6 +72,8 @@
   tenths of what that has climbed to.
 - A try that's cut short for a witness's ping doesn't double the wait, even if that ping is lost and
   judged an idle timeout.
+- A robot that closes its link is expected at its next turn, with or without `close_notify`. One whose link is
+  reset is taken not to know. Over TLS, a close in the middle of a record can't be told from a reset.
 - A robot that signs in again replaces its old connection, and that ends its session.
 - After a technician's close, the robot's minute starts when the relay sees that close, and again at each
   `ACK` of at least a byte. Its data and its answers to pings buy no time.

@@ -1,6 +1,7 @@
 // Serves a robot's connection, once it has signed in.
 import net
 import shared_state
+import tls
 import server/listener
 import ./farm { Ending }
 import ./fleet { Seat, Shared }
@@ -27,7 +28,10 @@ pub fn serve(edit connection: listener.Connection, robot: RobotName, clock: Stea
       }
       listener.EndReason(reason) => {
         // A reset may come from a router that has forgotten the link, and then the robot sees none.
-        if reason is :closed { disconnect(seat, :openly, clock) }
+        if reason is :closed or Tls.ending(connection.socket) is some(:closed_without_notify) {
+          disconnect(seat, :openly, clock)
+        }
+
         fail reason
       }
     }
