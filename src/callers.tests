@@ -85,6 +85,7 @@ pub type Robot {
   pub session: Text? = none,  // The one that it takes to be open.
   pub received: Int = 0,      // How many bytes it has had in that one.
   pub quiet: Duration = 0s,   // The silence that it was last told to expect.
+  pub heard: Moment = Moment.epoch(),  // When anything last reached it.
   pub turn: Moment? = none,   // A time at which its turn to dial comes.
 }
 
@@ -97,6 +98,7 @@ pub fn Robot.idle(edit self, time: Duration) {
 }
 
 pub fn Robot.read_frames(edit self) {
+  @heard = Clock.now()
   while @line.input.find('\n') is some(end) {
     var size = end + 1
     match @line.input[..end].utf8_lossy().words().list() {
