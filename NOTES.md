@@ -72,6 +72,9 @@
   tenths of what that has climbed to.
 - A try that's cut short for a witness's ping doesn't double the wait, even if that ping is lost and
   judged an idle timeout.
+- A robot's silence counts from the last frame that it's taken to have heard, and not from any that it sent. It's
+  taken to have heard all that was sent before its unanswered ping. That ping, and what followed it, count only
+  if something arrived from the robot after them, which shows that the link was alive.
 - A robot that closes its link is expected at its next turn, with or without `close_notify`. One whose link is
   reset is taken not to know. Over TLS, a close in the middle of a record can't be told from a reset.
 - A robot that signs in again replaces its old connection, and that ends its session.

@@ -82,11 +82,11 @@ pub fn Caller.reply(edit self) -> (Text, Duration) {
 
 pub type Robot {
   pub line: Caller,
-  pub session: Text? = none,  // The one that it takes to be open.
-  pub received: Int = 0,      // How many bytes it has had in that one.
-  pub quiet: Duration = 0s,   // The silence that it was last told to expect.
+  pub session: Text? = none,           // The one that it takes to be open.
+  pub received: Int = 0,               // How many bytes it has had in that one.
+  pub quiet: Duration = 0s,            // The silence that it was last told to expect.
   pub heard: Moment = Moment.epoch(),  // When anything last reached it.
-  pub turn: Moment? = none,   // A time at which its turn to dial comes.
+  pub turn: Moment? = none,            // A time at which its turn to dial comes.
 }
 
 pub fn Robot.new(farm: Str) -> Robot { Robot { line: Caller(farm) } }

@@ -299,6 +299,8 @@ fn Farm.begin_silence(edit self, robot: RobotName, id: LinkId, is_drained: Bool,
     id,
     answered: now,
     heard: now,
+    sent: now,
+    told: now,
     promised,
     was_long,
     is_silent: is_drained and not @sessions.has(robot),
@@ -310,8 +312,19 @@ pub fn Farm.hear(edit self, robot: RobotName, now: Moment) {
   claim @link(robot) is some(after) and not after.is_silent and after.heard == now
   claim @remembers_drops(old self, now)
 
-  @robots[robot].presence = :linked(Link { ..@live_link(robot), heard: now, is_silent: false })
+  // The link is alive, so the robot has heard all that it was sent, even if it has yet to answer.
+  link = @live_link(robot)
+  told = max(link.sent, link.ping?.sent else link.sent)
+  @robots[robot].presence = :linked(Link { ..link, heard: now, told, is_silent: false })
   @show_reach(now)
+}
+
+// Records that frames other than a ping are going out. The robot is taken to hear them, unless they
+// follow a ping that's unanswered.
+pub fn Farm.send(edit self, robot: RobotName, now: Moment) {
+  link = @live_link(robot)
+  told = if link.ping is none { now } else { link.told }
+  @robots[robot].presence = :linked(Link { ..link, sent: now, told })
 }
 
 // Records that the router is seeing less of this silence than the relay is. A loss in it still
@@ -473,8 +486,8 @@ spec fn Farm.threatens(self, robot: RobotName, visit: Booking) -> Bool {
   @expects_long_silence(robot)
     and @robots.get(robot) is some(found)
     and found.presence is :linked(link)
-    and link.heard < visit.until
-    and visit.from < link.heard + (link.promised + found.turn.cycle + @policy.grace * 2)
+    and link.told < visit.until
+    and visit.from < link.told + (link.promised + found.turn.cycle + @policy.grace * 2)
 }
 
 // The robot's silence threatens no visit. If it's long, it's marked so, and nobody is in line.
@@ -510,7 +523,7 @@ fn Farm.must_put_off(self, robot: RobotName, silence: Duration, now: Moment) -> 
 fn Farm.is_in_the_way(self, robot: RobotName, visit: Booking) -> Bool {
   @link(robot) is some(link)
     and (link.was_long or @is_long(link.promised))
-    and @could_spoil(visit, robot, link.promised, link.heard)
+    and @could_spoil(visit, robot, link.promised, link.told)
 }
 
 spec fn Farm.is_wanted(self, robot: RobotName) -> Bool {

@@ -454,6 +454,17 @@ test "a booking allows for a robot whose silence was long when it began" {
   expect farm.ready_for(visit(22, 300)) == at(70)
 }
 
+// It's sent a frame at 90, so it gives up at 138.8, and its next turn is at 160.
+test "a booking allows for a long silence that began again with a session's frame" {
+  var farm = testing()
+  farm.send(b, at(90))
+  farm.set(10s)
+  farm.ping(a, at(90))
+  farm.answer(a, at(90))
+  farm.book("tess", visit(200, 300), at(90))
+  expect farm.is_calling_off(visit(200, 300)) and farm.ready_for(visit(150, 300)) == at(160)
+}
+
 test "a setting calls off a recheck's test only if that's longer" {
   (setting, is_called_off) = each((7s, true), (8s, false))
   var farm = hill()

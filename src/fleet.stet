@@ -386,6 +386,7 @@ pub fn Fleet.poll(edit self, edit tx: Tx, seat: Seat, now: Moment) -> Orders? {
   if not @is_current(seat) { return none }
   robot = seat.robot
   var frames = replace(edit @outboxes.at_to_edit(robot), [])
+  if not frames.is_empty() { @record_sending(robot, now) }
   if now >= @farm(robot).due(robot) {
     if @farm(robot).live_link(robot).ping is not none {
       @disconnect(edit tx, seat, :silently, now)
@@ -397,6 +398,13 @@ pub fn Fleet.poll(edit self, edit tx: Tx, seat: Seat, now: Moment) -> Orders? {
 
   if @roll_call_for(robot) is some(call) and now >= call.due { @call_roll(edit tx, call) }
   Orders { frames, due: @due(robot) }
+}
+
+// This brings no ping forward, so it wakes nobody.
+fn Fleet.record_sending(edit self, robot: RobotName, now: Moment) {
+  claim @link_of(robot)?.id == (old self).link_of(robot)?.id
+
+  @farms.at_to_edit(roster.farm_of(robot)).send(robot, now)
 }
 
 // Records a ping, and returns its frame. It has to go out behind all that was waiting.

@@ -14,6 +14,8 @@ pub data Link {
   id: LinkId,
   answered: Moment,         // When the robot signed in, or last answered a ping.
   heard: Moment,            // When anything last arrived.
+  sent: Moment,             // When the robot was last sent anything but a ping, or else `answered`.
+  told: Moment,             // When it's taken to have last heard anything.
   promised: Duration,       // The robot has been told to expect a ping this long after `answered`.
   was_long: Bool,           // That was over the farm's interval at the time.
   is_silent: Bool,          // Nothing has crossed the link since `answered`, or is about to.
@@ -53,4 +55,4 @@ pub fn Link.silence(self, now: Moment) -> Duration {
 }
 
 // Returns when a robot that hears nothing more will decide that the link is dead.
-pub fn Link.abandoned_at(self, grace: Duration) -> Moment { @heard + @promised + grace }
+pub fn Link.abandoned_at(self, grace: Duration) -> Moment { @told + @promised + grace }
