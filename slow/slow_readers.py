@@ -35,6 +35,7 @@ with tempfile.TemporaryDirectory() as folder:
             reading = pool.submit(a_slow_reader_may_type, context, "hill", 600_000, 4000, range(999))
             finished = pool.submit(time_held, context, "dale", reads=True)
             stopped = pool.submit(time_held, context, "vale", reads=False)
-            print(finished.result(), stopped.result())
-            assert 60 < finished.result() < 75 and 60 < stopped.result() < 140
+
+            # Over TLS, the listener itself then waits up to 150 seconds for bytes that are on their way.
+            assert 60 < finished.result() < 75 and 60 < stopped.result() < 75 + (150 if context else 0)
             reading.result()
