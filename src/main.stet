@@ -97,7 +97,7 @@ fn serve(
   has_listened = listener.serve(
     address.host,
     address.port,
-    talk.options,
+    talk.options(tokens),
     port => Console.line("listening on {address.line_with_port(port)}"),
     connection => talk.handle_connection(edit connection, tokens, identity, policy, clock),
     talk.send_goodbye,

@@ -16,12 +16,22 @@ import ./technicians
 
 const max_hello_size = 512
 
-pub const options: listener.Options = listener.Options {
-  idle_timeout: 30s,
-  request_read_timeout: 60s,
-  shutdown_timeout: 4s,
-  files_per_connection: 0,
-  limits: tasks.Limits { cpu: :per_slice(10s), memory: 8 << 20 },
+// What a connection may hold for itself.
+const own_memory = 8 << 20
+
+// Its changes to the fleet count against its limit too, and a roll call copies each farm in a
+// region. That takes under 2 KB for a farm with one robot, the longest names and a full history.
+const memory_per_name = 4 << 10
+
+pub fn options(tokens: config.Tokens) -> listener.Options {
+  memory = own_memory + tokens.names().size * memory_per_name
+  listener.Options {
+    idle_timeout: 30s,
+    request_read_timeout: 60s,
+    shutdown_timeout: 4s,
+    files_per_connection: 0,
+    limits: tasks.Limits { cpu: :per_slice(10s), memory },
+  }
 }
 
 pub fn handle_connection(

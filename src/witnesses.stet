@@ -110,6 +110,8 @@ fn Fleet.summon(edit self, edit tx: Tx, names: [Text], window: Window) {
       if @is_connected(done) { @is_watching(done, window) }
     }
 
+    // Editing a farm copies it, and a region may have far more farms than the relay has links.
+    if not @farms.at(name).is_connected() { continue }
     tx.wake_all(farm_news(name))
     @farms.at_to_edit(name).summon(window)
   }
