@@ -1,10 +1,7 @@
 # Notes
 
 ## Open questions
-- **Should a setting hurry the try of a ceiling?** A farm can't work at an interval that it hasn't survived,
-  so one that's set beyond its ceiling stays where it is until the ceiling's next try, which can be a week
-  away. An installer who has just replaced the router may expect it sooner. The wait is kept, since each
-  try of a true ceiling loses a robot.
+None.
 
 ## Rules that must always hold
 1. My farm's working interval never exceeds a silence that it has been seen to survive.
@@ -25,7 +22,7 @@
 11. While my setting stands, the farm's interval is never over it.
 12. While a farm is at its set interval, no test of a longer silence begins there.
 13. My farm settles, whether its router forgets, closes or resets idle links.
-14. Nothing that I send costs me bytes that the robot was told had been passed on. README.md says how long
+14. Nothing that I send costs me bytes that the robot was told had been passed on. README.md says how fast
     I have to read them.
 15. With or without TLS, `AWAY` gives the turn at which my robot should dial, by what it's taken to have heard.
 
@@ -47,8 +44,8 @@
   more corrects the robot's turn.
 - The witnesses of a deciding test are the first connected farms in the region's line of turns, except
   that farms with rechecks of their own come last. So the same farms tend to pay for it.
-- Farms that are all lost in tests of longer silences don't count as an outage for each other. At
-  worst that sets a ceiling too low until it's tried again, and it never shortens an interval.
+- Farms that are all lost in tests of longer silences don't count as an outage for each other. That
+  can set a ceiling too low until it's tried again, or have `AWAY` miss the outage, but never shortens an interval.
 - A robot's own hang-ups can count as timeouts, since some routers close or reset an idle link. So one
   that keeps crashing can shorten its farm's interval, until the ceiling is tried again.
 - A neighbor that takes over half of `--grace` to answer as a witness counts as cut off. In a small
@@ -92,7 +89,8 @@
   session waits for them. After a minute in which they read nothing, it's reset. Once the robot has closed,
   what they send is read and dropped, and buys them no time.
 - A robot that stops for 30 seconds partway through a frame loses its link.
-- A robot that keeps sending frames keeps its link, even if it never answers its ping.
+- A robot that keeps sending frames keeps its link, even if it never answers its ping, unless its line is as
+  slow as README.md's limits say.
 - A technician who is silent for ten minutes outside a session or a line is disconnected. A session has no
   limit, except that over TLS it's reset after ten minutes in which neither end sends or acknowledges
   anything. TCP's keepalive is put off there, so nothing else would find a technician who has vanished.

@@ -1,5 +1,7 @@
 # Reviews
 
+The findings that still stand are among README.md's limits. The others have been fixed.
+
 ## 2027-01-08, at 336da5d
 
 A second review of the same code, on real sockets, which looked where the one below didn't. I didn't run its four bugs
