@@ -207,6 +207,7 @@ pub fn Farm.connect(edit self, robot: RobotName, id: LinkId, now: Moment) {
   claim @link(robot) is some(after)
     and after.id == id
     and after.answered == now
+    and after.told == now
     and after.ping is none
   claim @leaves_others_alone(old self, robot)
   claim if @sessions.has(robot) { (old @sessions).has(robot) }
@@ -251,6 +252,7 @@ pub fn Farm.answer(edit self, robot: RobotName, now: Moment) {
   // The next silence starts now, and counts only if no session's frames can cross in it.
   claim @link(robot) is some(after)
     and after.answered == now
+    and after.told == now
     and after.ping is none
     and after.is_silent
       == not (@sessions.has(robot) or (old self).link(robot)?.ping?.is_in_session == true)
