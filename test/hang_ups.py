@@ -1,6 +1,6 @@
 #!/usr/bin/env python3
 # What the relay makes of a caller that hangs up. A scene's TLS has no close_notify to leave out.
-import socket, struct
+import socket, struct, time
 from callers import Caller, expect, relay, transports
 
 CYCLE = 1000
@@ -13,7 +13,7 @@ def back_in(farm, context):
     while True:
         tess.send(f"STATUS north/{farm}/a\n".encode())
         if (words := tess.words())[:2] != ["AWAY", "arriving"]:
-            assert words[:2] in (["AWAY", "redialing"], ["AWAY", "outage"]), words
+            assert words[:2] == ["AWAY", "redialing"], words
             return int(words[2])
 
 
@@ -21,7 +21,11 @@ def a_robot_that_closes_is_expected_at_its_next_turn(context):
     for says_so in [True, False]:
         for last_words in [b"", b"CLOSE 1\n", b"DATA 1 100\nunfinished"]:
             robot = Caller("hill", context)
+            until_turn = int(expect(robot, "WELCOME")[3])
             expect(robot, "QUIET")
+
+            # It hangs up just after a turn, since it would be overdue if one came before the reply.
+            time.sleep((until_turn + 10) / 1000)
             robot.send(last_words)
             robot.close_sending_side() if says_so else robot.socket.close()
             assert back_in("hill", context) <= CYCLE
