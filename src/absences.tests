@@ -1,7 +1,8 @@
 // When the whole server says that a robot will be back, if its link dies in or after a session.
 import net
-import server/scenarios { start, wait }
-import ./callers { Caller, Robot, ask, begin, number, with_quick_relay }
+import server/scenarios { wait }
+import ./callers { Caller, Robot, ask, begin, number }
+import ./relays { Flags, quick, with_relay }
 import ./sites { wait_until }
 
 with scenarios
@@ -11,11 +12,7 @@ const slop = 5ms
 
 // Lets hill settle at 18 seconds, and connects a technician to its robot.
 fn with_session(scene: fn(edit Robot, edit Caller)) {
-  with_quick_relay(["hill"], [], () => {
-    start([
-      "--listen=127.0.0.1:8090", "--tokens=tokens", "--shortest=10s", "--longest=20s",
-      "--grace=300ms", "--cycle=1s",
-    ])
+  with_relay(["hill"], Flags { ..quick, shortest: 10s, longest: 20s }, () => {
     var robot = Robot("hill")
     robot.idle(31s)
     var tess = begin("CONNECT north/hill/a")

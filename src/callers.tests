@@ -2,29 +2,7 @@
 // main.tests, these can close just their sending side, and can tell a reset from a clean close.
 import net
 import tasks
-import server/scenarios
-import ./main
-
-// Starts a relay whose farms learn within seconds. Each of these farms in the north has one robot,
-// a, and a name such as "hill/b" adds another.
-pub fn with_quick_relay(farms: [Str], flags: [Str], scene: fn()) {
-  var tokens = ""
-  for name in ["tess", "theo", "una"] { tokens.add("{name} 2 token-of-{name}-0123456789\n") }
-  for name in farms {
-    (farm, robot) = name.cut('/')
-    tokens.add("north/{farm}/{robot else "a"} 1 token-of-{name}-0123456789\n")
-  }
-
-  scenarios.run(
-    main.main,
-    settings: flags + [
-      "--listen=127.0.0.1:8090", "--tokens=tokens", "--shortest=100ms", "--longest=3200ms",
-      "--grace=300ms", "--cycle=1s",
-    ],
-    files: [("tokens", tokens), ("pem", "")],
-    scene,
-  )
-}
+import ./relays { token_of }
 
 pub type State = open | closed | reset
 
@@ -33,7 +11,7 @@ pub type Caller { pub socket: net.Conn, pub input: List<u8> = [], pub state: Sta
 pub fn Caller.new(name: Str) -> Caller {
   :ok(socket) = Net.connect("127.0.0.1", 8090) else panic("the relay isn't listening")
   caller = Caller { socket }
-  caller.say("HELLO token-of-{name}-0123456789\n")
+  caller.say("HELLO {token_of(name)}\n")
   caller
 }
 

@@ -1,13 +1,13 @@
 // When the whole server tries a ceiling again. Each farm has one robot, which dials at its turn.
 import tasks
 import server/scenarios { send_sigterm, start, wait }
-import ./callers { with_quick_relay }
+import ./relays { Flags, quick, restart_with, with_relay }
 import ./sites { Notice, Site, hill, play, status, tests_of, wait_until, watch, with_farms }
 
 with scenarios
 
 test "a farm whose robot kept restarting soon gets its interval back" {
-  with_quick_relay(["hill", "dale"], [], () => {
+  with_relay(["hill", "dale"], quick, () => {
     _ = tasks.all(
       () => play(Site { farm: "hill", hangs_up: true }, 251s),
       () => play(Site { farm: "dale" }, 251s),
@@ -33,7 +33,7 @@ fn expect_waits(tests: [Duration], waits: [Duration]) {
 
 test "a new region that two drops catch in the same test soon gets past it" {
   farms = ["hill", "dale", "vale", "moor"]
-  with_quick_relay(farms, [], () => {
+  with_relay(farms, quick, () => {
     _ = tasks.map(farms, farm => {
       (notices, _) = tasks.all(
         () => play(Site { farm, drops: 2 }, 121s),
@@ -63,7 +63,7 @@ fn play_hill(length: Duration, settled: Duration) -> List<Notice> {
 }
 
 test "a true ceiling is tried less and less often, and nothing is tested in between" {
-  with_quick_relay(["hill", "dale"], [], () => {
+  with_relay(["hill", "dale"], quick, () => {
     notices = play_hill(400s, 30s)
     expect_waits(tests_of(500ms, notices)[1..], [50s, 100s, 200s])
     expect notices.all(notice => notice.at < 30s or [405ms, 500ms].has(notice.silence))
@@ -71,7 +71,7 @@ test "a true ceiling is tried less and less often, and nothing is tested in betw
 }
 
 test "the wait and its start outlast a restart" {
-  with_quick_relay(["hill", "dale"], [], () => {
+  with_relay(["hill", "dale"], quick, () => {
     origin = Clock.now()
     before = tests_of(500ms, play_hill(235s, 30s))
     expect_waits(before[1..], [50s, 100s])
@@ -85,26 +85,14 @@ test "the wait and its start outlast a restart" {
   })
 }
 
-fn restart_with_longest(longest: Str) {
-  start([
-    "--listen=127.0.0.1:8090",
-    "--tokens=tokens",
-    "--shortest=100ms",
-    "--longest={longest}",
-    "--grace=300ms",
-    "--cycle=1s",
-  ])
-}
-
 test "a farm settles if its router closes links between its interval and what it has survived" {
-  with_quick_relay(["hill", "dale"], [], () => {
-    restart_with_longest("800ms")
+  with_relay(["hill", "dale"], Flags { ..quick, longest: 800ms }, () => {
     _ = with_farms(hill, 5s, origin => {
       wait_until(origin + 4s)
       for farm in ["hill", "dale"] { expect status(farm) == "ONLINE 720" }
     })
 
-    restart_with_longest("3200ms")
+    restart_with(quick)
     (notices, _) = with_farms(Site { ..hill, timeout: 760ms, closes: true }, 150s, origin => {
       wait_until(origin + 149s)
       expect (status("hill"), status("dale")) == ("ONLINE 720", "ONLINE 2880")

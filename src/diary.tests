@@ -1,12 +1,13 @@
 // Booked visits, on the whole server. Each farm has one robot, which dials at its turn.
 import server/scenarios { kill, move_clock, power_loss, send_sigterm, set_disk_fault, start, wait }
-import ./callers { Caller, Robot, ask, begin, number, with_quick_relay }
+import ./callers { Caller, Robot, ask, begin, number }
+import ./relays { quick, with_relay }
 import ./sites { Site, expect_steady, hill, mid_test, status, tests_of, wait_until, with_farms }
 
 with scenarios
 
 test "a new farm keeps to its first interval in a visit, and learns afterward" {
-  with_quick_relay(["hill", "dale"], [], () => {
+  with_relay(["hill", "dale"], quick, () => {
     end = Clock.now() + 10s
     expect ask("BOOK north/hill 0 10000") == "BOOKED 0"
     (ours, theirs) = with_farms(hill, 21s, _ => {
@@ -24,7 +25,7 @@ test "a new farm keeps to its first interval in a visit, and learns afterward" {
 
 test "a farm tests what it has time for before a visit, and the rest once nobody has it booked" {
   (is_removed, is_shared) = each((false, false), (true, false), (true, true))
-  with_quick_relay(["hill", "dale"], [], () => {
+  with_relay(["hill", "dale"], quick, () => {
     if is_shared {
       expect ask("BOOK north/hill 7000 5000", "theo") == "BOOKED 7000"
     }
@@ -46,7 +47,7 @@ test "a farm tests what it has time for before a visit, and the rest once nobody
 }
 
 test "a booking calls off a test that's in its way, which shows the silence that it had" {
-  with_quick_relay(["hill", "dale"], [], () => {
+  with_relay(["hill", "dale"], quick, () => {
     _ = with_farms(hill, 26s, origin => {
       wait(mid_test)
       var tess = begin("BOOK north/hill 0 20000")
@@ -60,7 +61,7 @@ test "a booking calls off a test that's in its way, which shows the silence that
 }
 
 test "if that test's robot is lost, everyone who books meanwhile is told when it will be back" {
-  with_quick_relay(["hill", "dale"], [], () => {
+  with_relay(["hill", "dale"], quick, () => {
     var ready = 0s
     (ours, _) = with_farms(Site { ..hill, timeout: 1900ms }, 25s, origin => {
       wait(mid_test)
@@ -87,7 +88,7 @@ test "if that test's robot is lost, everyone who books meanwhile is told when it
 fn is_near(word: Str, time: Duration) -> Bool { time - 20ms <= number(word) * 1ms <= time + 20ms }
 
 test "a test that will be over in time runs on" {
-  with_quick_relay(["hill", "dale"], [], () => {
+  with_relay(["hill", "dale"], quick, () => {
     (ours, _) = with_farms(hill, 8s, _ => {
       wait(mid_test)
       expect ask("BOOK north/hill 10000 5000") == "BOOKED 10000"
@@ -98,7 +99,7 @@ test "a test that will be over in time runs on" {
 }
 
 test "a robot that keeps talking but never answers delays a booking by only twice the grace" {
-  with_quick_relay(["hill"], [], () => {
+  with_relay(["hill"], quick, () => {
     var robot = Robot("hill")
     robot.idle(mid_test)
     var tess = begin("BOOK north/hill 0 20000")
@@ -114,7 +115,7 @@ test "a robot that keeps talking but never answers delays a booking by only twic
 }
 
 test "a ceiling's try waits for the end of a visit, and that doesn't double its wait" {
-  with_quick_relay(["hill", "dale"], [], () => {
+  with_relay(["hill", "dale"], quick, () => {
     expect ask("BOOK north/hill 40000 30000") == "BOOKED 40000"
     (ours, _) = with_farms(Site { ..hill, timeout: 490ms }, 180s, origin => {
       wait(39900ms)
@@ -129,7 +130,7 @@ test "a ceiling's try waits for the end of a visit, and that doesn't double its 
 
 test "a farm whose router allows less adapts in a visit, with a booked farm as its witness" {
   is_dale_booked = each(false, true)
-  with_quick_relay(["hill", "dale"], [], () => {
+  with_relay(["hill", "dale"], quick, () => {
     site = Site { ..hill, timeout: 490ms, timeout_from: Clock.now() + 10s }
     (_, theirs) = with_farms(site, 101s, origin => {
       wait(10s)
@@ -159,7 +160,7 @@ fn expect_visits(visits: [(Str, Duration, Duration)]) {
 }
 
 test "each technician has one booking of a farm, and they're listed by start and then name" {
-  with_quick_relay(["hill", "dale"], [], () => {
+  with_relay(["hill", "dale"], quick, () => {
     expect ask("BOOK north/hill 60000 10000") == "BOOKED 60000"
     expect ask("BOOK north/hill 0 30000", "theo") == "BOOKED 0"
     wait(5s)
@@ -178,7 +179,7 @@ test "each technician has one booking of a farm, and they're listed by start and
 }
 
 test "a technician can ask again after an unknown farm, but not after a bad number" {
-  with_quick_relay(["hill"], [], () => {
+  with_relay(["hill"], quick, () => {
     var tess = begin("BOOK north/nowhere 0 1000\nBOOK north/hill/a 0 1000\nUNBOOK x\nVISITS north")
     expect tess.news() == ("ERR unknown\n".repeat(4), :open)
     tess.say(each("BOOK north/hill 0 999\n", "BOOK north/hill -1 1000\n"))
@@ -190,7 +191,7 @@ test "a technician can ask again after an unknown farm, but not after a bad numb
 // ## Saving
 
 test "bookings and their removal outlast a crash just after the reply, and run on meanwhile" {
-  with_quick_relay(["hill", "dale"], [], () => {
+  with_relay(["hill", "dale"], quick, () => {
     expect ask("BOOK north/hill 0 30000", "una") == "BOOKED 0"
     expect ask("UNBOOK north/hill", "una") == "OK"
     expect ask("BOOK north/hill 60000 10000") == "BOOKED 60000"
@@ -213,7 +214,7 @@ test "bookings and their removal outlast a crash just after the reply, and run o
 }
 
 test "a booking keeps its time when the machine's clock is set, or has been before a restart" {
-  with_quick_relay(["hill"], [], () => {
+  with_relay(["hill"], quick, () => {
     expect ask("BOOK north/hill 0 30000", "theo") == "BOOKED 0"
     move_clock(each(10s, -1h))
     expect ask("BOOK north/hill 60000 10000") == "BOOKED 60000"
@@ -226,7 +227,7 @@ test "a booking keeps its time when the machine's clock is set, or has been befo
 }
 
 test "a change that can't be saved is refused, and leaves the bookings and the test alone" {
-  with_quick_relay(["hill", "dale"], [], () => {
+  with_relay(["hill", "dale"], quick, () => {
     expect ask("BOOK north/hill 60000 10000") == "BOOKED 60000"
     end = Clock.now() + 70s
     (ours, _) = with_farms(hill, 8s, _ => {
@@ -248,7 +249,7 @@ test "a change that can't be saved is refused, and leaves the bookings and the t
 }
 
 test "a slow disk delays the reply, but not the visit" {
-  with_quick_relay(["hill"], [], () => {
+  with_relay(["hill"], quick, () => {
     set_disk_fault(:slow(each(2s, 2m)))
     var tess = begin("BOOK north/hill 600000 10000")
     (reply, time) = tess.reply()
@@ -266,7 +267,7 @@ fn lengths() -> List<(Text, Int)> {
 }
 
 test "of several changes at once, the one that the relay goes by is the one that it saved" {
-  with_quick_relay(["hill"], [], () => {
+  with_relay(["hill"], quick, () => {
     requests = [
       ("tess", "BOOK north/hill 60000 1000"),
       ("tess", "UNBOOK north/hill"),

@@ -1,12 +1,10 @@
 // How a session ends, as its technician and its robot see it.
 import net
 import server/scenarios
-import ./callers { Caller, Robot, State, ask, with_quick_relay }
+import ./callers { Caller, Robot, State, ask }
+import ./relays { Flags, quick, with_relay }
 
 with scenarios
-
-// A scene's TLS passes bytes as they are, and reads neither file.
-const tls: List<Text> = ["--certificate=pem", "--key=pem"]
 
 type Visit { tess: Caller, robot: Robot }
 
@@ -47,7 +45,7 @@ fn Visit.expect_reset_in(edit self, time: Duration) {
 }
 
 fn with_visit(scene: fn(edit Visit)) {
-  with_quick_relay(["hill"], [], () => {
+  with_relay(["hill"], quick, () => {
     var visit = Visit()
     scene(edit visit)
   })
@@ -134,7 +132,7 @@ test "an upload that's still waiting when the relay stops is reset" {
 }
 
 test "a farm isn't tested while an upload waits" {
-  with_quick_relay(["hill"], [], () => {
+  with_relay(["hill"], quick, () => {
     var robot = Robot("hill")
     robot.idle(1s)
     var visit = Visit { tess: connect(edit robot), robot }
@@ -209,7 +207,7 @@ test "bytes that were still to be sent when the link was lost are missed, even i
 }
 
 test "over TLS, a session that goes quiet halfway through a download is reset" {
-  with_quick_relay(["hill"], tls, () => {
+  with_relay(["hill"], Flags { ..quick, has_tls: true }, () => {
     var visit = Visit()
     visit.robot.send("half")
     expect visit.tess.news() == ("half", :open)
@@ -218,7 +216,7 @@ test "over TLS, a session that goes quiet halfway through a download is reset" {
 }
 
 test "over TLS, so is one that goes quiet halfway through an upload" {
-  with_quick_relay(["hill"], tls, () => {
+  with_relay(["hill"], Flags { ..quick, has_tls: true }, () => {
     var visit = Visit()
     visit.tess.say("x".repeat(each(1000, 70_000)))
     visit.expect_reset_in(10m)
@@ -319,9 +317,9 @@ type Stints = List<Stint> where it.size <= 9
 test "whatever a technician sends after the robot has closed, they get it all and it goes nowhere" (
   frames: Frames,
   stints: Stints,
-  is_secured: Bool,
+  has_tls: Bool,
 ) {
-  with_quick_relay(["hill"], if is_secured { tls } else { [] }, () => {
+  with_relay(["hill"], Flags { ..quick, has_tls }, () => {
     var visit = Visit()
     said = visit.download(frames)
     _theo = connect(edit visit.robot)  // The robot is free at once.

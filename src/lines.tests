@@ -2,7 +2,8 @@
 import net
 import tasks
 import server/scenarios { checkpoint, send_sigterm, start, wait }
-import ./callers { Caller, Robot, ask, begin, number, with_quick_relay }
+import ./callers { Caller, Robot, ask, begin, number }
+import ./relays { Flags, quick, with_relay }
 import ./sites { Site, play }
 
 with scenarios
@@ -11,7 +12,7 @@ const patiently = "WAIT north/hill/a 60000"
 
 // Lets hill learn an interval of 360, and connects tess to its robot.
 fn with_session(scene: fn(edit Robot, edit Caller)) {
-  with_quick_relay(["hill"], [], () => {
+  with_relay(["hill"], quick, () => {
     var robot = Robot("hill")
     robot.idle(750ms)
     var tess = begin("CONNECT north/hill/a")
@@ -29,7 +30,7 @@ fn expect_connected(edit robot: Robot, edit technician: Caller) {
 fn expect_waiting(edit technician: Caller) { expect technician.news() == ("", :open) }
 
 test "a robot that's free is connected as soon as it answers, with what was sent meanwhile" {
-  with_quick_relay(["hill"], [], () => {
+  with_relay(["hill"], quick, () => {
     var robot = Robot("hill")
     robot.idle(2s)
     var tess = begin("{patiently}\nabc")
@@ -129,8 +130,7 @@ fn switch_off() {
 }
 
 test "a line outlasts the idle limit and a link that dies, and no long test begins meanwhile" {
-  flags: List<Text> = if each(false, true) { ["--certificate=pem", "--key=pem"] } else { [] }
-  with_quick_relay(["hill"], flags, () => {
+  with_relay(["hill"], Flags { ..quick, has_tls: each(false, true) }, () => {
     switch_off()
     var tess = begin("WAIT north/hill/a 900000"), theo = begin("WAIT north/hill/a 900000", "theo")
     tess.say("abc")
@@ -160,7 +160,7 @@ test "a line outlasts the idle limit and a link that dies, and no long test begi
 }
 
 test "at their limit a technician is told where a robot that's away is, as STATUS would" {
-  with_quick_relay(["hill"], [], () => {
+  with_relay(["hill"], quick, () => {
     switch_off()
     var theo = begin(patiently, "theo")
     if each(true, false) { Net.close(theo.socket) }
@@ -183,7 +183,7 @@ test "at their limit a technician is told where a robot that's away is, as STATU
 }
 
 test "a robot that keeps talking but never answers is arriving for the first, and busy for the rest" {
-  with_quick_relay(["hill"], [], () => {
+  with_relay(["hill"], quick, () => {
     var robot = Robot("hill")
     robot.idle(750ms)
     var tess = begin("WAIT north/hill/a 2000"), theo = begin("WAIT north/hill/a 1000", "theo")
@@ -199,7 +199,7 @@ test "a robot that keeps talking but never answers is arriving for the first, an
 }
 
 test "a technician can wait for a new farm's robot, but not for one that's unknown" {
-  with_quick_relay(["hill"], [], () => {
+  with_relay(["hill"], quick, () => {
     var tess = begin("WAIT north/hill/b 1000\nWAIT north/hill 1000\n{patiently}")
     expect tess.news() == ("ERR unknown\nERR unknown\n", :open)
     expect ask("WAIT north/hill/a 7200001") == "ERR bad"
@@ -212,7 +212,7 @@ test "a technician can wait for a new farm's robot, but not for one that's unkno
 }
 
 test "a restart ends every wait, and doesn't wait for them" {
-  with_quick_relay(["hill"], [], () => {
+  with_relay(["hill"], quick, () => {
     switch_off()
     var tess = begin(patiently), theo = begin(patiently, "theo")
     wait(1s)
@@ -269,7 +269,7 @@ test "however technicians come and go, none gets the robot while an earlier one 
   timeout: Tenths,
   hangs_up: Bool,
 ) {
-  with_quick_relay(["hill"], [], () => {
+  with_relay(["hill"], quick, () => {
     site = Site { farm: "hill", timeout: 300ms + timeout * 100ms, hangs_up }
     origin = Clock.now()
     (outcomes, _) = tasks.all(

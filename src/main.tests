@@ -5,26 +5,15 @@ import server/scenarios {
   checkpoint, close, move_clock, power_loss, run_command, send_sigterm, set_disk_fault, start,
   start_command, wait, write_bytes, write_bytes_until,
 }
+import ./relays { Flags, full_name, token_of, with_relay, with_tokens }
 
 with scenarios
 
-const token_file = """
-  north/hill/a 1 token-of-hill-a-0123456789
-  north/hill/b 1 token-of-hill-b-0123456789
-  north/vale/a 1 token-of-vale-a-0123456789
-  south/moor/a 1 token-of-moor-a-0123456789
-  tess 2 token-of-tess-0123456789
-  theo 2 token-of-theo-0123456789
-  """
+const moor = "south/moor/a"
+const four_robots: [Str] = ["hill", "hill/b", "vale", moor]
 
-fn with_relay(scene: fn()) {
-  scenarios.run(
-    main,
-    settings: ["--listen", "127.0.0.1:8090", "--tokens", "tokens", "--longest", "20s"],
-    files: [("tokens", token_file)],
-    scene,
-  )
-}
+// The relay's defaults, except that farms settle at 18 seconds.
+const unhurried = Flags { longest: 20s }
 
 // Sends text on the named connection, which stays open, and returns what arrives within 200 ms.
 fn send(connection: Str, text: Str) -> Text {
@@ -32,17 +21,21 @@ fn send(connection: Str, text: Str) -> Text {
 }
 
 // Each caller's connection is named after them.
-fn sign_in(caller: Str) -> Text { send(caller, "HELLO token-of-{caller}-0123456789\n") }
+fn sign_in(caller: Str) -> Text { sign_in_on(caller, caller) }
+
+fn sign_in_on(connection: Str, caller: Str) -> Text {
+  send(connection, "HELLO {token_of(caller)}\n")
+}
 
 test "a token says whether the caller is a robot or a technician" {
-  with_relay(() => {
-    expect sign_in("hill-a").starts_with("WELCOME 20000 120000 ")
+  with_relay(four_robots, unhurried, () => {
+    expect sign_in("hill").starts_with("WELCOME 20000 120000 ")
     expect sign_in("tess") == "OK\n"
   })
 }
 
 test "a stranger is turned away" {
-  with_relay(() => {
+  with_relay(four_robots, unhurried, () => {
     (line, answer) = each(
       ("HELLO guess\n", "ERR denied\n"),
       ("HELLO \n", "ERR denied\n"),
@@ -56,23 +49,9 @@ test "a stranger is turned away" {
 
 test "the relay doesn't start if a name doesn't suit its role" {
   entry = each("hill/a 1", "north//a 1", "North/hill/a 1", "north/hill/a 2", "tess 1", "tess 3")
-  scenarios.run(
-    main,
-    autostart: false,
-    files: [("tokens", "{entry} token-0123456789abcdef\n")],
-    () => {
-      expect run_command("--listen 127.0.0.1:8090 --tokens tokens").exit_code == 2
-    },
-  )
-}
-
-fn with_tokens(file: Str, scene: fn()) {
-  scenarios.run(
-    main,
-    settings: ["--listen=127.0.0.1:8090", "--tokens=tokens"],
-    files: [("tokens", file)],
-    scene,
-  )
+  with_tokens("{entry} token-0123456789abcdef\n", autostart: false, () => {
+    expect run_command(Flags {}.words().join(" ")).exit_code == 2
+  })
 }
 
 test "a token with no role doesn't borrow one from another token of the same name" {
@@ -112,8 +91,8 @@ test "whatever else is in the token file, a token gets just what its own line gi
   }
 
   expected = entries.map(entry => first_word(entry.owner, entry.role))
-  scenarios.run(main, autostart: false, files: [("tokens", file)], () => {
-    relay = start_command("--listen 127.0.0.1:8090 --tokens tokens")
+  with_tokens(file, autostart: false, () => {
+    relay = start_command(Flags {}.words().join(" "))
     if relay.wait_for_exit(1s) is some(code) {
       expect code == 2 and expected.has("ERR")
     } else {
@@ -131,18 +110,18 @@ fn hear(connection: Str, timeout: Duration) -> Text {
 }
 
 test "a robot is pinged when it was told, and dropped if it doesn't answer within the grace" {
-  with_relay(() => {
-    expect sign_in("hill-a").ends_with("\nQUIET 1000\n")
-    expect hear("hill-a", 800ms) == ""
-    expect hear("hill-a", 200ms).starts_with("PING ")
-    expect hear("hill-a", 19s) == ""
-    expect hear("hill-a", 2s) == "(closed)"
+  with_relay(four_robots, unhurried, () => {
+    expect sign_in("hill").ends_with("\nQUIET 1000\n")
+    expect hear("hill", 800ms) == ""
+    expect hear("hill", 200ms).starts_with("PING ")
+    expect hear("hill", 19s) == ""
+    expect hear("hill", 2s) == "(closed)"
   })
 }
 
 test "each robot is told its own turn" {
-  with_relay(() => {
-    seconds_into_cycle = ["hill-a", "hill-b", "moor-a", "vale-a"].map(robot => {
+  with_relay(four_robots, unhurried, () => {
+    seconds_into_cycle = ["hill", "hill/b", moor, "vale"].map(robot => {
       now = checkpoint().at
       until_turn = sign_in(robot).words().get(3)?.to_int() else panic("there's no turn")
       (now + until_turn + 500) % 120_000 / 1000
@@ -153,26 +132,26 @@ test "each robot is told its own turn" {
 }
 
 test "a robot that dials again loses its old connection" {
-  with_relay(() => {
-    _ = sign_in("hill-a")
-    expect send("again", "HELLO token-of-hill-a-0123456789\n").starts_with("WELCOME ")
-    expect hear("hill-a", 100ms) == "(closed)"
+  with_relay(four_robots, unhurried, () => {
+    _ = sign_in("hill")
+    expect sign_in_on("again", "hill").starts_with("WELCOME ")
+    expect hear("hill", 100ms) == "(closed)"
     expect hear("again", 1s).starts_with("PING ")
   })
 }
 
 test "a robot that breaks the protocol is dropped" {
-  with_relay(() => {
-    _ = sign_in("hill-a")
-    reply = write_bytes("hill-a", each("PONG\n", "STATUS north/hill/b\n", "x".repeat(64)), 200ms)
+  with_relay(four_robots, unhurried, () => {
+    _ = sign_in("hill")
+    reply = write_bytes("hill", each("PONG\n", "STATUS north/hill/b\n", "x".repeat(64)), 200ms)
     expect reply.bytes() == "ERR bad\n"
     expect reply.is_closed()
   })
 }
 
 test "a shutdown doesn't wait for a silent robot" {
-  with_relay(() => {
-    _ = sign_in("hill-a")
+  with_relay(four_robots, unhurried, () => {
+    _ = sign_in("hill")
     since = checkpoint()
     send_sigterm()
     expect since.exit_codes() == [0]
@@ -187,42 +166,42 @@ fn beat(robot: Str) -> Text {
 }
 
 test "silences lengthen as a robot survives them, and then settle" {
-  with_relay(() => {
-    _ = sign_in("hill-a")
+  with_relay(four_robots, unhurried, () => {
+    _ = sign_in("hill")
     for silence in [2000, 4000, 8000, 16000, 20000, 18000] {
-      expect beat("hill-a") == "QUIET {silence}\n"
+      expect beat("hill") == "QUIET {silence}\n"
     }
 
-    expect beat("hill-a") == ""
+    expect beat("hill") == ""
   })
 }
 
 test "a silence shows nothing if even part of a frame arrives in it" {
-  with_relay(() => {
-    _ = sign_in("hill-a")
-    expect beat("hill-a") == "QUIET 2000\n"
-    _ = send("hill-a", "PO")
-    expect hear("hill-a", 3s).starts_with("PING ")
+  with_relay(four_robots, unhurried, () => {
+    _ = sign_in("hill")
+    expect beat("hill") == "QUIET 2000\n"
+    _ = send("hill", "PO")
+    expect hear("hill", 3s).starts_with("PING ")
 
     // It's given the same test again.
-    expect send("hill-a", "NG\n") == ""
-    expect beat("hill-a") == "QUIET 4000\n"
+    expect send("hill", "NG\n") == ""
+    expect beat("hill") == "QUIET 4000\n"
   })
 }
 
 test "a lost test is put down to an outage only if a neighbor vanished too" {
-  with_relay(() => {
-    (neighbor, verdict) = each(("vale-a", "regional_outage"), ("moor-a", "idle_timeout"))
+  with_relay(four_robots, unhurried, () => {
+    (neighbor, verdict) = each(("vale", "regional_outage"), (moor, "idle_timeout"))
     since = checkpoint()
-    _ = sign_in("hill-a")
-    expect beat("hill-a") == "QUIET 2000\n"
+    _ = sign_in("hill")
+    expect beat("hill") == "QUIET 2000\n"
     _ = sign_in(neighbor)
     close(neighbor)
 
-    expect hear("hill-a", 3s).starts_with("PING ")
-    expect hear("hill-a", 21s) == "(closed)"
-    close("hill-a")
-    _ = sign_in("hill-a")
+    expect hear("hill", 3s).starts_with("PING ")
+    expect hear("hill", 21s) == "(closed)"
+    close("hill")
+    _ = sign_in("hill")
     wait(1m)
     expect since.was_logged("lost north/hill/a in a test of 2s: {verdict}")
   })
@@ -240,15 +219,15 @@ fn expected_return(command: Str) -> (Text, Int) {
 }
 
 test "a technician is told where a robot is, and when it should be back" {
-  with_relay(() => {
+  with_relay(four_robots, unhurried, () => {
     _ = sign_in("tess")
     expect expected_return("STATUS north/vale/a") == ("unseen", 90)
-    _ = sign_in("vale-a")
+    _ = sign_in("vale")
     expect status("north/vale/a").starts_with("AWAY arriving ")
-    _ = beat("vale-a")
+    _ = beat("vale")
     expect status("north/vale/a") == "ONLINE 900\n"
 
-    close("vale-a")
+    close("vale")
     wait(1s)
     expect expected_return("STATUS north/vale/a") == ("redialing", 90)
     wait(2m)
@@ -257,20 +236,20 @@ test "a technician is told where a robot is, and when it should be back" {
 }
 
 test "a technician is told of an outage until the neighbors are back" {
-  with_relay(() => {
-    for robot in ["hill-a", "vale-a", "moor-a"] { _ = sign_in(robot) }
+  with_relay(four_robots, unhurried, () => {
+    for robot in ["hill", "vale", moor] { _ = sign_in(robot) }
     wait(30s)
     _ = sign_in("tess")
     expect expected_return("STATUS north/vale/a") == ("outage", 90)
     expect expected_return("STATUS south/moor/a") == ("redialing", 60)
 
-    _ = send("again", "HELLO token-of-hill-a-0123456789\n")
+    _ = sign_in_on("again", "hill")
     expect expected_return("STATUS north/vale/a") == ("redialing", 90)
   })
 }
 
 test "a technician can ask again after an unknown robot, but not after a bad command" {
-  with_relay(() => {
+  with_relay(four_robots, unhurried, () => {
     _ = sign_in("tess")
     for name in ["north/hill/c", "west/hill/a", "theo"] { expect status(name) == "ERR unknown\n" }
     expect write_bytes("tess", "PONG\n", 1s).is_closed()
@@ -287,7 +266,7 @@ fn bring_online(robot: Str) {
 
 // Connects a technician who has signed in, and returns the session's number.
 fn open_session(technician: Str, robot: Str) -> Text {
-  expect send(technician, "CONNECT north/{robot.replace("-", "/")}\n") == ""
+  expect send(technician, "CONNECT {full_name(robot)}\n") == ""
   expect hear(robot, 100ms).starts_with("PING ")
   id = send(robot, "PONG\n").cut_text("OPEN ").1 else panic("no session was opened")
   expect hear(technician, 100ms) == "CONNECTED\n"
@@ -295,23 +274,23 @@ fn open_session(technician: Str, robot: Str) -> Text {
 }
 
 test "a session opens once the robot answers, and either end can close it" {
-  with_relay(() => {
-    bring_online("hill-a")
+  with_relay(four_robots, unhurried, () => {
+    bring_online("hill")
     _ = tasks.map(["tess", "theo"], sign_in)
-    first = open_session("tess", "hill-a")
+    first = open_session("tess", "hill")
     expect send("theo", "CONNECT north/hill/a\n") == "BUSY\n"
     close("tess")
-    expect hear("hill-a", 1s) == "CLOSE {first}\n"
+    expect hear("hill", 1s) == "CLOSE {first}\n"
 
-    second = open_session("theo", "hill-a")
-    _ = send("hill-a", "CLOSE {second}\n")
+    second = open_session("theo", "hill")
+    _ = send("hill", "CLOSE {second}\n")
     expect hear("theo", 1s) == "(closed)"
   })
 }
 
 test "a technician who finds the tunnel dead is told when the robot should be back" {
-  with_relay(() => {
-    bring_online("vale-a")
+  with_relay(four_robots, unhurried, () => {
+    bring_online("vale")
     _ = sign_in("tess")
     expect expected_return("CONNECT north/vale/a") == ("redialing", 90)
     expect expected_return("CONNECT north/hill/b") == ("unseen", 30)
@@ -319,20 +298,20 @@ test "a technician who finds the tunnel dead is told when the robot should be ba
 }
 
 test "a robot that keeps talking but never answers doesn't keep a technician waiting" {
-  with_relay(() => {
-    bring_online("hill-a")
+  with_relay(four_robots, unhurried, () => {
+    bring_online("hill")
     _ = tasks.map(["tess", "theo"], sign_in)
     expect send("tess", "CONNECT north/hill/a\n") == ""
     for _ in 0..6 {
       wait(10s)
-      _ = send("hill-a", "CLOSE 0\n")
+      _ = send("hill", "CLOSE 0\n")
     }
 
     expect hear("tess", 100ms) == "AWAY arriving 0\n"
 
     // It's free for whoever asks next, and they get it if it answers after all.
     expect send("theo", "CONNECT north/hill/a\n") == ""
-    expect send("hill-a", "PONG\n").contains("OPEN ")
+    expect send("hill", "PONG\n").contains("OPEN ")
     expect hear("theo", 100ms) == "CONNECTED\n"
   })
 }
@@ -352,14 +331,14 @@ type Remarks = List<Remark> where it.size <= 8
 test "whatever a robot sends in place of an answer, a technician is told within two graces" (
   remarks: Remarks,
 ) {
-  with_relay(() => {
-    bring_online("hill-a")
+  with_relay(four_robots, unhurried, () => {
+    bring_online("hill")
     _ = sign_in("tess")
     (reply, _) = tasks.all(
       () => write_bytes("tess", "CONNECT north/hill/a\n", 41s).bytes(),
       () => for remark in remarks {
         wait(remark.after_seconds * 1s)
-        if write_bytes("hill-a", remark.noise.text, 1ms).is_closed() { break }
+        if write_bytes("hill", remark.noise.text, 1ms).is_closed() { break }
       },
     )
     expect reply.starts_with("AWAY ")
@@ -367,51 +346,51 @@ test "whatever a robot sends in place of an answer, a technician is told within 
 }
 
 test "a robot that's lost in a session ends it, and is free for the next" {
-  with_relay(() => {
-    bring_online("hill-a")
+  with_relay(four_robots, unhurried, () => {
+    bring_online("hill")
     _ = tasks.map(["tess", "theo"], sign_in)
-    _ = open_session("tess", "hill-a")
+    _ = open_session("tess", "hill")
     expect hear("tess", 1m) == "(closed)"
 
-    close("hill-a")
-    _ = sign_in("hill-a")
-    _ = open_session("theo", "hill-a")
+    close("hill")
+    _ = sign_in("hill")
+    _ = open_session("theo", "hill")
   })
 }
 
 test "no robot on the farm is tested during a session" {
-  with_relay(() => {
+  with_relay(four_robots, unhurried, () => {
     _ = sign_in("tess")
-    bring_online("hill-a")
-    expect sign_in("hill-b").ends_with("QUIET 7200\n")
-    _ = open_session("tess", "hill-b")
+    bring_online("hill")
+    expect sign_in("hill/b").ends_with("QUIET 7200\n")
+    _ = open_session("tess", "hill/b")
 
     // The test of 16 seconds that hill-a had begun is cut short.
-    expect hear("hill-a", 7s).starts_with("PING ")
-    expect send("hill-a", "PONG\n") == "QUIET 7200\n"
-    expect beat("hill-b") == ""
+    expect hear("hill", 7s).starts_with("PING ")
+    expect send("hill", "PONG\n") == "QUIET 7200\n"
+    expect beat("hill/b") == ""
 
     close("tess")
-    expect beat("hill-a") == "QUIET 16000\n"
+    expect beat("hill") == "QUIET 16000\n"
   })
 }
 
 test "setting the machine's clock neither lengthens a silence that's cut short nor delays a ping" {
-  with_relay(() => {
-    bring_online("hill-a")
+  with_relay(four_robots, unhurried, () => {
+    bring_online("hill")
     _ = tasks.map(["tess", "theo"], sign_in)
     move_clock(each(1h, -1h))
 
     // This ends a test of 16 seconds that has only just begun.
-    _ = open_session("tess", "hill-a")
+    _ = open_session("tess", "hill")
     expect send("theo", "STATUS north/hill/a\n") == "ONLINE 7200\n"
-    expect hear("hill-a", 8s).starts_with("PING ")
+    expect hear("hill", 8s).starts_with("PING ")
   })
 }
 
 test "of two technicians who want a robot at once, one gets it" {
-  with_relay(() => {
-    bring_online("hill-a")
+  with_relay(four_robots, unhurried, () => {
+    bring_online("hill")
     _ = tasks.map(["tess", "theo"], sign_in)
     (replies, _) = simulate(
       only: [],
@@ -422,7 +401,7 @@ test "of two technicians who want a robot at once, one gets it" {
         ),
         () => {
           wait(1s)
-          beat("hill-a")
+          beat("hill")
         },
       ),
     )
@@ -433,10 +412,10 @@ test "of two technicians who want a robot at once, one gets it" {
 // ## Data
 
 fn with_session(scene: fn(Text)) {
-  with_relay(() => {
-    bring_online("hill-a")
+  with_relay(four_robots, unhurried, () => {
+    bring_online("hill")
     _ = tasks.map(["tess", "theo"], sign_in)
-    scene(open_session("tess", "hill-a"))
+    scene(open_session("tess", "hill"))
   })
 }
 
@@ -445,25 +424,25 @@ fn full_frame(id: Str) -> Text { "DATA {id} 16384\n" + "x".repeat(16384) }
 test "bytes pass both ways, however they're split and whatever they look like" {
   with_session(id => {
     _ = send("tess", "PING 1\n")
-    expect hear("hill-a", 1s) == "DATA {id} 7\nPING 1\n"
+    expect hear("hill", 1s) == "DATA {id} 7\nPING 1\n"
 
-    expect send("hill-a", "DATA {id} 5\nPO") == ""
-    expect send("hill-a", "NG\n") == "ACK {id} 5\n"
-    _ = send("hill-a", "DATA {id} 3\nbyeCLOSE {id}\n")
+    expect send("hill", "DATA {id} 5\nPO") == ""
+    expect send("hill", "NG\n") == "ACK {id} 5\n"
+    _ = send("hill", "DATA {id} 3\nbyeCLOSE {id}\n")
     expect hear("tess", 1s) == "PONG\nbye(closed)"
   })
 }
 
 test "nothing reaches a technician from another robot, or from an earlier session" {
   with_session(first => {
-    _ = sign_in("vale-a")
-    _ = send("vale-a", "DATA {first} 4\nevilCLOSE {first}\n")
+    _ = sign_in("vale")
+    _ = send("vale", "DATA {first} 4\nevilCLOSE {first}\n")
     expect hear("tess", 100ms) == ""
 
     close("tess")
-    expect hear("hill-a", 1s) == "CLOSE {first}\n"
-    second = open_session("theo", "hill-a")
-    _ = send("hill-a", "DATA {first} 3\noldCLOSE {first}\nDATA {second} 3\nnew")
+    expect hear("hill", 1s) == "CLOSE {first}\n"
+    second = open_session("theo", "hill")
+    _ = send("hill", "DATA {first} 3\noldCLOSE {first}\nDATA {second} 3\nnew")
     expect hear("theo", 1s) == "new"
   })
 }
@@ -472,11 +451,11 @@ test "a robot is sent one window at a time, and all that a technician sent befor
   with_session(id => {
     _ = send("tess", "x".repeat(70_000))
     close("tess")
-    expect hear("hill-a", 1s).count("x") == 65_536
-    rest = send("hill-a", "ACK {id} 65536\n")
+    expect hear("hill", 1s).count("x") == 65_536
+    rest = send("hill", "ACK {id} 65536\n")
     expect rest.count("x") == 70_000 - 65_536
     expect not rest.contains("CLOSE")
-    expect send("hill-a", "ACK {id} {70_000 - 65_536}\n") == "CLOSE {id}\n"
+    expect send("hill", "ACK {id} {70_000 - 65_536}\n") == "CLOSE {id}\n"
   })
 }
 
@@ -484,7 +463,7 @@ test "a robot that never makes room is freed soon after its technician leaves" {
   with_session(id => {
     _ = send("tess", "x".repeat(70_000))
     close("tess")
-    expect closes_within(90s, "hill-a", id)
+    expect closes_within(90s, "hill", id)
   })
 }
 
@@ -500,26 +479,19 @@ fn closes_within(time: Duration, robot: Str, id: Str) -> Bool {
   false
 }
 
-// A scene's TLS passes bytes as they are, and reads neither file.
 test "over TLS alone, a session ends after ten minutes in which neither end does anything" {
-  (is_secured, size) = (each(false, true), each(1, 70_000))
-  flags: List<Text> = if is_secured { ["--certificate=pem", "--key=pem"] } else { [] }
-  scenarios.run(
-    main,
-    settings: flags + ["--listen=127.0.0.1:8090", "--tokens=tokens"],
-    files: [("tokens", token_file), ("pem", "")],
-    () => {
-      bring_online("hill-a")
-      _ = sign_in("tess")
-      id = open_session("tess", "hill-a")
-      expect not closes_within(9m, "hill-a", id)
-      _ = send("tess", "x".repeat(size))
-      expect not closes_within(9m, "hill-a", id)
-      _ = send("hill-a", "DATA {id} 1\nx")
-      expect not closes_within(9m, "hill-a", id)
-      expect closes_within(2m, "hill-a", id) == is_secured
-    },
-  )
+  (has_tls, size) = (each(false, true), each(1, 70_000))
+  with_relay(four_robots, Flags { has_tls }, () => {
+    bring_online("hill")
+    _ = sign_in("tess")
+    id = open_session("tess", "hill")
+    expect not closes_within(9m, "hill", id)
+    _ = send("tess", "x".repeat(size))
+    expect not closes_within(9m, "hill", id)
+    _ = send("hill", "DATA {id} 1\nx")
+    expect not closes_within(9m, "hill", id)
+    expect closes_within(2m, "hill", id) == has_tls
+  })
 }
 
 test "a technician who stops reading doesn't hold up the robot's heartbeats" {
@@ -527,19 +499,19 @@ test "a technician who stops reading doesn't hold up the robot's heartbeats" {
     var room = 65_536
     while room > 0 {
       room -= 16_384
-      room += 16_384 * send("hill-a", full_frame(id)).count("ACK")
+      room += 16_384 * send("hill", full_frame(id)).count("ACK")
     }
 
-    expect beat("hill-a") == ""
+    expect beat("hill") == ""
     expect send("theo", "STATUS north/hill/a\n") == "ONLINE 7200\n"
-    expect send("hill-a", "DATA {id} 1\nx") == "ERR bad\n"
+    expect send("hill", "DATA {id} 1\nx") == "ERR bad\n"
   })
 }
 
 test "a robot can't acknowledge more than it was sent" {
   with_session(id => {
     _ = send("tess", "abc")
-    expect send("hill-a", "ACK {id} 4\n").ends_with("ERR bad\n")
+    expect send("hill", "ACK {id} 4\n").ends_with("ERR bad\n")
     expect hear("tess", 1s) == "(closed)"
   })
 }
@@ -602,15 +574,15 @@ test "two sessions at once each carry just their own bytes" (
   seed: u32,
   is_same_farm: Bool,
 ) {
-  with_relay(() => {
-    other = if is_same_farm { "hill-b" } else { "vale-a" }
-    _ = tasks.map(["hill-a", other], robot => (sign_in(robot), beat(robot)))
+  with_relay(four_robots, unhurried, () => {
+    other = if is_same_farm { "hill/b" } else { "vale" }
+    _ = tasks.map(["hill", other], robot => (sign_in(robot), beat(robot)))
     _ = tasks.map(["tess", "theo"], sign_in)
     (ours, theirs) =
-      tasks.all(() => open_session("tess", "hill-a"), () => open_session("theo", other))
+      tasks.all(() => open_session("tess", "hill"), () => open_session("theo", other))
 
     ((tess_sent, we_got), (theo_sent, they_got)) = tasks.all(
-      () => tasks.all(() => chat("tess", first, seed), () => echo("hill-a", ours, theirs, seed)),
+      () => tasks.all(() => chat("tess", first, seed), () => echo("hill", ours, theirs, seed)),
       () => tasks.all(() => chat("theo", second, ~seed), () => echo(other, theirs, ours, ~seed)),
     )
     expect we_got == tess_sent and they_got == theo_sent
@@ -624,17 +596,17 @@ test "while a session's bytes wait in the relay, nobody else is told anything of
 
     // Tess reads nothing from here on, and her connection has room for five frames.
     for count in 1..=each(1, 6) {
-      reply = send("hill-a", "DATA {id} 16380\n" + filler.repeat(16380 / filler.size))
+      reply = send("hill", "DATA {id} 16380\n" + filler.repeat(16380 / filler.size))
       expect reply.contains("ACK") == (count <= 5)
     }
 
     expect send("theo", "CONNECT north/hill/a\n") == "BUSY\n"
     expect send("theo", "STATUS north/hill/a\n") == "ONLINE 7200\n"
     expect send("stranger", "HELLO token-of-tess-0123456780\n") == "ERR denied\n"
-    expect sign_in("hill-b").words().count() == 6
+    expect sign_in("hill/b").words().count() == 6
 
     // Nor is whoever takes the robot's place.
-    expect send("again", "HELLO token-of-hill-a-0123456789\n").words().count() == 6
+    expect sign_in_on("again", "hill").words().count() == 6
     expect hear("again", 1s) == ""
   })
 }
@@ -658,16 +630,7 @@ fn Line.delay(self, now: Int) -> Duration {
 const settled_at = 60_000
 const finished_at = 660_000
 
-fn with_brisk_relay(scene: fn()) {
-  scenarios.run(
-    main,
-    settings: [
-      "--listen=127.0.0.1:8090", "--tokens=tokens", "--longest=16s", "--grace=1s", "--cycle=2s",
-    ],
-    files: [("tokens", token_file)],
-    scene,
-  )
-}
+const brisk = Flags { longest: 16s, grace: 1s, cycle: 2s }
 
 fn time_since(origin: Int) -> Int { checkpoint().at - origin }
 
@@ -718,13 +681,13 @@ fn play_link(robot: Str, trouble: Trouble, origin: Int) {
 }
 
 test "drops that fall on one farm's pings are blamed on the region" with North = Line {} {
-  with_brisk_relay(() => {
+  with_relay(four_robots, brisk, () => {
     since = checkpoint()
     _ = tasks.all(
-      () => play("hill-a", :drops_on_each_ping, since.at),
+      () => play("hill", :drops_on_each_ping, since.at),
       () => {
         wait(4s)
-        play("vale-a", :no_trouble, since.at)
+        play("vale", :no_trouble, since.at)
       },
       () => {
         _ = sign_in("tess")
@@ -744,12 +707,12 @@ test "drops that fall on one farm's pings are blamed on the region" with North =
 
 test "a farm adapts while its only neighbor is in a session, and the session is unharmed"
     with North = Line {} {
-  with_brisk_relay(() => {
+  with_relay(four_robots, brisk, () => {
     origin = checkpoint().at
     pause = each(300ms, 20s)
     (_, neighbor_dials, _) = tasks.all(
-      () => play("hill-a", :forgets_after_5s, origin),
-      () => play("vale-a", :no_trouble, origin),
+      () => play("hill", :forgets_after_5s, origin),
+      () => play("vale", :no_trouble, origin),
       () => {
         _ = tasks.map(["tess", "theo"], sign_in)
         wait(55s)
@@ -778,13 +741,13 @@ test "a farm adapts while its only neighbor is in a session, and the session is 
 // Restarts the relay, and returns the interval that hill-b is told while hill-a is under test.
 fn interval_after_restart() -> Text {
   start([])
-  _ = send("a", "HELLO token-of-hill-a-0123456789\n")
-  send("b", "HELLO token-of-hill-b-0123456789\n").cut_text("QUIET ").1 else panic("no interval")
+  _ = sign_in_on("a", "hill")
+  sign_in_on("b", "hill/b").cut_text("QUIET ").1 else panic("no interval")
 }
 
 test "what a farm has learned outlasts a shutdown, or a power cut a little later" {
-  with_relay(() => {
-    bring_online("hill-a")
+  with_relay(four_robots, unhurried, () => {
+    bring_online("hill")
     if each(true, false) {
       send_sigterm()
     } else {
@@ -798,25 +761,25 @@ test "what a farm has learned outlasts a shutdown, or a power cut a little later
 
 test "a neighbor that's still out of reach after a restart counts as vanished"
     with North = Line {} {
-  with_brisk_relay(() => {
-    _ = sign_in("vale-a")
-    _ = beat("vale-a")
+  with_relay(four_robots, brisk, () => {
+    _ = sign_in("vale")
+    _ = beat("vale")
     send_sigterm()
     start([])
 
     since = checkpoint()
-    _ = play("hill-a", :drops_on_each_ping, since.at)
+    _ = play("hill", :drops_on_each_ping, since.at)
     expect since.was_logged("lost north/hill/a in a test of 2s: regional_outage")
     expect not since.was_logged("idle_timeout")
   })
 }
 
 test "heartbeats go on while the disk is full, and the lesson is saved later" {
-  with_relay(() => {
+  with_relay(four_robots, unhurried, () => {
     set_disk_fault(:full)
-    bring_online("hill-a")
-    expect beat("hill-a") == "QUIET 20000\n"
-    expect beat("hill-a") == "QUIET 18000\n"
+    bring_online("hill")
+    expect beat("hill") == "QUIET 20000\n"
+    expect beat("hill") == "QUIET 18000\n"
     wait(10s)
     set_disk_fault(:ok)
     wait(20s)
@@ -826,9 +789,9 @@ test "heartbeats go on while the disk is full, and the lesson is saved later" {
 }
 
 test "whatever fails during a save, a farm restarts with an interval that it had" {
-  with_relay(() => {
-    bring_online("hill-a")
-    expect beat("hill-a") == "QUIET 20000\n"  // The save at 20 seconds had a silence of 8.
+  with_relay(four_robots, unhurried, () => {
+    bring_online("hill")
+    expect beat("hill") == "QUIET 20000\n"  // The save at 20 seconds had a silence of 8.
     simulate(() => wait(15s))
     power_loss()
     expect interval_after_restart() is "7200\n" | "14400\n"

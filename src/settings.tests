@@ -2,7 +2,8 @@
 import net
 import tasks
 import server/scenarios { kill, power_loss, send_sigterm, set_disk_fault, start, wait }
-import ./callers { Caller, Robot, ask, begin, with_quick_relay }
+import ./callers { Caller, Robot, ask, begin }
+import ./relays { quick, with_relay }
 import ./sites { Site, expect_steady, hill, mid_test, status, tests_of, wait_until, with_farms }
 
 with scenarios
@@ -26,7 +27,7 @@ fn heartbeats(edit robot: Robot, length: Duration) -> List<(Duration, Duration)>
 
 test "a farm's robots keep to its setting, which anyone may replace or remove" {
   names = ["hill", "hill/b", "dale"]
-  with_quick_relay(names, [], () => {
+  with_relay(names, quick, () => {
     var robots = names.map(name => Robot(name))
     lead = each(10s, 11s, 12s)
     tasks.each(edit robots, (_, robot) => robot.idle(lead))
@@ -57,7 +58,7 @@ test "a farm's robots keep to its setting, which anyone may replace or remove" {
 }
 
 test "a ceiling's try waits until the setting is removed, and that doesn't double its wait" {
-  with_quick_relay(["hill", "dale"], [], () => {
+  with_relay(["hill", "dale"], quick, () => {
     (ours, _) = with_farms(Site { ..hill, timeout: 490ms }, 250s, origin => {
       wait(20s)
       expect status("hill") == "ONLINE 405"
@@ -74,7 +75,7 @@ test "a ceiling's try waits until the setting is removed, and that doesn't doubl
 }
 
 test "a setting calls off a longer test, and the search goes on once it's removed" {
-  with_quick_relay(["hill", "dale"], [], () => {
+  with_relay(["hill", "dale"], quick, () => {
     (ours, _) = with_farms(hill, 22s, origin => {
       wait(mid_test)
       expect status("hill") == "ONLINE 1440"
@@ -91,7 +92,7 @@ test "a setting calls off a longer test, and the search goes on once it's remove
 }
 
 test "the reply doesn't wait for the robot of a test that's called off" {
-  with_quick_relay(["hill"], [], () => {
+  with_relay(["hill"], quick, () => {
     var robot = Robot("hill")
     robot.idle(3600ms)
     expect robot.quiet == 3200ms
@@ -102,7 +103,7 @@ test "the reply doesn't wait for the robot of a test that's called off" {
 }
 
 test "a farm that's set as it's installed climbs to its interval, and loses no robot" {
-  with_quick_relay(["hill", "dale"], [], () => {
+  with_relay(["hill", "dale"], quick, () => {
     expect ask("SET north/hill 430") == "OK"
     (ours, _) = with_farms(Site { ..hill, timeout: 490ms }, 120s, origin => {
       wait(350ms)
@@ -116,7 +117,7 @@ test "a farm that's set as it's installed climbs to its interval, and loses no r
 }
 
 test "a farm whose router doesn't allow its setting adapts, with a set farm as its witness" {
-  with_quick_relay(["hill", "dale"], [], () => {
+  with_relay(["hill", "dale"], quick, () => {
     for farm in ["hill", "dale"] { expect ask("SET north/{farm} 1000") == "OK" }
     site = Site { ..hill, timeout: 490ms, timeout_from: Clock.now() + 10s }
     (_, theirs) = with_farms(site, 61s, _ => {
@@ -131,7 +132,7 @@ test "a farm whose router doesn't allow its setting adapts, with a set farm as i
 }
 
 test "a setting doesn't disturb a session" {
-  with_quick_relay(["hill"], [], () => {
+  with_relay(["hill"], quick, () => {
     var robot = Robot("hill")
     robot.idle(7s)
     var tess = begin("CONNECT north/hill/a")
@@ -154,7 +155,7 @@ test "a setting doesn't disturb a session" {
 }
 
 test "a setting has to be in range, and for a farm that's known" {
-  with_quick_relay(["hill"], [], () => {
+  with_relay(["hill"], quick, () => {
     var robot = Robot("hill")
     robot.idle(7s)
     var tess = begin("SET north/hill 100\nSET north/hill 2880")
