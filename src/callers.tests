@@ -1,5 +1,5 @@
 // Plays robots and technicians on a scene's own sockets. Unlike the named connections of
-// main.tests, these can close just their sending side, and can tell a reset from a clean close.
+// dialogs.tests, these can close just their sending side, and can tell a reset from a clean close.
 import net
 import tasks
 import ./relays { token_of }

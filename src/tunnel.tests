@@ -1,0 +1,210 @@
+// A session's bytes, on the whole server. endings.tests has how a session ends.
+import random
+import tasks
+import server/scenarios { checkpoint, close, write_bytes, write_bytes_until }
+import ./dialogs {
+  beat, bring_online, four_robots, hear, open_session, send, sign_in, sign_in_on, unhurried,
+}
+import ./relays { Flags, with_relay }
+
+with scenarios
+
+fn with_session(scene: fn(Text)) {
+  with_relay(four_robots, unhurried, () => {
+    bring_online("hill")
+    _ = tasks.map(["tess", "theo"], sign_in)
+    scene(open_session("tess", "hill"))
+  })
+}
+
+fn full_frame(id: Str) -> Text { "DATA {id} 16384\n" + "x".repeat(16384) }
+
+test "bytes pass both ways, however they're split and whatever they look like" {
+  with_session(id => {
+    _ = send("tess", "PING 1\n")
+    expect hear("hill", 1s) == "DATA {id} 7\nPING 1\n"
+
+    expect send("hill", "DATA {id} 5\nPO") == ""
+    expect send("hill", "NG\n") == "ACK {id} 5\n"
+    _ = send("hill", "DATA {id} 3\nbyeCLOSE {id}\n")
+    expect hear("tess", 1s) == "PONG\nbye(closed)"
+  })
+}
+
+test "nothing reaches a technician from another robot, or from an earlier session" {
+  with_session(first => {
+    _ = sign_in("vale")
+    _ = send("vale", "DATA {first} 4\nevilCLOSE {first}\n")
+    expect hear("tess", 100ms) == ""
+
+    close("tess")
+    expect hear("hill", 1s) == "CLOSE {first}\n"
+    second = open_session("theo", "hill")
+    _ = send("hill", "DATA {first} 3\noldCLOSE {first}\nDATA {second} 3\nnew")
+    expect hear("theo", 1s) == "new"
+  })
+}
+
+test "a robot is sent one window at a time, and all that a technician sent before leaving" {
+  with_session(id => {
+    _ = send("tess", "x".repeat(70_000))
+    close("tess")
+    expect hear("hill", 1s).count("x") == 65_536
+    rest = send("hill", "ACK {id} 65536\n")
+    expect rest.count("x") == 70_000 - 65_536
+    expect not rest.contains("CLOSE")
+    expect send("hill", "ACK {id} {70_000 - 65_536}\n") == "CLOSE {id}\n"
+  })
+}
+
+test "a robot that never makes room is freed soon after its technician leaves" {
+  with_session(id => {
+    _ = send("tess", "x".repeat(70_000))
+    close("tess")
+    expect closes_within(90s, "hill", id)
+  })
+}
+
+// Answers the robot's pings for up to this long, and returns whether its session was closed.
+fn closes_within(time: Duration, robot: Str, id: Str) -> Bool {
+  end = checkpoint().at + time.ms()
+  while checkpoint().at < end {
+    heard = hear(robot, 5s)
+    if heard.contains("CLOSE {id}") { return true }
+    if heard.contains("PING") and send(robot, "PONG\n").contains("CLOSE {id}") { return true }
+  }
+
+  false
+}
+
+test "over TLS alone, a session ends after ten minutes in which neither end does anything" {
+  (has_tls, size) = (each(false, true), each(1, 70_000))
+  with_relay(four_robots, Flags { has_tls }, () => {
+    bring_online("hill")
+    _ = sign_in("tess")
+    id = open_session("tess", "hill")
+    expect not closes_within(9m, "hill", id)
+    _ = send("tess", "x".repeat(size))
+    expect not closes_within(9m, "hill", id)
+    _ = send("hill", "DATA {id} 1\nx")
+    expect not closes_within(9m, "hill", id)
+    expect closes_within(2m, "hill", id) == has_tls
+  })
+}
+
+test "a technician who stops reading doesn't hold up the robot's heartbeats" {
+  with_session(id => {
+    var room = 65_536
+    while room > 0 {
+      room -= 16_384
+      room += 16_384 * send("hill", full_frame(id)).count("ACK")
+    }
+
+    expect beat("hill") == ""
+    expect send("theo", "STATUS north/hill/a\n") == "ONLINE 7200\n"
+    expect send("hill", "DATA {id} 1\nx") == "ERR bad\n"
+  })
+}
+
+test "a robot can't acknowledge more than it was sent" {
+  with_session(id => {
+    _ = send("tess", "abc")
+    expect send("hill", "ACK {id} 4\n").ends_with("ERR bad\n")
+    expect hear("tess", 1s) == "(closed)"
+  })
+}
+
+// ## Several sessions at once
+
+// Plays a robot until its session is closed. It echoes the technician's bytes, in pieces of any
+// size, and sends each piece to the other session too. Returns all that it was sent.
+fn echo(robot: Str, id: Str, other_id: Str, seed: u32) -> List<u8> {
+  var rng = random.new(seed), input = List<u8>(), output = List<u8>(), received = List<u8>()
+  loop {
+    piece = output.first_items(1 + rng.below(40_000))
+    reply = write_bytes(robot, piece, if piece.size < output.size { 1ms } else { 1s })
+    expect not reply.is_closed()
+    output.remove_range(0, piece.size)
+    input.extend(reply.bytes())
+
+    while input.find('\n') is some(end) {
+      var frame_size = end + 1
+      match input[..end].utf8_lossy().words().list() {
+        ["PING", _] => output.extend("PONG\n")
+        ["QUIET", _] => {}
+        ["ACK", named, _] => expect named == id
+        ["CLOSE", named] if named == id => return received
+        ["DATA", named, size] if named == id => {
+          frame_size += size.to_int() else panic("that's no size")
+          bytes = input.slice(end + 1, frame_size) else break
+          received.extend(bytes)
+          output.extend("ACK {id} {size}\n")
+          for to in [other_id, id] { output.extend(concat(["DATA {to} {size}\n", bytes])) }
+        }
+        else => panic("the robot got a frame that isn't its own")
+      }
+
+      input.remove_range(0, frame_size)
+    }
+  }
+}
+
+// Sends random bytes in bursts of these sizes, expects each back, and returns them all.
+fn chat(technician: Str, sizes: [Burst], seed: u32) -> List<u8> {
+  var rng = random.new(seed), sent = List<u8>()
+  for size in sizes {
+    burst = List.filled_by(size, _ => u8(rng.below(256)))
+    reply = write_bytes_until(technician, burst, 10s, so_far => so_far.bytes().size >= size)
+    expect reply.bytes() == burst
+    sent.extend(burst)
+  }
+
+  close(technician)
+  sent
+}
+
+type Burst = Int where 1 <= it <= 30_000
+type Bursts = List<Burst> where it.size <= 5
+
+test "two sessions at once each carry just their own bytes" (
+  first: Bursts,
+  second: Bursts,
+  seed: u32,
+  is_same_farm: Bool,
+) {
+  with_relay(four_robots, unhurried, () => {
+    other = if is_same_farm { "hill/b" } else { "vale" }
+    _ = tasks.map(["hill", other], robot => (sign_in(robot), beat(robot)))
+    _ = tasks.map(["tess", "theo"], sign_in)
+    (ours, theirs) =
+      tasks.all(() => open_session("tess", "hill"), () => open_session("theo", other))
+
+    ((tess_sent, we_got), (theo_sent, they_got)) = tasks.all(
+      () => tasks.all(() => chat("tess", first, seed), () => echo("hill", ours, theirs, seed)),
+      () => tasks.all(() => chat("theo", second, ~seed), () => echo(other, theirs, ours, ~seed)),
+    )
+    expect we_got == tess_sent and they_got == theo_sent
+  })
+}
+
+test "while a session's bytes wait in the relay, nobody else is told anything of them" {
+  with_session(id => {
+    filler = each("x", "secret")
+    _ = send("tess", filler)
+
+    // Tess reads nothing from here on, and her connection has room for five frames.
+    for count in 1..=each(1, 6) {
+      reply = send("hill", "DATA {id} 16380\n" + filler.repeat(16380 / filler.size))
+      expect reply.contains("ACK") == (count <= 5)
+    }
+
+    expect send("theo", "CONNECT north/hill/a\n") == "BUSY\n"
+    expect send("theo", "STATUS north/hill/a\n") == "ONLINE 7200\n"
+    expect send("stranger", "HELLO token-of-tess-0123456780\n") == "ERR denied\n"
+    expect sign_in("hill/b").words().count() == 6
+
+    // Nor is whoever takes the robot's place.
+    expect sign_in_on("again", "hill").words().count() == 6
+    expect hear("again", 1s) == ""
+  })
+}
