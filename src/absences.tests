@@ -1,8 +1,8 @@
 // When the whole server says that a robot will be back, if its link dies in or after a session.
 import net
 import server/scenarios { wait }
-import ./callers { Caller, Robot, ask, begin, number }
-import ./relays { Flags, quick, with_relay }
+import ./callers { Caller, Robot, ask, number, with_session }
+import ./relays { Flags, quick }
 import ./sites { wait_until }
 
 with scenarios
@@ -10,17 +10,8 @@ with scenarios
 // A scene's network takes a few milliseconds.
 const slop = 5ms
 
-// Lets hill settle at 18 seconds, and connects a technician to its robot.
-fn with_session(scene: fn(edit Robot, edit Caller)) {
-  with_relay(["hill"], Flags { ..quick, shortest: 10s, longest: 20s }, () => {
-    var robot = Robot("hill")
-    robot.idle(31s)
-    var tess = begin("CONNECT north/hill/a")
-    robot.idle(20ms)
-    expect tess.news() == ("CONNECTED\n", :open) and robot.quiet == 18s
-    scene(edit robot, edit tess)
-  })
-}
+// Hill settles at 18 seconds, within 31.
+const slow = Flags { ..quick, shortest: 10s, longest: 20s }
 
 fn Robot.turn_after(self, time: Moment) -> Moment {
   var turn = @turn else panic("it wasn't welcomed")
@@ -42,7 +33,8 @@ fn time_in(command: Str, kind: Str) -> Moment {
 fn expected_back() -> Moment { time_in("STATUS north/hill/a", "AWAY redialing ") }
 
 test "a robot that's lost after an idle session is expected by the CLOSE that it heard" {
-  with_session((robot, tess) => {
+  with_session(slow, after: 31s, (robot, tess) => {
+    expect robot.quiet == 18s
     began = robot.heard
     robot.idle(12s)
     Net.shutdown(tess.socket)
@@ -96,7 +88,8 @@ test "whatever a session carried, AWAY and BOOKED give the turn at which the rob
   steps: Steps,
   types_too_late: Bool,
 ) {
-  with_session((robot, tess) => {
+  with_session(slow, after: 31s, (robot, tess) => {
+    expect robot.quiet == 18s
     play(edit robot, tess, steps)
     robot.lose_ping()
     if types_too_late { tess.say("x") }
@@ -117,7 +110,8 @@ test "whatever a session carried, AWAY and BOOKED give the turn at which the rob
 }
 
 test "a robot whose answer is stuck behind a download has heard what it was sent meanwhile" {
-  with_session((robot, _) => {
+  with_session(slow, after: 31s, (robot, _) => {
+    expect robot.quiet == 18s
     robot.lose_ping()
     for _ in 0..15 {
       robot.send("y")

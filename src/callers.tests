@@ -2,7 +2,7 @@
 // dialogs.tests, these can close just their sending side, and can tell a reset from a clean close.
 import net
 import tasks
-import ./relays { token_of }
+import ./relays { Flags, four_robots, quick, token_of, with_relay }
 
 pub type State = open | closed | reset
 
@@ -99,7 +99,7 @@ pub fn Robot.read_frames(edit self) {
 
 pub fn number(word: Str) -> Int { word.to_int() else panic("that's no number") }
 
-fn Robot.id(self) -> Text { @session else panic("the robot has no session") }
+pub fn Robot.id(self) -> Text { @session else panic("the robot has no session") }
 
 pub fn Robot.send(self, text: Str) { @line.say("DATA {@id()} {text.size}\n{text}") }
 
@@ -113,4 +113,33 @@ pub fn Robot.end_session(edit self) {
 // Returns the first word of each frame that has arrived, and answers none of them.
 pub fn Robot.overhear(edit self) -> List<Text> {
   @line.news().0.lines().map(line => "{line.cut(' ').0}")
+}
+
+// Connects a technician to hill's robot.
+pub fn connect(edit robot: Robot, technician: Str = "tess") -> Caller {
+  var caller = begin("CONNECT north/hill/a", technician)
+  expect_connected(edit robot, edit caller)
+  caller
+}
+
+// Has the robot answer, and expects that to open the session that the technician has asked for.
+pub fn expect_connected(edit robot: Robot, edit technician: Caller) {
+  robot.read_frames()
+  robot.idle(50ms)
+  expect technician.news() == ("CONNECTED\n", :open) and robot.session is not none
+}
+
+// Starts a relay, lets hill learn for a while, and connects tess to its robot. By default, that's
+// long enough for it to settle.
+pub fn with_session(
+  flags: Flags = quick,
+  after: Duration = 7s,
+  scene: fn(edit Robot, edit Caller),
+) {
+  with_relay(four_robots, flags, () => {
+    var robot = Robot("hill")
+    robot.idle(after)
+    var tess = connect(edit robot)
+    scene(edit robot, edit tess)
+  })
 }

@@ -1,13 +1,7 @@
 // Speaks the protocol a line at a time, on a scene's named connections. It suits a test of just
 // what is said and when, where the robots of callers.tests answer their pings by themselves.
 import server/scenarios { write_bytes }
-import ./relays { Flags, full_name, token_of }
-
-pub const moor = "south/moor/a"
-pub const four_robots: [Str] = ["hill", "hill/b", "vale", moor]
-
-// The relay's defaults, except that farms settle at 18 seconds.
-pub const unhurried = Flags { longest: 20s }
+import ./relays { full_name, token_of }
 
 // Sends text on the named connection, which stays open, and returns what arrives within 200 ms.
 pub fn send(connection: Str, text: Str) -> Text {

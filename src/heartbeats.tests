@@ -1,7 +1,7 @@
 // A robot's link and its pings, on the whole server.
 import server/scenarios { checkpoint, close, send_sigterm, wait, write_bytes }
-import ./dialogs { beat, four_robots, hear, moor, send, sign_in, sign_in_on, unhurried }
-import ./relays { with_relay }
+import ./dialogs { beat, hear, send, sign_in, sign_in_on }
+import ./relays { four_robots, moor, unhurried, with_relay }
 
 with scenarios
 

@@ -1,7 +1,7 @@
 // Saving what farms have learned, on the whole server.
 import server/scenarios { power_loss, send_sigterm, set_disk_fault, start, wait }
-import ./dialogs { beat, bring_online, four_robots, sign_in_on, unhurried }
-import ./relays { with_relay }
+import ./dialogs { beat, bring_online, sign_in_on }
+import ./relays { four_robots, unhurried, with_relay }
 
 with scenarios
 

@@ -2,7 +2,7 @@
 import net
 import tasks
 import server/scenarios { checkpoint, send_sigterm, start, wait }
-import ./callers { Caller, Robot, ask, begin, number }
+import ./callers { Caller, Robot, ask, begin, expect_connected, number, with_session }
 import ./relays { Flags, quick, with_relay }
 import ./sites { Site, play }
 
@@ -10,22 +10,8 @@ with scenarios
 
 const patiently = "WAIT north/hill/a 60000"
 
-// Lets hill learn an interval of 360, and connects tess to its robot.
-fn with_session(scene: fn(edit Robot, edit Caller)) {
-  with_relay(["hill"], quick, () => {
-    var robot = Robot("hill")
-    robot.idle(750ms)
-    var tess = begin("CONNECT north/hill/a")
-    expect_connected(edit robot, edit tess)
-    scene(edit robot, edit tess)
-  })
-}
-
-fn expect_connected(edit robot: Robot, edit technician: Caller) {
-  robot.read_frames()
-  robot.idle(50ms)
-  expect technician.news() == ("CONNECTED\n", :open) and robot.session is not none
-}
+// How long hill takes to learn an interval of 360.
+const learning_time = 750ms
 
 fn expect_waiting(edit technician: Caller) { expect technician.news() == ("", :open) }
 
@@ -40,7 +26,7 @@ test "a robot that's free is connected as soon as it answers, with what was sent
 }
 
 test "the line gets the robot in order of arrival, and nobody slips in" {
-  with_session((robot, tess) => {
+  with_session(after: learning_time, (robot, tess) => {
     var theo = begin(patiently, "theo"), una = begin(patiently, "una")
     robot.idle(5s)
     expect_waiting(edit theo)
@@ -74,7 +60,7 @@ test "the line gets the robot in order of arrival, and nobody slips in" {
 }
 
 test "whoever closes leaves the line, and nothing that they sent reaches the robot" {
-  with_session((robot, tess) => {
+  with_session(after: learning_time, (robot, tess) => {
     var theo = begin(patiently, "theo"), una = begin(patiently, "una")
     theo.say("CONNECT north/hill/a\n" + "x".repeat(each(0, 70_000)))
     robot.idle(100ms)
@@ -104,7 +90,7 @@ test "whoever closes leaves the line, and nothing that they sent reaches the rob
 }
 
 test "at their limit a technician is told that the robot is busy, and may ask again" {
-  with_session((robot, _) => {
+  with_session(after: learning_time, (robot, _) => {
     var theo = begin(patiently, "theo")
     limit = each(1s, 11m)
     var una = begin("WAIT north/hill/a {limit.ms()}", "una")
@@ -125,7 +111,7 @@ test "at their limit a technician is told that the robot is busy, and may ask ag
 // Lets hill learn an interval of 360, and switches its robot off.
 fn switch_off() {
   var robot = Robot("hill")
-  robot.idle(750ms)
+  robot.idle(learning_time)
   Net.close(robot.line.socket)
 }
 
@@ -185,7 +171,7 @@ test "at their limit a technician is told where a robot that's away is, as STATU
 test "a robot that keeps talking but never answers is arriving for the first, and busy for the rest" {
   with_relay(["hill"], quick, () => {
     var robot = Robot("hill")
-    robot.idle(750ms)
+    robot.idle(learning_time)
     var tess = begin("WAIT north/hill/a 2000"), theo = begin("WAIT north/hill/a 1000", "theo")
     var una = begin(patiently, "una")
     for _ in 0..15 {

@@ -1,7 +1,7 @@
 // Starting the relay, and signing in to it.
 import server/scenarios { run_command, start_command, write_bytes }
-import ./dialogs { four_robots, sign_in, unhurried }
-import ./relays { Flags, with_relay, with_tokens }
+import ./dialogs { sign_in }
+import ./relays { Flags, four_robots, unhurried, with_relay, with_tokens }
 
 with scenarios
 

@@ -1,8 +1,8 @@
 // Rechecks and their witnesses, on the whole server.
 import tasks
 import server/scenarios { checkpoint, close, send_sigterm, start, wait, write_bytes }
-import ./dialogs { beat, four_robots, hear, send, sign_in }
-import ./relays { Flags, with_relay }
+import ./dialogs { beat, hear, send, sign_in }
+import ./relays { Flags, four_robots, with_relay }
 
 with scenarios
 

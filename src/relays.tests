@@ -14,6 +14,9 @@ pub data Flags {
 // Farms learn within seconds, and settle at 2880 ms.
 pub const quick = Flags { shortest: 100ms, longest: 3200ms, grace: 300ms, cycle: 1s }
 
+// The relay's defaults, except that farms settle at 18 seconds.
+pub const unhurried = Flags { longest: 20s }
+
 pub fn Flags.words(self) -> List<Text> {
   var words: List<Text> = ["--listen=127.0.0.1:8090", "--tokens=tokens"]
   if @shortest is some(time) { words.push("--shortest={time}") }
@@ -34,6 +37,9 @@ pub fn full_name(robot: Str) -> Text {
     else => robot
   }
 }
+
+pub const moor = "south/moor/a"
+pub const four_robots: [Str] = ["hill", "hill/b", "vale", moor]
 
 // Returns a token file for these robots, and for the technicians tess, theo and una.
 pub fn token_file(robots: [Str]) -> Text {

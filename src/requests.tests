@@ -1,10 +1,8 @@
 // What STATUS and CONNECT tell a technician, on the whole server. lines.tests has WAIT.
 import tasks
 import server/scenarios { checkpoint, close, move_clock, wait, write_bytes }
-import ./dialogs {
-  beat, bring_online, four_robots, hear, moor, open_session, send, sign_in, sign_in_on, unhurried,
-}
-import ./relays { with_relay }
+import ./dialogs { beat, bring_online, hear, open_session, send, sign_in, sign_in_on }
+import ./relays { four_robots, moor, unhurried, with_relay }
 
 with scenarios
 

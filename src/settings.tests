@@ -2,7 +2,7 @@
 import net
 import tasks
 import server/scenarios { kill, power_loss, send_sigterm, set_disk_fault, start, wait }
-import ./callers { Caller, Robot, ask, begin }
+import ./callers { Caller, Robot, ask, begin, with_session }
 import ./relays { quick, with_relay }
 import ./sites { Site, expect_steady, hill, mid_test, status, tests_of, wait_until, with_farms }
 
@@ -132,12 +132,8 @@ test "a farm whose router doesn't allow its setting adapts, with a set farm as i
 }
 
 test "a setting doesn't disturb a session" {
-  with_relay(["hill"], quick, () => {
-    var robot = Robot("hill")
-    robot.idle(7s)
-    var tess = begin("CONNECT north/hill/a")
-    robot.idle(100ms)
-    expect tess.news() == ("CONNECTED\n", :open) and status("hill") == "ONLINE 2880"
+  with_session((robot, tess) => {
+    expect status("hill") == "ONLINE 2880"
 
     tess.say("x".repeat(1000))
     expect ask("SET north/hill 500", "theo") == "OK" and status("hill") == "ONLINE 500"

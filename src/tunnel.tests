@@ -1,116 +1,112 @@
 // A session's bytes, on the whole server. endings.tests has how a session ends.
+import net
 import random
 import tasks
-import server/scenarios { checkpoint, close, write_bytes, write_bytes_until }
-import ./dialogs {
-  beat, bring_online, four_robots, hear, open_session, send, sign_in, sign_in_on, unhurried,
-}
-import ./relays { Flags, with_relay }
+import server/scenarios { close, write_bytes, write_bytes_until }
+import ./callers { Caller, Robot, ask, connect, with_session }
+import ./dialogs { beat, hear, open_session, send, sign_in, sign_in_on }
+import ./relays { Flags, four_robots, unhurried, with_relay }
 
 with scenarios
 
-fn with_session(scene: fn(Text)) {
-  with_relay(four_robots, unhurried, () => {
-    bring_online("hill")
-    _ = tasks.map(["tess", "theo"], sign_in)
-    scene(open_session("tess", "hill"))
-  })
+// How long hill takes to learn an interval of 7200, from the default shortest silence.
+const learning_time = 16s
+
+// Sends this, and returns the relay's reply.
+fn Robot.exchange(edit self, text: Str) -> Text {
+  @line.say(text)
+  @line.news().0
 }
 
-fn full_frame(id: Str) -> Text { "DATA {id} 16384\n" + "x".repeat(16384) }
-
 test "bytes pass both ways, however they're split and whatever they look like" {
-  with_session(id => {
-    _ = send("tess", "PING 1\n")
-    expect hear("hill", 1s) == "DATA {id} 7\nPING 1\n"
+  with_session(unhurried, after: learning_time, (robot, tess) => {
+    id = robot.id()
+    tess.say("PING 1\n")
+    expect robot.line.news() == ("DATA {id} 7\nPING 1\n", :open)
 
-    expect send("hill", "DATA {id} 5\nPO") == ""
-    expect send("hill", "NG\n") == "ACK {id} 5\n"
-    _ = send("hill", "DATA {id} 3\nbyeCLOSE {id}\n")
-    expect hear("tess", 1s) == "PONG\nbye(closed)"
+    expect robot.exchange("DATA {id} 5\nPO") == ""
+    expect robot.exchange("NG\n") == "ACK {id} 5\n"
+    robot.line.say("DATA {id} 3\nbyeCLOSE {id}\n")
+    expect tess.news() == ("PONG\nbye", :closed)
   })
 }
 
 test "nothing reaches a technician from another robot, or from an earlier session" {
-  with_session(first => {
+  with_session(unhurried, after: learning_time, (robot, tess) => {
+    first = robot.id()
     _ = sign_in("vale")
     _ = send("vale", "DATA {first} 4\nevilCLOSE {first}\n")
-    expect hear("tess", 100ms) == ""
+    expect tess.news() == ("", :open)
 
-    close("tess")
-    expect hear("hill", 1s) == "CLOSE {first}\n"
-    second = open_session("theo", "hill")
-    _ = send("hill", "DATA {first} 3\noldCLOSE {first}\nDATA {second} 3\nnew")
-    expect hear("theo", 1s) == "new"
+    Net.close(tess.socket)
+    expect robot.line.news() == ("CLOSE {first}\n", :open)
+    var theo = connect(edit robot, "theo")
+    robot.line.say("DATA {first} 3\noldCLOSE {first}\nDATA {robot.id()} 3\nnew")
+    expect theo.news() == ("new", :open)
   })
 }
 
 test "a robot is sent one window at a time, and all that a technician sent before leaving" {
-  with_session(id => {
-    _ = send("tess", "x".repeat(70_000))
-    close("tess")
-    expect hear("hill", 1s).count("x") == 65_536
-    rest = send("hill", "ACK {id} 65536\n")
+  with_session(unhurried, after: learning_time, (robot, tess) => {
+    id = robot.id()
+    tess.say("x".repeat(70_000))
+    Net.close(tess.socket)
+    expect robot.line.news().0.count("x") == 65_536
+    rest = robot.exchange("ACK {id} 65536\n")
     expect rest.count("x") == 70_000 - 65_536
     expect not rest.contains("CLOSE")
-    expect send("hill", "ACK {id} {70_000 - 65_536}\n") == "CLOSE {id}\n"
+    expect robot.exchange("ACK {id} {70_000 - 65_536}\n") == "CLOSE {id}\n"
   })
+}
+
+// Answers pings for this long, and returns whether the session has been closed by then.
+fn Robot.is_free_after(edit self, time: Duration) -> Bool {
+  @idle(time)
+  @session is none
 }
 
 test "a robot that never makes room is freed soon after its technician leaves" {
-  with_session(id => {
-    _ = send("tess", "x".repeat(70_000))
-    close("tess")
-    expect closes_within(90s, "hill", id)
+  with_session(unhurried, after: learning_time, (robot, tess) => {
+    tess.say("x".repeat(70_000))
+    Net.close(tess.socket)
+    expect robot.is_free_after(90s)
   })
-}
-
-// Answers the robot's pings for up to this long, and returns whether its session was closed.
-fn closes_within(time: Duration, robot: Str, id: Str) -> Bool {
-  end = checkpoint().at + time.ms()
-  while checkpoint().at < end {
-    heard = hear(robot, 5s)
-    if heard.contains("CLOSE {id}") { return true }
-    if heard.contains("PING") and send(robot, "PONG\n").contains("CLOSE {id}") { return true }
-  }
-
-  false
 }
 
 test "over TLS alone, a session ends after ten minutes in which neither end does anything" {
   (has_tls, size) = (each(false, true), each(1, 70_000))
-  with_relay(four_robots, Flags { has_tls }, () => {
-    bring_online("hill")
-    _ = sign_in("tess")
-    id = open_session("tess", "hill")
-    expect not closes_within(9m, "hill", id)
-    _ = send("tess", "x".repeat(size))
-    expect not closes_within(9m, "hill", id)
-    _ = send("hill", "DATA {id} 1\nx")
-    expect not closes_within(9m, "hill", id)
-    expect closes_within(2m, "hill", id) == has_tls
+  with_session(Flags { has_tls }, after: learning_time, (robot, tess) => {
+    expect not robot.is_free_after(9m)
+    tess.say("x".repeat(size))
+    expect not robot.is_free_after(9m)
+    robot.send("x")
+    expect not robot.is_free_after(9m)
+    expect robot.is_free_after(2m) == has_tls
   })
 }
 
 test "a technician who stops reading doesn't hold up the robot's heartbeats" {
-  with_session(id => {
+  with_session(unhurried, after: learning_time, (robot, _) => {
+    id = robot.id()
     var room = 65_536
     while room > 0 {
       room -= 16_384
-      room += 16_384 * send("hill", full_frame(id)).count("ACK")
+      room += 16_384 * robot.exchange("DATA {id} 16384\n" + "x".repeat(16_384)).count("ACK")
     }
 
-    expect beat("hill") == ""
-    expect send("theo", "STATUS north/hill/a\n") == "ONLINE 7200\n"
-    expect send("hill", "DATA {id} 1\nx") == "ERR bad\n"
+    expect robot.line.reply().0.starts_with("PING ") and robot.exchange("PONG\n") == ""
+    expect ask("STATUS north/hill/a", "theo") == "ONLINE 7200"
+    expect robot.exchange("DATA {id} 1\nx") == "ERR bad\n"
   })
 }
 
 test "a robot can't acknowledge more than it was sent" {
-  with_session(id => {
-    _ = send("tess", "abc")
-    expect send("hill", "ACK {id} 4\n").ends_with("ERR bad\n")
-    expect hear("tess", 1s) == "(closed)"
+  with_session(unhurried, after: learning_time, (robot, tess) => {
+    tess.say("abc")
+    robot.idle(20ms)
+    expect robot.received == 3 and robot.exchange("ACK {robot.id()} 4\n") == "ERR bad\n"
+    _ = tess.listen(1s)
+    expect tess.news() == ("", :reset)
   })
 }
 
@@ -188,18 +184,18 @@ test "two sessions at once each carry just their own bytes" (
 }
 
 test "while a session's bytes wait in the relay, nobody else is told anything of them" {
-  with_session(id => {
+  with_session(unhurried, after: learning_time, (robot, tess) => {
     filler = each("x", "secret")
-    _ = send("tess", filler)
+    tess.say(filler)
 
     // Tess reads nothing from here on, and her connection has room for five frames.
     for count in 1..=each(1, 6) {
-      reply = send("hill", "DATA {id} 16380\n" + filler.repeat(16380 / filler.size))
+      reply = robot.exchange("DATA {robot.id()} 16380\n" + filler.repeat(16380 / filler.size))
       expect reply.contains("ACK") == (count <= 5)
     }
 
-    expect send("theo", "CONNECT north/hill/a\n") == "BUSY\n"
-    expect send("theo", "STATUS north/hill/a\n") == "ONLINE 7200\n"
+    expect ask("CONNECT north/hill/a", "theo") == "BUSY"
+    expect ask("STATUS north/hill/a", "theo") == "ONLINE 7200"
     expect send("stranger", "HELLO token-of-tess-0123456780\n") == "ERR denied\n"
     expect sign_in("hill/b").words().count() == 6
 
