@@ -65,6 +65,9 @@ pub type Robot {
   pub quiet: Duration = 0s,            // The silence that it was last told to expect.
   pub heard: Moment = Moment.epoch(),  // When anything last reached it.
   pub turn: Moment? = none,            // A time at which its turn to dial comes.
+  pub cycle: Duration = 0s,            // How often it comes.
+  pub grace: Duration = 0s,
+  pub echoes: Bool = false,  // It acknowledges a session's bytes, and sends them back.
 }
 
 pub fn Robot.new(farm: Str) -> Robot { Robot { line: Caller(farm) } }
@@ -80,7 +83,10 @@ pub fn Robot.read_frames(edit self) {
   while @line.input.find('\n') is some(end) {
     var size = end + 1
     match @line.input[..end].utf8_lossy().words().list() {
-      ["WELCOME", _, _, wait] => @turn = Clock.now() + number(wait) * 1ms
+      ["WELCOME", grace, cycle, wait] => {
+        (@grace, @cycle) = (number(grace) * 1ms, number(cycle) * 1ms)
+        @turn = Clock.now() + number(wait) * 1ms
+      }
       ["PING", _] => @line.say("PONG\n")
       ["QUIET", silence] => @quiet = number(silence) * 1ms
       ["OPEN", id] => (@session, @received) = (id, 0)
@@ -89,6 +95,10 @@ pub fn Robot.read_frames(edit self) {
         size += number(length)
         if size > @line.input.size { return }
         @received += number(length)
+        if @echoes {
+          @acknowledge(number(length))
+          @send(@line.input[end + 1..size].utf8_lossy())
+        }
       }
       else => {}
     }

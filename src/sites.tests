@@ -11,6 +11,7 @@ pub data Site {
   closes: Bool = false,  // It closes a link at the timeout, and doesn't just forget it.
   hangs_up: Bool = false,  // For a minute from 10 seconds on, it does so 350 ms after each dial.
   drops: Int = 0,  // How many of its tests of 800 ms are lost in a drop.
+  echoes: Bool = false,  // It sends a session's bytes back.
 }
 
 fn Site.closing_time(self, idle_since: Moment) -> Moment? {
@@ -20,15 +21,22 @@ fn Site.closing_time(self, idle_since: Moment) -> Moment? {
 // A silence that a robot was told to expect, and when. Times are from the start of the play.
 pub data Notice { at: Duration, silence: Duration, is_sign_in: Bool }
 
-// Plays the site's robot for this long.
-pub fn play(take site: Site, length: Duration) -> List<Notice> {
+pub fn deliver_at_once(edit robot: Robot) { robot.read_frames() }
+
+// Plays the site's robot for this long. `deliver` has it read what its router has let through.
+pub fn play(
+  take site: Site,
+  length: Duration,
+  deliver: fn(edit Robot) = deliver_at_once,
+) -> List<Notice> {
   origin = Clock.now()
   var notices = List<Notice>()
   while Clock.now() < origin + length {
     var robot = Robot(site.farm)
-    play_link(edit robot, edit site, edit notices, origin, origin + length)
+    robot.echoes = site.echoes
+    play_link(edit robot, edit site, edit notices, origin, origin + length, deliver)
     var turn = robot.turn else panic("it wasn't welcomed")
-    while turn < Clock.now() { turn += 1s }
+    while turn < Clock.now() { turn += robot.cycle }
     Net.close(robot.line.socket)
     wait(turn - Clock.now())
   }
@@ -42,17 +50,20 @@ fn play_link(
   edit notices: List<Notice>,
   origin: Moment,
   end: Moment,
+  deliver: fn(edit Robot),
 ) {
   var crossed = Clock.now(), until = end, timeout = site.timeout
   if site.hangs_up and crossed < origin + 70s { until = max(crossed + 350ms, origin + 10s) }
   while robot.line.listen(min(until, site.closing_time(crossed) else until) - Clock.now()) {
     if Clock.now() - max(crossed, site.timeout_from) >= timeout {
-      return wait(crossed + robot.quiet + 300ms - Clock.now())
+      wait_until(crossed + robot.quiet + robot.grace)
+      expect robot.line.news().1 is not :open  // The relay has given up on it too.
+      return
     }
 
-    crossed = Clock.now()
     before = robot.quiet
-    robot.read_frames()
+    deliver(edit robot)
+    crossed = Clock.now()
     if robot.quiet != before {
       notices.push(Notice { at: crossed - origin, silence: robot.quiet, is_sign_in: before == 0s })
     }
