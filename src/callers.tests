@@ -58,6 +58,28 @@ pub fn Caller.reply(edit self) -> (Text, Duration) {
   (replace(edit @input, []).utf8_lossy().trim(), Clock.now() - since)
 }
 
+// Has each technician send their command at the same time, and returns the replies.
+pub fn ask_at_once(requests: [(Str, Str)]) -> List<Text> {
+  tasks.map(requests, ((technician, command)) => {
+    var caller = Caller(technician)
+    expect caller.reply().0 == "OK"
+    caller.say("{command}\n")
+    caller.reply().0
+  })
+}
+
+// Expects these bookings of hill, each with its start and end, to be listed in this order.
+pub fn expect_visits(visits: [(Str, Duration, Duration)]) {
+  reply = ask("VISITS north/hill")
+  lines = reply.lines()
+  expect lines[0] == "VISITS {visits.size}" and lines.size == visits.size + 1
+  for index, (name, begins, end) in visits {
+    [who, from, until] = lines[index + 1].words().list() else panic("that's no visit")
+    expect who == name and begins - 200ms <= number(from) * 1ms <= begins
+    expect end - 200ms <= number(until) * 1ms <= end
+  }
+}
+
 pub type Robot {
   pub line: Caller,
   pub session: Text? = none,           // The one that it takes to be open.

@@ -1,6 +1,6 @@
 // Booked visits, on the whole server. Each farm has one robot, which dials at its turn.
 import server/scenarios { kill, move_clock, power_loss, send_sigterm, set_disk_fault, start, wait }
-import ./callers { Caller, Robot, ask, begin, number }
+import ./callers { Robot, ask, ask_at_once, begin, expect_visits, number }
 import ./relays { quick, with_relay }
 import ./sites { Site, expect_steady, hill, mid_test, status, tests_of, wait_until, with_farms }
 
@@ -147,18 +147,6 @@ test "a farm whose router allows less adapts in a visit, with a booked farm as i
   })
 }
 
-// Expects these bookings of hill, each with its start and end, to be listed in this order.
-fn expect_visits(visits: [(Str, Duration, Duration)]) {
-  reply = ask("VISITS north/hill")
-  lines = reply.lines()
-  expect lines[0] == "VISITS {visits.size}" and lines.size == visits.size + 1
-  for index, (name, begins, end) in visits {
-    [who, from, until] = lines[index + 1].words().list() else panic("that's no visit")
-    expect who == name and begins - 200ms <= number(from) * 1ms <= begins
-    expect end - 200ms <= number(until) * 1ms <= end
-  }
-}
-
 test "each technician has one booking of a farm, and they're listed by start and then name" {
   with_relay(["hill", "dale"], quick, () => {
     expect ask("BOOK north/hill 60000 10000") == "BOOKED 60000"
@@ -274,13 +262,7 @@ test "of several changes at once, the one that the relay goes by is the one that
       ("tess", "BOOK north/hill 60000 2000"),
       ("theo", "BOOK north/hill 30000 3000"),
     ]
-    replies = simulate(only: [], () => tasks.map(requests, ((technician, command)) => {
-      var caller = Caller(technician)
-      expect caller.reply().0 == "OK"
-      caller.say("{command}\n")
-      caller.reply().0
-    }))
-
+    replies = simulate(only: [], () => ask_at_once(requests))
     expect replies == ["BOOKED 60000", "OK", "BOOKED 60000", "BOOKED 30000"]
 
     before = lengths()

@@ -2,7 +2,7 @@
 import tasks
 import server/scenarios { checkpoint, close, move_clock, wait, write_bytes }
 import ./dialogs { beat, bring_online, hear, open_session, send, sign_in, sign_in_on }
-import ./relays { four_robots, moor, unhurried, with_relay }
+import ./relays { four_robots, moor, quick, unhurried, with_relay }
 
 with scenarios
 
@@ -50,6 +50,15 @@ test "a technician can ask again after an unknown robot, but not after a bad com
     _ = sign_in("tess")
     for name in ["north/hill/c", "west/hill/a", "theo"] { expect status(name) == "ERR unknown\n" }
     expect write_bytes("tess", "PONG\n", 1s).is_closed()
+  })
+}
+
+test "a command may have 256 bytes, and a longer one ends the connection with no reply" {
+  with_relay(four_robots, quick, () => {
+    _ = sign_in("tess")
+    expect send("tess", "STATUS ".pad_end(256, 'x') + "\n") == "ERR unknown\n"
+    reply = write_bytes("tess", "STATUS ".pad_end(257, 'x') + "\n", 1s)
+    expect reply.bytes().is_empty() and reply.is_closed()
   })
 }
 

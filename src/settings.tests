@@ -1,9 +1,9 @@
 // Set intervals, on the whole server. Each robot dials at its turn.
 import net
 import tasks
-import server/scenarios { kill, power_loss, send_sigterm, set_disk_fault, start, wait }
-import ./callers { Caller, Robot, ask, begin, with_session }
-import ./relays { quick, with_relay }
+import server/scenarios { becomes_true, kill, power_loss, set_disk_fault, start, wait, write_file }
+import ./callers { Robot, ask, ask_at_once, begin, expect_visits, with_session }
+import ./relays { Flags, quick, restart_with, token_file, with_relay }
 import ./sites { Site, expect_steady, hill, mid_test, status, tests_of, wait_until, with_farms }
 
 with scenarios
@@ -160,5 +160,109 @@ test "a setting has to be in range, and for a farm that's known" {
     expect tess.news() == ("ERR unknown\n".repeat(3), :open)
     tess.say("SET north/hill{each(" 99", " 2881", " 1.5", "")}\n")
     expect tess.news() == ("ERR bad\n", :closed) and status("hill") == "ONLINE 2880"
+  })
+}
+
+// ## Saving
+
+// Runs the scene once hill and dale have shown 2880 for a second.
+fn with_settled_farms(scene: fn()) {
+  with_relay(["hill", "dale"], quick, () => {
+    _ = with_farms(hill, 20s, _ => {
+      wait(7s)
+      expect status("dale") == "ONLINE 2880"
+      expect_steady("hill", 2880, Clock.now() + 1s)
+      scene()
+    })
+  })
+}
+
+// Returns what hill shows once its robot is back, which takes a cycle at most.
+fn status_on_return() -> Text {
+  expect becomes_true(1100ms, () => status("hill").starts_with("ONLINE "))
+  status("hill")
+}
+
+fn crash(is_power_cut: Bool) {
+  if is_power_cut { power_loss() } else { kill() }
+}
+
+test "a setting and its removal outlast a crash just after the reply" {
+  is_power_cut = each(false, true)
+  with_settled_farms(() => {
+    for (command, interval) in [("SET north/hill 1000", 1000), ("UNSET north/hill", 2880)] {
+      var tess = begin(command)
+      expect tess.reply().0 == "OK"
+      crash(is_power_cut)
+      start([])
+      expect status_on_return() == "ONLINE {interval}"
+    }
+  })
+}
+
+test "of several changes at once, the setting that the relay goes by is the one that it saved" {
+  is_power_cut = each(false, true)
+  with_settled_farms(() => {
+    requests = [
+      ("tess", "SET north/hill 1000"),
+      ("theo", "SET north/hill 2000"),
+      ("una", "UNSET north/hill"),
+    ]
+    expect simulate(only: [], () => ask_at_once(requests)) == ["OK", "OK", "OK"]
+
+    before = status("hill")
+    expect before is "ONLINE 1000" | "ONLINE 2000" | "ONLINE 2880"
+    crash(is_power_cut)
+    start([])
+    expect status_on_return() == before
+  })
+}
+
+test "a setting that new options put out of range counts as the nearest, and stays saved" {
+  with_settled_farms(() => {
+    expect ask("SET north/hill 2000") == "OK"
+    restart_with(Flags { ..quick, shortest: 2500ms })
+    expect status_on_return() == "ONLINE 2500"
+    restart_with(quick)
+    expect status_on_return() == "ONLINE 2000"
+    restart_with(Flags { ..quick, longest: 1600ms })
+    expect status_on_return() == "ONLINE 1440"
+  })
+}
+
+test "a change that can't be saved is refused, and leaves the setting alone" {
+  with_settled_farms(() => {
+    expect ask("SET north/hill 2000") == "OK"
+    set_disk_fault(each(:full, :error))
+    for command in ["SET north/hill 1000", "UNSET north/hill"] {
+      var tess = begin(command)
+      expect tess.news() == ("ERR later\n", :closed)
+      expect_steady("hill", 2000, Clock.now() + 1s)
+    }
+
+    kill()
+    set_disk_fault(:ok)
+    start([])
+    expect status_on_return() == "ONLINE 2000"
+  })
+}
+
+test "a farm that leaves the token file is unknown, and has its setting and booking when it's back" {
+  with_settled_farms(() => {
+    expect ask("SET north/hill 1000") == "OK"
+    from = Clock.now() + 600s
+    expect ask("BOOK north/hill 600000 10000") == "BOOKED 600000"
+
+    // Hill is put back before its robot's turn comes, so that is never denied.
+    write_file("tokens", token_file(["dale"]))
+    start([])
+    for command in ["VISITS north/hill", "UNSET north/hill", "STATUS north/hill/a"] {
+      expect ask(command) == "ERR unknown"
+    }
+
+    write_file("tokens", token_file(["hill", "dale"]))
+    start([])
+    expect status_on_return() == "ONLINE 1000"
+    expect_visits([("tess", from - Clock.now(), from + 10s - Clock.now())])
   })
 }
