@@ -1,16 +1,13 @@
 #!/usr/bin/env python3
 # Hill has 14,500 connected neighbors, and their line holds traffic back during its recheck. This
 # takes two minutes and a file descriptor for each, so run it by hand: slow/large_region.py tmp/main
-import asyncio, os, subprocess, sys, tempfile, time
+import asyncio, os, sys, tempfile, time
+
+sys.path.append(os.path.join(sys.path[0], "../test"))
+from callers import ask_async, relay, run_by_hand, sign_in_async
 
 NEIGHBORS = [f"farm-{number}" for number in range(14_500)]
 line_is_up_at = 0
-
-
-async def sign_in(port, name):
-    reader, writer = await asyncio.open_connection("127.0.0.1", port)
-    writer.write(f"HELLO token-of-{name}-0123456789\n".encode())
-    return reader, writer
 
 
 async def answer(writer):
@@ -27,18 +24,18 @@ async def answer_until(link, silence):
             await answer(writer)
 
 
-async def play_neighbor(port, farm):
-    await answer_until(await sign_in(port, farm), None)
+async def play_neighbor(farm):
+    await answer_until(await sign_in_async(farm), None)
 
 
-async def play_hill(port):
+async def play_hill():
     global line_is_up_at
-    link = await sign_in(port, "hill")
+    link = await sign_in_async("hill")
     await answer_until(link, b"14400")
     for _ in range(2):  # It misses a heartbeat, and dials again once the relay has hung up.
         await link[0].read()
         link[1].close()
-        link = await sign_in(port, "hill")
+        link = await sign_in_async("hill")
 
     await answer_until(link, b"8000")
     assert (await link[0].readline()).startswith(b"PING ")
@@ -49,34 +46,25 @@ async def play_hill(port):
         assert (await link[0].readline()).startswith(b"PING ")
         await answer(link[1])
 
-    reader, writer = await sign_in(port, "tess")
-    writer.write(b"STATUS north/hill/a\n")
-    assert [await reader.readline() for _ in range(2)] == [b"OK\n", b"ONLINE 14400\n"]
+    assert await ask_async("STATUS north/hill/a") == "ONLINE 14400"
 
 
-async def play(port):
+async def play():
     neighbors = []
     for farm in NEIGHBORS:
-        neighbors.append(asyncio.create_task(play_neighbor(port, farm)))
+        neighbors.append(asyncio.create_task(play_neighbor(farm)))
         await asyncio.sleep(0)
 
-    await play_hill(port)
+    await play_hill()
     assert not any(neighbor.done() for neighbor in neighbors)
 
 
-with tempfile.TemporaryDirectory() as folder, tempfile.TemporaryFile() as log:
-    with open(f"{folder}/tokens", "w") as tokens:
-        tokens.write("tess 2 token-of-tess-0123456789\n")
-        for farm in ["hill"] + NEIGHBORS:
-            tokens.write(f"north/{farm}/a 1 token-of-{farm}-0123456789\n")
-
-    command = ["timeout", "300", os.path.abspath(sys.argv[1]), "--listen=127.0.0.1:0", "--tokens=tokens"]
-    command += ["--shortest=4s", "--longest=16s", "--grace=12s", "--cycle=2s"]
-    with subprocess.Popen(command, cwd=folder, stdout=subprocess.PIPE, stderr=log) as relay:
+with run_by_hand(), tempfile.TemporaryFile() as log:
+    flags = ["--shortest=4s", "--longest=16s", "--grace=12s", "--cycle=2s"]
+    with relay(["hill"] + NEIGHBORS, flags, 300, log=log):
         try:
-            asyncio.run(play(int(relay.stdout.readline().split(b":")[-1])))
+            asyncio.run(play())
         finally:
-            relay.terminate()
             log.seek(0)
             stops = [line for line in log if b"stopped" in line]
             assert not stops, stops

@@ -1,18 +1,17 @@
 #!/usr/bin/env python3
 # After a robot has closed, a technician has as long as they keep reading, and a minute otherwise.
 # This takes five minutes, so run it by hand: slow/slow_readers.py tmp/main
-import os, sys, tempfile, time
+import os, sys, time
 from concurrent.futures import ThreadPoolExecutor
 
-os.environ.update(PROGRAM=os.path.abspath(sys.argv[1]), PORT=os.environ.get("PORT", "17100"))
-sys.path.append(os.path.join(os.path.dirname(os.path.abspath(__file__)), "../test"))
-from callers import relay, transports
-from downloads import a_slow_reader_may_type, connect, serve, sign_in
+sys.path.append(os.path.join(sys.path[0], "../test"))
+from callers import bring_online, connect, relay, run_by_hand, transports
+from downloading import download_while_typing, serve
 
 
 # Returns how long after the robot's close the relay goes on taking her bytes.
 def time_held(context, farm, reads):
-    robot = sign_in(farm, context)
+    robot = bring_online(farm, context)
     with ThreadPoolExecutor() as pool:
         serving = pool.submit(serve, robot, b"y" * 200_000)
         tess = connect(farm, context)
@@ -28,11 +27,10 @@ def time_held(context, farm, reads):
         return time.monotonic() - since
 
 
-with tempfile.TemporaryDirectory() as folder:
-    os.chdir(folder)
+with run_by_hand():
     for context, flags in transports():
         with relay(["hill", "dale", "vale"], flags, 300), ThreadPoolExecutor() as pool:
-            reading = pool.submit(a_slow_reader_may_type, context, "hill", 600_000, 4000, range(999))
+            reading = pool.submit(download_while_typing, context, "hill", 600_000, 4000, range(999))
             finished = pool.submit(time_held, context, "dale", reads=True)
             stopped = pool.submit(time_held, context, "vale", reads=False)
 

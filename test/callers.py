@@ -1,19 +1,30 @@
-# Plays robots and technicians on real sockets, with or without TLS, for the scripts beside this.
-import contextlib, os, shutil, socket, ssl, subprocess, tempfile
+# Runs the built relay, and plays robots and technicians on real sockets, with or without TLS. It's
+# for the scripts beside this, and those in slow/.
+import asyncio, contextlib, os, shutil, signal, socket, ssl, subprocess, sys, tempfile
 
-PORT = int(os.environ["PORT"])
 WINDOW, FRAME = 65_536, 16_384
+port = None  # Where the running relay listens.
 
 
+def token_of(name):
+    return f"token-of-{name}-0123456789"
+
+
+def hello(name):
+    return f"HELLO {token_of(name)}\n".encode()
+
+
+# It signs in as a technician, or as a farm's robot. With no name, it only connects.
 class Caller:
-    def __init__(self, name, context):
-        self.socket, self.tls = socket.create_connection(("127.0.0.1", PORT), timeout=20), None
+    def __init__(self, name, context=None):
+        self.socket, self.tls = socket.create_connection(("127.0.0.1", port), timeout=20), None
         self.input = b""
         if context:
             self.inbound, self.outbound = ssl.MemoryBIO(), ssl.MemoryBIO()
             self.tls = context.wrap_bio(self.inbound, self.outbound)
             self.pump(self.tls.do_handshake)
-        self.send(f"HELLO token-of-{name}-0123456789\n".encode())
+        if name:
+            self.send(hello(name))
 
     # Runs a TLS operation, and feeds it from the socket until it's done.
     def pump(self, operation):
@@ -74,6 +85,46 @@ def expect(robot, kind):
     return words
 
 
+# Returns the robot once it has answered a ping, which gives its farm an interval.
+def bring_online(farm, context=None):
+    robot = Caller(farm, context)
+    robot.socket.settimeout(None)  # Its silences may be long.
+    for _ in range(2):
+        expect(robot, "QUIET")
+    return robot
+
+
+def connect(farm, context):
+    tess = Caller("tess", context)
+    tess.send(f"CONNECT north/{farm}/a\n".encode())
+    assert (tess.words(), tess.words()) == (["OK"], ["CONNECTED"])
+    return tess
+
+
+def status(farm, context=None):
+    tess = Caller("tess", context)
+    with tess.socket:
+        tess.send(f"STATUS north/{farm}/a\n".encode())
+        assert tess.words() == ["OK"]
+        return tess.words()
+
+
+# For more callers than threads would allow, this signs in on a pair of asyncio's streams.
+async def sign_in_async(name):
+    reader, writer = await asyncio.open_connection("127.0.0.1", port)
+    writer.write(hello(name))
+    assert (await reader.readline()).split()[0] in [b"OK", b"WELCOME"]
+    return reader, writer
+
+
+async def ask_async(command):
+    reader, writer = await sign_in_async("tess")
+    writer.write(f"{command}\n".encode())
+    reply = await reader.readline()
+    writer.close()
+    return reply.decode().strip()
+
+
 # Yields what a Caller needs to reach the relay, first without TLS and then with it if that's
 # possible here, along with the relay's flags.
 def transports():
@@ -87,18 +138,32 @@ def transports():
         yield trusting, ["--certificate=certificate.pem", "--key=key.pem"]
 
 
-# Runs a new relay for tess and these farms in the north, each of which has one robot, a.
+# Runs a relay for these technicians and these farms in the north, each of which has one robot, a. It
+# has new data unless a folder is given. At the end it's shut down, or killed if it `crashes`.
 @contextlib.contextmanager
-def relay(farms, flags, seconds=60):
+def relay(farms, flags=(), seconds=60, technicians=("tess",), data=None, crashes=False, log=None):
+    global port
     with open("tokens", "w") as tokens:
-        tokens.write("tess 2 token-of-tess-0123456789\n")
-        tokens.writelines(f"north/{farm}/a 1 token-of-{farm}-0123456789\n" for farm in farms)
+        tokens.writelines(f"{name} 2 {token_of(name)}\n" for name in technicians)
+        tokens.writelines(f"north/{farm}/a 1 {token_of(farm)}\n" for farm in farms)
 
-    command = ["timeout", str(seconds), os.environ["PROGRAM"], f"--listen=127.0.0.1:{PORT}"]
-    command += ["--tokens=tokens", f"--data={tempfile.mkdtemp(dir='.')}"]
-    with subprocess.Popen(command + flags, stdout=subprocess.PIPE) as process:
+    command = ["timeout", "--foreground", "--signal=KILL", str(seconds), os.environ["PROGRAM"], *flags]
+    command += [f"--listen=127.0.0.1:{os.environ.get('PORT', 0)}", "--tokens=tokens"]
+    command += [f"--data={data or tempfile.mkdtemp(dir='.')}"]
+    with subprocess.Popen(command, stdout=subprocess.PIPE, stderr=log) as process:
         try:
-            process.stdout.readline()
+            port = int(process.stdout.readline().split(b":")[-1])
             yield
         finally:
-            process.terminate()
+            # `timeout` passes SIGTERM on, and takes SIGALRM to mean that the time is up.
+            process.send_signal(signal.SIGALRM if crashes else signal.SIGTERM)
+
+
+# Gives a script that's run by hand what `stet test` would: an empty folder, and the program, which is
+# its argument.
+@contextlib.contextmanager
+def run_by_hand():
+    os.environ["PROGRAM"] = os.path.abspath(sys.argv[1])
+    with tempfile.TemporaryDirectory() as folder:
+        os.chdir(folder)
+        yield

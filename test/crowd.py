@@ -1,67 +1,41 @@
 #!/usr/bin/env python3
 # A crowd of technicians books one farm at the longest times, and the relay is killed. Then they all
 # wait for its robot, and each gets it in turn.
-import contextlib, os, socket, subprocess, threading
+import contextlib, subprocess, threading
+from callers import Caller, expect, relay
 
-PORT = int(os.environ["PORT"])
 NAMES = [f"technician-{number}" for number in range(400)]
 START, LENGTH, LIMIT = 30 * 86_400_000, 12 * 3_600_000, 2 * 3_600_000
 
 
-class Caller:
-    def __init__(self, name):
-        self.socket = socket.create_connection(("127.0.0.1", PORT), timeout=30)
-        self.lines = self.socket.makefile("r")
-        self.say(f"HELLO token-of-{name}-0123456789")
-        assert self.words()[0] in ["OK", "WELCOME"]
-
-    def say(self, line):
-        self.socket.sendall(f"{line}\n".encode())
-
-    def words(self):
-        return self.lines.readline().split()
-
-    def close(self):
-        self.lines.close()
-        self.socket.close()
-
-
 @contextlib.contextmanager
-def relay():
-    command = [os.environ["PROGRAM"], f"--listen=127.0.0.1:{PORT}", "--tokens=tokens"]
-    with subprocess.Popen(command, stdout=subprocess.PIPE, stderr=subprocess.DEVNULL) as process:
-        try:
-            process.stdout.readline()
-            yield [Caller(name) for name in NAMES]
-        finally:
-            process.kill()
+def crowded_relay():
+    with relay(["hill"], technicians=NAMES, data="data", crashes=True, log=subprocess.DEVNULL):
+        crowd = []
+        for name in NAMES:
+            crowd.append(Caller(name))
+            assert crowd[-1].words() == ["OK"]
+        yield crowd
 
 
-# Answers pings, and tells each session how many came before it.
+# Tells each session how many came before it.
 def play_robot():
-    robot, count = Caller("hill"), 0
-    while words := robot.words():
-        kind, *rest = words
-        if kind == "PING":
-            robot.say("PONG")
-        elif kind == "OPEN":
-            robot.say(f"DATA {rest[0]} 6\n{count:05}\nCLOSE {rest[0]}")
-            count += 1
+    robot = Caller("hill")
+    for count in range(len(NAMES)):
+        session = expect(robot, "OPEN")[1]
+        robot.send(f"DATA {session} 6\n{count:05}\nCLOSE {session}\n".encode())
+    robot.rest()
 
 
-with open("tokens", "w") as tokens:
-    tokens.write("north/hill/a 1 token-of-hill-0123456789\n")
-    tokens.writelines(f"{name} 2 token-of-{name}-0123456789\n" for name in NAMES)
-
-with relay() as crowd:
+with crowded_relay() as crowd:
     for caller in crowd:
-        caller.say(f"BOOK north/hill {START} {LENGTH}")
+        caller.send(f"BOOK north/hill {START} {LENGTH}\n".encode())
     for caller in crowd:
         assert caller.words() == ["BOOKED", str(START)]
-        caller.close()
+        caller.socket.close()
 
-with relay() as crowd:
-    crowd[0].say("VISITS north/hill")
+with crowded_relay() as crowd:
+    crowd[0].send(b"VISITS north/hill\n")
     assert crowd[0].words() == ["VISITS", str(len(NAMES))]
     visits = [(int(start), name, int(end)) for name, start, end in (crowd[0].words() for _ in NAMES)]
     assert visits == sorted(visits) and {name for _, name, _ in visits} == set(NAMES)
@@ -69,7 +43,7 @@ with relay() as crowd:
 
     # The relay takes up each WAIT as it sends the reply before it, which fixes their order.
     for caller in crowd:
-        caller.say(f"STATUS north/hill/a\nWAIT north/hill/a {LIMIT}")
+        caller.send(f"STATUS north/hill/a\nWAIT north/hill/a {LIMIT}\n".encode())
         assert caller.words()[:2] == ["AWAY", "unseen"]
 
     threading.Thread(target=play_robot, daemon=True).start()

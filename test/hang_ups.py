@@ -1,20 +1,17 @@
 #!/usr/bin/env python3
 # What the relay makes of a caller that hangs up. A scene's TLS has no close_notify to leave out.
 import socket, struct, time
-from callers import Caller, expect, relay, transports
+from callers import Caller, expect, relay, status, transports
 
 CYCLE = 1000
 
 
 # Returns how soon the farm's robot should be back, once the relay has missed it.
 def back_in(farm, context):
-    tess = Caller("tess", context)
-    assert tess.words() == ["OK"]
-    while True:
-        tess.send(f"STATUS north/{farm}/a\n".encode())
-        if (words := tess.words())[:2] != ["AWAY", "arriving"]:
-            assert words[:2] == ["AWAY", "redialing"], words
-            return int(words[2])
+    while (words := status(farm, context))[:2] == ["AWAY", "arriving"]:
+        pass
+    assert words[:2] == ["AWAY", "redialing"], words
+    return int(words[2])
 
 
 def a_robot_that_closes_is_expected_at_its_next_turn(context):

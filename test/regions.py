@@ -2,7 +2,7 @@
 # Some of a connection's work goes through a whole region: calling the roll, picking witnesses, letting
 # them go and explaining an absence. None of it may end the connection, however large the region is.
 import contextlib, threading, time
-from callers import Caller, expect, relay
+from callers import Caller, expect, relay, status
 
 GRACE = 2
 
@@ -17,31 +17,24 @@ def climb_to(robot, silence):
         pass
 
 
-def status():
-    tess = Caller("tess", None)
-    tess.send(b"STATUS north/hill/a\n")
-    assert tess.words() == ["OK"]
-    return tess.words()
-
-
 def recheck():
-    threading.Thread(target=answer_pings, args=[Caller("dale", None)], daemon=True).start()
-    hill = Caller("hill", None)
+    threading.Thread(target=answer_pings, args=[Caller("dale")], daemon=True).start()
+    hill = Caller("hill")
     climb_to(hill, "720")
 
     # A robot that dials again has lost its link, and two losses start a recheck.
     for _ in range(2):
-        hill = Caller("hill", None)
+        hill = Caller("hill")
         expect(hill, "WELCOME")
 
     # A test that times out is run again, before witnesses.
     climb_to(hill, "400")
     expect(hill, "PING")
     hill.socket.close()
-    while (words := status())[0] == "ONLINE":
+    while (words := status("hill"))[0] == "ONLINE":
         pass
     assert words[:2] == ["AWAY", "redialing"]
-    hill = Caller("hill", None)
+    hill = Caller("hill")
     climb_to(hill, "400")
 
     # Its ping is late enough for a roll call. The recheck then ends, and the witnesses are let go.
@@ -52,7 +45,7 @@ def recheck():
     for _ in range(2):
         expect(hill, "PING")
         hill.send(b"PONG\n")
-    assert status() == ["ONLINE", "720"]
+    assert status("hill") == ["ONLINE", "720"]
 
 
 # The other farms never dial, which takes no file descriptors. Their names are as long as they can be.
