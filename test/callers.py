@@ -138,6 +138,11 @@ def transports():
         yield trusting, ["--certificate=certificate.pem", "--key=key.pem"]
 
 
+def relay_command(flags, data, seconds, wanted_port=0):
+    command = ["timeout", "--foreground", "--signal=KILL", str(seconds), os.environ["PROGRAM"]]
+    return command + [f"--listen=127.0.0.1:{wanted_port}", "--tokens=tokens", f"--data={data}", *flags]
+
+
 # Runs a relay for these technicians and these farms in the north, each of which has one robot, a. It
 # has new data unless a folder is given. At the end it's shut down, or killed if it `crashes`.
 @contextlib.contextmanager
@@ -147,9 +152,7 @@ def relay(farms, flags=(), seconds=60, technicians=("tess",), data=None, crashes
         tokens.writelines(f"{name} 2 {token_of(name)}\n" for name in technicians)
         tokens.writelines(f"north/{farm}/a 1 {token_of(farm)}\n" for farm in farms)
 
-    command = ["timeout", "--foreground", "--signal=KILL", str(seconds), os.environ["PROGRAM"], *flags]
-    command += [f"--listen=127.0.0.1:{os.environ.get('PORT', 0)}", "--tokens=tokens"]
-    command += [f"--data={data or tempfile.mkdtemp(dir='.')}"]
+    command = relay_command(flags, data or tempfile.mkdtemp(dir="."), seconds, os.environ.get("PORT", 0))
     with subprocess.Popen(command, stdout=subprocess.PIPE, stderr=log) as process:
         try:
             port = int(process.stdout.readline().split(b":")[-1])
