@@ -444,7 +444,7 @@ table Headcount | farms: Int {
   eight         | 8
 }
 
-// This is the ticket's simulation, at the default settings.
+// At the default options, the line is up for one to three minutes, and then down for up to two.
 test "twelve hours of a line that keeps dropping shorten nothing" (
   seed: u32,
   headcount: Headcount,

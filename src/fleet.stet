@@ -564,7 +564,7 @@ fn Fleet.receive_pong(edit self, edit tx: Tx, robot: RobotName, now: Moment) {
 
 pub type AwayReason =
   | unseen     // It hasn't connected since the relay started.
-  | arriving   // It's connected, but its farm has yet to survive a first silence.
+  | arriving   // It's connected, but its farm has no interval yet, or it hasn't answered a request.
   | redialing  // It was lost, and its turn hasn't come yet.
   | overdue    // It has missed its turn.
   | outage     // Other farms that vanished with it are still away too.

@@ -23,16 +23,18 @@ import ./technicians
 import ./turns
 import ./upkeep
 
+const defaults = Policy {}
+
 // Keeps milking robots reachable with as few heartbeats as their farms' routers allow.
 data Options is cli.Cli {
-  listen: net.Address,      // where robots and technicians connect
-  tokens: cli.File,         // lines of NAME ROLE TOKEN, for robots (1) and technicians (2)
-  data: cli.File?,          // the folder for lessons, bookings and settings (data by default)
-  certificate: cli.File?,   // a PEM certificate chain, which turns TLS on
-  key: cli.File?,           // the certificate's private key
-  shortest: Silence = 1s,   // the silence that a farm starts from
-  longest: Silence = 1h,    // the longest silence to test
-  grace: Grace = 20s,       // how late a ping or its answer may be
+  listen: net.Address,  // where robots and technicians connect
+  tokens: cli.File,  // lines of NAME ROLE TOKEN, for robots (1) and technicians (2)
+  data: cli.File?,  // the folder for lessons, bookings and settings (data by default)
+  certificate: cli.File?,  // a PEM certificate chain, which turns TLS on
+  key: cli.File?,  // the certificate's private key
+  shortest: Silence = defaults.shortest,  // the silence that a farm starts from
+  longest: Silence = defaults.longest,  // the longest silence to test
+  grace: Grace = defaults.grace,  // how late a ping or its answer may be
   cycle: turns.Cycle = 2m,  // how often each robot's turn to dial back comes
 }
   where shortest <= longest, "--shortest is above --longest",
@@ -65,7 +67,7 @@ fn main() {
   data: Path = options.data?.path() else "data"
   with saved_state.Store = database.open_in(data, saved_state.Options {}) {
     clock = SteadyClock()
-    fleet = Fleet(policy, schedule, saved.load(), clock.now())
+    fleet = Fleet(policy, schedule, saved.load_lessons(), clock.now())
     with Shared = shared_state.new(fleet, Fleet.visit_tables) {
       diary.restore(clock)
       settings.restore(policy)

@@ -1,4 +1,4 @@
-// The operator's settings for time.
+// The operator's options for time, and their defaults.
 pub const max_silence = 8h  // TCP's own keepalive can't be put off for much longer than this.
 
 pub type Silence = Duration where 100ms <= it <= max_silence

@@ -24,9 +24,9 @@ pub State is saved_state.Stored {
 
 pub const database = saved_state.Database<State>.new()
 
-pub fn load() -> Map<Text, Lesson> { database.state().lessons.all().to_map() }
+pub fn load_lessons() -> Map<Text, Lesson> { database.state().lessons.all().to_map() }
 
-pub fn save(lessons: [(Text, Lesson)]) {
+pub fn save_lessons(lessons: [(Text, Lesson)]) {
   database.change(rules.no_caller(), (state, _) => {
     for (farm, lesson) in lessons { state.lessons.put(farm, lesson) }
   })

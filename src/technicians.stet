@@ -47,7 +47,7 @@ pub data Limits {
 data Unknown {}
 
 // However the connection ends, even in a panic, the robot is free again.
-unique type Visit { id: SessionId } cleanup leave(id)
+unique type HeldSession { id: SessionId } cleanup leave(id)
 
 fn leave(id: SessionId) {
   shared_state.change(Shared, (state, tx) => state.leave(edit tx, id))
@@ -97,13 +97,13 @@ pub fn serve(
       continue
     }
 
-    visit = opened else continue
+    held = opened else continue
     tasks.cancel_when(
-      () => relay(edit connection, visit.id, limits.max_lull) catch e {
+      () => relay(edit connection, held.id, limits.max_lull) catch e {
         if e is not :closed { fail listener.EndReason.aborted }
-        finish(edit connection, visit.id)
+        finish(edit connection, held.id)
       },
-      () => discard_late_input(socket, visit.id),
+      () => discard_late_input(socket, held.id),
     )
 
     Net.shutdown(socket)
@@ -120,7 +120,7 @@ fn answer(
   technician: Str,
   max_wait: Duration,
   clock: SteadyClock,
-) -> Visit? {
+) -> HeldSession? {
   match command {
     :status(robot) => connection.send(describe(locate(known_robot(robot), clock)))
     :connect(robot) =>
@@ -173,18 +173,18 @@ fn knock(
   technician: Str,
   max_wait: Duration,
   clock: SteadyClock,
-) -> Visit? {
+) -> HeldSession? {
   match shared_state.change(Shared, (state, tx) => state.knock(edit tx, robot, clock.now())) {
     :busy => connection.send("BUSY\n")
     :away(whereabouts) => connection.send(describe(whereabouts))
     :knocking(id) => {
-      visit = Visit { id }
+      held = HeldSession { id }
       connection.flush()
       _ = fleet.session_news(id).wait_until(max_wait, () => stage(id) is not :knocking)
       if tasks.is_canceled() { fail listener.EndReason.draining }
       if has_opened(id) {
         announce(edit connection, robot, technician)
-        return visit
+        return held
       }
 
       connection.send(describe_unanswered(locate(robot, clock)))
@@ -216,15 +216,15 @@ fn wait_in_line(
   technician: Str,
   limit: Duration,
   clock: SteadyClock,
-) -> Visit? {
+) -> HeldSession? {
   deadline = Clock.monotonic() + limit
   connection.flush()
   ticket = shared_state.change(Shared, (state, _) => state.join_line(robot))
   place = Place { robot, ticket }
-  if wait_for_robot(edit connection, place, deadline, clock) is some(visit) {
+  if wait_for_robot(edit connection, place, deadline, clock) is some(held) {
     announce(edit connection, robot, technician)
     if connection.buffered_size() > 0 { check_for_hang_up(edit connection) }
-    return visit
+    return held
   }
 
   whereabouts = locate(robot, clock)
@@ -239,7 +239,7 @@ fn wait_for_robot(
   place: Place,
   deadline: MonotonicTime,
   clock: SteadyClock,
-) -> Visit? {
+) -> HeldSession? {
   (robot, ticket) = (place.robot, place.ticket)
 
   // Each frame of a session is news of its farm, so only the first in line listens for that.
@@ -255,12 +255,12 @@ fn wait_for_robot(
       continue
     }
 
-    visit = Visit { id }
+    held = HeldSession { id }
     stand_by(edit connection, fleet.session_news(id), deadline, () => stage(id) is not :knocking)
 
     // The technician's close may have come just as the robot's answer did.
     stand_by(edit connection, fleet.session_news(id), Clock.monotonic(), () => false)
-    if has_opened(id) { return visit }
+    if has_opened(id) { return held }
   }
 
   none

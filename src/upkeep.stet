@@ -31,7 +31,7 @@ fn give_verdicts(clock: SteadyClock) {
 }
 
 pub fn save_lessons() {
-  on_disk = saved.load()
+  on_disk = saved.load_lessons()
   lessons = shared_state.read(Shared, state => state.new_lessons(on_disk))
-  for batch in lessons.chunks(farms_per_save) { saved.save(batch) }
+  for batch in lessons.chunks(farms_per_save) { saved.save_lessons(batch) }
 }

@@ -54,7 +54,7 @@ fn echo(port: net.Port, name: Str) {
   }
 }
 
-fn visit(port: net.Port, robot: Str) {
+fn check_echo(port: net.Port, robot: Str) {
   socket = net.connect("127.0.0.1", port)
   var connection = listener.wrap_outgoing(socket.id(), 30s)
   connection.send("HELLO {token_of("tess")}\n")
@@ -95,7 +95,7 @@ fn main() {
   _ = tasks.all(
     () => tasks.map(names, name => learn(port, name)),
     () => echo(port, echoing),
-    () => visit(port, echoing),
+    () => check_echo(port, echoing),
   )
   if exec.stop(server, :term, 10s) is not :exited(0) { panic("the relay didn't stop cleanly") }
 }

@@ -12,7 +12,7 @@ import ./session { SessionId, Stage }
 import ./turns
 
 const names: List<RobotName> = ["north/hill/a", "north/hill/b", "north/vale/a", "south/hill/a"]
-const settings = Policy { shortest: 1s, longest: 64s, grace: 2s }
+const options = Policy { shortest: 1s, longest: 64s, grace: 2s }
 const cycle = 4s
 const start = Moment.epoch()
 
@@ -36,7 +36,7 @@ data Robot {
 }
 
 // A technician's request for a robot, which the relay has taken up.
-data Visit {
+data Request {
   robot: Size,
   asked: Moment,
   stage: Stage = :knocking,  // What it should be.
@@ -46,13 +46,13 @@ data Visit {
   to_technician: List<u8> = [],
 }
 
-fn Visit.is_active(self) -> Bool { not @has_left and @stage is :knocking | :open }
+fn Request.is_active(self) -> Bool { not @has_left and @stage is :knocking | :open }
 
 type Day {
   fleet: Fleet,
   rng: random.Rng,
   robots: List<Robot> = List.filled(names.size, Robot {}),
-  visits: Map<SessionId, Visit> = Map(),
+  requests: Map<SessionId, Request> = Map(),
   survived: Map<Text, Duration> = Map(),  // The longest silence that each farm has really survived.
   saved: Map<Text, Lesson> = Map(),
   now: Moment = start,
@@ -60,7 +60,7 @@ type Day {
 }
 
 fn Day.new(seed: u32) -> Day {
-  Day { fleet: Fleet(settings, turns.assign(names, cycle), Map(), start), rng: random.new(seed) }
+  Day { fleet: Fleet(options, turns.assign(names, cycle), Map(), start), rng: random.new(seed) }
 }
 
 fn farm_of(robot: Size) -> Text { roster.farm_of(names[robot]) }
@@ -91,9 +91,9 @@ fn Day.hang_up(edit self, robot: Size) {
 fn Day.end_wire(edit self, robot: Size) {
   wire = @robots[robot].wire.take() else return
   @robots[robot].old_seat = wire.seat
-  for _, edit visit in @visits {
-    if visit.robot == robot and visit.is_active() {
-      visit.stage = if visit.stage is :open { :cut_off } else { :unanswered }
+  for _, edit request in @requests {
+    if request.robot == robot and request.is_active() {
+      request.stage = if request.stage is :open { :cut_off } else { :unanswered }
     }
   }
 }
@@ -141,18 +141,18 @@ fn Day.deliver_down(edit self, robot: Size) {
     :welcome(_, _, _) | :quiet(_) => {}
     :ping(_) => wire.up.push_back(:pong)
     :open(id) => {
-      expect wire.session is none and @visits[id].robot == robot
+      expect wire.session is none and @requests[id].robot == robot
       wire.session = id
     }
     :data(id, bytes) => {
-      expect @visits[id].robot == robot and @visits[id].to_robot.starts_with(bytes)
-      @visits[id].to_robot.remove_range(0, bytes.size)
+      expect @requests[id].robot == robot and @requests[id].to_robot.starts_with(bytes)
+      @requests[id].to_robot.remove_range(0, bytes.size)
       @bytes_carried += bytes.size
       if wire.session == id { wire.up.push_back(:ack(id, bytes.size)) }
     }
-    :ack(id, _) => expect @visits[id].robot == robot
+    :ack(id, _) => expect @requests[id].robot == robot
     :close(id) => {
-      expect @visits[id].robot == robot and @visits[id].to_robot.is_empty()
+      expect @requests[id].robot == robot and @requests[id].to_robot.is_empty()
       wire.session = none
     }
   }
@@ -170,12 +170,12 @@ fn Day.deliver_up(edit self, robot: Size) {
     (wire.answered, wire.due) = (@now, @now)
   }
 
-  for id, edit visit in @visits {
-    if visit.robot != robot or not visit.is_active() { continue }
-    match (visit.stage, frame) {
-      (:knocking, :pong) => visit.stage = :open
-      (:open, :data(named, bytes)) if named == id => visit.to_technician.extend(bytes)
-      (:open, :close(named)) if named == id => visit.stage = :closed
+  for id, edit request in @requests {
+    if request.robot != robot or not request.is_active() { continue }
+    match (request.stage, frame) {
+      (:knocking, :pong) => request.stage = :open
+      (:open, :data(named, bytes)) if named == id => request.to_technician.extend(bytes)
+      (:open, :close(named)) if named == id => request.stage = :closed
       else => {}
     }
   }
@@ -192,7 +192,7 @@ fn Day.speak(edit self, robot: Size, is_done: Bool) {
 // Has a robot name a session that's another's, or name any on a connection that has ended.
 fn Day.meddle(edit self, robot: Size) {
   var tx = Tx.for_test()
-  id = @rng.choice(@visits.keys().last_items(4)) else return
+  id = @rng.choice(@requests.keys().last_items(4)) else return
   frame = if @rng.below(2) == 0 { FromRobot.close(id) } else { FromRobot.data(id, @some_bytes()) }
   if @robots[robot].old_seat is some(seat) {
     @fleet.receive(edit tx, seat, frame, @now)
@@ -200,7 +200,7 @@ fn Day.meddle(edit self, robot: Size) {
     @fleet.disconnect(edit tx, seat, :silently, @now)
   }
 
-  if @visits[id].robot != robot and edit @robots[robot].wire is some(wire) {
+  if @requests[id].robot != robot and edit @robots[robot].wire is some(wire) {
     wire.up.push_back(frame)
   }
 }
@@ -211,17 +211,17 @@ fn Day.knock(edit self, robot: Size) {
   var tx = Tx.for_test()
   is_linked = @robots[robot].wire is not none
   is_online = is_linked and @fleet.pace(farm_of(robot)).interval() > 0s
-  is_busy = @visits.any((_, visit) => visit.robot == robot and visit.is_active())
+  is_busy = @requests.any((_, request) => request.robot == robot and request.is_active())
   match @fleet.knock(edit tx, names[robot], @now) {
     :knocking(id) => {
-      expect is_online and not is_busy and not @visits.has(id)
-      @visits[id] = Visit { robot, asked: @now }
+      expect is_online and not is_busy and not @requests.has(id)
+      @requests[id] = Request { robot, asked: @now }
     }
     :busy => expect is_busy
     :away(:online(_)) => panic("a technician was turned away from a robot that's online")
     :away(:away(reason, back_in)) => {
       expect not is_online and (reason is :arriving) == is_linked
-      expect 0s < back_in <= settings.longest + settings.grace + cycle
+      expect 0s < back_in <= options.longest + options.grace + cycle
       if not is_linked and @robots[robot].turn is some(turn) {
         expect @place_in_cycle(back_in) == turn
       }
@@ -229,9 +229,9 @@ fn Day.knock(edit self, robot: Size) {
   }
 }
 
-// Returns one of this robot's visits whose technician is still there.
-fn Day.visitor(edit self, robot: Size) -> SessionId? {
-  ids = @visits.keys().filter(id => @visits[id].robot == robot and not @visits[id].has_left)
+// Returns one of this robot's requests whose technician is still there.
+fn Day.pick_session(edit self, robot: Size) -> SessionId? {
+  ids = @requests.keys().filter(id => @requests[id].robot == robot and not @requests[id].has_left)
   @rng.choice(ids)
 }
 
@@ -239,23 +239,23 @@ fn Day.type_in(edit self, id: SessionId) {
   var tx = Tx.for_test()
   bytes = @some_bytes()
   @fleet.forward(edit tx, id, bytes)
-  if @visits[id].stage is :open { @visits[id].to_robot.extend(bytes) }
+  if @requests[id].stage is :open { @requests[id].to_robot.extend(bytes) }
 }
 
 fn Day.read_out(edit self, id: SessionId) {
   var tx = Tx.for_test()
-  edit visit = @visits[id]
-  if not visit.to_technician.is_empty() { expect @fleet.has_delivery(id, visit.room) }
+  edit request = @requests[id]
+  if not request.to_technician.is_empty() { expect @fleet.has_delivery(id, request.room) }
   delivery = @fleet.collect(edit tx, id)
-  expect delivery.bytes == replace(edit visit.to_technician, [])
-  visit.room = delivery.room
+  expect delivery.bytes == replace(edit request.to_technician, [])
+  request.room = delivery.room
   @bytes_carried += delivery.bytes.size
 }
 
 fn Day.leave(edit self, id: SessionId) {
   var tx = Tx.for_test()
   @fleet.leave(edit tx, id)
-  @visits[id].has_left = true
+  @requests[id].has_left = true
 }
 
 // ## The relay
@@ -275,9 +275,9 @@ fn Day.save(edit self) {
 }
 
 fn Day.restart(edit self) {
-  @fleet = Fleet(settings, turns.assign(names.reversed(), cycle), @saved, @now)
+  @fleet = Fleet(options, turns.assign(names.reversed(), cycle), @saved, @now)
   for edit robot in @robots { robot = Robot { turn: robot.turn } }
-  @visits.clear()
+  @requests.clear()
 }
 
 // ## The rules
@@ -293,21 +293,22 @@ fn Day.expect_rules(self) {
       farm_of(other) == farm
         and @robots[other].wire is some(wire)
         and wire.ping is none
-        and wire.due - wire.answered > max(survived, settings.shortest)
+        and wire.due - wire.answered > max(survived, options.shortest)
     })
 
-    is_visited = @visits.any((_, visit) => farm_of(visit.robot) == farm and visit.is_active())
-    expect tested <= if is_visited { 0 } else { 1 }
+    is_in_session =
+      @requests.any((_, request) => farm_of(request.robot) == farm and request.is_active())
+    expect tested <= if is_in_session { 0 } else { 1 }
   }
 
-  for id, visit in @visits {
-    if visit.has_left { continue }
-    expect @fleet.stage(id) == visit.stage
+  for id, request in @requests {
+    if request.has_left { continue }
+    expect @fleet.stage(id) == request.stage
 
     // A technician who is waiting has had a ping sent, and hears within the grace what came of it.
-    if visit.stage is :knocking {
-      wire = @robots[visit.robot].wire else panic("a robot that's lost ends the wait")
-      expect wire.ping is not none and wire.due <= max(visit.asked, wire.heard) + settings.grace
+    if request.stage is :knocking {
+      wire = @robots[request.robot].wire else panic("a robot that's lost ends the wait")
+      expect wire.ping is not none and wire.due <= max(request.asked, wire.heard) + options.grace
     }
   }
 }
@@ -345,9 +346,9 @@ fn Day.take_step(edit self) {
     :robot_closes => @speak(robot, true)
     :meddle => @meddle(robot)
     :knock => @knock(robot)
-    :type_in => if @visitor(robot) is some(id) { @type_in(id) }
-    :read_out => if @visitor(robot) is some(id) { @read_out(id) }
-    :leave => if @visitor(robot) is some(id) { @leave(id) }
+    :type_in => if @pick_session(robot) is some(id) { @type_in(id) }
+    :read_out => if @pick_session(robot) is some(id) { @read_out(id) }
+    :leave => if @pick_session(robot) is some(id) { @leave(id) }
     :save => @save()
     :restart => @restart()
   }
