@@ -1,6 +1,6 @@
 // The robots behind one router. Nothing here waits, and each method is given the time.
 import ./booking { Booking }
-import ./link { Link, LinkId, Ping }
+import ./link { Link, LinkId, Ping, Promise }
 import ./outage { History, Loss, Testimony, Verdict, Window }
 import ./pace { Jitter, Lesson, Pace, Setting }
 import ./policy { Policy }
@@ -9,12 +9,8 @@ import ./session { SessionId }
 import ./summons { Summons }
 import ./turns { Turn }
 
-pub data Absence {
-  loss: Loss,
-  back_by: Moment,
-  promised: Duration,  // The silence that the robot had been told to expect.
-  was_long: Bool,      // That was over the farm's interval when it began.
-}
+// How a robot was lost, when it should be back, and what it had been promised.
+pub data Absence { loss: Loss, back_by: Moment, promise: Promise }
 
 pub type Presence = unseen | linked(Link) | away(Absence)
 pub data Robot { turn: Turn, presence: Presence = :unseen }
@@ -74,7 +70,7 @@ pub type Farm {
 
   // A link is silent only if nothing has arrived on it since the silence began.
   claim every _, robot in @robots {
-    if robot.presence is :linked(link) and link.is_silent { link.heard == link.answered }
+    if robot.presence is :linked(link) and link.is_silent { link.relay_heard == link.silence_began }
   }
 
   // A silence begins only at a sign-in or an answer, and is measured only when its ping is sent.
@@ -82,9 +78,8 @@ pub type Farm {
     every name, robot in @robots {
       if robot.presence is :linked(link) {
         (old self).robots.get(name)?.presence is some(:linked(before))
-          and link.answered == before.answered
-          and link.promised == before.promised
-          and link.was_long == before.was_long
+          and link.silence_began == before.silence_began
+          and link.promise == before.promise
           and link.ping == before.ping
           and (before.is_silent or not link.is_silent)
       }
@@ -119,14 +114,14 @@ pub fn Farm.new(policy: Policy, turns: [(RobotName, Turn)], lesson: Lesson, now:
 
   // A restart doesn't hide an outage. A farm that the relay knew is out of reach until it dials.
   claim every loss: Loss, later: Moment {
-    if lesson.survived > 0s and not loss.is_overreach and now <= loss.window.until {
+    if lesson.survived > 0s and not loss.is_expected and now <= loss.window.until {
       if loss.window.from <= min(later, now + 24h) { result.has_vanished(loss, later) }
     }
   }
 
-  // Like an overreach, this loss is no surprise. So a farm that has closed down doesn't keep its
-  // neighbors from finding their ceilings after each restart.
-  restart = Loss { window: Window { from: now, until: now }, is_overreach: true }
+  // This loss is expected, so a farm that has closed down doesn't keep its neighbors from finding
+  // their ceilings after each restart.
+  restart = Loss { window: Window { from: now, until: now }, is_expected: true }
   Farm {
     policy,
     last_link_lost: if lesson.survived > 0s { restart } else { none },
@@ -162,13 +157,13 @@ pub fn Farm.due(self, robot: RobotName) -> Moment {
   // Unless it's the one under test, a robot is pinged within the interval.
   claim if not @is_testing(robot) and @pace.survived > 0s {
     if @link(robot) is some(link) and link.ping is none {
-      result <= link.answered + @pace.interval()
+      result <= link.silence_began + @pace.interval()
     }
   }
 
   // One that's wanted is pinged at once.
   claim if @link(robot) is some(link) and link.ping is none and link.is_wanted {
-    result <= link.answered
+    result <= link.silence_began
   }
 
   link = @live_link(robot)
@@ -206,8 +201,8 @@ pub fn Farm.connect(edit self, robot: RobotName, id: LinkId, now: Moment) {
   claim @remembers_drops(old self, now)
   claim @link(robot) is some(after)
     and after.id == id
-    and after.answered == now
-    and after.told == now
+    and after.silence_began == now
+    and after.robot_heard == now
     and after.ping is none
   claim @leaves_others_alone(old self, robot)
   claim if @sessions.has(robot) { (old @sessions).has(robot) }
@@ -228,7 +223,7 @@ pub fn Farm.ping(edit self, robot: RobotName, now: Moment) {
   // A silence is never taken to be longer than it was.
   claim @link(robot) is some(after)
     and after.ping is some(ping)
-    and ping.silence <= if after.is_silent { now - after.heard } else { 0s }
+    and ping.silence <= if after.is_silent { now - after.relay_heard } else { 0s }
   claim @link(robot) is some(after)
     and after.ping?.is_in_session == @sessions.has(robot)
     and old @link(robot) == Link { ..after, ping: none }
@@ -237,7 +232,7 @@ pub fn Farm.ping(edit self, robot: RobotName, now: Moment) {
   link = @live_link(robot)
   is_early = now < link.next_ping(@allowed_silence(robot))
   is_in_session = @sessions.has(robot)
-  ping = Ping { sent: now, silence: link.silence(now), is_early, is_in_session }
+  ping = Ping { at: now, silence: link.silence(now), is_early, is_in_session }
   @robots[robot].presence = :linked(Link { ..link, ping })
 }
 
@@ -251,8 +246,8 @@ pub fn Farm.answer(edit self, robot: RobotName, now: Moment) {
 
   // The next silence starts now, and counts only if no session's frames can cross in it.
   claim @link(robot) is some(after)
-    and after.answered == now
-    and after.told == now
+    and after.silence_began == now
+    and after.robot_heard == now
     and after.ping is none
     and after.is_silent
       == not (@sessions.has(robot) or (old self).link(robot)?.ping?.is_in_session == true)
@@ -272,7 +267,7 @@ pub fn Farm.answer(edit self, robot: RobotName, now: Moment) {
   @begin_silence(robot, link.id, not ping.is_in_session, now)
 
   // A ping that was held up for so long has told the robot the wrong time for its turn.
-  if ping.is_early and now > ping.sent + @policy.grace { @want(robot) }
+  if ping.is_early and now > ping.at + @policy.grace { @want(robot) }
 }
 
 // A link is drained if no frame of an earlier session can still be on it.
@@ -287,37 +282,36 @@ fn Farm.begin_silence(edit self, robot: RobotName, id: LinkId, is_drained: Bool,
 
   @show_reach(now)
   must_rest = @inquiry is not none or @is_summoned()
-  var promised = @allowed_silence(robot), was_long = false
   if is_drained
       and @test is none
       and @sessions.is_empty()
       and @pace.next_test(@policy, must_rest, now) is some(silence)
       and not @must_put_off(robot, silence, now) {
-    was_long = @is_long(silence)
-    (@test, promised) = (Test { robot, silence }, silence)
+    @test = Test { robot, silence }
   }
 
+  allowed = @allowed_silence(robot)
   @robots[robot].presence = :linked(Link {
     id,
-    answered: now,
-    heard: now,
-    sent: now,
-    told: now,
-    promised,
-    was_long,
+    promise: Promise { silence: allowed, was_long: @is_long(allowed) },
+    silence_began: now,
+    relay_heard: now,
+    frame_sent: now,
+    robot_heard: now,
     is_silent: is_drained and not @sessions.has(robot),
   })
 }
 
 // Records input other than the answer to a ping.
 pub fn Farm.hear(edit self, robot: RobotName, now: Moment) {
-  claim @link(robot) is some(after) and not after.is_silent and after.heard == now
+  claim @link(robot) is some(after) and not after.is_silent and after.relay_heard == now
   claim @remembers_drops(old self, now)
 
   // The link is alive, so the robot has heard all that it was sent, even if it has yet to answer.
   link = @live_link(robot)
-  told = max(link.sent, link.ping?.sent else link.sent)
-  @robots[robot].presence = :linked(Link { ..link, heard: now, told, is_silent: false })
+  robot_heard = max(link.frame_sent, link.ping?.at else link.frame_sent)
+  @robots[robot].presence =
+    :linked(Link { ..link, relay_heard: now, robot_heard, is_silent: false })
   @show_reach(now)
 }
 
@@ -325,8 +319,8 @@ pub fn Farm.hear(edit self, robot: RobotName, now: Moment) {
 // follow a ping that's unanswered.
 pub fn Farm.send(edit self, robot: RobotName, now: Moment) {
   link = @live_link(robot)
-  told = if link.ping is none { now } else { link.told }
-  @robots[robot].presence = :linked(Link { ..link, sent: now, told })
+  robot_heard = if link.ping is none { now } else { link.robot_heard }
+  @robots[robot].presence = :linked(Link { ..link, frame_sent: now, robot_heard })
 }
 
 // Records that the router is seeing less of this silence than the relay is. A loss in it still
@@ -343,9 +337,9 @@ fn Farm.want(edit self, robot: RobotName) {
 // leaves out the losses that say nothing of an outage, which NOTES.md gives.
 spec fn Farm.is_lost_with(self, robot: RobotName, loss: Loss, now: Moment) -> Bool {
   @robots.get(robot)?.presence is some(:linked(link))
-    and link.heard <= loss.window.until
+    and link.relay_heard <= loss.window.until
     and loss.window.from <= now
-    and not loss.is_overreach
+    and not loss.is_expected
     and (@pace.recheck is none or @is_testing(robot))
 }
 
@@ -363,19 +357,18 @@ fn Farm.silence_at_stake(self, robot: RobotName, lasted: Duration) -> Duration {
 pub fn Farm.lose(edit self, robot: RobotName, ending: Ending, now: Moment) {
   claim @link(robot) is none and @leaves_others_alone(old self, robot)
   claim @robots.get(robot)?.presence is some(:away(gone))
-    and gone.promised == (old self).link(robot)?.promised
-    and gone.was_long == (old self).link(robot)?.was_long
+    and gone.promise == (old self).link(robot)?.promise
   claim @is_connected() or @last_link_lost?.window.until == now
   claim every loss: Loss {
     if (old self).is_lost_with(robot, loss, now) { @history.explains(loss) }
   }
 
-  // The neighbors are asked about all the time in which a lost test's link may have died. It's an
-  // overreach only if the test was of a longer silence than the farm has survived.
+  // The neighbors are asked about all the time in which a lost test's link may have died. It's
+  // expected only if the test was of a longer silence than the farm has survived.
   claim if @inquiry != old @inquiry and @inquiry is some(inquiry) {
     old @link(robot) is some(lost)
-      and inquiry.loss.window == Window { from: lost.heard, until: now }
-      and if inquiry.loss.is_overreach {
+      and inquiry.loss.window == Window { from: lost.relay_heard, until: now }
+      and if inquiry.loss.is_expected {
         inquiry.test.silence > old @pace.survived and lost.silence(now) > old @pace.heartbeat()
       }
   }
@@ -399,12 +392,11 @@ pub fn Farm.lose(edit self, robot: RobotName, ending: Ending, now: Moment) {
 
   back_by = @robots[robot].turn.next_after(robot_notices)
   silence = @silence_at_stake(robot, link.silence(now))
-  window = Window { from: link.heard, until: now }
+  window = Window { from: link.relay_heard, until: now }
   absence = Absence {
-    loss: Loss { window, is_overreach: 0s < @pace.survived < silence },
+    loss: Loss { window, is_expected: 0s < @pace.survived < silence },
     back_by,
-    promised: link.promised,
-    was_long: link.was_long,
+    promise: link.promise,
   }
 
   ended = if @is_testing(robot) { @test.take() } else { none }
@@ -480,7 +472,7 @@ pub fn Farm.leave_line(edit self, robot: RobotName, ticket: Ticket) {
 // The robot has been told to expect a silence over its farm's interval, as that was then or is now.
 spec fn Farm.expects_long_silence(self, robot: RobotName) -> Bool {
   @robots.get(robot)?.presence is some(:linked(link))
-    and (link.was_long or 0s < @pace.interval() < link.promised)
+    and (link.promise.was_long or 0s < @pace.interval() < link.promise.silence)
 }
 
 // It has, and that silence, a cycle and twice the grace would together overlap the visit.
@@ -488,19 +480,25 @@ spec fn Farm.threatens(self, robot: RobotName, visit: Booking) -> Bool {
   @expects_long_silence(robot)
     and @robots.get(robot) is some(found)
     and found.presence is :linked(link)
-    and link.told < visit.until
-    and visit.from < link.told + (link.promised + found.turn.cycle + @policy.grace * 2)
+    and link.robot_heard < visit.until
+    and visit.from
+      < link.robot_heard + (link.promise.silence + found.turn.cycle + @policy.grace * 2)
 }
 
 // The robot's silence threatens no visit. If it's long, it's marked so, and nobody is in line.
 spec fn Farm.respects_plans(self, robot: RobotName) -> Bool {
   (every _, visit in @bookings { not @threatens(robot, visit) })
     and @robots.get(robot)?.presence is some(:linked(link))
-    and link.was_long == (0s < @pace.interval() < link.promised)
-    and if link.was_long { @lines.is_empty() }
+    and link.promise.was_long == (0s < @pace.interval() < link.promise.silence)
+    and if link.promise.was_long { @lines.is_empty() }
 }
 
 fn Farm.is_long(self, silence: Duration) -> Bool { @has_interval() and silence > @pace.interval() }
+
+// The interval may have moved either way since the promise was made.
+fn Farm.is_or_was_long(self, promise: Promise) -> Bool {
+  promise.was_long or @is_long(promise.silence)
+}
 
 // Returns whether a loss in this silence could keep the robot out of reach in the visit. A robot
 // that's lost takes a grace to notice, up to a cycle to dial, and a grace to get through.
@@ -524,8 +522,8 @@ fn Farm.must_put_off(self, robot: RobotName, silence: Duration, now: Moment) -> 
 // farm's interval has just been shortened, still expects the longer silence.
 fn Farm.is_in_the_way(self, robot: RobotName, visit: Booking) -> Bool {
   @link(robot) is some(link)
-    and (link.was_long or @is_long(link.promised))
-    and @could_spoil(visit, robot, link.promised, link.told)
+    and @is_or_was_long(link.promise)
+    and @could_spoil(visit, robot, link.promise.silence, link.robot_heard)
 }
 
 spec fn Farm.is_wanted(self, robot: RobotName) -> Bool {
@@ -596,7 +594,11 @@ pub fn Farm.is_calling_off(self, visit: Booking) -> Bool {
 // When the robot should be back, if it was lost in a silence over its farm's interval, then or now.
 spec fn Farm.back_from_long_silence(self, robot: RobotName) -> Moment? {
   :away(absence) = try @robots.get(robot)?.presence else return none
-  if absence.was_long or 0s < @pace.interval() < absence.promised { absence.back_by } else { none }
+  if absence.promise.was_long or 0s < @pace.interval() < absence.promise.silence {
+    absence.back_by
+  } else {
+    none
+  }
 }
 
 // Returns the visit's start or, if later, when every robot that's lost in a long silence should be
@@ -615,9 +617,7 @@ pub fn Farm.ready_for(self, visit: Booking) -> Moment {
   for name, robot in @robots {
     match robot.presence {
       :unseen => {}
-      :away(absence) => if absence.was_long or @is_long(absence.promised) {
-        ready = max(ready, absence.back_by)
-      }
+      :away(absence) => if @is_or_was_long(absence.promise) { ready = max(ready, absence.back_by) }
       :linked(link) => if @is_in_the_way(name, visit) {
         robot_notices = max(@due(name), link.abandoned_at(@policy.grace))
         ready = max(ready, robot.turn.next_after(robot_notices))
@@ -632,7 +632,8 @@ pub fn Farm.ready_for(self, visit: Booking) -> Moment {
 
 // If the farm is at its set interval, the robot hasn't been told to expect a longer silence.
 spec fn Farm.respects_setting(self, robot: RobotName) -> Bool {
-  @robots.get(robot)?.presence is some(:linked(link)) and not @pace.defies_setting(link.promised)
+  @robots.get(robot)?.presence is some(:linked(link))
+    and not @pace.defies_setting(link.promise.silence)
 }
 
 // Replaces or removes the setting, and calls off a test that it has no use for.
@@ -675,7 +676,7 @@ pub fn Farm.deciding_test(self, robot: RobotName) -> Window? {
   test = try @test
   if test.robot != robot or not @pace.hangs_on(test.silence) { return none }
   link = @live_link(robot)
-  Window { from: link.answered, until: link.abandoned_at(@policy.grace) }
+  Window { from: link.silence_began, until: link.abandoned_at(@policy.grace) }
 }
 
 pub spec fn Farm.is_summoned_until(self, time: Moment) -> Bool {
@@ -700,7 +701,8 @@ pub fn Farm.dismiss(edit self) { @summons = none }
 // One link answers for the farm. The one that was heard last is the likeliest to be alive.
 fn Farm.is_witness(self, link: Link) -> Bool {
   not @robots.any((_, robot) => {
-    robot.presence is :linked(other) and (other.heard, Int(other.id)) > (link.heard, Int(link.id))
+    robot.presence is :linked(other)
+      and (other.relay_heard, Int(other.id)) > (link.relay_heard, Int(link.id))
   })
 }
 
@@ -737,12 +739,12 @@ fn Farm.show_reach(edit self, now: Moment) {
 // Returns the time up to which all of this farm's losses are known.
 pub fn Farm.accounted_until(self, now: Moment) -> Moment {
   claim every _, robot in @robots {
-    if robot.presence is :linked(link) { result <= link.heard }
+    if robot.presence is :linked(link) { result <= link.relay_heard }
   }
 
   var earliest = now
   for _, robot in @robots {
-    if robot.presence is :linked(link) { earliest = min(earliest, link.heard) }
+    if robot.presence is :linked(link) { earliest = min(earliest, link.relay_heard) }
   }
 
   earliest
@@ -751,7 +753,7 @@ pub fn Farm.accounted_until(self, now: Moment) -> Moment {
 // The farm had no link at some time in this loss, and had lost its last one within a day.
 spec fn Farm.is_blacked_out(self, loss: Loss, now: Moment) -> Bool {
   @last_link_lost is some(last)
-    and not loss.is_overreach
+    and not loss.is_expected
     and last.window.until <= loss.window.until
     and loss.window.from <= min(now, last.window.until + 24h)
 }

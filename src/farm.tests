@@ -184,7 +184,7 @@ test "a farm counts as vanished for as long as it's out of reach, up to a day" {
   var farm = hill()
   loss_at = [100, 86_000, 87_000].map(time => Loss {
     window: Window { from: at(time), until: at(time) },
-    is_overreach: false,
+    is_expected: false,
   })
 
   farm.lose(a, :openly, at(1))
@@ -196,15 +196,15 @@ test "a farm counts as vanished for as long as it's out of reach, up to a day" {
   expect loss_at.map(loss => farm.testify(loss, at(90_000))) == [:vanished, :stayed, :stayed]
 }
 
-test "after a restart, a farm that hasn't dialed excuses all but an overreach, for up to a day" {
-  (survived, time, is_overreach, testimony) = each(
+test "after a restart, a farm that hasn't dialed excuses all but an expected loss, for up to a day" {
+  (survived, time, is_expected, testimony) = each(
     (1m, 86_000, false, Testimony.vanished),
     (1m, 87_000, false, Testimony.absent),
     (1m, 100, true, Testimony.absent),
     (0s, 100, false, Testimony.absent),  // It has never been connected.
   )
   farm = Farm(Policy {}, [(a, Turn { offset: 10s, cycle: 1m })], Lesson { survived }, at(0))
-  loss = Loss { window: Window { from: at(time), until: at(time) }, is_overreach }
+  loss = Loss { window: Window { from: at(time), until: at(time) }, is_expected }
   expect farm.testify(loss, at(90_000)) == testimony
 }
 
@@ -243,7 +243,7 @@ test "a lost try doubles the wait only if it ran its course and timed out" {
 test "tries that are closed just past the interval don't put the interval in doubt" {
   var farm = retrying()
   for link in 2..=3 {
-    now = farm.live_link(a).answered + min(farm.allowed_silence(a), 38s)
+    now = farm.live_link(a).silence_began + min(farm.allowed_silence(a), 38s)
     if farm.is_testing(a) { farm.connect(a, LinkId(link), now) } else { beat(edit farm, a) }
   }
 
@@ -293,7 +293,7 @@ test "a long test is put off just if it, a cycle and twice the grace would overl
   farm.book("theo", visit(500, 600), at(0))
   farm.book("tess", booked, at(0))
   farm.answer(a, at(15))
-  expect farm.live_link(a).promised == if is_put_off { 7.2s } else { 16s }
+  expect farm.live_link(a).promise.silence == if is_put_off { 7.2s } else { 16s }
 }
 
 test "a new farm gets its first interval in a visit, and is tested once no booking is in the way" {
@@ -406,7 +406,7 @@ test "a test that a setting calls off is followed by the one that it needs" {
   beat(edit farm, a)
   expect farm.test == Test { robot: a, silence: 50s }
   beat(edit farm, a)
-  expect farm.test is none and farm.live_link(a).promised == 45s
+  expect farm.test is none and farm.live_link(a).promise.silence == 45s
 }
 
 test "a late answer that brings a farm to its setting ends another robot's test" {
@@ -445,7 +445,7 @@ test "a booking allows for a robot whose silence was long when it began" {
   farm.ping(a, at(2))
   farm.answer(b, at(2))
   for _ in 0..2 { beat(edit farm, b) }
-  expect farm.live_link(a).promised == 2s and farm.pace.interval() == 3.6s
+  expect farm.live_link(a).promise.silence == 2s and farm.pace.interval() == 3.6s
 
   if is_found_lost { farm.lose(a, :silently, at(22)) }
   farm.book("tess", visit(22, 300), at(22))
@@ -487,7 +487,7 @@ fn summoned() -> Farm {
   farm
 }
 
-const lost_test = Loss { window: Window { from: at(90), until: at(120) }, is_overreach: false }
+const lost_test = Loss { window: Window { from: at(90), until: at(120) }, is_expected: false }
 
 test "one robot answers a summons, every five seconds until it's over" {
   var farm = summoned()
@@ -545,7 +545,7 @@ test "a recheck's ping that's sent early is at stake just if losing it would be 
   while farm.pace.survived < 1h { beat(edit farm, a) }
   for _ in 0..2 { _ = miss_and_return(edit farm) }
   for _ in 0..2 { beat(edit farm, a) }
-  farm.ping(a, farm.live_link(a).answered + silence)
+  farm.ping(a, farm.live_link(a).silence_began + silence)
   expect (farm.ping_at_stake(a) is not none) == is_judged
 
   farm.lose(a, :silently, farm.due(a))
@@ -557,5 +557,5 @@ test "a summons doesn't make a witness of a farm that's long gone" {
   for robot in [a, b] { farm.lose(robot, :openly, at(1)) }
   window = Window { from: at(90_000), until: at(90_020) }
   farm.summon(window)
-  expect farm.testify(Loss { window, is_overreach: false }, at(90_100)) == :absent
+  expect farm.testify(Loss { window, is_expected: false }, at(90_100)) == :absent
 }

@@ -327,7 +327,7 @@ pub fn Fleet.connect(edit self, edit tx: Tx, robot: RobotName, now: Moment) -> S
   turn = @farm(robot).robots[robot].turn
   @outboxes.put(robot, [
     :welcome(@policy.grace, turn.cycle, turn.next_after(now) - now),
-    :quiet(@farm(robot).live_link(robot).promised),
+    :quiet(@farm(robot).live_link(robot).promise.silence),
   ])
   Seat { robot, link }
 }
@@ -550,8 +550,8 @@ fn Fleet.receive_pong(edit self, edit tx: Tx, robot: RobotName, now: Moment) {
   if was_in_doubt { @dismiss_witnesses(robot) }
   @watch_deciding_test(edit tx, robot)
 
-  promised = @farm(robot).live_link(robot).promised
-  if promised != before.promised { @tell(edit tx, robot, :quiet(promised)) }
+  promised = @farm(robot).live_link(robot).promise.silence
+  if promised != before.promise.silence { @tell(edit tx, robot, :quiet(promised)) }
 
   prove @session_of(robot) == (old self).session_of(robot)
   prove every id: SessionId { @stage_of(id) == (old self).stage_of(id) }

@@ -15,13 +15,18 @@ pub fn Window.overlaps(self, other: Window) -> Bool {
   @from <= other.until and other.from <= @until
 }
 
-// An overreach is a loss in a longer silence than the farm has ever survived, so it's no surprise.
-pub data Loss { window: Window, is_overreach: Bool }
+// A loss is expected if it needs no outage to explain it. That's so in three cases:
+// - The link had been silent for longer than its farm has survived.
+// - It was in a test of such a silence, and was closed or reset early, but after a heartbeat's
+//   time.
+// - The relay restarted.
+pub data Loss { window: Window, is_expected: Bool }
 
 // Returns whether this loss, on another farm, suggests that `ours` was part of an outage. Farms
-// that are learning at the same time often overreach together, so those don't excuse each other.
+// that are learning at the same time often lose their tests together, so two expected losses don't
+// excuse each other.
 pub fn Loss.explains(self, ours: Loss) -> Bool {
-  @window.overlaps(ours.window) and not (@is_overreach and ours.is_overreach)
+  @window.overlaps(ours.window) and not (@is_expected and ours.is_expected)
 }
 
 // Returns the time for which a farm has been out of reach, if this loss took its last link.
@@ -46,7 +51,7 @@ pub fn History.add(edit self, loss: Loss) {
   if @losses.size >= max_losses_kept {
     (oldest, next) = (@losses.remove(0).window, @losses[0].window)
     window = Window { from: min(oldest.from, next.from), until: max(oldest.until, next.until) }
-    @losses[0] = Loss { window, is_overreach: false }
+    @losses[0] = Loss { window, is_expected: false }
   }
 
   @losses.push(loss)

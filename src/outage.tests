@@ -1,7 +1,7 @@
-fn loss(from: Int, until: Int, is_overreach: Bool = false) -> Loss {
+fn loss(from: Int, until: Int, is_expected: Bool = false) -> Loss {
   Loss {
     window: Window { from: Moment.from_seconds(from), until: Moment.from_seconds(until) },
-    is_overreach,
+    is_expected,
   }
 }
 
@@ -31,7 +31,7 @@ test "losses are related if they could have happened at the same moment" {
   expect not loss(21, 30).explains(loss(10, 20))
 }
 
-test "two farms that overreach together aren't an outage" {
+test "two expected losses at the same time aren't an outage" {
   (theirs, ours) = (each(false, true), each(false, true))
   expect loss(0, 10, theirs).explains(loss(0, 10, ours)) == not (theirs and ours)
 }

@@ -18,5 +18,5 @@ pub data Summons {
 // Returns the time for which the farm has been out of reach, if it has been silent for too long.
 pub fn Summons.gap(self, grace: Duration, now: Moment) -> Loss? {
   if now - @since <= longest_gap(grace) { return none }
-  Loss { window: Window { from: @since, until: min(now, @until) }, is_overreach: false }
+  Loss { window: Window { from: @since, until: min(now, @until) }, is_expected: false }
 }

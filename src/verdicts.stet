@@ -9,7 +9,7 @@ spec fn Fleet.is_heard_until(self, region: Text, time: Moment) -> Bool {
   every name: Text {
     if @farms.get(name) is some(farm) and roster.region_of(name) == region {
       every _, robot in farm.robots {
-        if robot.presence is :linked(link) { time <= link.heard }
+        if robot.presence is :linked(link) { time <= link.relay_heard }
       }
     }
   }
