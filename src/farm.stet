@@ -282,18 +282,19 @@ fn Farm.begin_silence(edit self, robot: RobotName, id: LinkId, is_drained: Bool,
 
   @show_reach(now)
   must_rest = @inquiry is not none or @is_summoned()
+  var promise = Promise { silence: @allowed_silence(robot), was_long: false }
   if is_drained
       and @test is none
       and @sessions.is_empty()
       and @pace.next_test(@policy, must_rest, now) is some(silence)
       and not @must_put_off(robot, silence, now) {
+    promise = Promise { silence, was_long: @is_long(silence) }
     @test = Test { robot, silence }
   }
 
-  allowed = @allowed_silence(robot)
   @robots[robot].presence = :linked(Link {
     id,
-    promise: Promise { silence: allowed, was_long: @is_long(allowed) },
+    promise,
     silence_began: now,
     relay_heard: now,
     frame_sent: now,
@@ -343,15 +344,27 @@ spec fn Farm.is_lost_with(self, robot: RobotName, loss: Loss, now: Moment) -> Bo
     and (@pace.recheck is none or @is_testing(robot))
 }
 
-// Returns the silence that's lost if the robot's link ends after this long. Some routers end a link
-// at their timeout, where others forget it until the ping. So a test that has outlasted a heartbeat
-// is lost as a whole, however much of it was left.
-fn Farm.silence_at_stake(self, robot: RobotName, lasted: Duration) -> Duration {
-  if @test is some(test) and test.robot == robot and lasted > @pace.heartbeat() {
-    return test.silence
+// What a lost link tells its farm.
+type LossKind =
+  | heartbeat   // The farm trusted that silence. Two such losses in a row start a recheck.
+  | test(Test)  // It may have been an idle timeout, so it awaits a verdict.
+  | doubted     // The robot was keeping to an interval that a recheck has put in doubt.
+  // It teaches nothing, as in a new farm's first silence, or a test that was called off.
+  | untested
+
+// Decides what it means if this robot's link ends after being silent for so long.
+//
+// Some routers end a link at their timeout, where others forget it until the ping. So a test that
+// has outlasted a heartbeat is lost as a whole, however much of it was left. It's judged unless the
+// farm trusts its whole silence anyway. Any other link goes by how long it did last.
+fn Farm.kind_of_loss(self, robot: RobotName, lasted: Duration) -> LossKind {
+  if @test is some(test) and test.robot == robot {
+    is_judged = lasted > @pace.heartbeat() and test.silence > @pace.trusted()
+    return if is_judged { :test(test) } else { :heartbeat }
   }
 
-  lasted
+  if lasted <= @pace.trusted() { return :heartbeat }
+  if @pace.is_in_doubt() { :doubted } else { :untested }
 }
 
 pub fn Farm.lose(edit self, robot: RobotName, ending: Ending, now: Moment) {
@@ -391,40 +404,28 @@ pub fn Farm.lose(edit self, robot: RobotName, ending: Ending, now: Moment) {
   }
 
   back_by = @robots[robot].turn.next_after(robot_notices)
-  silence = @silence_at_stake(robot, link.silence(now))
+  lasted = link.silence(now)
+  kind = @kind_of_loss(robot, lasted)
+  silence = if kind is :test(test) { test.silence } else { lasted }
   window = Window { from: link.relay_heard, until: now }
-  absence = Absence {
-    loss: Loss { window, is_expected: 0s < @pace.survived < silence },
-    back_by,
-    promise: link.promise,
-  }
+  loss = Loss { window, is_expected: 0s < @pace.survived < silence }
 
-  ended = if @is_testing(robot) { @test.take() } else { none }
-  @robots[robot].presence = :away(absence)
-  if not @is_connected() { @last_link_lost = absence.loss }
-  @learn_from(ended, absence, silence, was_cut_short: link.ping?.is_early == true)
-}
+  if @is_testing(robot) { @test = none }
+  @robots[robot].presence = :away(Absence { loss, back_by, promise: link.promise })
+  if not @is_connected() { @last_link_lost = loss }
 
-fn Farm.learn_from(
-  edit self,
-  test: Test?,
-  absence: Absence,
-  silence: Duration,
-  was_cut_short: Bool,
-) {
-  Absence { loss, back_by, .. } = absence
-  if silence <= @pace.trusted() {
+  // If doubted losses were taken for an outage, a region whose routers all changed could never
+  // adapt.
+  if kind is not :doubted { @history.add(loss) }
+  match kind {
     // A new recheck starts from nothing, so no earlier test has a say in it.
-    if @pace.miss(loss.window, @policy) { (@test, @inquiry) = (none, none) }
-  } else if test is some(lost) {
-    @inquiry = Inquiry { test: lost, loss, back_by: back_by + @policy.grace, was_cut_short }
-  } else if @pace.recheck is not none {
-    // While the interval is in doubt, so are the losses of the robots that keep to it. If those
-    // were taken for an outage, a region whose routers all changed could never adapt.
-    return
+    :heartbeat => if @pace.miss(window, @policy) { (@test, @inquiry) = (none, none) }
+    :test(test) => {
+      was_cut_short = link.ping?.is_early == true
+      @inquiry = Inquiry { test, loss, back_by: back_by + @policy.grace, was_cut_short }
+    }
+    :doubted | :untested => {}
   }
-
-  @history.add(loss)
 }
 
 // ## Sessions
@@ -665,7 +666,7 @@ pub fn Farm.set(edit self, setting: Setting?) {
 pub fn Farm.ping_at_stake(self, robot: RobotName) -> Window? {
   if not @pace.is_in_doubt() or not @is_testing(robot) { return none }
   ping = try @live_link(robot).ping
-  if @silence_at_stake(robot, ping.silence) <= @pace.trusted() { return none }
+  if @kind_of_loss(robot, ping.silence) is not :test(_) { return none }
   deadline = @due(robot)
   Window { from: deadline - @policy.grace, until: deadline }
 }
