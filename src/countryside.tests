@@ -330,7 +330,8 @@ test "whatever is booked and lost, no robot is in a long silence in a visit, or 
       :tess_books => world.book("tess", visit)
       :theo_books => world.book("theo", Booking { ..visit, from: world.now })
       :tess_unbooks => {
-        world.fleet.unbook(booked_farm, "tess")
+        var tx = Tx.for_test()
+        world.fleet.unbook(edit tx, booked_farm, "tess")
         world.promises.swap_remove("tess")
       }
       :outage =>

@@ -33,7 +33,7 @@ fn put(farm: Text, technician: Text, visit: Booking?, clock: SteadyClock) {
   // If the technician has booked again on another connection, it's for that one to tell the fleet.
   latest = saved.load_booking(farm, technician)
   shared_state.change(Shared, (state, tx) => {
-    if latest is none { state.unbook(farm, technician) }
+    if latest is none { state.unbook(edit tx, farm, technician) }
     if latest == dated and visit is some(booked) {
       state.book(edit tx, farm, technician, booked, clock.now())
     }

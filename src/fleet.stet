@@ -10,7 +10,7 @@ import ./link { Link, LinkId }
 import ./outage { Loss, Testimony, Window }
 import ./pace { Jitter, Lesson, Pace, Setting }
 import ./policy { Policy }
-import ./roster { RobotName }
+import ./roster { RobotName, farm_of }
 import ./session { Session, SessionId, Stage }
 import ./summons
 import ./turns { Turn }
@@ -144,7 +144,7 @@ pub type Fleet {
   }
 
 spec fn Fleet.turn_of(self, robot: RobotName) -> Turn? {
-  @farms.get(roster.farm_of(robot))?.robots.get(robot)?.turn
+  @farms.get(farm_of(robot))?.robots.get(robot)?.turn
 }
 
 spec fn Fleet.is_turn_in(self, robot: RobotName, wait: Duration, now: Moment) -> Bool {
@@ -176,17 +176,16 @@ spec fn Fleet.survived(self, farm: Text) -> Duration { @farms.get(farm)?.pace.su
 spec fn Fleet.stage_of(self, id: SessionId) -> Stage? { @sessions.get(id)?.stage }
 
 spec fn Fleet.link_of(self, robot: RobotName) -> Link? {
-  :linked(link) =
-    try @farms.get(roster.farm_of(robot))?.robots.get(robot)?.presence else return none
+  :linked(link) = try @farms.get(farm_of(robot))?.robots.get(robot)?.presence else return none
   link
 }
 
 spec fn Fleet.session_of(self, robot: RobotName) -> SessionId? {
-  @farms.get(roster.farm_of(robot))?.sessions.get(robot)
+  @farms.get(farm_of(robot))?.sessions.get(robot)
 }
 
 spec fn Fleet.line_for(self, robot: RobotName) -> [Ticket] {
-  if @farms.get(roster.farm_of(robot)) is some(farm) { farm.line(robot) } else { [] }
+  if @farms.get(farm_of(robot)) is some(farm) { farm.line(robot) } else { [] }
 }
 
 spec fn Fleet.outbox(self, robot: RobotName) -> [ToRobot] { @outboxes.get(robot) else [] }
@@ -216,10 +215,10 @@ pub fn Fleet.new(
   claim every robot, turn in turns { result.turn_of(robot) == turn }
 
   var fleet = Fleet { policy }
-  members = turns.keys().group_by(robot => roster.farm_of(robot))
+  members = turns.keys().group_by(robot => farm_of(robot))
   for name, robots in members {
     invariant every robot, turn in turns {
-      _rest.has(roster.farm_of(robot)) or fleet.turn_of(robot) == turn
+      _rest.has(farm_of(robot)) or fleet.turn_of(robot) == turn
     }
 
     invariant every done: Text {
@@ -234,7 +233,7 @@ pub fn Fleet.new(
     lesson = lessons.get(name) else Lesson {}
     pairs = robots.map(robot => (robot, turns[robot]))
     prove every robot, _ in turns {
-      if roster.farm_of(robot) == name { robots.has(robot) }
+      if farm_of(robot) == name { robots.has(robot) }
     }
 
     prove every pair in pairs { turns.get(pair.0) == pair.1 }
@@ -260,17 +259,19 @@ pub fn Fleet.new_lessons(self, saved: Map<Text, Lesson>) -> List<(Text, Lesson)>
     .map(name => (name, @pace(name).lesson()))
 }
 
-fn Fleet.farm(self, robot: RobotName) -> read Farm { @farms.at(roster.farm_of(robot)) }
+fn Fleet.farm(self, robot: RobotName) -> read Farm { @farms.at(farm_of(robot)) }
 
-// A change to one robot can bring another's ping forward, so this wakes them all.
-fn Fleet.farm_to_edit(edit self, edit tx: Tx, robot: RobotName) -> edit Farm {
-  tx.wake_all(news_for(robot))
-  @farms.at_to_edit(roster.farm_of(robot))
+// Every change to a farm goes through this. A change to one robot can bring another's ping forward,
+// so it wakes them all, and any technician who is waiting on the farm. A caller that turns that off
+// says why nobody needs waking.
+fn Fleet.farm_to_edit(edit self, edit tx: Tx, farm: Text, wakes: Bool = true) -> edit Farm {
+  if wakes { tx.wake_all(farm_news(farm)) }
+  @farms.at_to_edit(farm)
 }
 
 pub fn farm_news(farm: Str) -> tasks.Notify { farm_changed.derive_from_text(farm) }
 
-pub fn news_for(robot: RobotName) -> tasks.Notify { farm_news(roster.farm_of(robot)) }
+pub fn news_for(robot: RobotName) -> tasks.Notify { farm_news(farm_of(robot)) }
 
 fn Fleet.new_id(edit self) -> Int {
   @last_id += 1
@@ -315,7 +316,7 @@ pub fn Fleet.connect(edit self, edit tx: Tx, robot: RobotName, now: Moment) -> S
   @cut_off(edit tx, robot)
   link = LinkId(@new_id())
   spec before = self
-  @farm_to_edit(edit tx, robot).connect(robot, link, now)
+  @farm_to_edit(edit tx, farm_of(robot)).connect(robot, link, now)
   prove @session_of(robot) is none
   prove every other: RobotName {
     other == robot or @session_of(other) == before.session_of(other)
@@ -344,7 +345,7 @@ pub fn Fleet.disconnect(edit self, edit tx: Tx, seat: Seat, ending: Ending, now:
   if not @is_current(seat) { return }
   @cut_off(edit tx, seat.robot)
   spec before = self
-  @farm_to_edit(edit tx, seat.robot).lose(seat.robot, ending, now)
+  @farm_to_edit(edit tx, farm_of(seat.robot)).lose(seat.robot, ending, now)
   prove every other: RobotName {
     other == seat.robot or @session_of(other) == before.session_of(other)
   }
@@ -386,7 +387,7 @@ pub fn Fleet.poll(edit self, edit tx: Tx, seat: Seat, now: Moment) -> Orders? {
   if not @is_current(seat) { return none }
   robot = seat.robot
   var frames = replace(edit @outboxes.at_to_edit(robot), [])
-  if not frames.is_empty() { @record_sending(robot, now) }
+  if not frames.is_empty() { @record_sending(edit tx, robot, now) }
   if now >= @farm(robot).due(robot) {
     if @farm(robot).live_link(robot).ping is not none {
       @disconnect(edit tx, seat, :silently, now)
@@ -400,11 +401,11 @@ pub fn Fleet.poll(edit self, edit tx: Tx, seat: Seat, now: Moment) -> Orders? {
   Orders { frames, due: @due(robot) }
 }
 
-// This brings no ping forward, so it wakes nobody.
-fn Fleet.record_sending(edit self, robot: RobotName, now: Moment) {
+fn Fleet.record_sending(edit self, edit tx: Tx, robot: RobotName, now: Moment) {
   claim @link_of(robot)?.id == (old self).link_of(robot)?.id
 
-  @farms.at_to_edit(roster.farm_of(robot)).send(robot, now)
+  // This changes only when the robot would give up on its link.
+  @farm_to_edit(edit tx, farm_of(robot), wakes: false).send(robot, now)
 }
 
 // Records a ping, and returns its frame. It has to go out behind all that was waiting.
@@ -414,7 +415,7 @@ fn Fleet.make_ping(edit self, edit tx: Tx, robot: RobotName, now: Moment) -> ToR
   claim result is :ping(until_turn) and @is_turn_in(robot, until_turn, now)
 
   spec before = self
-  @farm_to_edit(edit tx, robot).ping(robot, now)
+  @farm_to_edit(edit tx, farm_of(robot)).ping(robot, now)
   prove every other: RobotName { @session_of(other) == before.session_of(other) }
   prove every other: RobotName { other == robot or @link_of(other) == before.link_of(other) }
   prove if before.is_carrying(robot) and @session_of(robot) is not none { @is_carrying(robot) }
@@ -436,19 +437,23 @@ pub fn Fleet.hear(edit self, edit tx: Tx, seat: Seat, now: Moment) {
   claim if (old self).is_seated(seat) { @link_of(seat.robot)?.is_silent == false }
   claim @link_of(seat.robot)?.ping == (old self).link_of(seat.robot)?.ping
 
-  if @is_current(seat) { @farm_to_edit(edit tx, seat.robot).hear(seat.robot, now) }
+  if @is_current(seat) {
+    @farm_to_edit(edit tx, farm_of(seat.robot)).hear(seat.robot, now)
+  }
 }
 
 // Records that the frame which announced this silence is taking too long to arrive.
 pub fn Fleet.hold_up(edit self, edit tx: Tx, seat: Seat) {
   claim if (old self).is_seated(seat) { @link_of(seat.robot)?.was_held_up == true }
 
-  if @is_current(seat) { @farm_to_edit(edit tx, seat.robot).hold_up(seat.robot) }
+  if @is_current(seat) {
+    @farm_to_edit(edit tx, farm_of(seat.robot)).hold_up(seat.robot)
+  }
 }
 
 // The robot is on this farm, and has a ping out that ended a silence of this length.
 spec fn Fleet.has_pinged(self, robot: RobotName, farm: Text, silence: Duration) -> Bool {
-  roster.farm_of(robot) == farm and @link_of(robot)?.ping?.silence == silence
+  farm_of(robot) == farm and @link_of(robot)?.ping?.silence == silence
 }
 
 // What this frame, on this connection, has for this session.
@@ -546,8 +551,8 @@ fn Fleet.receive_pong(edit self, edit tx: Tx, robot: RobotName, now: Moment) {
   before = @farm(robot).live_link(robot)
   if before.ping is none { fail Violation {} }
   was_in_doubt = @farm(robot).pace.is_in_doubt()
-  @farm_to_edit(edit tx, robot).answer(robot, now)
-  if was_in_doubt { @dismiss_witnesses(robot) }
+  @farm_to_edit(edit tx, farm_of(robot)).answer(robot, now)
+  if was_in_doubt { @dismiss_witnesses(edit tx, robot) }
   @watch_deciding_test(edit tx, robot)
 
   promised = @farm(robot).live_link(robot).promise.silence
@@ -572,7 +577,7 @@ pub type AwayReason =
 pub type Whereabouts = online(interval: Duration) | away(AwayReason, back_in: Duration)
 
 pub fn Fleet.has(self, robot: RobotName) -> Bool {
-  @farms.get(roster.farm_of(robot)) is some(farm) and farm.robots.has(robot)
+  @farms.get(farm_of(robot)) is some(farm) and farm.robots.has(robot)
 }
 
 pub fn Fleet.locate(self, robot: RobotName, now: Moment) -> Whereabouts {
@@ -585,7 +590,7 @@ pub fn Fleet.locate(self, robot: RobotName, now: Moment) -> Whereabouts {
     :away(absence) => {
       is_overdue = now >= absence.back_by
       back_in = if is_overdue { until_turn } else { absence.back_by - now }
-      own = roster.farm_of(robot)
+      own = farm_of(robot)
       neighbors = @regions.at(roster.region_of(robot)).filter_map(name => if name == own {
         none
       } else {
@@ -612,12 +617,12 @@ pub fn Fleet.book(
   visit: Booking,
   now: Moment,
 ) {
-  tx.wake_all(farm_news(farm))
-  @farms.at_to_edit(farm).book(technician, visit, now)
+  @farm_to_edit(edit tx, farm).book(technician, visit, now)
 }
 
-pub fn Fleet.unbook(edit self, farm: Text, technician: Text) {
-  @farms.at_to_edit(farm).unbook(technician)
+pub fn Fleet.unbook(edit self, edit tx: Tx, farm: Text, technician: Text) {
+  // Tests resume with the next heartbeat, which is no sooner for this.
+  @farm_to_edit(edit tx, farm, wakes: false).unbook(technician)
 }
 
 pub fn Fleet.is_calling_off(self, farm: Str, visit: Booking) -> Bool {
@@ -638,15 +643,14 @@ pub fn Fleet.set(edit self, edit tx: Tx, farm: Text, setting: Setting?) {
     other == farm or identical(@farms.get(other), (old self).farms.get(other))
   }
 
-  tx.wake_all(farm_news(farm))
-  @farms.at_to_edit(farm).set(setting)
+  @farm_to_edit(edit tx, farm).set(setting)
 }
 
 // ## Lines
 
 pub fn ticket_news(ticket: Ticket) -> tasks.Notify { came_first.derive(Int(ticket)) }
 
-pub fn Fleet.join_line(edit self, robot: RobotName) -> Ticket {
+pub fn Fleet.join_line(edit self, edit tx: Tx, robot: RobotName) -> Ticket {
   // A newcomer goes last, with a ticket that nobody has had.
   claim @line_for(robot) == (old self).line_for(robot) + [result]
   claim old @last_id < Int(result) <= @last_id
@@ -655,7 +659,9 @@ pub fn Fleet.join_line(edit self, robot: RobotName) -> Ticket {
   }
 
   ticket = Ticket(@new_id())
-  @farms.at_to_edit(roster.farm_of(robot)).join_line(robot, ticket)
+
+  // A line only keeps later tests from beginning.
+  @farm_to_edit(edit tx, farm_of(robot), wakes: false).join_line(robot, ticket)
   ticket
 }
 
@@ -666,7 +672,8 @@ pub fn Fleet.leave_line(edit self, edit tx: Tx, robot: RobotName, ticket: Ticket
     other == robot or @line_for(other) == (old self).line_for(other)
   }
 
-  @farms.at_to_edit(roster.farm_of(robot)).leave_line(robot, ticket)
+  // Only the next in line is waiting for this, and they're woken by their ticket.
+  @farm_to_edit(edit tx, farm_of(robot), wakes: false).leave_line(robot, ticket)
   if @farm(robot).first_in_line(robot) is some(next) { tx.wake_all(ticket_news(next)) }
 }
 
@@ -705,7 +712,7 @@ pub fn Fleet.knock(
   now: Moment,
   ticket: Ticket? = none,
 ) -> Knock {
-  spec is_online = old (@link_of(robot) is not none and @survived(roster.farm_of(robot)) > 0s)
+  spec is_online = old (@link_of(robot) is not none and @survived(farm_of(robot)) > 0s)
 
   // A technician is turned away only from a robot that's in use, has somebody ahead of them in its
   // line, or isn't online.
@@ -732,9 +739,8 @@ pub fn Fleet.knock(
   if @is_taken(robot, ticket) { return :busy }
 
   id = SessionId(@new_id())
-  tx.wake_all(news_for(robot))
+  @farm_to_edit(edit tx, farm_of(robot)).begin_session(robot, id)
   @sessions.put(id, Session(robot))
-  @farms.at_to_edit(roster.farm_of(robot)).begin_session(robot, id)
   :knocking(id)
 }
 
@@ -811,10 +817,12 @@ fn Fleet.end_session(edit self, edit tx: Tx, id: SessionId, stage: Stage) {
   claim @session_of((old self).sessions.at(id).robot) is none
 
   robot = @sessions.at(id).robot
-  tx.wake_all(session_news(id))
-  tx.wake_all(news_for(robot))
+  @farm_to_edit(edit tx, farm_of(robot)).end_session(robot)
+
+  // The fleet's claims don't hold again until the stage is set, so this can't call
+  // `session_to_edit`.
   @sessions.at_to_edit(id).stage = stage
-  @farms.at_to_edit(roster.farm_of(robot)).end_session(robot)
+  tx.wake_all(session_news(id))
 }
 
 // Forgets a session whose technician is done. It's safe to repeat.
@@ -836,7 +844,7 @@ pub fn Fleet.leave(edit self, edit tx: Tx, id: SessionId) {
 
 pub proof fn no_test_in_a_session(fleet: Fleet, id: SessionId) {
   claim if fleet.sessions.get(id) is some(session) and session.stage is :knocking | :open {
-    fleet.farms.get(roster.farm_of(session.robot)) is some(farm) and farm.test is none
+    fleet.farms.get(farm_of(session.robot)) is some(farm) and farm.test is none
   }
 }
 

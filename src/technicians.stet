@@ -219,7 +219,7 @@ fn wait_in_line(
 ) -> HeldSession? {
   deadline = Clock.monotonic() + limit
   connection.flush()
-  ticket = shared_state.change(Shared, (state, _) => state.join_line(robot))
+  ticket = shared_state.change(Shared, (state, tx) => state.join_line(edit tx, robot))
   place = Place { robot, ticket }
   if wait_for_robot(edit connection, place, deadline, clock) is some(held) {
     announce(edit connection, robot, technician)

@@ -100,9 +100,8 @@ pub fn Fleet.conclude(edit self, edit tx: Tx, hearing: Hearing, jitter: Jitter, 
   prove neighbors.count(farm => farm is :vanished) + neighbors.count(farm => farm is :stayed)
     <= neighbors.size
   was_in_doubt = @pace(hearing.farm).is_in_doubt()
-  tx.wake_all(farm_news(hearing.farm))
-  verdict = @farms.at_to_edit(hearing.farm).conclude(neighbors, jitter, now)
-  if was_in_doubt { @dismiss_witnesses(inquiry.test.robot) }
+  verdict = @farm_to_edit(edit tx, hearing.farm).conclude(neighbors, jitter, now)
+  if was_in_doubt { @dismiss_witnesses(edit tx, inquiry.test.robot) }
   tx.log_after_commit(
     "lost {inquiry.test.robot} in a test of {inquiry.test.silence}: {verdict.name}"
   )

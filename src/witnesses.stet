@@ -69,17 +69,17 @@ fn Fleet.watch_deciding_test(edit self, edit tx: Tx, robot: RobotName) {
 // rechecks of their own come last.
 fn Fleet.pick_witnesses(self, robot: RobotName) -> List<Text> {
   spec region = @regions.at(roster.region_of(robot))
-  spec neighbors = region.count(name => name != roster.farm_of(robot))
-  spec connected = region.count(name => name != roster.farm_of(robot) and @is_connected(name))
+  spec neighbors = region.count(name => name != farm_of(robot))
+  spec connected = region.count(name => name != farm_of(robot) and @is_connected(name))
 
   // They're a twentieth of the neighbors, or else all that are connected.
   claim 20 * result.size >= neighbors or result.size == connected
   claim every name: Text {
     result.count_of(name)
-      <= Int(region.has(name) and name != roster.farm_of(robot) and @is_connected(name))
+      <= Int(region.has(name) and name != farm_of(robot) and @is_connected(name))
   }
 
-  own = roster.farm_of(robot)
+  own = farm_of(robot)
   names = @regions.at(roster.region_of(robot))
   var willing = List<Text>(), doubting = List<Text>()
   for index, name in names {
@@ -112,13 +112,12 @@ fn Fleet.summon(edit self, edit tx: Tx, names: [Text], window: Window) {
 
     // Editing a farm copies it, and a region may have far more farms than the relay has links.
     if not @farms.at(name).is_connected() { continue }
-    tx.wake_all(farm_news(name))
-    @farms.at_to_edit(name).summon(window)
+    @farm_to_edit(edit tx, name).summon(window)
   }
 }
 
 // Ends every summons in this robot's region, unless some farm's interval is still in doubt.
-fn Fleet.dismiss_witnesses(edit self, robot: RobotName) {
+fn Fleet.dismiss_witnesses(edit self, edit tx: Tx, robot: RobotName) {
   claim @differs_only_in_witnesses(old self)
 
   // No recheck loses a witness, in this region or another.
@@ -141,6 +140,7 @@ fn Fleet.dismiss_witnesses(edit self, robot: RobotName) {
       roster.region_of(other) == region or identical(@farms.get(other), (old self).farms.get(other))
     }
 
-    if @farms.at(name).is_summoned() { @farms.at_to_edit(name).dismiss() }
+    // This only puts a witness's next ping off.
+    if @farms.at(name).is_summoned() { @farm_to_edit(edit tx, name, wakes: false).dismiss() }
   }
 }
