@@ -30,7 +30,8 @@ def time_held(context, farm, reads):
 with run_by_hand():
     for context, flags in transports():
         with relay(["hill", "dale", "vale"], flags, 300), ThreadPoolExecutor() as pool:
-            reading = pool.submit(download_while_typing, context, "hill", 600_000, 4000, range(999))
+            # Linux may grow her buffer until it holds over a minute's reading, so its size is fixed.
+            reading = pool.submit(download_while_typing, context, "hill", 600_000, 4000, range(999), 65_536)
             finished = pool.submit(time_held, context, "dale", reads=True)
             stopped = pool.submit(time_held, context, "vale", reads=False)
 

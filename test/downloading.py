@@ -1,5 +1,5 @@
 # Plays both ends of a download, for downloads.py and slow/slow_readers.py.
-import random, time
+import random, socket, time
 from concurrent.futures import ThreadPoolExecutor
 from callers import FRAME, WINDOW, bring_online, connect, expect
 
@@ -48,11 +48,13 @@ def read_and_type(tess, rate, times):
 
 
 # Expects a technician who reads and types like that to get the whole download.
-def download_while_typing(context, farm, size, rate, times):
+def download_while_typing(context, farm, size, rate, times, receive_buffer=None):
     robot, download = bring_online(farm, context), random.randbytes(size)
     with ThreadPoolExecutor() as pool:
         serving = pool.submit(serve_twice, robot, download)
         tess = connect(farm, context)
+        if receive_buffer:
+            tess.socket.setsockopt(socket.SOL_SOCKET, socket.SO_RCVBUF, receive_buffer)
         read_and_type(tess, rate, times)
         assert tess.input == download
         theo = connect(farm, context)
