@@ -40,19 +40,19 @@ fn put(farm: Text, technician: Text, visit: Booking?, clock: SteadyClock) {
   })
 }
 
-// The robot of a test that this calls off has `max_wait` to answer.
+// The robot of a test that this calls off has `answer_timeout` to answer.
 pub fn book(
   farm: Text,
   technician: Text,
   start: Duration,
   length: Duration,
-  max_wait: Duration,
+  answer_timeout: Duration,
   clock: SteadyClock,
 ) -> Text {
   arrival = clock.now()
   visit = Booking { from: arrival + start, until: arrival + start + length }
   put(farm, technician, visit, clock)
-  _ = fleet.farm_news(farm).wait_until(max_wait, () => not is_calling_off(farm, visit))
+  _ = fleet.farm_news(farm).wait_until(answer_timeout, () => not is_calling_off(farm, visit))
   if tasks.is_canceled() { fail listener.EndReason.draining }
 
   ready = shared_state.read(Shared, state => state.ready_for(farm, visit))

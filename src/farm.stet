@@ -1,7 +1,6 @@
 // The robots behind one router. Nothing here waits, and each method is given the time.
 //
-// This file has the state, and the claims that every method keeps. Each subject has a part in
-// farm/.
+// This file has the state, and the claims that every method keeps. farm/ has a part per subject.
 part farm/links, farm/losses, farm/witnesses, farm/verdicts
 part farm/sessions, farm/lines, farm/visits, farm/settings
 

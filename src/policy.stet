@@ -9,3 +9,7 @@ pub data Policy {
   longest: Silence = 1h,   // No silence is longer than this.
   grace: Grace = 20s,      // How late a ping or its answer may be.
 }
+
+// Returns how long a reply to CONNECT or BOOK waits for a robot to answer its ping. A silent robot
+// is lost after one grace, so this runs out only for one that keeps sending other frames.
+pub fn Policy.answer_timeout(self) -> Duration { @grace * 2 }

@@ -6,7 +6,7 @@ import ./relays { four_robots, moor, quick, unhurried, with_relay }
 
 with scenarios
 
-fn status(robot: Str) -> Text { send("tess", "STATUS {robot}\n") }
+fn ask_status(robot: Str) -> Text { send("tess", "STATUS {robot}\n") }
 
 // Returns why the robot is away, and how far into a cycle it should be back, to the nearest second.
 fn expected_return(command: Str) -> (Text, Int) {
@@ -20,9 +20,9 @@ test "a technician is told where a robot is, and when it should be back" {
     _ = sign_in("tess")
     expect expected_return("STATUS north/vale/a") == ("unseen", 90)
     _ = sign_in("vale")
-    expect status("north/vale/a").starts_with("AWAY arriving ")
+    expect ask_status("north/vale/a").starts_with("AWAY arriving ")
     _ = beat("vale")
-    expect status("north/vale/a") == "ONLINE 900\n"
+    expect ask_status("north/vale/a") == "ONLINE 900\n"
 
     close("vale")
     wait(1s)
@@ -48,7 +48,10 @@ test "a technician is told of an outage until the neighbors are back" {
 test "a technician can ask again after an unknown robot, but not after a bad command" {
   with_relay(four_robots, unhurried, () => {
     _ = sign_in("tess")
-    for name in ["north/hill/c", "west/hill/a", "theo"] { expect status(name) == "ERR unknown\n" }
+    for name in ["north/hill/c", "west/hill/a", "theo"] {
+      expect ask_status(name) == "ERR unknown\n"
+    }
+
     expect write_bytes("tess", "PONG\n", 1s).is_closed()
   })
 }

@@ -42,7 +42,7 @@ pub fn handle_connection(
   clock: SteadyClock,
 ) {
   // A caller is served only as the owner of the token that it gave, and only in that token's role.
-  claim before technicians.serve(_, who, _, _) {
+  claim before technicians.serve(_, who, _, _, _) {
     last auth_throttle.verify_token_text returned :valid(name)
       and name == who
       and last auth.by_token returned :known(owner)
@@ -76,7 +76,7 @@ pub fn handle_connection(
         robots.serve(edit connection, robot, clock)
       }
       some(:technician(who)) =>
-        technicians.serve(edit connection, who, limits_for(policy, identity), clock)
+        technicians.serve(edit connection, who, policy, max_lull(identity), clock)
       none => connection.send("ERR denied\n")
     }
     :invalid => connection.send("ERR denied\n")
@@ -91,14 +91,10 @@ fn role_of(token: Str, tokens: config.Tokens) -> Int {
   owner.role
 }
 
-fn limits_for(policy: Policy, identity: tls.Identity?) -> technicians.Limits {
-  technicians.Limits {
-    policy,
-    // A silent robot is lost after one grace, and then the technician hears when it should be back.
-    max_wait: policy.grace * 2,
-    // Without TCP's probes, only a lull shows that a technician has vanished from a session.
-    max_lull: if identity is none { forever } else { technicians.max_idle },
-  }
+// Returns how long a session may go with nothing happening in it. Without TCP's probes, only a lull
+// shows that a technician has vanished.
+fn max_lull(identity: tls.Identity?) -> Duration {
+  if identity is none { forever } else { technicians.max_idle }
 }
 
 // TCP's own probes would cost the farm data, and would keep the router awake during a test.

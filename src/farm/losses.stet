@@ -19,8 +19,7 @@ type LossKind =
   | heartbeat   // The farm trusted that silence. Two such losses in a row start a recheck.
   | test(Test)  // It may have been an idle timeout, so it awaits a verdict.
   | doubted     // The robot was keeping to an interval that a recheck has put in doubt.
-  // It teaches nothing, as in a new farm's first silence, or a test that was called off.
-  | untested
+  | untested    // It teaches nothing, as in a farm's first silence, or a test that was called off.
 
 // Decides what it means if this robot's link ends after being silent for so long.
 //
